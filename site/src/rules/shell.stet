@@ -1,0 +1,125 @@
+// A shell's packing: pellets, smaller shells and dividers in a round casing.
+import ./recipe { Recipe }
+import ./spot { Divider, Spot }
+
+// These limits keep a burst small enough to draw smoothly.
+pub const max_load = 1200
+pub const max_depth = 3
+pub const max_dividers = 36
+
+// A shell shrinks to this radius when it's packed in another.
+pub const nested_radius = 170
+
+// How long a nested shell flies after its fuse catches. There are 60 ticks in a second.
+pub table Fuse | ticks: Int {
+  short        | 36
+  medium       | 66
+  long         | 100
+}
+
+pub type Filling = pellet(Recipe) | shell(Shell, Fuse)
+pub data Piece { at: Spot, filling: Filling }
+
+pub fn Piece.radius(self) -> Int {
+  match @filling {
+    :pellet(recipe) => recipe.weight.radius
+    :shell(_, _) => nested_radius
+  }
+}
+
+// How many things this piece puts in the sky, counting itself.
+fn Piece.load(self) -> Int {
+  if @filling is :shell(inner, _) { inner.load + 1 } else { 1 }
+}
+
+fn Piece.is_clear_of(self, at: Spot, radius: Int) -> Bool {
+  @at.distance_squared(at) >= (@radius() + radius) * (@radius() + radius)
+}
+
+fn are_apart(a: Piece, b: Piece) -> Bool { a.is_clear_of(b.at, b.radius()) }
+
+// `load` counts the pellets and shells inside, however deep they are.
+pub type Shell {
+  pub readonly pieces: List<Piece>,
+  pub readonly dividers: List<Divider>,
+  pub readonly load: Size,
+}
+  // Every piece is inside the casing, and no two overlap.
+  claim every piece in @pieces { piece.at.is_inside(piece.radius()) }
+  claim every later in 0..@pieces.size {
+    every earlier in 0..later { are_apart(@pieces[earlier], @pieces[later]) }
+  }
+  claim @load == @pieces.sum(piece => piece.load()) and @load <= max_load
+
+pub fn Shell.new() -> Shell { Shell { pieces: [], dividers: [], load: 0 } }
+
+// A shell that holds no other shell has a depth of 1.
+pub fn Shell.depth(self) -> Int {
+  var deepest = 0
+  for piece in @pieces {
+    if piece.filling is :shell(inner, _) { deepest = max(deepest, inner.depth()) }
+  }
+
+  deepest + 1
+}
+
+pub type Refusal = no_room | too_full | too_deep
+
+// Why this piece can't be packed, or none if it can.
+pub fn Shell.refusal(self, piece: Piece) -> Refusal? {
+  if piece.filling is :shell(inner, _) and inner.depth() >= max_depth { return :too_deep }
+  if @load + piece.load() > max_load { return :too_full }
+  if not piece.at.is_inside(piece.radius()) { return :no_room }
+  if not @pieces.all(other => are_apart(other, piece)) { return :no_room }
+  none
+}
+
+// Adds the piece, unless it's refused.
+pub fn Shell.pack(edit self, piece: Piece) {
+  claim if old @refusal(piece) is none {
+    @pieces == old @pieces + [piece]
+  } else {
+    identical(self, old self)
+  }
+
+  if @refusal(piece) is not none { return }
+  @load += piece.load()
+  @pieces.push(piece)
+}
+
+pub fn Shell.takes_divider(self, divider: Divider) -> Bool {
+  divider.from != divider.to
+    and divider.from.is_inside(0)
+    and divider.to.is_inside(0)
+    and @dividers.size < max_dividers
+    and not @dividers.has(divider)
+    and not @dividers.has(Divider { from: divider.to, to: divider.from })
+}
+
+pub fn Shell.divide(edit self, divider: Divider) {
+  if @takes_divider(divider) { @dividers.push(divider) }
+}
+
+// Takes out everything that comes within `reach` of a spot.
+pub fn Shell.scoop(edit self, at: Spot, reach: Int) {
+  var rest = Shell()
+  for piece in @pieces {
+    if piece.is_clear_of(at, reach) { rest.pack(piece) }
+  }
+
+  rest.dividers = @dividers.filter(divider => not divider.is_within(reach, at))
+  self = rest
+}
+
+// How many dividers the flame has to burn through to reach a spot.
+pub fn Shell.dividers_before(self, at: Spot) -> Size {
+  @dividers.count(divider => divider.shields(at))
+}
+
+// The mass of all the pellets inside, however deep they are.
+pub fn Shell.mass(self) -> Int {
+  @pieces.sum(piece => match piece.filling {
+    :pellet(recipe) => recipe.weight.mass
+    :shell(inner, _) => inner.mass()
+  })
+}

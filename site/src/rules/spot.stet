@@ -1,0 +1,41 @@
+// Places inside a shell, in whole numbers. The bursting charge is at (0, 0), and y runs down.
+
+pub const casing_radius = 1000
+
+pub type Coordinate = Int where -casing_radius <= it <= casing_radius
+pub data Spot { x: Coordinate, y: Coordinate }
+
+pub const center = Spot { x: 0, y: 0 }
+
+pub fn Spot.new(x: Coordinate, y: Coordinate) -> Spot { Spot { x, y } }
+
+pub fn Spot.distance_squared(self, other: Spot) -> Int {
+  (@x - other.x) * (@x - other.x) + (@y - other.y) * (@y - other.y)
+}
+
+// Whether a disk here lies wholly inside the casing.
+pub fn Spot.is_inside(self, radius: Int) -> Bool {
+  @distance_squared(center) <= (casing_radius - radius) * (casing_radius - radius)
+}
+
+// A strip of card. It's thin enough to slide in anywhere, so it takes no room.
+pub data Divider { from: Spot, to: Spot }
+
+// Whether the card stands in the way of a flame that goes straight from the charge to `spot`.
+pub fn Divider.shields(self, spot: Spot) -> Bool {
+  // An end that's exactly in line counts as being on one side, so the joint of two cards stops the
+  // flame just once.
+  spans_the_line = (turn(center, spot, @from) > 0) != (turn(center, spot, @to) > 0)
+  spans_the_line and turn(@from, @to, center) * turn(@from, @to, spot) < 0
+}
+
+pub fn Divider.is_within(self, reach: Int, spot: Spot) -> Bool {
+  length_squared = @from.distance_squared(@to)
+  along = (spot.x - @from.x) * (@to.x - @from.x) + (spot.y - @from.y) * (@to.y - @from.y)
+  if along <= 0 { return spot.distance_squared(@from) <= reach * reach }
+  if along >= length_squared { return spot.distance_squared(@to) <= reach * reach }
+  turn(@from, @to, spot).pow(2) <= reach * reach * length_squared
+}
+
+// Twice the area of a triangle. Its sign says which side of the line from a to b has c.
+fn turn(a: Spot, b: Spot, c: Spot) -> Int { (b.x - a.x) * (c.y - a.y) - (b.y - a.y) * (c.x - a.x) }
