@@ -1,0 +1,54 @@
+// When things open and catch fire. The only way to get at what a lit shell holds is `Lit.open`, so
+// a nested shell can't open before its holder, whatever other modules do.
+import ./pellet { Pellet }
+import ./shell { Piece, Shell }
+import ./spot { Spot }
+
+// How many ticks the flame takes to burn through one divider.
+pub const divider_ticks = 20
+
+// A shell whose fuse is burning.
+pub type Lit { shell: Shell, pub readonly opens_at: Int }
+
+pub fn Lit.new(shell: Shell, opens_at: Int) -> Lit { Lit { shell, opens_at } }
+
+pub fn Lit.load(self) -> Size { @shell.load }
+
+// Something that a burst has set free, and where it was packed.
+pub type Freed = pellet(at: Spot, pellet: Pellet, catches_at: Int) | shell(at: Spot, lit: Lit)
+
+// Sets free all that the shell holds, or returns none if its fuse is still burning.
+pub fn Lit.open(self, now: Int) -> List<Freed>? {
+  claim (result is none) == (now < @opens_at)
+
+  // Every piece comes out just as it was packed.
+  claim if result is some(freed) {
+    freed.size == @shell.pieces.size
+      and every i in 0..freed.size { is_unchanged(freed[i], @shell.pieces[i]) }
+  }
+
+  // A nested shell isn't due until later than now, and so later than its holder.
+  claim if result is some(freed) {
+    every thing in freed {
+      if thing is :shell(_, inner) { inner.opens_at > now >= @opens_at }
+    }
+  }
+
+  if now < @opens_at { return none }
+  @shell.pieces.map(piece => free(piece, now + divider_ticks * @shell.dividers_before(piece.at)))
+}
+
+fn free(piece: Piece, catches_at: Int) -> Freed {
+  match piece.filling {
+    :pellet(recipe) => :pellet(piece.at, Pellet(recipe), catches_at)
+    :shell(inner, fuse) => :shell(piece.at, Lit(inner, catches_at + fuse.ticks))
+  }
+}
+
+spec fn is_unchanged(thing: Freed, piece: Piece) -> Bool {
+  match thing {
+    :pellet(at, pellet, _) =>
+      at == piece.at and pellet.shed == 0 and piece.filling == :pellet(pellet.recipe)
+    :shell(at, lit) => at == piece.at and piece.filling is :shell(inner, _) and lit.shell == inner
+  }
+}
