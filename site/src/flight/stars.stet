@@ -1,0 +1,58 @@
+// The pellets that are in the air, which firework makers call stars, and the sparks that they shed.
+import shading { Vec2 }
+import ../rules/pellet { Pellet }
+import ../rules/recipe { Pigment, Tail }
+import ./motion { Body }
+
+// A star flies dark until the tick `catches_at`.
+pub data Star { body: Body, pellet: Pellet, catches_at: Int }
+
+// One unit of a pellet's mass, with the place and the velocity that the pellet had as it left.
+pub data Spark { at: Vec2, velocity: Vec2, pigment: Pigment, tail: Tail, born: Int }
+
+// `mass` is that of every pellet that was ever added, and `shed` counts their sparks.
+pub type Stars { pub readonly all: List<Star>, pub readonly mass: Int, pub readonly shed: Int }
+  // No mass goes missing, so no star is dropped before it has burned out.
+  claim @mass == @shed + mass_left(@all)
+
+pub fn Stars.new() -> Stars { Stars { all: [], mass: 0, shed: 0 } }
+
+spec fn mass_left(stars: [Star]) -> Int { stars.sum(star => star.pellet.left) }
+
+pub fn Stars.add(edit self, star: Star) {
+  claim @mass == old @mass + star.pellet.recipe.weight.mass
+
+  @mass += star.pellet.recipe.weight.mass
+  @shed += star.pellet.shed
+  @all.push(star)
+}
+
+// Moves every star on by a tick, and returns the sparks of those that are alight.
+pub fn Stars.burn(edit self, now: Int, wind: F32) -> List<Spark> {
+  claim @mass == old @mass and @shed == old @shed + result.size
+
+  var sparks = List<Spark>(), burning = List<Star>()
+  for i in 0..@all.size {
+    invariant sparks.size + mass_left(burning) == mass_left(@all[..i])
+
+    var star = @all[i]
+    star.body.fly(wind)
+    if star.shed_spark(now) is some(spark) { sparks.push(spark) }
+    if star.pellet.left > 0 { burning.push(star) }
+  }
+
+  @shed += sparks.size
+  @all = burning
+  sparks
+}
+
+pub fn Star.is_alight(self, now: Int) -> Bool { now >= @catches_at }
+
+fn Star.shed_spark(edit self, now: Int) -> Spark? {
+  claim (result is none) == (now < @catches_at or old @pellet.left == 0)
+  claim if result is some(spark) { spark.pigment == old @pellet.pigment() }
+
+  if not @is_alight(now) { return none }
+  pigment = try @pellet.shed_spark()
+  Spark { at: @body.at, velocity: @body.velocity, pigment, tail: @pellet.recipe.tail, born: now }
+}
