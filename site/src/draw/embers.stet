@@ -1,0 +1,106 @@
+// Sparks, as the GPU draws them. Each is sent there once, and its age then says where it is.
+import gpu
+import graphics { RenderPass }
+import math { tau }
+import shading { Quad, Rgb, Vec2, direction, exp, fract, random, saturate, sin, vec2 }
+import ../flight/motion
+import ../flight/stage { tick_seconds }
+import ../flight/stars { Spark }
+import ../rules/recipe { Tail }
+import ./ink
+import ./lens { Lens, soft_dot }
+
+// `at` and `velocity` were the pellet's, and `luck` is a random number from 0 to 1.
+pub data Ember { at: Vec2, velocity: Vec2, color: Rgb, tail: Tail, wind: F32, born: u32, luck: F32 }
+
+pub fn from_sparks(sparks: [Spark], wind: F32) -> List<Ember> {
+  List.filled_by(sparks.size, k => {
+    spark = sparks[k]
+    Ember {
+      at: spark.at,
+      velocity: spark.velocity,
+      color: ink.light(spark.pigment),
+      tail: spark.tail,
+      wind: motion.wind_at(spark.at.y, wind),
+      born: u32.wrap(spark.born),
+      luck: random(spark.born * 7919 + k),
+    }
+  })
+}
+
+// `life` is the most seconds that a spark lasts. `spray` and `fall` are speeds.
+data Habit { life: F32, spray: F32, fall: F32 }
+
+table habit(tail: Tail) -> Habit {
+  :clean   => Habit { life: 0.7, spray: 0.5, fall: 0.8 }
+  :glitter => Habit { life: 1.5, spray: 2.4, fall: 2.2 }
+  :willow  => Habit { life: 3, spray: 0.6, fall: 0.7 }
+  :crackle => Habit { life: 1.2, spray: 6.5, fall: 1.4 }
+}
+
+const longest_life_ticks = 180
+
+pub fn Ember.life(self) -> F32 { habit(@tail).life * (0.4 + @luck * 0.6) }
+
+fn Ember.age(self, now: u32) -> F32 { F32(now -% @born) * tick_seconds }
+
+// A spark soon loses its own speed, and then drifts with the air and sinks.
+pub fn Ember.place(self, age: F32) -> Vec2 {
+  start = @at - @velocity * (tick_seconds * fract(@luck * 131))
+  spray = direction(fract(@luck * 977) * tau) * (fract(@luck * 59) * habit(@tail).spray)
+  coasting = (1 - exp(age * -3)) / 3
+  start
+    + (@velocity * 0.1 + spray) * coasting
+    + vec2(@wind * 0.7, habit(@tail).fall) * (age - coasting)
+}
+
+fn Ember.brightness(self, age: F32) -> F32 {
+  left = saturate(1 - age / @life())
+  match @tail {
+    :clean => left * left * 1.3
+    :glitter => left * (0.25 + saturate(sin(age * 22 + @luck * 500)).powi(10) * 3.5)
+    :willow => left * (0.55 + sin(age * 9 + @luck * 500) * 0.25)
+    :crackle => left * 0.25 + exp(-((left - 0.15) * 16).powi(2)) * fract(@luck * 313).powi(4) * 18
+  }
+}
+
+// Sparks are kept in batches, and a batch is dropped once all of its sparks have gone out.
+data Batch { embers: gpu.Buffer<Ember>, sent_at: Int }
+
+const batch_size = 2000
+
+pub type Embers { batches: List<Batch> = [], newest: List<Ember> = [] }
+
+pub fn Embers.new() -> Embers { Embers {} }
+
+pub fn Embers.add(edit self, fresh: [Ember], now: Int) {
+  @newest.retain(ember => u32.wrap(now) -% ember.born < longest_life_ticks)
+  @batches.retain(batch => now - batch.sent_at < longest_life_ticks)
+  @newest.extend(fresh)
+  if @newest.size >= batch_size {
+    @batches.push(Batch { embers: gpu.Buffer.of(@newest), sent_at: now })
+    @newest.clear()
+  }
+}
+
+pub fn Embers.draw(self, edit pass: RenderPass, view: Lens, now: Int) {
+  for batch in @batches { draw_batch(edit pass, batch.embers, view, u32.wrap(now)) }
+  draw_batch(edit pass, gpu.Buffer.of(@newest), view, u32.wrap(now))
+}
+
+const radius = 0.24
+
+fn draw_batch(edit pass: RenderPass, embers: gpu.Buffer<Ember>, view: Lens, now: u32) {
+  pass.draw_quads(
+    embers,
+    :add,
+    ember => {
+      age = ember.age(now)
+      Quad.square(ember.place(age), if age < ember.life() { view.widened(radius) } else { 0 })
+    },
+    (pixel, ember) => {
+      strength = ember.brightness(ember.age(now)) * view.dimming(radius)
+      (ember.color * (strength * soft_dot(pixel.uv))).opaque()
+    },
+  )
+}

@@ -1,0 +1,53 @@
+// Helpers for the tests that open the page and look at its pictures.
+import test_tabs { BrowserTab, TestColor, css, open_blank_tab, wait }
+
+// Drawing is slow without a real GPU, so it's off until `look`, and there are ten frames a second.
+pub fn open_page() -> BrowserTab {
+  tab = open_blank_tab()
+  tab.add_gpu()
+  tab.resize(1100, 720)
+  tab.set_frame_rate(10)
+  tab.set_gpu_drawing(false)
+  tab.visit("/")
+  wait(100ms)
+  tab
+}
+
+// Lets some time pass, and draws its last frame.
+pub fn look(tab: BrowserTab, after: Duration = 100ms) {
+  wait(after - 100ms)
+  tab.set_gpu_drawing(true)
+  wait(100ms)
+  tab.set_gpu_drawing(false)
+}
+
+// Where a place on the stage is, in the pixels of the sky's canvas.
+pub fn in_sky(tab: BrowserTab, x: F64, y: F64) -> (F64, F64) {
+  box = tab.bounding_box(css("#sky"))
+  scale = min(box.width / 160.0, box.height / 100.0)
+  (box.width / 2.0 + (x - 80.0) * scale, box.height - (100.0 - y) * scale)
+}
+
+pub fn tap_sky(tab: BrowserTab, x: F64, y: F64) {
+  (left, top) = in_sky(tab, x, y)
+  tab.point_at(css("#sky"), left, top)
+  tab.pointer_down()
+  tab.pointer_up()
+}
+
+pub fn sky_color(tab: BrowserTab, x: F64, y: F64) -> TestColor {
+  (left, top) = in_sky(tab, x, y)
+  tab.color_at(css("#sky"), left, top)
+}
+
+// The brightest color on a short upright line through a place on the stage.
+pub fn brightest_near(tab: BrowserTab, x: F64, y: F64) -> TestColor {
+  (left, top) = in_sky(tab, x, y)
+  brightest(List.filled_by(7, k => tab.color_at(css("#sky"), left, top + F64(k * 2 - 6))))
+}
+
+pub fn brightest(colors: [TestColor]) -> TestColor { colors.max_by(level) else TestColor {} }
+
+pub fn level(color: TestColor) -> Int { max(color.r, max(color.g, color.b)) }
+
+pub fn is_red(color: TestColor) -> Bool { color.r > 150 and color.r > max(color.g, color.b) + 30 }
