@@ -20,3 +20,23 @@ test "a shell climbs to where the sky was tapped, and a packed heart opens into 
 test "a browser without WebGPU is told so" {
   expect open_tab("/").is_visible("This page needs a browser that has WebGPU.")
 }
+
+test "the moon, the dusk, the mountain and the town are in their places" {
+  tab = open_page()
+  look(tab)
+  expect level(sky_color(tab, 144.2, 11.8)) > 180
+  expect level(sky_color(tab, 80.0, 68.0)) > level(sky_color(tab, 80.0, 8.0)) + 25
+  expect level(sky_color(tab, 42.0, 62.0)) > level(sky_color(tab, 42.0, 70.0)) + 5
+  expect level(sky_color(tab, 131.0, 71.0)) < level(sky_color(tab, 138.0, 71.0)) - 25
+
+  street = List.filled_by(12, k => sky_color(tab, 48.4 + F64(k) * 0.8, 81.6))
+  expect street.any(color => color.r > 150 and color.b < 120)
+}
+
+test "the lake mirrors a burst" {
+  tab = open_page()
+  tap_sky(tab, 40.0, 30.0)
+  look(tab, after: 2200ms)
+  (under, beside) = (brightest_near(tab, 40.0, 94.0), brightest_near(tab, 100.0, 94.0))
+  expect under.r > beside.r + 80
+}

@@ -1,7 +1,7 @@
 // Spreads light into the air around it.
 import graphics { Frame, Texture }
 import math { tau }
-import shading { Rgb, Vec2, direction, transparent, vec2 }
+import shading { Rgb, Vec2, black, direction, transparent, vec2 }
 
 // Three blurs of one picture. `wash` is so wide that it serves as the light that falls on the
 // scenery.
@@ -16,7 +16,17 @@ pub fn Glow.new(edit frame: Frame, lights: Texture) -> Glow {
 }
 
 pub fn Glow.halo(self, uv: Vec2) -> Rgb {
-  @near.sample(uv).rgb() * 0.45 + @far.sample(uv).rgb() * 0.22
+  @near.sample(uv).rgb() * 0.24 + @far.sample(uv).rgb() * 0.07 + @wash.sample(uv).rgb() * 0.1
+}
+
+// The light that reaches the ground from the part of the sky that's above it.
+pub fn Glow.on_ground(self, uv: Vec2) -> Rgb {
+  var sum = black
+  for k in 0..6 {
+    sum += @wash.sample(vec2(uv.x + F32(k % 3 - 1) * 0.17, 0.3 + F32(k / 3) * 0.25)).rgb()
+  }
+
+  sum / 6
 }
 
 fn blur(edit frame: Frame, source: Texture, height: Int) -> Texture {

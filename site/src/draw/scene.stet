@@ -1,12 +1,15 @@
 // Draws the night as it is now.
 import browser
 import graphics { Frame, Texture }
-import shading { black, transparent }
+import shading { Rgb, Vec2, black, gray, transparent, vec2 }
 import ../flight/sky { Burst, News, Sky }
 import ./embers { Embers }
 import ./flames
 import ./glow { Glow }
+import ./heavens
 import ./ink
+import ./lake
+import ./land
 import ./lens { Lens }
 
 // What lingers after the sky has finished with it.
@@ -31,7 +34,25 @@ pub fn Scene.draw(self, canvas: HTMLCanvasElement, night: Sky) {
   })
 
   shine = Glow.new(edit frame, lights)
-  frame.render_to_screen(black, (edit pass) => {
-    pass.fill(pixel => ink.develop(lights.sample(pixel.uv).rgb() + shine.halo(pixel.uv)))
+  seconds = night.seconds()
+  above = frame.render_to_texture(frame.width, frame.height, transparent, (edit pass) => {
+    pass.camera = view.camera
+    pass.fill(pixel => {
+      backdrop(pixel.position_2d(), view, shine, seconds)
+        + lights.sample(pixel.uv).rgb()
+        + shine.halo(pixel.uv)
+    })
   })
+
+  frame.render_to_screen(black, (edit pass) => {
+    pass.camera = view.camera
+    pass.fill(pixel => ink.develop(lake.under(above, view, pixel.position_2d(), seconds)))
+  })
+}
+
+fn backdrop(at: Vec2, view: Lens, shine: Glow, seconds: F32) -> Rgb {
+  clear = heavens.dusk(at) + heavens.stars(at, seconds, view.pixel) + heavens.moon(at, view.pixel)
+  cloudy = heavens.dusk(at) * 1.3 + gray(0.004) + shine.wash.sample(view.uv(at)).rgb() * 0.2
+  overhead = clear.mix(cloudy, heavens.cloud(at - vec2(seconds * 0.3, 0)))
+  land.over(overhead, at, shine.on_ground(view.uv(at)), view.pixel)
 }
