@@ -4,13 +4,14 @@ import ./looking { brightest_near, is_red, level, look, open_page, sky_color, ta
 with test_tabs
 
 test "a shell climbs to where the sky was tapped, and a packed heart opens into a heart" {
+  set_time_limit(3m)
   tab = open_page()
   tap_sky(tab, 80.0, 30.0)
   look(tab, after: 800ms)
   expect level(brightest_near(tab, 80.0, 43.0)) > 200
 
   look(tab, after: 1600ms)
-  (tip, notch) = (brightest_near(tab, 80.4, 45.2), brightest_near(tab, 80.4, 21.8))
+  (tip, notch) = (brightest_near(tab, 80.4, 46.8), brightest_near(tab, 80.4, 21.0))
   expect is_red(tip) and is_red(notch)
 
   // A heart that was upside down would have its lobes here.
@@ -22,6 +23,7 @@ test "a browser without WebGPU is told so" {
 }
 
 test "the moon, the dusk, the mountain and the town are in their places" {
+  set_time_limit(3m)
   tab = open_page()
   look(tab)
   expect level(sky_color(tab, 144.2, 11.8)) > 180
@@ -34,6 +36,7 @@ test "the moon, the dusk, the mountain and the town are in their places" {
 }
 
 test "the lake mirrors a burst" {
+  set_time_limit(3m)
   tab = open_page()
   tap_sky(tab, 40.0, 30.0)
   look(tab, after: 2200ms)

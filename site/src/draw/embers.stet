@@ -32,21 +32,21 @@ pub fn from_sparks(sparks: [Spark], wind: F32) -> List<Ember> {
 data Habit { life: F32, spray: F32, fall: F32 }
 
 table habit(tail: Tail) -> Habit {
-  :clean   => Habit { life: 0.7, spray: 0.5, fall: 0.8 }
-  :glitter => Habit { life: 1.5, spray: 2.4, fall: 2.2 }
+  :clean   => Habit { life: 1.1, spray: 0.35, fall: 0.8 }
+  :glitter => Habit { life: 1.9, spray: 2.4, fall: 2.2 }
   :willow  => Habit { life: 3, spray: 0.6, fall: 0.7 }
-  :crackle => Habit { life: 1.2, spray: 6.5, fall: 1.4 }
+  :crackle => Habit { life: 1.4, spray: 6.5, fall: 1.4 }
 }
 
 const longest_life_ticks = 180
 
-pub fn Ember.life(self) -> F32 { habit(@tail).life * (0.4 + @luck * 0.6) }
+pub fn Ember.life(self) -> F32 { habit(@tail).life * (0.55 + @luck * 0.45) }
 
 fn Ember.age(self, now: u32) -> F32 { F32(now -% @born) * tick_seconds }
 
 // A spark soon loses its own speed, and then drifts with the air and sinks.
 pub fn Ember.place(self, age: F32) -> Vec2 {
-  start = @at - @velocity * (tick_seconds * fract(@luck * 131))
+  start = @at - @velocity * tick_seconds
   spray = direction(fract(@luck * 977) * tau) * (fract(@luck * 59) * habit(@tail).spray)
   coasting = (1 - exp(age * -3)) / 3
   start
@@ -57,7 +57,7 @@ pub fn Ember.place(self, age: F32) -> Vec2 {
 fn Ember.brightness(self, age: F32) -> F32 {
   left = saturate(1 - age / @life())
   match @tail {
-    :clean => left * left * 1.3
+    :clean => left * left * 1.1
     :glitter => left * (0.25 + saturate(sin(age * 22 + @luck * 500)).powi(10) * 3.5)
     :willow => left * (0.55 + sin(age * 9 + @luck * 500) * 0.25)
     :crackle => left * 0.25 + exp(-((left - 0.15) * 16).powi(2)) * fract(@luck * 313).powi(4) * 18
@@ -90,13 +90,20 @@ pub fn Embers.draw(self, edit pass: RenderPass, view: Lens, now: Int) {
 
 const radius = 0.24
 
+// A smooth tail's sparks are stretched along the pellet's path, so that they join up in a line.
+fn Ember.streak(self, age: F32, view: Lens) -> Quad {
+  if @tail is :glitter | :crackle { return Quad.square(@place(age), view.widened(radius)) }
+  reach = @velocity * tick_seconds
+  Quad.stroke(@place(age) - reach, @place(age) + reach, view.widened(radius))
+}
+
 fn draw_batch(edit pass: RenderPass, embers: gpu.Buffer<Ember>, view: Lens, now: u32) {
   pass.draw_quads(
     embers,
     :add,
     ember => {
       age = ember.age(now)
-      Quad.square(ember.place(age), if age < ember.life() { view.widened(radius) } else { 0 })
+      if age < ember.life() { ember.streak(age, view) } else { Quad.square(ember.at, 0) }
     },
     (pixel, ember) => {
       strength = ember.brightness(ember.age(now)) * view.dimming(radius)

@@ -32,10 +32,10 @@ pub fn all(night: Sky, bursts: [Burst]) -> List<Flame> {
 // A pellet takes a moment to catch, shrinks as it burns, and gutters at the end.
 fn of_star(star: Star, flicker: F32) -> Flame {
   (shed, left) = (F32(star.pellet.shed), F32(star.pellet.left))
-  strength = smoothstep(-2, 14, shed) * smoothstep(0, 20, left) * (5.5 + flicker * 3)
+  strength = smoothstep(-2, 14, shed) * smoothstep(0, 20, left) * (6.5 + flicker * 4)
   Flame {
     at: star.body.at,
-    radius: 0.36 + left.sqrt() * 0.022,
+    radius: 0.28 + left.sqrt() * 0.018,
     color: ink.light(star.pellet.pigment()) * strength,
   }
 }

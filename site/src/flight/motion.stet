@@ -7,9 +7,9 @@ pub const rise_ticks = 96
 
 // These are in the stage's units and in seconds, for a pellet of `usual_mass` at a casing's edge.
 const usual_mass = 144.0
-const burst_speed = 44.0
-const usual_drag = 2.0
-const gravity = 4.2
+const burst_speed = 42.0
+const usual_drag = 1.5
+const gravity = 4.0
 
 // `drag` is how quickly the body takes on the speed of the air.
 pub data Body { at: Vec2, velocity: Vec2, drag: F32, gravity: F32 }

@@ -15,7 +15,7 @@ test "pellets of one weight keep the shape that they were packed in" (packed: Sp
   middle = after(90, still.throw(Spot(0, 0), 144, 1)).at
   edge = after(90, still.throw(Spot(1000, 0), 144, 1)).at
   scale = (edge.x - middle.x) / 1000
-  expect 0.020 < scale < 0.022
+  expect 0.024 < scale < 0.026
 
   flown = after(90, still.throw(packed, 144, 1)).at
   expect (flown - middle - vec2(F32(packed.x), F32(packed.y)) * scale).length() < 0.01
