@@ -43,3 +43,25 @@ test "the lake mirrors a burst" {
   (under, beside) = (brightest_near(tab, 40.0, 94.0), brightest_near(tab, 100.0, 94.0))
   expect under.r > beside.r + 80
 }
+
+test "lanterns and boats float on the lake" {
+  set_time_limit(3m)
+  tab = open_page()
+  look(tab)
+  expect sky_color(tab, 102.6, 95.8).r > 150
+
+  // These are a passenger's back and the boat's lamp.
+  expect level(sky_color(tab, 69.8, 93.9)) < 18
+  expect sky_color(tab, 77.1, 91.7).r > 150
+}
+
+test "smoke hangs where a burst has been" {
+  set_time_limit(3m)
+  tab = open_page()
+  look(tab)
+  before = List.filled_by(9, k => sky_color(tab, 40.0 + F64(k) * 3.5, 32.0).r)
+  tap_sky(tab, 50.0, 30.0)
+  look(tab, after: 6500ms)
+  after = List.filled_by(9, k => sky_color(tab, 40.0 + F64(k) * 3.5, 32.0).r)
+  expect after.sum() > before.sum() + 25
+}

@@ -8,7 +8,7 @@ import ./ink
 import ./lens { Lens, soft_dot }
 
 const gunpowder = rgb(1, 0.6, 0.3)
-const flash_ticks = 20
+pub const flash_ticks = 20
 
 pub data Flame { at: Vec2, radius: F32, color: Rgb }
 
@@ -22,9 +22,7 @@ pub fn all(night: Sky, bursts: [Burst]) -> List<Flame> {
     flames.push(Flame { at: rocket.body.at, radius: 0.35, color: gunpowder * 2 })
   }
 
-  for burst in bursts {
-    if night.now - burst.born < flash_ticks { flames.push(flash(burst, night.now)) }
-  }
+  for burst in bursts { flames.push(flash(burst, night.now)) }
 
   flames
 }

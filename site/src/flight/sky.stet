@@ -29,9 +29,11 @@ pub data News { sparks: List<Spark> = [], bursts: List<Burst> = [], launches: Li
 
 data Order { shell: Shell, aim: Vec2 }
 
+// `blown` is how far the wind has carried the air since the start.
 pub type Sky {
   pub readonly now: Int = 0,
   pub readonly wind: F32 = 0,
+  pub readonly blown: F32 = 0,
   pub readonly rockets: List<Rocket> = [],
   pub readonly stars: Stars = Stars(),
   waiting: List<Order> = [],
@@ -55,6 +57,7 @@ pub fn Sky.step(edit self, breeze: F32, edit news: News) {
   @launch_waiting(edit news)
   @now += 1
   @wind = breeze * motion.gust(@seconds())
+  @blown += @wind * stage.tick_seconds
   for edit rocket in @rockets { rocket.body.fly(@wind) }
   @open_due(edit news)
   news.sparks.append(@stars.burn(@now, @wind))
