@@ -2,10 +2,14 @@
 import browser
 import gpu
 import shading { vec2 }
+import ./draw/cutaway
 import ./draw/lens { Lens }
 import ./draw/scene { Scene }
 import ./flight/stage
+import ./page/bench { Bench }
 import ./page/night
+import ./page/rack { Rack }
+import ./page/studio
 
 // A hidden tab gets no frames, so there's a limit to how much one frame catches up.
 const most_ticks_in_a_frame = 15.5
@@ -42,6 +46,9 @@ task play {
     news = night.advance(ticks)
     picture.take_in(news, night.air)
     picture.draw(canvas, night.air)
+    if bench.canvas is some(surface) {
+      cutaway.draw(surface, studio.design.shell, night.air.seconds())
+    }
   }
 }
 
@@ -51,14 +58,20 @@ fn fire_at(event: PointerEvent) {
 }
 
 view Page() {
-  <main>
-    <canvas
-      id="sky"
-      role="img"
-      aria-label="Fireworks over a lake. Tap the sky to fire a shell there."
-      on.mount={@sky_canvas = element}
-      on.pointerdown={fire_at(event)}
-    ></canvas>
-    if @has_gpu == false { <p>"This page needs a browser that has WebGPU."</p> }
+  <main class="dark">
+    <Bench/>
+    <div class="sky">
+      <canvas
+        id="sky"
+        role="img"
+        aria-label="Fireworks over a lake. Tap the sky to fire a shell there."
+        on.mount={@sky_canvas = element}
+        on.pointerdown={fire_at(event)}
+      ></canvas>
+      if @has_gpu == false {
+        <p class="alert">"This page needs a browser that has WebGPU."</p>
+      }
+    </div>
+    <section class="desk" aria-label="The show"><Rack/></section>
   </main>
 }

@@ -40,6 +40,17 @@ pub fn sky_color(tab: BrowserTab, x: F64, y: F64) -> TestColor {
   tab.color_at(css("#sky"), left, top)
 }
 
+// Where a spot in the open shell is, in the pixels of the bench's canvas.
+fn on_bench(tab: BrowserTab, x: Int, y: Int) -> (F64, F64) {
+  half = tab.bounding_box(css("#bench")).width / 2.0
+  (half * (1.0 + F64(x) / 1120.0), half * (1.0 + F64(y) / 1120.0))
+}
+
+pub fn bench_color(tab: BrowserTab, x: Int, y: Int) -> TestColor {
+  (left, top) = on_bench(tab, x, y)
+  tab.color_at(css("#bench"), left, top)
+}
+
 // The brightest color on a short upright line through a place on the stage.
 pub fn brightest_near(tab: BrowserTab, x: F64, y: F64) -> TestColor {
   (left, top) = in_sky(tab, x, y)

@@ -14,6 +14,18 @@ pub table light(pigment: Pigment) -> Rgb {
   :silver => rgb(0.7, 0.74, 0.82)
 }
 
+pub table swatch(pigment: Pigment) -> Literal {
+  :red    => "#ff4048"
+  :orange => "#ff8a2a"
+  :gold   => "#ffcd5c"
+  :green  => "#58e65c"
+  :aqua   => "#38dcec"
+  :blue   => "#4a72ff"
+  :violet => "#a658ff"
+  :pink   => "#ff6cbc"
+  :silver => "#e4e9f4"
+}
+
 pub fn peak(color: Rgb) -> F32 { max(color.r, max(color.g, color.b)) }
 
 // Squeezes any amount of light into what a screen can show. It keeps the hue, and only the very

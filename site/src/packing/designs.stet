@@ -110,8 +110,8 @@ fn wing(turns: F32) -> F32 {
 // sweeps around the wheel.
 pub fn ghost_wheel() -> Shell {
   var wheel = packed([
-    Outline.ring.pellets(955, Recipe(:silver, :green, :blue, weight: :light)),
-    Outline.ring.pellets(870, Recipe(:silver, :aqua, :violet, weight: :light)),
+    Outline.ring.pellets(955, Recipe(:green, :aqua, :blue, weight: :light)),
+    Outline.ring.pellets(870, Recipe(:aqua, :blue, :violet, weight: :light)),
     Outline.ring.pellets(785, Recipe(:gold, :orange, :red, weight: :light, tail: :glitter)),
   ])
 

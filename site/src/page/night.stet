@@ -1,13 +1,13 @@
 // The state of the sky.
 import shading { Vec2 }
 import ../flight/sky { News, Sky }
-import ../packing/designs
+import ./studio
 
 pub var air = Sky()
 
 // A tap is ignored while the sky is too full, or shells would go on rising long after the last one.
 pub fn fire(aim: Vec2) {
-  if not @air.is_backed_up() { @air.fire(designs.heart(), aim) }
+  if not @air.is_backed_up() { @air.fire(studio.design.shell, aim) }
 }
 
 pub fn advance(ticks: Int) -> News {

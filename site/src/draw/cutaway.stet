@@ -1,0 +1,140 @@
+// Draws a shell that's cut in half, to show its packing.
+import browser
+import gpu
+import graphics { Frame, RenderPass }
+import shading { Camera2d, Quad, Rgb, Rgba, Vec2, exp, noise, rgb, sin, smoothstep, srgb, vec2 }
+import ../packing/outline { to_point }
+import ../rules/shell { Piece, Shell }
+import ../rules/spot { Divider, casing_radius }
+import ./ink
+import ./lens { soft_dot }
+import ./shapes { cover, segment }
+
+// How far the picture reaches from the shell's center.
+pub const reach = 1120.0
+
+const tabletop = srgb(0x0d0e1a)
+const paper = rgb(0.42, 0.22, 0.085)
+const powder = rgb(0.012, 0.008, 0.009)
+const fire = rgb(1, 0.36, 0.08)
+
+// The outside of a casing, where the inside has a radius of 1.
+const wall = 1.09
+
+data Casing { at: Vec2, radius: F32 }
+data Card { from: Vec2, to: Vec2, half_width: F32 }
+data Bead { at: Vec2, radius: F32, outer: Rgb, middle: Rgb, core: Rgb }
+
+// Everything to draw, with the contents of nested shells shrunk into place.
+data Parts { casings: List<Casing> = [], cards: List<Card> = [], beads: List<Bead> = [] }
+
+fn parts_of(pieces: [Piece], dividers: [Divider]) -> Parts {
+  var parts = Parts {}
+  parts.add(pieces, dividers, vec2(0, 0), 1)
+  parts
+}
+
+fn Parts.add(edit self, pieces: [Piece], dividers: [Divider], center: Vec2, scale: F32) {
+  for divider in dividers { @cards.push(card(divider, center, scale)) }
+  for piece in pieces {
+    (at, radius) = (center + to_point(piece.at) * scale, F32(piece.radius()) * scale)
+    match piece.filling {
+      :pellet(made_of) => {
+        (outer, middle, core) =
+          (ink.light(made_of.outer), ink.light(made_of.middle), ink.light(made_of.core))
+        @beads.push(Bead { at, radius, outer, middle, core })
+      }
+      :shell(inner, _) => {
+        @casings.push(Casing { at, radius: radius / wall })
+        @add(inner.pieces, inner.dividers, at, radius / wall / F32(casing_radius))
+      }
+    }
+  }
+}
+
+fn card(divider: Divider, center: Vec2, scale: F32) -> Card {
+  Card {
+    from: center + to_point(divider.from) * scale,
+    to: center + to_point(divider.to) * scale,
+    half_width: 11 * scale,
+  }
+}
+
+pub fn draw(canvas: HTMLCanvasElement, packing: Shell, seconds: F32) {
+  graphics.resize_to_display(canvas)
+  frame = Frame.new(canvas)
+  edge = 2 * reach / F32(frame.width)
+  frame.render_to_screen(tabletop, (edit pass) => {
+    pass.camera = Camera2d { top_left: vec2(-reach, -reach), size: vec2(reach, reach) * 2 }
+    draw_casings(edit pass, [Casing { at: vec2(0, 0), radius: F32(casing_radius) }], 1, edge)
+    draw_firelight(edit pass, packing.dividers, seconds)
+    parts_of(packing.pieces, packing.dividers).draw(edit pass, 1, edge, seconds)
+  })
+}
+
+fn Parts.draw(self, edit pass: RenderPass, opacity: F32, edge: F32, seconds: F32) {
+  draw_casings(edit pass, @casings, opacity, edge)
+  pass.draw_quads(
+    gpu.Buffer.of(@cards),
+    :alpha,
+    strip => Quad.stroke(strip.from, strip.to, strip.half_width + edge),
+    (pixel, strip) => {
+      distance = segment(pixel.position_2d(), strip.from, strip.to) - strip.half_width
+      rgb(0.75, 0.56, 0.33).with_alpha(cover(distance, edge) * opacity)
+    },
+  )
+  pass.draw_quads(
+    gpu.Buffer.of(@beads),
+    :premultiplied,
+    bead => Quad.square(bead.at, bead.radius * 2.4 + edge),
+    (pixel, bead) => bead.color_at(pixel.position_2d(), pixel.uv, edge, seconds) * opacity,
+  )
+}
+
+fn Bead.color_at(self, at: Vec2, uv: Vec2, edge: F32, seconds: F32) -> Rgba {
+  distance = (at - @at).length()
+  layers = @outer
+    .mix(@middle, cover(distance - @radius * 0.66, edge))
+    .mix(@core, cover(distance - @radius * 0.34, edge))
+  rounding = 1.5 - (at - @at).dot(vec2(0.3, 0.4)) / @radius
+  pulse = 1 + sin(seconds * 1.8 - @at.length() * 0.005) * 0.25
+  solid = cover(distance - @radius * 0.96, edge)
+  (@outer * (soft_dot(uv) * 0.14 * pulse)).mix(ink.develop(layers * (rounding * pulse)), solid)
+    .with_alpha(solid)
+}
+
+// A casing is many layers of pasted paper, filled with grains of black powder.
+fn draw_casings(edit pass: RenderPass, casings: [Casing], opacity: F32, edge: F32) {
+  pass.draw_quads(
+    gpu.Buffer.of(casings),
+    :alpha,
+    casing => Quad.square(casing.at, casing.radius * wall + edge),
+    (pixel, casing) => {
+      at = (pixel.position_2d() - casing.at) / casing.radius
+      plies = 0.8 + sin(at.length() * 230 + noise(at * 7) * 4) * 0.2 - at.dot(vec2(0.2, 0.3))
+      grains = powder * (0.3 + noise(at * 45) * 1.4)
+      color = (paper * plies).mix(grains, cover(at.length() - 1, edge / casing.radius))
+      color.with_alpha(cover(at.length() - wall, edge / casing.radius) * opacity)
+    },
+  )
+}
+
+// The charge glows and the dividers cast shadows, which shows what will catch fire late.
+fn draw_firelight(edit pass: RenderPass, dividers: [Divider], seconds: F32) {
+  cards = dividers.map(divider => card(divider, vec2(0, 0), 1 / F32(casing_radius)))
+  pass.fill_with_alpha(:add, pixel => {
+    at = pixel.position_2d() / F32(casing_radius)
+    var light = (exp(at.length() * -2) * 0.11 + 0.015) * (0.5 + noise(at * 45))
+    for strip in cards {
+      if strip.shades(at) { light *= 0.35 }
+    }
+
+    charge = exp(at.length() * -26) * (1.8 + noise(vec2(seconds * 5, 0)))
+    (fire * (light + charge)).with_alpha(smoothstep(1, 0.93, at.length()))
+  })
+}
+
+fn Card.shades(self, at: Vec2) -> Bool {
+  span = @to - @from
+  at.cross(@from) * at.cross(@to) <= 0 and span.cross(@from) * span.cross(at - @from) > 0
+}

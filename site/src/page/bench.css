@@ -1,0 +1,12 @@
+.bench {
+  grid-area: bench;
+  display: flex;
+  flex-direction: column;
+  gap: 7px;
+  padding: 10px 14px 12px;
+  overflow-y: auto;
+  border-right: 1px solid var(--seam);
+}
+h1 { margin: 0; color: var(--lamp); font: italic 1.4rem/1.2 var(--serif); }
+canvas { flex: none; align-self: center; width: var(--shell-size); height: var(--shell-size); cursor: crosshair; touch-action: none; }
+p { margin: 0; color: var(--muted-foreground); font-size: 0.78rem; }
