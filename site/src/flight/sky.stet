@@ -44,7 +44,8 @@ pub fn Sky.new() -> Sky { Sky {} }
 // Loads a mortar, which fires as soon as there's room in the sky.
 pub fn Sky.fire(edit self, shell: Shell, aim: Vec2) { @waiting.push(Order { shell, aim }) }
 
-pub fn Sky.is_backed_up(self) -> Bool { not @waiting.is_empty() }
+// Whether a shell that was fired now would have to wait.
+pub fn Sky.is_backed_up(self) -> Bool { @load() + @waiting.sum(order => order.shell.load) >= crowd }
 
 pub fn Sky.is_empty(self) -> Bool {
   @waiting.is_empty() and @rockets.is_empty() and @stars.all.is_empty()
@@ -66,7 +67,7 @@ pub fn Sky.step(edit self, breeze: F32, edit news: News) {
 fn Sky.load(self) -> Int { @stars.all.size + @rockets.sum(rocket => rocket.lit.load()) }
 
 fn Sky.launch_waiting(edit self, edit news: News) {
-  while @is_backed_up() and @load() < crowd {
+  while not @waiting.is_empty() and @load() < crowd {
     order = @waiting.remove(0)
     body = motion.lift(order.aim)
     @rockets.push(Rocket { body, lit: Lit(order.shell, @now + motion.rise_ticks), power: 1 })

@@ -84,3 +84,9 @@ test "when the sky is crowded, shells wait their turn and none is lost" {
   expect news.launches.size == 21 and sky.is_backed_up()
   expect play_out(edit sky).bursts.size == 24
 }
+
+test "a shell that has only just been loaded doesn't hold up the next" {
+  var sky = Sky()
+  sky.fire(Shell(), aim)
+  expect not sky.is_backed_up()
+}
