@@ -102,13 +102,15 @@ pub fn Shell.divide(edit self, divider: Divider) {
 
 // Takes out everything that comes within `reach` of a spot.
 pub fn Shell.scoop(edit self, at: Spot, reach: Int) {
-  var rest = Shell()
-  for piece in @pieces {
-    if piece.is_clear_of(at, reach) { rest.pack(piece) }
+  @dividers.retain(divider => not divider.is_within(reach, at))
+  while @pieces.find_where(piece => not piece.is_clear_of(at, reach)) is some(index) {
+    @take_out(index)
   }
+}
 
-  rest.dividers = @dividers.filter(divider => not divider.is_within(reach, at))
-  self = rest
+fn Shell.take_out(edit self, index: Size) {
+  @load -= @pieces[index].load()
+  _ = @pieces.remove(index)
 }
 
 // How many dividers the flame has to burn through to reach a spot.

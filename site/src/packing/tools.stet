@@ -1,0 +1,91 @@
+// What each of the bench's tools does to a shell.
+import math { tau }
+import shading { Vec2, direction, vec2 }
+import ../rules/recipe { Recipe }
+import ../rules/shell { Filling, Fuse, Piece, Refusal, Shell }
+import ../rules/spot { Divider, casing_radius }
+import ./outline { Outline, piece_at, to_spot }
+
+pub type Tool = pellet | ring | heart | star | flower | divider | shell | scoop
+
+// Whether the tool works all along a drag. The others wait until it's let go.
+pub fn Tool.is_brush(self) -> Bool { self is :pellet | :scoop }
+
+pub type Symmetry = single | mirror | sixfold
+
+fn Symmetry.copies(self, point: Vec2) -> List<Vec2> {
+  match self {
+    :single => [point]
+    :mirror => [point, point * vec2(-1, 1)]
+    :sixfold => List.filled_by(6, k => point.rotate(direction(F32(k) * tau / 6)))
+  }
+}
+
+pub const scoop_reach = 90
+
+// All that's chosen on the bench. `nested` and `fuse` are for the tool that packs a smaller shell.
+pub data Kit { tool: Tool, symmetry: Symmetry, recipe: Recipe, nested: Shell, fuse: Fuse }
+
+pub data Stroke { from: Vec2, to: Vec2 }
+
+// Points that are close together, so that a quick drag leaves no gaps.
+fn Stroke.points(self) -> List<Vec2> {
+  steps = ((@to - @from).length() / 12).to_int_clamped(0, 400) + 1
+  List.filled_by(steps + 1, k => @from.mix(@to, F32(k) / F32(steps)))
+}
+
+// Packs whatever fits. If some piece doesn't, this returns why.
+pub fn Kit.apply(self, edit packing: Shell, stroke: Stroke) -> ignorable Refusal? {
+  match @tool {
+    :pellet => pack_all(edit packing, @copies(stroke.points(), :pellet(@recipe)))
+    :shell => pack_all(edit packing, @copies([stroke.to], :shell(@nested, @fuse)))
+    :ring => pack_all(edit packing, @stamp(:ring, stroke.to))
+    :heart => pack_all(edit packing, @stamp(:heart, stroke.to))
+    :star => pack_all(edit packing, @stamp(:star, stroke.to))
+    :flower => pack_all(edit packing, @stamp(:flower, stroke.to))
+    :divider => {
+      @divide(edit packing, stroke)
+      none
+    }
+    :scoop => {
+      @scoop(edit packing, stroke)
+      none
+    }
+  }
+}
+
+fn pack_all(edit packing: Shell, pieces: [Piece]) -> Refusal? {
+  var refusal: Refusal? = none
+  for piece in pieces {
+    if packing.refusal(piece) is some(reason) { refusal = reason } else { packing.pack(piece) }
+  }
+
+  refusal
+}
+
+fn Kit.copies(self, points: [Vec2], filling: Filling) -> List<Piece> {
+  points.flat_map(point => @symmetry.copies(point)).map(point => piece_at(point, filling))
+}
+
+// An outline is centered on the charge, and grows as the pointer moves away from there.
+fn Kit.stamp(self, shape: Outline, pointer: Vec2) -> List<Piece> {
+  shape.pellets(pulled_inside(pointer, @recipe.weight.radius).length(), @recipe)
+}
+
+fn Kit.divide(self, edit packing: Shell, stroke: Stroke) {
+  ends = @symmetry.copies(pulled_inside(stroke.to, 0))
+  for k, start in @symmetry.copies(pulled_inside(stroke.from, 0)) {
+    packing.divide(Divider { from: to_spot(start), to: to_spot(ends[k]) })
+  }
+}
+
+fn Kit.scoop(self, edit packing: Shell, stroke: Stroke) {
+  for point in stroke.points().flat_map(point => @symmetry.copies(point)) {
+    if point.length() <= F32(casing_radius) { packing.scoop(to_spot(point), scoop_reach) }
+  }
+}
+
+// The nearest point that's `margin` inside the casing, with a unit to spare for rounding.
+fn pulled_inside(point: Vec2, margin: Int) -> Vec2 {
+  point.normalize_or_zero() * min(point.length(), F32(casing_radius - margin - 1))
+}

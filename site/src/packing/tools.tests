@@ -1,0 +1,51 @@
+import ../rules/spot { Spot }
+import ./designs
+
+fn kit(tool: Tool, symmetry: Symmetry = :single) -> Kit {
+  Kit { tool, symmetry, recipe: Recipe(:red, :gold, :blue), nested: designs.smile(), fuse: :long }
+}
+
+fn stroke(from: Spot, to: Spot) -> Stroke {
+  Stroke { from: outline.to_point(from), to: outline.to_point(to) }
+}
+
+fn drawn(with_kit: Kit, from: Spot, to: Spot) -> Shell {
+  var packing = Shell()
+  with_kit.apply(edit packing, stroke(from, to))
+  packing
+}
+
+test "a drag lays a row of pellets with no gaps" {
+  row = drawn(kit(:pellet), Spot(-400, 100), Spot(400, 100)).pieces
+  expect row.size == 9 and row[0].at == Spot(-400, 100)
+  expect row.all(piece => piece.at.y == 100)
+}
+
+test "symmetry repeats a piece" {
+  at = Spot(500, -200)
+  expect drawn(kit(:pellet, :mirror), at, at).pieces.map(piece => piece.at)
+    == [at, Spot(-500, -200)]
+
+  six = drawn(kit(:shell, :sixfold), at, at).pieces
+  expect six.size == 6
+  expect six[3] == Piece { at: Spot(-500, 200), filling: :shell(designs.smile(), :long) }
+}
+
+test "an outline or a divider that's dragged past the casing stops at its wall" {
+  expect drawn(kit(:ring), Spot(0, 0), Spot(1000, 1000)).pieces.size == 56
+  expect drawn(kit(:divider), Spot(0, 300), Spot(1000, 1000)).dividers
+    == [Divider { from: Spot(0, 300), to: Spot(706, 706) }]
+}
+
+test "a scoop takes back what the same stroke laid" (symmetry: Symmetry, from: Spot, to: Spot) {
+  var packing = drawn(kit(:pellet, symmetry), from, to)
+  kit(:scoop, symmetry).apply(edit packing, stroke(from, to))
+  expect packing == Shell()
+}
+
+test "a tool says why a piece was left out" {
+  var packing = Shell()
+  tap = stroke(Spot(0, 0), Spot(0, 0))
+  expect kit(:shell).apply(edit packing, tap) is none
+  expect kit(:shell).apply(edit packing, tap) == :no_room
+}
