@@ -2,14 +2,16 @@
 import browser
 import gpu
 import shading { vec2 }
+import widgets/toasts
+import widgets/tooltips
 import ./draw/cutaway
 import ./draw/lens { Lens }
 import ./draw/scene { Scene }
 import ./flight/stage
 import ./page/bench { Bench }
+import ./page/hand
 import ./page/night
 import ./page/rack { Rack }
-import ./page/studio
 
 // A hidden tab gets no frames, so there's a limit to how much one frame catches up.
 const most_ticks_in_a_frame = 15.5
@@ -47,7 +49,7 @@ task play {
     picture.take_in(news, night.air)
     picture.draw(canvas, night.air)
     if bench.canvas is some(surface) {
-      cutaway.draw(surface, studio.design.shell, night.air.seconds())
+      cutaway.draw(surface, hand.packing, hand.sketch, night.air.seconds())
     }
   }
 }
@@ -73,5 +75,7 @@ view Page() {
       }
     </div>
     <section class="desk" aria-label="The show"><Rack/></section>
+    <toasts.ToastList/>
+    <tooltips.Tooltips/>
   </main>
 }

@@ -46,6 +46,18 @@ fn on_bench(tab: BrowserTab, x: Int, y: Int) -> (F64, F64) {
   (half * (1.0 + F64(x) / 1120.0), half * (1.0 + F64(y) / 1120.0))
 }
 
+pub fn point_on_bench(tab: BrowserTab, x: Int, y: Int) {
+  (left, top) = on_bench(tab, x, y)
+  tab.point_at(css("#bench"), left, top)
+}
+
+pub fn drag_on_bench(tab: BrowserTab, from: (Int, Int), to: (Int, Int)) {
+  point_on_bench(tab, from.0, from.1)
+  tab.pointer_down()
+  point_on_bench(tab, to.0, to.1)
+  tab.pointer_up()
+}
+
 pub fn bench_color(tab: BrowserTab, x: Int, y: Int) -> TestColor {
   (left, top) = on_bench(tab, x, y)
   tab.color_at(css("#bench"), left, top)
@@ -62,3 +74,7 @@ pub fn brightest(colors: [TestColor]) -> TestColor { colors.max_by(level) else T
 pub fn level(color: TestColor) -> Int { max(color.r, max(color.g, color.b)) }
 
 pub fn is_red(color: TestColor) -> Bool { color.r > 150 and color.r > max(color.g, color.b) + 30 }
+
+pub fn is_green(color: TestColor) -> Bool { is_red(TestColor { ..color, r: color.g, g: color.r }) }
+
+pub fn is_blue(color: TestColor) -> Bool { is_red(TestColor { ..color, r: color.b, b: color.r }) }

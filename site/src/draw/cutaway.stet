@@ -2,8 +2,9 @@
 import browser
 import gpu
 import graphics { Frame, RenderPass }
-import shading { Camera2d, Quad, Rgb, Rgba, Vec2, exp, noise, rgb, sin, smoothstep, srgb, vec2 }
+import shading { Camera2d, Quad, Rgb, Rgba, Vec2, exp, noise, rgb, sin, smoothstep, srgb, vec2, white }
 import ../packing/outline { to_point }
+import ../packing/tools { scoop_reach }
 import ../rules/shell { Piece, Shell }
 import ../rules/spot { Divider, casing_radius }
 import ./ink
@@ -60,7 +61,10 @@ fn card(divider: Divider, center: Vec2, scale: F32) -> Card {
   }
 }
 
-pub fn draw(canvas: HTMLCanvasElement, packing: Shell, seconds: F32) {
+// What the tool in hand is about to do, which is drawn faintly.
+pub data Sketch { pieces: List<Piece> = [], dividers: List<Divider> = [], scoops: List<Vec2> = [] }
+
+pub fn draw(canvas: HTMLCanvasElement, packing: Shell, sketch: Sketch, seconds: F32) {
   graphics.resize_to_display(canvas)
   frame = Frame.new(canvas)
   edge = 2 * reach / F32(frame.width)
@@ -69,7 +73,19 @@ pub fn draw(canvas: HTMLCanvasElement, packing: Shell, seconds: F32) {
     draw_casings(edit pass, [Casing { at: vec2(0, 0), radius: F32(casing_radius) }], 1, edge)
     draw_firelight(edit pass, packing.dividers, seconds)
     parts_of(packing.pieces, packing.dividers).draw(edit pass, 1, edge, seconds)
+    parts_of(sketch.pieces, sketch.dividers).draw(edit pass, 0.4, edge, seconds)
+    draw_scoops(edit pass, sketch.scoops, edge)
   })
+}
+
+fn draw_scoops(edit pass: RenderPass, scoops: [Vec2], edge: F32) {
+  radius = F32(scoop_reach)
+  pass.draw_quads(
+    gpu.Buffer.of(scoops),
+    :alpha,
+    center => Quad.square(center, radius + edge),
+    (pixel, center) => white.with_alpha(cover((pixel.position_2d() - center).length() - radius, edge) * 0.15),
+  )
 }
 
 fn Parts.draw(self, edit pass: RenderPass, opacity: F32, edge: F32, seconds: F32) {

@@ -13,7 +13,7 @@ pub fn Tool.is_brush(self) -> Bool { self is :pellet | :scoop }
 
 pub type Symmetry = single | mirror | sixfold
 
-fn Symmetry.copies(self, point: Vec2) -> List<Vec2> {
+pub fn Symmetry.copies(self, point: Vec2) -> List<Vec2> {
   match self {
     :single => [point]
     :mirror => [point, point * vec2(-1, 1)]

@@ -1,15 +1,67 @@
 // The workbench, where the chosen shell lies open.
 import browser
+import icons { Icon }
+import ../rules/shell { Shell }
+import ./buttons { IconButton }
+import ./hand
+import ./night
 import ./studio
+import ./toolbox { Toolbox }
 
 pub var canvas: HTMLCanvasElement? = none
 
 pub view Bench() {
   <section class="bench" aria-label="Workbench">
-    <h1>"Pack a Sky Flower"</h1>
-    <canvas id="bench" role="img" aria-label="The open shell" on.mount={@canvas = element}></canvas>
-    <p class="contents">
-      "{studio.design.shell.load.with_noun("piece", "pieces")} · mass {studio.design.shell.mass().with_commas()}"
-    </p>
+    <header>
+      <h1>"Pack a Sky Flower"</h1>
+      <IconButton
+        label="Undo"
+        disabled={not studio.history.can_undo()}
+        on.click={studio.step_back()}
+      >
+        <Icon name={icons.undo_2}/>
+      </IconButton>
+      <IconButton
+        label="Redo"
+        disabled={not studio.history.can_redo()}
+        on.click={studio.step_forward()}
+      >
+        <Icon name={icons.redo_2}/>
+      </IconButton>
+    </header>
+    <canvas
+      id="bench"
+      role="img"
+      aria-label="The open shell"
+      on.mount={@canvas = element}
+      on.pointerdown={hand.press(event)}
+      on.pointermove={hand.move(event)}
+      on.pointerup={hand.release(event)}
+      on.pointerleave={hand.leave()}
+      on.pointercancel={hand.leave()}
+    ></canvas>
+    <Label/>
+    <Toolbox/>
+    <footer>
+      <button class="primary" on.click={night.fire_overhead()}>
+        <Icon name={icons.flame}/>"Fire"
+      </button>
+      <button on.click={studio.repack(Shell())}>"Empty"</button>
+    </footer>
   </section>
+}
+
+view Label() {
+  <div class="label">
+    <input
+      aria-label="Name of the shell"
+      maxlength="16"
+      key={studio.slot}
+      value={studio.design.name}
+      on.change={studio.rename(value)}
+    />
+    <p class="contents">
+      "{hand.packing.load.with_noun("piece", "pieces")} · mass {hand.packing.mass().with_commas()}"
+    </p>
+  </div>
 }

@@ -1,5 +1,7 @@
-import test_tabs { css }
-import ../looking { bench_color, is_red, level, look, open_page }
+import test_tabs { css, open_tab, role }
+import ../looking {
+  bench_color, drag_on_bench, is_blue, is_green, is_red, level, look, open_page, point_on_bench,
+}
 
 with test_tabs
 
@@ -22,4 +24,64 @@ test "the bench shows the chosen shell's casing, pellets, dividers and nested sh
   look(tab)
   expect bench_color(tab, -163, -790).r > 120
   expect tab.texts(css(".contents")) == ["249 pieces · mass 24,192"]
+}
+
+test "a pellet is sketched under the pointer, and then packed with its layers in order" {
+  set_time_limit(5m)
+  tab = open_page()
+  for button in ["Your own", "Outer red", "Middle green", "Core blue", "heavy"] {
+    tab.click(button)
+  }
+
+  point_on_bench(tab, 500, -300)
+  look(tab)
+  sketched = level(bench_color(tab, 500, -300))
+  expect sketched > 90
+  expect tab.texts(css(".contents")) == ["0 pieces · mass 0"]
+
+  drag_on_bench(tab, (500, -300), (500, -300))
+  look(tab)
+  (core, middle, outer) =
+    (bench_color(tab, 500, -300), bench_color(tab, 528, -300), bench_color(tab, 546, -300))
+  expect is_blue(core) and is_green(middle) and is_red(outer)
+  expect level(core) > sketched + 30
+  expect is_blue(bench_color(tab, -500, -300))
+  expect tab.texts(css(".contents")) == ["2 pieces · mass 480"]
+}
+
+test "a whole drag is undone and redone at once" {
+  tab = open_tab("/")
+  tab.click("Empty")
+  tab.click("single")
+  drag_on_bench(tab, (-400, 100), (400, 100))
+  expect tab.texts(css(".contents")) == ["9 pieces · mass 1,296"]
+  tab.click("Undo")
+  expect tab.texts(css(".contents")) == ["0 pieces · mass 0"]
+  tab.click("Redo")
+  expect tab.texts(css(".contents")) == ["9 pieces · mass 1,296"]
+}
+
+test "a smaller shell is packed where there's room, and can be scooped out" {
+  tab = open_tab("/")
+  for button in ["Your own", "Smaller shell", "single", "Shell to pack inside"] {
+    tab.click(button)
+  }
+
+  tab.click(role(:option, "Bouquet"))
+  drag_on_bench(tab, (0, 950), (0, 950))
+  expect tab.is_visible("There's no room there.")
+
+  drag_on_bench(tab, (0, 950), (0, 500))
+  expect tab.texts(css(".contents")) == ["250 pieces · mass 24,192"]
+
+  tab.click("Scoop out")
+  drag_on_bench(tab, (0, 0), (0, 400))
+  expect tab.texts(css(".contents")) == ["0 pieces · mass 0"]
+}
+
+test "a shell can be renamed" {
+  tab = open_tab("/")
+  tab.type("Name of the shell", "For Mina")
+  tab.press("enter")
+  expect tab.texts(css(".rack button"))[..2] == ["For Mina", "Peony"]
 }

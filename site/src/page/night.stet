@@ -1,5 +1,5 @@
 // The state of the sky.
-import shading { Vec2 }
+import shading { Vec2, vec2 }
 import ../flight/sky { News, Sky }
 import ./studio
 
@@ -9,6 +9,8 @@ pub var air = Sky()
 pub fn fire(aim: Vec2) {
   if not @air.is_backed_up() { @air.fire(studio.design.shell, aim) }
 }
+
+pub fn fire_overhead() { fire(vec2(80, 32)) }
 
 pub fn advance(ticks: Int) -> News {
   var news = News {}

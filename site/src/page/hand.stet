@@ -1,0 +1,63 @@
+// What the pointer is doing in the open shell. A whole drag is one change to the show.
+import shading { Vec2, vec2 }
+import widgets/toasts
+import ../draw/cutaway { Sketch }
+import ../packing/tools { Stroke }
+import ../rules/shell { Refusal, Shell }
+import ./studio
+import ./toolbox
+
+// `draft` is the shell with what the drag has done so far, and `from` is where the rest of it began.
+data Drag { from: Vec2, draft: Shell }
+
+var pointer: Vec2? = none
+var drag: Drag? = none
+
+pub live packing = @drag?.draft else studio.design.shell
+pub live sketch = if @pointer is some(at) { sketch_at(at) } else { Sketch {} }
+
+// What would be added if the tool were let go here.
+fn sketch_at(at: Vec2) -> Sketch {
+  if toolbox.kit.tool == :scoop { return Sketch { scoops: toolbox.kit.symmetry.copies(at) } }
+
+  var after = copy @packing
+  toolbox.kit.apply(edit after, Stroke { from: @drag?.from else at, to: at })
+  Sketch { pieces: after.pieces[@packing.pieces.size..], dividers: after.dividers[@packing.dividers.size..] }
+}
+
+fn place_of(event: PointerEvent) -> Vec2 {
+  (vec2(F32(event.x), F32(event.y)) * 2 / F32(max(event.width, 1.0)) - 1) * cutaway.reach
+}
+
+pub fn press(event: PointerEvent) {
+  if event.button != 0 { return }
+  @pointer = place_of(event)
+  @drag = Drag { from: place_of(event), draft: studio.design.shell }
+  move(event)
+}
+
+pub fn move(event: PointerEvent) {
+  (kit, at) = (toolbox.kit, place_of(event))
+  @pointer = at
+  if kit.tool.is_brush() and edit @drag is some(drag) {
+    kit.apply(edit drag.draft, Stroke { from: drag.from, to: at })
+    drag.from = at
+  }
+}
+
+pub fn release(event: PointerEvent) {
+  var ended = @drag.take() else return
+  refusal = toolbox.kit.apply(edit ended.draft, Stroke { from: ended.from, to: place_of(event) })
+  if ended.draft == studio.design.shell and refusal is some(reason) { toasts.show(explain(reason)) }
+  studio.repack(ended.draft)
+}
+
+pub fn leave() { (@pointer, @drag) = (none, none) }
+
+fn explain(reason: Refusal) -> Text {
+  match reason {
+    :no_room => "There's no room there."
+    :too_full => "A shell holds at most {shell.max_load.with_commas()} pieces."
+    :too_deep => "Shells only nest {shell.max_depth} deep."
+  }
+}

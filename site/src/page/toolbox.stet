@@ -1,0 +1,118 @@
+// The bench's controls: which tool is in hand, and what it packs.
+import icons { Icon }
+import widgets/menus
+import ../draw/ink
+import ../packing/tools { Kit, Symmetry, Tool }
+import ../rules/recipe { Pigment, Recipe, Tail, Weight }
+import ../rules/shell { Fuse }
+import ../rules/show { Slot }
+import ./studio
+import ./thumbnail { Thumbnail }
+
+var tool = Tool.pellet
+var symmetry = Symmetry.mirror
+var mix = Recipe(:aqua, :violet, :gold)
+var nested: Slot = 3
+var fuse = Fuse.medium
+
+pub live kit = Kit {
+  tool: @tool,
+  symmetry: @symmetry,
+  recipe: @mix,
+  nested: studio.work.rack[@nested].shell,
+  fuse: @fuse,
+}
+
+table title(of: Tool) -> Str {
+  :pellet => "Lay pellets"
+  :ring => "Ring of pellets"
+  :heart => "Heart of pellets"
+  :star => "Star of pellets"
+  :flower => "Flower of pellets"
+  :divider => "Divider"
+  :shell => "Smaller shell"
+  :scoop => "Scoop out"
+}
+
+table hint(of: Tool) -> Str {
+  :pellet => "Draw in the shell. What you draw is what bursts."
+  :ring or :heart or :star or :flower => "Press in the shell, drag to size it, and let go."
+  :divider => "Drag out a card. Whatever it shades lights late."
+  :shell => "Tap to pack a shell that opens after this one."
+  :scoop => "Drag over things to take them out."
+}
+
+pub view Toolbox() {
+  <div class="segmented tools" role="group" aria-label="Tool">
+    for choice in Tool.all {
+      <button aria-label={title(choice)} data-tip={title(choice)} aria-pressed={choice == @tool} on.click={@tool = choice}>
+        <ToolIcon of={choice}/>
+      </button>
+    }
+  </div>
+  <p class="hint">{hint(@tool)}</p>
+  <div class="settings">
+    if @tool == :shell {
+      <NestedPicker/>
+      <Choice label="Fuse" among={Fuse.all} name={it => it.name} chosen={edit @fuse}/>
+    } else if @tool is not :divider | :scoop {
+      <Swatches label="Outer" chosen={edit @mix.outer}/>
+      <Swatches label="Middle" chosen={edit @mix.middle}/>
+      <Swatches label="Core" chosen={edit @mix.core}/>
+      <Choice label="Weight" among={Weight.all} name={it => it.name} chosen={edit @mix.weight}/>
+      <Choice label="Sparks" among={Tail.all} name={it => it.name} chosen={edit @mix.tail}/>
+    }
+    if @tool is not :ring | :heart | :star | :flower {
+      <Choice label="Repeat" among={Symmetry.all} name={it => it.name} chosen={edit @symmetry}/>
+    }
+  </div>
+}
+
+view ToolIcon(of: Tool) {
+  <Icon name={match of {
+    :pellet => icons.pencil
+    :ring => icons.circle
+    :heart => icons.heart
+    :star => icons.star
+    :flower => icons.flower
+    :divider => icons.slash
+    :shell => icons.bomb
+    :scoop => icons.eraser
+  }}/>
+}
+
+view Swatches(label: Str, edit chosen: Pigment) {
+  <span>{label}</span>
+  <div class="swatches" role="group" aria-label="{label} layer">
+    for pigment in Pigment.all {
+      <button
+        class="plain"
+        aria-label="{label} {pigment.name}"
+        aria-pressed={pigment == @chosen}
+        style.color={ink.swatch(pigment)}
+        on.click={@chosen = pigment}
+      ></button>
+    }
+  </div>
+}
+
+view Choice<T: Equal + Owned + Copy>(label: Str, among: [T], name: fn(T) -> Text, edit chosen: T) {
+  <span>{label}</span>
+  <div class="segmented" role="group" aria-label={label}>
+    for k, choice in among key k {
+      <button class="small" aria-pressed={choice == @chosen} on.click={@chosen = choice}>{name(choice)}</button>
+    }
+  </div>
+}
+
+view NestedPicker() {
+  <span>"Shell"</span>
+  <menus.Select aria-label="Shell to pack inside">
+    view label() { {studio.work.rack[@nested].name} }
+    for slot, design in studio.work.rack key slot {
+      <menus.Option selected={slot == @nested} on.click={@nested = slot}>
+        <span class="option"><Thumbnail packing={design.shell}/>{design.name}</span>
+      </menus.Option>
+    }
+  </menus.Select>
+}
