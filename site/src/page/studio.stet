@@ -1,13 +1,27 @@
-// The show that's being made, and which of its shells is on the bench.
+// The show that's being made, which the browser keeps, and which of its shells is on the bench.
+import json
+import storage
 import extra/undo { History }
 import ../packing/opening_night
 import ../rules/shell { Shell }
 import ../rules/show { Show, Slot }
 
-pub var work = opening_night.new_show()
+// Undo mustn't erase what another tab has done.
+live saved = storage.slot(
+  "show",
+  opening_night.new_show(),
+  to_text: to_json,
+  on.outside_change: @history.clear(),
+)
+
+pub live work = @saved.value
 pub var history = History<Show>.new(max_steps: 100)
 pub var slot: Slot = 0
 pub live design = @work.rack[@slot]
+
+fn to_json(made: Show) -> Text {
+  json.encode_deep(made) catch _ { panic("shells only nest a few deep") }
+}
 
 pub fn pick(chosen: Slot) { @slot = chosen }
 
@@ -17,7 +31,7 @@ pub fn change(make: fn(edit Show)) {
   make(edit changed)
   if changed == @work { return }
   @history.record(@work)
-  @work = changed
+  @saved.set(changed)
 }
 
 pub fn repack(packing: Shell) { change(it => it.rack[@slot].shell = packing) }
@@ -26,6 +40,12 @@ pub fn rename(name: Str) {
   if not name.is_blank() { change(it => it.rack[@slot].name = name.trim()) }
 }
 
-pub fn step_back() { @history.undo(edit @work) }
+pub fn step_back() {
+  var earlier = copy @work
+  if @history.undo(edit earlier) { @saved.set(earlier) }
+}
 
-pub fn step_forward() { @history.redo(edit @work) }
+pub fn step_forward() {
+  var later = copy @work
+  if @history.redo(edit later) { @saved.set(later) }
+}

@@ -1,4 +1,5 @@
 // A shell's packing: pellets, smaller shells and dividers in a round casing.
+import json { Json }
 import ./recipe { Recipe }
 import ./spot { Divider, Spot }
 
@@ -50,6 +51,9 @@ pub type Shell {
     every earlier in 0..later { are_apart(@pieces[earlier], @pieces[later]) }
   }
   claim @load == @pieces.sum(piece => piece.load()) and @load <= max_load
+
+// A saved shell that breaks those rules is refused when it's read.
+pub Shell is Json
 
 pub fn Shell.new() -> Shell { Shell { pieces: [], dividers: [], load: 0 } }
 
