@@ -1,5 +1,5 @@
 // How things fly: the lift from a mortar, the push of a burst, gravity and the wind.
-import shading { Vec2, sin, vec2 }
+import shading { Vec2, saturate, sin, vec2 }
 import ../rules/spot { Spot, casing_radius }
 import ./stage { tick_seconds }
 
@@ -21,6 +21,9 @@ pub fn lift(aim: Vec2) -> Body {
   pace = (aim - mortar) / seconds
   Body { at: mortar, velocity: vec2(pace.x, pace.y * 2), drag: 0, gravity: pace.y * -2 / seconds }
 }
+
+// As with real fireworks, a shell that's sent low has a smaller charge.
+pub fn power_at(aim: Vec2) -> F32 { saturate((stage.shore - aim.y) / 52).pow(0.8) }
 
 // The push on a piece points away from the charge, and grows with its distance from there, so the
 // packing keeps its shape. A heavier piece starts slower and coasts for longer. It doesn't get as

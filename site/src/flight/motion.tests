@@ -28,6 +28,11 @@ test "a heavy pellet falls short of a light one, and droops more" {
   expect heavy.y > light.y + 0.5 and light.y > still.at.y + 1
 }
 
+test "a low shell has a smaller charge" {
+  expect power_at(vec2(80, 30)) == 1 and power_at(vec2(80, 16)) == 1
+  expect 0.3 < power_at(vec2(80, 66)) < 0.5
+}
+
 test "the wind carries a pellet its way" {
   pellet = still.throw(Spot(0, 0), 144, 1)
   expect after(120, pellet, wind: 4).at.x > 85

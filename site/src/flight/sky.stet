@@ -19,7 +19,7 @@ const rising_comet = Recipe(:gold, :gold, :orange, weight: :light, tail: :glitte
 const nested_mass = 110
 const nested_power = 0.42
 
-// A shell in flight. Its `power` is 1 if it came from a mortar.
+// A shell in flight. The largest bursts have a `power` of 1.
 pub data Rocket { body: Body, lit: Lit, power: F32 }
 
 pub data Burst { at: Vec2, power: F32, born: Int }
@@ -70,7 +70,8 @@ fn Sky.launch_waiting(edit self, edit news: News) {
   while not @waiting.is_empty() and @load() < crowd {
     order = @waiting.remove(0)
     body = motion.lift(order.aim)
-    @rockets.push(Rocket { body, lit: Lit(order.shell, @now + motion.rise_ticks), power: 1 })
+    lit = Lit(order.shell, @now + motion.rise_ticks)
+    @rockets.push(Rocket { body, lit, power: motion.power_at(order.aim) })
     @stars.add(Star { body, pellet: Pellet(rising_comet), catches_at: @now })
     news.launches.push(body.at)
   }
