@@ -20,11 +20,6 @@ main {
   background: var(--panel);
 }
 
-.sky { grid-area: sky; position: relative; overflow: hidden; }
-.sky > canvas { position: absolute; width: 100%; height: 100%; cursor: crosshair; }
-.sky > .alert { position: absolute; inset: 40% 10% auto; }
-.desk { grid-area: desk; display: flex; flex-direction: column; gap: 6px; padding: 6px 12px 10px; border-top: 1px solid var(--seam); }
-
 .thumbnail {
   display: block;
   width: var(--thumbnail-size);

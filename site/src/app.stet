@@ -1,23 +1,21 @@
 // The page. It moves the night on 60 times a second, and draws it on each frame.
 import browser
 import gpu
-import shading { vec2 }
 import widgets/toasts
 import widgets/tooltips
 import ./draw/cutaway
-import ./draw/lens { Lens }
 import ./draw/scene { Scene }
 import ./flight/stage
 import ./page/bench { Bench }
+import ./page/desk { Desk }
 import ./page/hand
 import ./page/night
-import ./page/rack { Rack }
+import ./page/outlook { Outlook }
 
 // A hidden tab gets no frames, so there's a limit to how much one frame catches up.
 const most_ticks_in_a_frame = 15.5
 
 var has_gpu: Bool? = none
-var sky_canvas: HTMLCanvasElement? = none
 
 // A browser may take its GPU away, as after a long sleep, and then have none for a while.
 task find_gpu {
@@ -33,7 +31,7 @@ task find_gpu {
 }
 
 task play {
-  run while @has_gpu == true and @sky_canvas is some(canvas)
+  run while @has_gpu == true and outlook.canvas is some(canvas)
 
   var picture = Scene()
   var last_frame = await Window.next_frame(), ticks_owed = 0.25
@@ -54,27 +52,11 @@ task play {
   }
 }
 
-fn fire_at(event: PointerEvent) {
-  view = Lens(event.width.to_int_clamped(1, 16384), event.height.to_int_clamped(1, 16384))
-  night.fire(view.camera.top_left + vec2(F32(event.x), F32(event.y)) * view.pixel)
-}
-
 view Page() {
   <main class="dark">
     <Bench/>
-    <div class="sky">
-      <canvas
-        id="sky"
-        role="img"
-        aria-label="Fireworks over a lake. Tap the sky to fire a shell there."
-        on.mount={@sky_canvas = element}
-        on.pointerdown={fire_at(event)}
-      ></canvas>
-      if @has_gpu == false {
-        <p class="alert">"This page needs a browser that has WebGPU."</p>
-      }
-    </div>
-    <section class="desk" aria-label="The show"><Rack/></section>
+    <Outlook lacks_gpu={@has_gpu == false}/>
+    <Desk/>
     <toasts.ToastList/>
     <tooltips.Tooltips/>
   </main>

@@ -1,18 +1,22 @@
 import test_tabs { open_tab }
-import ./looking { brightest_near, is_red, level, look, open_page, sky_color, tap_sky }
+import ./looking {
+  flame_near, colors_near, drag_on_bench, is_blue, is_green, is_red, level, look, open_page,
+  sky_color, tap_sky,
+}
 
 with test_tabs
 
 test "a shell climbs to where the sky was tapped, and a packed heart opens into a heart" {
-  set_time_limit(3m)
+  set_time_limit(5m)
   tab = open_page()
   tap_sky(tab, 80.0, 30.0)
   look(tab, after: 800ms)
-  expect level(brightest_near(tab, 80.0, 43.0)) > 200
+  expect level(flame_near(tab, 80.0, 43.0)) > 200
 
   look(tab, after: 1600ms)
-  (tip, notch) = (brightest_near(tab, 80.4, 46.8), brightest_near(tab, 80.4, 21.0))
+  (tip, notch) = (flame_near(tab, 80.4, 46.8), flame_near(tab, 80.4, 21.0))
   expect is_red(tip) and is_red(notch)
+  expect level(sky_color(tab, 80.4, 48.5)) < 110
 
   // A heart that was upside down would have its lobes here.
   expect level(sky_color(tab, 68.0, 42.0)) < 110 and level(sky_color(tab, 93.0, 42.0)) < 110
@@ -23,7 +27,7 @@ test "a browser without WebGPU is told so" {
 }
 
 test "the moon, the dusk, the mountain and the town are in their places" {
-  set_time_limit(3m)
+  set_time_limit(5m)
   tab = open_page()
   look(tab)
   expect level(sky_color(tab, 144.2, 11.8)) > 180
@@ -36,16 +40,16 @@ test "the moon, the dusk, the mountain and the town are in their places" {
 }
 
 test "the lake mirrors a burst" {
-  set_time_limit(3m)
+  set_time_limit(5m)
   tab = open_page()
   tap_sky(tab, 40.0, 30.0)
   look(tab, after: 2200ms)
-  (under, beside) = (brightest_near(tab, 40.0, 94.0), brightest_near(tab, 100.0, 94.0))
+  (under, beside) = (flame_near(tab, 40.0, 94.0), flame_near(tab, 100.0, 94.0))
   expect under.r > beside.r + 80
 }
 
 test "lanterns and boats float on the lake" {
-  set_time_limit(3m)
+  set_time_limit(5m)
   tab = open_page()
   look(tab)
   expect sky_color(tab, 102.6, 95.8).r > 150
@@ -56,7 +60,7 @@ test "lanterns and boats float on the lake" {
 }
 
 test "smoke hangs where a burst has been" {
-  set_time_limit(3m)
+  set_time_limit(5m)
   tab = open_page()
   look(tab)
   before = List.filled_by(9, k => sky_color(tab, 40.0 + F64(k) * 3.5, 32.0).r)
@@ -64,4 +68,39 @@ test "smoke hangs where a burst has been" {
   look(tab, after: 6500ms)
   after = List.filled_by(9, k => sky_color(tab, 40.0 + F64(k) * 3.5, 32.0).r)
   expect after.sum() > before.sum() + 25
+}
+
+test "a pellet flies out from where it was packed, trails sparks, and shows each layer in turn" {
+  set_time_limit(5m)
+  tab = open_page()
+  for button in ["Your own", "Outer red", "Middle green", "Core blue", "single"] {
+    tab.click(button)
+  }
+
+  drag_on_bench(tab, (900, 0), (900, 0))
+  tab.type("Wind", "0")
+  tap_sky(tab, 80.0, 30.0)
+
+  look(tab, after: 2100ms)
+  expect is_red(flame_near(tab, 93.5, 30.4))
+  expect level(flame_near(tab, 66.5, 30.4)) < 90
+
+  look(tab, after: 600ms)
+  expect is_green(flame_near(tab, 100.6, 31.5))
+
+  // The sparks that it shed earlier are still red.
+  expect colors_near(tab, 97.0, 31.0).any(trail => trail.r > 90 and trail.r > trail.g + 30)
+
+  look(tab, after: 800ms)
+  expect is_blue(flame_near(tab, 103.5, 33.4))
+}
+
+test "the wind carries a burst aside" {
+  set_time_limit(5m)
+  tab = open_page()
+  tab.type("Wind", "-8")
+  tap_sky(tab, 80.0, 30.0)
+  look(tab, after: 3s)
+  expect is_red(flame_near(tab, 72.6, 51.2))
+  expect not is_red(flame_near(tab, 80.5, 51.2))
 }

@@ -1,9 +1,13 @@
 // Helpers for the tests that open the page and look at its pictures.
+import json
 import test_tabs { BrowserTab, TestColor, css, open_blank_tab, wait }
+import ./packing/opening_night
+import ./rules/show { Cue, Show }
 
 // Drawing is slow without a real GPU, so it's off until `look`, and there are ten frames a second.
-pub fn open_page() -> BrowserTab {
+pub fn open_page(cues: [Cue] = []) -> BrowserTab {
   tab = open_blank_tab()
+  tab.store(:local, "show", json.encode_deep(Show { ..opening_night.new_show(), cues }))
   tab.add_gpu()
   tab.resize(1100, 720)
   tab.set_frame_rate(10)
@@ -63,13 +67,23 @@ pub fn bench_color(tab: BrowserTab, x: Int, y: Int) -> TestColor {
   tab.color_at(css("#bench"), left, top)
 }
 
-// The brightest color on a short upright line through a place on the stage.
-pub fn brightest_near(tab: BrowserTab, x: F64, y: F64) -> TestColor {
+// The pixels on a short upright line through a place on the stage.
+pub fn colors_near(tab: BrowserTab, x: F64, y: F64) -> List<TestColor> {
   (left, top) = in_sky(tab, x, y)
-  brightest(List.filled_by(7, k => tab.color_at(css("#sky"), left, top + F64(k * 2 - 6))))
+  List.filled_by(7, k => tab.color_at(css("#sky"), left, top + F64(k - 3)))
 }
 
-pub fn brightest(colors: [TestColor]) -> TestColor { colors.max_by(level) else TestColor {} }
+// The middle of a flame is nearly white, so this averages all of its bright pixels. It's black if
+// there's no flame.
+pub fn flame_near(tab: BrowserTab, x: F64, y: F64) -> TestColor {
+  bright = colors_near(tab, x, y).filter(color => level(color) > 150)
+  count = max(bright.size, 1)
+  TestColor {
+    r: bright.sum(color => color.r) / count,
+    g: bright.sum(color => color.g) / count,
+    b: bright.sum(color => color.b) / count,
+  }
+}
 
 pub fn level(color: TestColor) -> Int { max(color.r, max(color.g, color.b)) }
 

@@ -19,7 +19,7 @@ pub fn packed(groups: [List<Piece>]) -> Shell {
 pub fn heart() -> Shell {
   packed([
     Outline.heart.pellets(940, Recipe(:red, :red, :pink)),
-    Outline.heart.pellets(690, Recipe(:pink, :violet, :silver)),
+    Outline.heart.pellets(650, Recipe(:pink, :violet, :silver)),
     Outline.heart.pellets(330, Recipe(:gold, :gold, :red, tail: :glitter)),
   ])
 }

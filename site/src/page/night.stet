@@ -1,19 +1,44 @@
-// The state of the sky.
-import shading { Vec2, vec2 }
+// The state of the sky, and how far the show has got.
+import ../flight/conductor { Conductor }
 import ../flight/sky { News, Sky }
+import ../flight/stage
+import ../rules/show { Aim, Tick }
 import ./studio
 
-pub var air = Sky()
+// A visit begins this far in, so that its first picture has a burst.
+const head_start_ticks = 135
 
-// A tap is ignored while the sky is too full, or shells would go on rising long after the last one.
-pub fn fire(aim: Vec2) {
-  if not @air.is_backed_up() { @air.fire(studio.design.shell, aim) }
+pub var air = Sky()
+pub var leader = Conductor {}
+pub var is_playing = true
+pub var breeze = 1
+
+pub fn toggle_playing() { @is_playing = not @is_playing }
+
+pub fn set_breeze(speed: Int) { @breeze = speed }
+
+pub fn seek(tick: Int) { @leader.tick = tick }
+
+pub fn start_over() {
+  seek(0)
+  @is_playing = true
 }
 
-pub fn fire_overhead() { fire(vec2(80, 32)) }
+// A tap is ignored while the sky is too full, or shells would go on rising long after the last one.
+pub fn fire(aim: Aim) {
+  if not @air.is_backed_up() { @air.fire(studio.design.shell, stage.place_of(aim)) }
+}
+
+pub fn fire_overhead() { fire(Aim { x: 80, y: 30 }) }
 
 pub fn advance(ticks: Int) -> News {
+  needs_head_start = @air.now == 0 and studio.work.cues.any(cue => cue.tick == 0)
   var news = News {}
-  for _ in 0..ticks { @air.step(1, edit news) }
+  for _ in 0..(if needs_head_start { head_start_ticks } else { ticks }) {
+    if @is_playing { @leader.step(studio.work, edit @air) }
+    @air.step(F32(@breeze), edit news)
+  }
+
+  if @is_playing and @leader.is_over(@air) { start_over() }
   news
 }

@@ -47,6 +47,7 @@ pub type Shell {
 }
   // Every piece is inside the casing, and no two overlap.
   claim every piece in @pieces { piece.at.is_inside(piece.radius()) }
+  // allow(slow-guard): Only some hundreds of pieces can fit, and the test stops at an overlap.
   claim every later in 0..@pieces.size {
     every earlier in 0..later { are_apart(@pieces[earlier], @pieces[later]) }
   }

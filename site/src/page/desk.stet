@@ -1,0 +1,35 @@
+// The firing desk, under the sky: the rack, the show's controls and the timeline.
+import icons { Icon }
+import ./buttons { IconButton }
+import ./night
+import ./rack { Rack }
+import ./timeline { Timeline }
+
+pub view Desk() {
+  <section class="desk" aria-label="The show">
+    <Rack/>
+    <div class="controls">
+      <IconButton
+        label={if night.is_playing { "Pause the show" } else { "Play the show" }}
+        on.click={night.toggle_playing()}
+      >
+        <Icon name={if night.is_playing { icons.pause } else { icons.play }}/>
+      </IconButton>
+      <IconButton label="Start over" on.click={night.start_over()}>
+        <Icon name={icons.skip_back}/>
+      </IconButton>
+      <label data-tip="Wind">
+        <Icon name={icons.wind}/>
+        <input
+          type="range"
+          aria-label="Wind"
+          min="-8"
+          max="8"
+          value={night.breeze}
+          on.input={night.set_breeze(value)}
+        />
+      </label>
+    </div>
+    <Timeline/>
+  </section>
+}

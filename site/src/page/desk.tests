@@ -1,0 +1,46 @@
+import test_tabs { css, wait }
+import ../looking { flame_near, is_red, look, open_page }
+import ../packing/opening_night
+import ../rules/show { Aim, Cue }
+
+with test_tabs
+
+// With its rising comet, a bouquet has a mass of 24,288.
+const bouquet = Cue { tick: 120, slot: 10, aim: Aim { x: 80, y: 30 } }
+
+test "the first picture of a first visit has a heart opening" {
+  set_time_limit(5m)
+  tab = open_page(cues: opening_night.new_show().cues)
+  look(tab)
+  expect is_red(flame_near(tab, 80.4, 46.0))
+}
+
+test "a cue fires on time, its mass is counted as it burns, and the show repeats" {
+  set_time_limit(5m)
+  tab = open_page(cues: [bouquet])
+  wait(1400ms)
+  expect tab.texts(css(".ledger")) == ["Mass 0 = 0 sparks + 0 left"]
+  wait(1s)
+  expect tab.texts(css(".ledger")) == ["Mass 96 = 30 sparks + 66 left"]
+  wait(10s)
+  expect tab.texts(css(".ledger")) == ["Mass 24,288 = 24,288 sparks + 0 left"]
+
+  tab.type("Time in the show", "35")
+  wait(12s)
+  expect tab.texts(css(".ledger")) == ["Mass 48,576 = 48,576 sparks + 0 left"]
+}
+
+test "a paused show fires nothing, but a shell can still be fired by hand" {
+  set_time_limit(5m)
+  tab = open_page(cues: [bouquet])
+  for button in ["Pause the show", "Your own", "Fire"] { tab.click(button) }
+  wait(5s)
+  expect tab.texts(css(".ledger")) == ["Mass 96 = 96 sparks + 0 left"]
+  expect tab.value("Time in the show") == "0"
+
+  tab.click("Play the show")
+  wait(3s)
+  expect tab.value("Time in the show") == "3"
+  tab.click("Start over")
+  expect tab.value("Time in the show") == "0"
+}

@@ -1,0 +1,11 @@
+.outlook { grid-area: sky; position: relative; container-type: size; overflow: hidden; user-select: none; }
+canvas { position: absolute; width: 100%; height: 100%; cursor: crosshair; }
+.alert { position: absolute; inset: 40% 10% auto; }
+
+.captions { position: absolute; inset: 8px 12px auto; display: flex; flex-wrap: wrap; column-gap: 2rem; justify-content: space-between; pointer-events: none; }
+.captions > p { margin: 0; color: #b4b8d8; font-size: 0.78rem; font-variant-numeric: tabular-nums; text-shadow: 0 0 4px black; }
+
+/* On a phone, the sky stays in view while the bench and the desk scroll under it. */
+@media (max-width: 820px) and (orientation: portrait) {
+  .outlook { position: sticky; top: 0; z-index: 2; }
+}
