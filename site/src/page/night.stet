@@ -2,7 +2,8 @@
 import ../flight/conductor { Conductor }
 import ../flight/sky { News, Sky }
 import ../flight/stage
-import ../rules/show { Aim, Tick }
+import ../rules/show { Aim }
+import ./cues
 import ./studio
 
 // A visit begins this far in, so that its first picture has a burst.
@@ -11,9 +12,12 @@ const head_start_ticks = 135
 pub var air = Sky()
 pub var leader = Conductor {}
 pub var is_playing = true
+pub var is_recording = false
 pub var breeze = 1
 
 pub fn toggle_playing() { @is_playing = not @is_playing }
+
+pub fn toggle_recording() { @is_recording = not @is_recording }
 
 pub fn set_breeze(speed: Int) { @breeze = speed }
 
@@ -26,7 +30,11 @@ pub fn start_over() {
 
 // A tap is ignored while the sky is too full, or shells would go on rising long after the last one.
 pub fn fire(aim: Aim) {
-  if not @air.is_backed_up() { @air.fire(studio.design.shell, stage.place_of(aim)) }
+  if @air.is_backed_up() { return }
+  @air.fire(studio.design.shell, stage.place_of(aim))
+
+  // The cue goes just behind the playhead, so that it isn't fired a second time.
+  if @is_recording { cues.add(@leader.tick - 1, aim) }
 }
 
 pub fn fire_overhead() { fire(Aim { x: 80, y: 30 }) }

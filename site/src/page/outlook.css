@@ -9,3 +9,20 @@ canvas { position: absolute; width: 100%; height: 100%; cursor: crosshair; }
 @media (max-width: 820px) and (orientation: portrait) {
   .outlook { position: sticky; top: 0; z-index: 2; }
 }
+
+/* This box covers the stage just as draw/lens.stet frames it. */
+.stage { position: absolute; bottom: 0; left: 50%; width: min(100cqw, 160cqh); aspect-ratio: 1.6; translate: -50%; pointer-events: none; }
+.marker {
+  position: absolute;
+  padding: 0;
+  aspect-ratio: 1;
+  border-radius: 50%;
+  translate: -50% -50%;
+  opacity: 0.4;
+  cursor: grab;
+  pointer-events: auto;
+  touch-action: none;
+  --thumbnail-size: 100%;
+  --thumbnail-edge: var(--lamp);
+}
+.marker:hover { opacity: 0.6; }

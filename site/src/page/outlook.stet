@@ -2,9 +2,13 @@
 import browser
 import shading { vec2 }
 import ../draw/lens { Lens }
+import ../flight/motion
 import ../flight/stage
-import ../rules/show { Aim }
+import ../rules/show { Aim, Cue }
+import ./cues
 import ./night
+import ./studio
+import ./thumbnail { Thumbnail }
 
 pub var canvas: HTMLCanvasElement? = none
 
@@ -13,21 +17,61 @@ fn aim_of(event: PointerEvent) -> Aim {
   stage.nearest_aim(framing.camera.top_left + vec2(F32(event.x), F32(event.y)) * framing.pixel)
 }
 
+fn tap(event: PointerEvent) {
+  if event.button != 0 { return }
+  cues.choose_none()
+  night.fire(aim_of(event))
+}
+
+fn drag(event: PointerEvent) {
+  if cues.held is some(cue) { cues.drag_to(cue.tick, stage.place_of(aim_of(event))) }
+}
+
+live hint = if cues.chosen_cue is not none {
+  "Drag the faint shell to aim it."
+} else if night.is_recording {
+  "Recording. Each shell that you fire goes on the timeline."
+} else {
+  "Tap the sky to fire the shell on the bench."
+}
+
 pub view Outlook(lacks_gpu: Bool) {
-  <section class="outlook" aria-label="The sky">
+  <section class="outlook" aria-label="The sky" on.pointermove={drag(cues.centered(event))}>
     <canvas
       id="sky"
       role="img"
       aria-label="Fireworks over a lake. Tap the sky to fire a shell there."
       on.mount={@canvas = element}
-      on.pointerdown={if event.button == 0 { night.fire(aim_of(event)) }}
+      on.pointerdown={tap(event)}
     ></canvas>
+    if cues.chosen_cue is some(cue) { <div class="stage"><Marker cue={cue}/></div> }
     <div class="captions">
-      <p>"Tap the sky to fire the shell on the bench."</p>
+      <p>{@hint}</p>
       <Ledger/>
     </div>
     if lacks_gpu { <p class="alert">"This page needs a browser that has WebGPU."</p> }
   </section>
+}
+
+// Shows where a cue will burst, and about how large it will be.
+view Marker(cue: Cue) {
+  <button
+    class="plain marker"
+    aria-label="Where the chosen shell bursts"
+    style.left="{F64(cue.aim.x) * 100.0 / stage.width}%"
+    style.top="{F64(cue.aim.y) * 100.0 / stage.height}%"
+    style.width="{motion.power_at(stage.place_of(cue.aim)) * 30}%"
+    on.pointerdown={cues.grab(event)}
+    on.pointermove={}
+    on.pointerup={cues.drop()}
+    on.pointercancel={cues.drop()}
+    on.keydown.left.prevent={cues.nudge(0, vec2(-2, 0))}
+    on.keydown.right.prevent={cues.nudge(0, vec2(2, 0))}
+    on.keydown.up.prevent={cues.nudge(0, vec2(0, -2))}
+    on.keydown.down.prevent={cues.nudge(0, vec2(0, 2))}
+  >
+    <Thumbnail packing={studio.work.rack[cue.slot].shell}/>
+  </button>
 }
 
 view Ledger() {

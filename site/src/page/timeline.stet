@@ -1,6 +1,8 @@
 // The show's cues. Time runs to the right, and a cue that's higher up bursts higher in the sky.
+import shading { mix, vec2 }
 import ../flight/stage
 import ../rules/show { Cue, length_ticks }
+import ./cues
 import ./night
 import ./studio
 import ./thumbnail { Thumbnail }
@@ -15,24 +17,60 @@ fn describe(cue: Cue) -> Text {
   "{studio.work.rack[cue.slot].name} at {(F64(cue.tick) * stage.tick_seconds).to_fixed(1)} s"
 }
 
+fn tick_under(event: PointerEvent) -> Int {
+  (event.x / event.width * F64(length_ticks)).round().to_int_clamped(0, length_ticks)
+}
+
+fn height_under(event: PointerEvent) -> F32 {
+  mix(F32(stage.ceiling), F32(stage.floor), F32(event.y / event.height))
+}
+
+fn drag(event: PointerEvent) {
+  if cues.held is some(cue) { cues.drag_to(tick_under(event), vec2(F32(cue.aim.x), height_under(event))) }
+}
+
 pub view Timeline() {
   <div class="timeline">
     <Ruler/>
-    <div id="lane" role="group" aria-label="Timeline">
+    <div
+      id="lane"
+      role="group"
+      aria-label="Timeline"
+      on.click={if event.target_is_self { cues.add_at_height(tick_under(event), height_under(event)) }}
+      on.pointermove={drag(cues.centered(event))}
+    >
+      if studio.work.cues.is_empty() { <p>"Tap here to put the bench's shell in the show."</p> }
       <div class="playhead" style.left="{percent_along(night.leader.tick)}%"></div>
-      for index, cue in studio.work.cues key index {
-        <button
-          class="plain cue"
-          aria-label={describe(cue)}
-          style.left="{percent_along(cue.tick)}%"
-          style.top="{percent_down(cue)}%"
-          on.click={studio.pick(cue.slot)}
-        >
-          <Thumbnail packing={studio.work.rack[cue.slot].shell}/>
-        </button>
+      for index in 0..studio.work.cues.size {
+        if cues.shown(index) is some(cue) { <Chip index={index} cue={cue}/> }
       }
     </div>
   </div>
+}
+
+// The empty `on.pointermove` makes a chip follow the pointer, and the lane then hears the moves.
+view Chip(index: Int, cue: Cue) {
+  <button
+    class="plain cue"
+    aria-label={describe(cue)}
+    aria-pressed={cues.chosen == index}
+    style.left="{percent_along(cue.tick)}%"
+    style.top="{percent_down(cue)}%"
+    on.click={cues.choose(index)}
+    on.pointerdown={
+      cues.choose(index)
+      cues.grab(event)
+    }
+    on.pointermove={}
+    on.pointerup={cues.drop()}
+    on.pointercancel={cues.drop()}
+    on.keydown.left.prevent={cues.nudge(-12, vec2(0, 0))}
+    on.keydown.right.prevent={cues.nudge(12, vec2(0, 0))}
+    on.keydown.up.prevent={cues.nudge(0, vec2(0, -2))}
+    on.keydown.down.prevent={cues.nudge(0, vec2(0, 2))}
+  >
+    <Thumbnail packing={studio.work.rack[cue.slot].shell}/>
+  </button>
 }
 
 view Ruler() {
