@@ -4,13 +4,17 @@ import gpu
 import widgets/toasts
 import widgets/tooltips
 import ./draw/cutaway
+import ./draw/embers
 import ./draw/scene { Scene }
+import ./flight/sky { News }
 import ./flight/stage
 import ./page/bench { Bench }
+import ./page/darkroom
 import ./page/desk { Desk }
 import ./page/hand
 import ./page/night
 import ./page/outlook { Outlook }
+import ./page/poster
 
 // A hidden tab gets no frames, so there's a limit to how much one frame catches up.
 const most_ticks_in_a_frame = 15.5
@@ -24,6 +28,7 @@ task find_gpu {
     if @has_gpu == true {
       await gpu.lost()
       @has_gpu = none
+      darkroom.discard_all()
     }
 
     await sleep(2s)
@@ -43,12 +48,18 @@ task play {
     ticks = ticks_owed.to_int_clamped(0, 60)
     ticks_owed -= F64(ticks)
 
-    news = night.advance(ticks)
-    picture.take_in(news, night.air)
-    picture.draw(canvas, night.air)
-    if bench.canvas is some(surface) {
-      cutaway.draw(surface, hand.packing, hand.sketch, night.air.seconds())
-    }
+    show_frame(edit picture, canvas, night.advance(ticks))
+  }
+}
+
+fn show_frame(edit picture: Scene, canvas: HTMLCanvasElement, news: News) {
+  fresh = embers.from_sparks(news.sparks, night.air.wind)
+  picture.take_in(fresh, news.bursts, night.air)
+  picture.draw(canvas, night.air)
+  darkroom.expose(fresh, news.launches.size)
+  poster.draw()
+  if bench.canvas is some(surface) {
+    cutaway.draw(surface, hand.packing, hand.sketch, night.air.seconds())
   }
 }
 

@@ -1,4 +1,4 @@
-import test_tabs { open_tab }
+import test_tabs { open_tab, wait }
 import ./looking {
   flame_near, colors_near, drag_on_bench, is_blue, is_green, is_red, level, look, open_page,
   sky_color, tap_sky,
@@ -103,4 +103,15 @@ test "the wind carries a burst aside" {
   look(tab, after: 3s)
   expect is_red(flame_near(tab, 72.6, 51.2))
   expect not is_red(flame_near(tab, 80.5, 51.2))
+}
+
+test "the night goes on after the browser takes the GPU away" {
+  set_time_limit(5m)
+  tab = open_page()
+  tap_sky(tab, 80.0, 30.0)
+  wait(2s)
+  tab.lose_gpu(missing_for: 1s)
+  look(tab, after: 8s)
+  expect level(sky_color(tab, 144.2, 11.8)) > 180
+  expect tab.is_visible("Mass 14,208 = 14,208 sparks + 0 left")
 }

@@ -2,7 +2,9 @@
 import browser
 import gpu
 import graphics { Frame, RenderPass }
-import shading { Camera2d, Quad, Rgb, Rgba, Vec2, exp, noise, rgb, sin, smoothstep, srgb, vec2, white }
+import shading {
+  Camera2d, Quad, Rgb, Rgba, Vec2, exp, noise, rgb, sin, smoothstep, srgb, vec2, white,
+}
 import ../packing/outline { to_point }
 import ../packing/tools { scoop_reach }
 import ../rules/shell { Piece, Shell }
@@ -84,7 +86,9 @@ fn draw_scoops(edit pass: RenderPass, scoops: [Vec2], edge: F32) {
     gpu.Buffer.of(scoops),
     :alpha,
     center => Quad.square(center, radius + edge),
-    (pixel, center) => white.with_alpha(cover((pixel.position_2d() - center).length() - radius, edge) * 0.15),
+    (pixel, center) => white.with_alpha(
+      cover((pixel.position_2d() - center).length() - radius, edge) * 0.15
+    ),
   )
 }
 

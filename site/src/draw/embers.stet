@@ -10,8 +10,8 @@ import ../rules/recipe { Tail }
 import ./ink
 import ./lens { Lens, soft_dot }
 
-// `at` and `velocity` were the pellet's, and `luck` is a random number from 0 to 1.
-pub data Ember { at: Vec2, velocity: Vec2, color: Rgb, tail: Tail, wind: F32, born: u32, luck: F32 }
+// `at`, `velocity` and `left` were the pellet's, and `luck` is a random number from 0 to 1.
+pub data Ember { at: Vec2, velocity: Vec2, left: F32, color: Rgb, tail: Tail, wind: F32, born: u32, luck: F32 }
 
 pub fn from_sparks(sparks: [Spark], wind: F32) -> List<Ember> {
   List.filled_by(sparks.size, k => {
@@ -19,6 +19,7 @@ pub fn from_sparks(sparks: [Spark], wind: F32) -> List<Ember> {
     Ember {
       at: spark.at,
       velocity: spark.velocity,
+      left: F32(spark.left),
       color: ink.light(spark.pigment),
       tail: spark.tail,
       wind: motion.wind_at(spark.at.y, wind),
@@ -55,12 +56,12 @@ pub fn Ember.place(self, age: F32) -> Vec2 {
 }
 
 fn Ember.brightness(self, age: F32) -> F32 {
-  left = saturate(1 - age / @life())
+  heat = saturate(1 - age / @life())
   match @tail {
-    :clean => left * left * 1.1
-    :glitter => left * (0.25 + saturate(sin(age * 22 + @luck * 500)).powi(10) * 3.5)
-    :willow => left * (0.55 + sin(age * 9 + @luck * 500) * 0.25)
-    :crackle => left * 0.25 + exp(-((left - 0.15) * 16).powi(2)) * fract(@luck * 313).powi(4) * 18
+    :clean => heat * heat * 1.1
+    :glitter => heat * (0.25 + saturate(sin(age * 22 + @luck * 500)).powi(10) * 3.5)
+    :willow => heat * (0.55 + sin(age * 9 + @luck * 500) * 0.25)
+    :crackle => heat * 0.25 + exp(-((heat - 0.15) * 16).powi(2)) * fract(@luck * 313).powi(4) * 18
   }
 }
 

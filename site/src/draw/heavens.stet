@@ -1,5 +1,5 @@
 // The sky behind the fireworks: the last of the dusk, stars, the moon and thin cloud.
-import shading { Rgb, Vec2, exp, floor, fract, noise, rgb, sin, smoothstep, vec2 }
+import shading { Rgb, Vec2, abs, exp, floor, fract, noise, rgb, sin, smoothstep, vec2 }
 import ../flight/stage
 import ./shapes { cover, dice }
 
@@ -22,6 +22,16 @@ pub fn stars(at: Vec2, seconds: F32, pixel: F32) -> Rgb {
   star_at = (cell + vec2(fract(luck * 91), fract(luck * 713)) * 0.7 + 0.15) * 4
   twinkle = 0.75 + sin(seconds * (1 + luck) + luck * 400) * 0.25
   starlight * (smoothstep(0.06 + pixel, 0, (at - star_at).length()) * luck.powi(7) * twinkle * 0.7)
+}
+
+// Each thin ring around the pole has one arc in each of its sectors.
+pub fn star_trails(at: Vec2, pixel: F32) -> Rgb {
+  from_pole = at - vec2(128, -6)
+  ring = floor(from_pole.length() / 0.7)
+  around = from_pole.y.atan2(from_pole.x) * 3 + dice(vec2(ring, -9))
+  line = cover(abs(from_pole.length() - (ring + 0.5) * 0.7) - 0.04, pixel)
+  arc = smoothstep(0.25, 0.15, abs(fract(around) - 0.5))
+  starlight * (line * arc * dice(vec2(ring, floor(around))).powi(6) * 0.07)
 }
 
 pub fn moon(at: Vec2, pixel: F32) -> Rgb {

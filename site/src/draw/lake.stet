@@ -1,14 +1,22 @@
 // The lake, which mirrors all that's above the shore.
-import graphics { Texture }
+import graphics { RenderPass, Texture }
 import shading { Rgb, Vec2, black, noise, rgb, vec2 }
 import ../flight/stage
+import ./boats
+import ./ink
 import ./lens { Lens }
 
 const deep_water = rgb(0.001, 0.002, 0.006)
 const samples = 10
 
-// The whole picture, given a texture of the part that's above the shore.
-pub fn under(above: Texture, view: Lens, at: Vec2, seconds: F32) -> Rgb {
+// Draws the finished picture, given a texture of the part that's above the shore.
+pub fn draw(edit pass: RenderPass, above: Texture, view: Lens, seconds: F32, blown: F32) {
+  pass.camera = view.camera
+  pass.fill(pixel => ink.develop(light_at(above, view, pixel.position_2d(), seconds)))
+  boats.draw(edit pass, view, seconds, blown)
+}
+
+fn light_at(above: Texture, view: Lens, at: Vec2, seconds: F32) -> Rgb {
   nearness = at.y - stage.shore
   if nearness <= 0 { return above.sample(view.uv(at)).rgb() }
 

@@ -1,14 +1,12 @@
 // Draws the night as it is now.
 import browser
 import graphics { Frame, Texture }
-import shading { Rgb, Vec2, black, exp, gray, transparent, vec2 }
-import ../flight/sky { Burst, News, Sky }
-import ./boats
-import ./embers { Embers }
+import shading { black, exp, gray, transparent, vec2 }
+import ../flight/sky { Burst, Sky }
+import ./embers { Ember, Embers }
 import ./flames
 import ./glow { Glow }
 import ./heavens
-import ./ink
 import ./lake
 import ./land
 import ./lens { Lens }
@@ -19,11 +17,10 @@ pub type Scene { embers: Embers, smoke: Smoke, bursts: List<Burst> }
 
 pub fn Scene.new() -> Scene { Scene { embers: Embers(), smoke: Smoke(), bursts: [] } }
 
-pub fn Scene.take_in(edit self, news: News, night: Sky) {
-  fresh = embers.from_sparks(news.sparks, night.wind)
+pub fn Scene.take_in(edit self, fresh: [Ember], bursts: [Burst], night: Sky) {
   @embers.add(fresh, night.now)
   @smoke.add(fresh, night)
-  @bursts.extend(news.bursts)
+  @bursts.extend(bursts)
   @bursts.retain(burst => night.now - burst.born < flames.flash_ticks)
 }
 
@@ -32,12 +29,10 @@ pub fn Scene.draw(self, canvas: HTMLCanvasElement, night: Sky) {
   var frame = Frame.new(canvas)
   view = Lens(frame.width, frame.height)
   above = @above_the_shore(edit frame, view, night)
-  seconds = night.seconds()
-  frame.render_to_screen(black, (edit pass) => {
-    pass.camera = view.camera
-    pass.fill(pixel => ink.develop(lake.under(above, view, pixel.position_2d(), seconds)))
-    boats.draw(edit pass, view, seconds, night.blown)
-  })
+  frame.render_to_screen(
+    black,
+    (edit pass) => lake.draw(edit pass, above, view, night.seconds(), night.blown),
+  )
 }
 
 fn Scene.above_the_shore(self, edit frame: Frame, view: Lens, night: Sky) -> Texture {

@@ -16,7 +16,10 @@ pub const ceiling = 16
 pub const floor = 66
 
 pub fn nearest_aim(place: Vec2) -> Aim {
-  Aim { x: u8(place.x.round().to_int_clamped(4, 156)), y: u8(place.y.round().to_int_clamped(ceiling, floor)) }
+  Aim {
+    x: u8(place.x.round().to_int_clamped(4, 156)),
+    y: u8(place.y.round().to_int_clamped(ceiling, floor)),
+  }
 }
 
 pub fn place_of(aim: Aim) -> Vec2 { vec2(F32(aim.x), F32(aim.y)) }

@@ -19,10 +19,21 @@ pub view Desk() {
       <IconButton label="Start over" on.click={night.start_over()}>
         <Icon name={icons.skip_back}/>
       </IconButton>
-      <button class="ghost small record" aria-pressed={night.is_recording} data-tip="Put each shell that you fire on the timeline" on.click={night.toggle_recording()}>
+      <button
+        class="ghost small record"
+        aria-pressed={night.is_recording}
+        data-tip="Put each shell that you fire on the timeline"
+        on.click={night.toggle_recording()}
+      >
         <Icon name={icons.circle_dot}/>"Record"
       </button>
-      <IconButton label="Remove from the timeline" disabled={cues.chosen_cue is none} on.click={cues.remove_chosen()}><Icon name={icons.trash}/></IconButton>
+      <IconButton
+        label="Remove from the timeline"
+        disabled={cues.chosen_cue is none}
+        on.click={cues.remove_chosen()}
+      >
+        <Icon name={icons.trash}/>
+      </IconButton>
       <button class="ghost small" on.click={cues.replace_all([])}>"Clear"</button>
       <label data-tip="Wind">
         <Icon name={icons.wind}/>

@@ -7,7 +7,8 @@ import ../rules/shell { Refusal, Shell }
 import ./studio
 import ./toolbox
 
-// `draft` is the shell with what the drag has done so far, and `from` is where the rest of it began.
+// `draft` is the shell with what the drag has done so far, and `from` is where the rest of it
+// began.
 data Drag { from: Vec2, draft: Shell }
 
 var pointer: Vec2? = none
@@ -22,7 +23,10 @@ fn sketch_at(at: Vec2) -> Sketch {
 
   var after = copy @packing
   toolbox.kit.apply(edit after, Stroke { from: @drag?.from else at, to: at })
-  Sketch { pieces: after.pieces[@packing.pieces.size..], dividers: after.dividers[@packing.dividers.size..] }
+  Sketch {
+    pieces: after.pieces[@packing.pieces.size..],
+    dividers: after.dividers[@packing.dividers.size..],
+  }
 }
 
 fn place_of(event: PointerEvent) -> Vec2 {

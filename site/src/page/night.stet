@@ -4,6 +4,7 @@ import ../flight/sky { News, Sky }
 import ../flight/stage
 import ../rules/show { Aim }
 import ./cues
+import ./darkroom
 import ./studio
 
 // A visit begins this far in, so that its first picture has a burst.
@@ -24,6 +25,7 @@ pub fn set_breeze(speed: Int) { @breeze = speed }
 pub fn seek(tick: Int) { @leader.tick = tick }
 
 pub fn start_over() {
+  darkroom.discard_current()
   seek(0)
   @is_playing = true
 }
@@ -40,6 +42,11 @@ pub fn fire(aim: Aim) {
 pub fn fire_overhead() { fire(Aim { x: 80, y: 30 }) }
 
 pub fn advance(ticks: Int) -> News {
+  if @is_playing and @leader.is_over(@air) {
+    darkroom.close_shutter()
+    start_over()
+  }
+
   needs_head_start = @air.now == 0 and studio.work.cues.any(cue => cue.tick == 0)
   var news = News {}
   for _ in 0..(if needs_head_start { head_start_ticks } else { ticks }) {
@@ -47,6 +54,5 @@ pub fn advance(ticks: Int) -> News {
     @air.step(F32(@breeze), edit news)
   }
 
-  if @is_playing and @leader.is_over(@air) { start_over() }
   news
 }

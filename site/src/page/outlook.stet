@@ -7,6 +7,7 @@ import ../flight/stage
 import ../rules/show { Aim, Cue }
 import ./cues
 import ./night
+import ./poster { Poster }
 import ./studio
 import ./thumbnail { Thumbnail }
 
@@ -49,7 +50,11 @@ pub view Outlook(lacks_gpu: Bool) {
       <p>{@hint}</p>
       <Ledger/>
     </div>
-    if lacks_gpu { <p class="alert">"This page needs a browser that has WebGPU."</p> }
+    if lacks_gpu {
+      <p class="alert">"This page needs a browser that has WebGPU."</p>
+    } else {
+      <Poster/>
+    }
   </section>
 }
 
@@ -79,5 +84,7 @@ view Ledger() {
   live shed = night.air.stars.shed
   live left = night.air.stars.all.sum(star => star.pellet.left)
 
-  <p class="ledger">"Mass {@mass.with_commas()} = {@shed.with_commas()} sparks + {@left.with_commas()} left"</p>
+  <p class="ledger">
+    "Mass {@mass.with_commas()} = {@shed.with_commas()} sparks + {@left.with_commas()} left"
+  </p>
 }

@@ -26,17 +26,20 @@ fn height_under(event: PointerEvent) -> F32 {
 }
 
 fn drag(event: PointerEvent) {
-  if cues.held is some(cue) { cues.drag_to(tick_under(event), vec2(F32(cue.aim.x), height_under(event))) }
+  if cues.held is some(cue) {
+    cues.drag_to(tick_under(event), vec2(F32(cue.aim.x), height_under(event)))
+  }
 }
 
 pub view Timeline() {
-  <div class="timeline">
+  <div class="timeline" role="group" aria-label="Timeline">
     <Ruler/>
     <div
       id="lane"
-      role="group"
-      aria-label="Timeline"
-      on.click={if event.target_is_self { cues.add_at_height(tick_under(event), height_under(event)) }}
+      role="presentation"
+      on.click={
+        if event.target_is_self { cues.add_at_height(tick_under(event), height_under(event)) }
+      }
       on.pointermove={drag(cues.centered(event))}
     >
       if studio.work.cues.is_empty() { <p>"Tap here to put the bench's shell in the show."</p> }

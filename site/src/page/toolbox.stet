@@ -24,28 +24,33 @@ pub live kit = Kit {
 }
 
 table title(of: Tool) -> Str {
-  :pellet => "Lay pellets"
-  :ring => "Ring of pellets"
-  :heart => "Heart of pellets"
-  :star => "Star of pellets"
-  :flower => "Flower of pellets"
+  :pellet  => "Lay pellets"
+  :ring    => "Ring of pellets"
+  :heart   => "Heart of pellets"
+  :star    => "Star of pellets"
+  :flower  => "Flower of pellets"
   :divider => "Divider"
-  :shell => "Smaller shell"
-  :scoop => "Scoop out"
+  :shell   => "Smaller shell"
+  :scoop   => "Scoop out"
 }
 
 table hint(of: Tool) -> Str {
-  :pellet => "Draw in the shell. What you draw is what bursts."
+  :pellet                             => "Draw in the shell. What you draw is what bursts."
   :ring or :heart or :star or :flower => "Press in the shell, drag to size it, and let go."
-  :divider => "Drag out a card. Whatever it shades lights late."
-  :shell => "Tap to pack a shell that opens after this one."
-  :scoop => "Drag over things to take them out."
+  :divider                            => "Drag out a card. Whatever it shades lights late."
+  :shell                              => "Tap to pack a shell that opens after this one."
+  :scoop                              => "Drag over things to take them out."
 }
 
 pub view Toolbox() {
   <div class="segmented tools" role="group" aria-label="Tool">
     for choice in Tool.all {
-      <button aria-label={title(choice)} data-tip={title(choice)} aria-pressed={choice == @tool} on.click={@tool = choice}>
+      <button
+        aria-label={title(choice)}
+        data-tip={title(choice)}
+        aria-pressed={choice == @tool}
+        on.click={@tool = choice}
+      >
         <ToolIcon of={choice}/>
       </button>
     }
@@ -69,16 +74,18 @@ pub view Toolbox() {
 }
 
 view ToolIcon(of: Tool) {
-  <Icon name={match of {
-    :pellet => icons.pencil
-    :ring => icons.circle
-    :heart => icons.heart
-    :star => icons.star
-    :flower => icons.flower
-    :divider => icons.slash
-    :shell => icons.bomb
-    :scoop => icons.eraser
-  }}/>
+  <Icon
+    name={match of {
+      :pellet => icons.pencil
+      :ring => icons.circle
+      :heart => icons.heart
+      :star => icons.star
+      :flower => icons.flower
+      :divider => icons.slash
+      :shell => icons.bomb
+      :scoop => icons.eraser
+    }}
+  />
 }
 
 view Swatches(label: Str, edit chosen: Pigment) {
@@ -100,7 +107,9 @@ view Choice<T: Equal + Owned + Copy>(label: Str, among: [T], name: fn(T) -> Text
   <span>{label}</span>
   <div class="segmented" role="group" aria-label={label}>
     for k, choice in among key k {
-      <button class="small" aria-pressed={choice == @chosen} on.click={@chosen = choice}>{name(choice)}</button>
+      <button class="small" aria-pressed={choice == @chosen} on.click={@chosen = choice}>
+        {name(choice)}
+      </button>
     }
   </div>
 }

@@ -17,8 +17,11 @@ pub data Aim { x: u8, y: u8 }
 pub data Cue { tick: Tick, slot: Slot, aim: Aim }
 
 // The cues are in no particular order.
-pub data Show { rack: List<Design>, cues: List<Cue> = [] }
-  where rack.size == rack_size and cues.size <= max_cues
+pub data Show {
+  rack: List<Design>,
+  cues: List<Cue> = [],
+  title: Text = "Sky Flowers over the Lake",
+} where rack.size == rack_size and cues.size <= max_cues
 
 pub Show is Json
 

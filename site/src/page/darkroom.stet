@@ -1,0 +1,29 @@
+// The exposure that's being made, and the last one that was finished.
+import ../draw/embers { Ember }
+import ../draw/plate { Plate }
+
+pub data Exposure { plate: Plate, shells: Int = 0 }
+
+pub fn Exposure.caption(self) -> Text {
+  "{@shells.with_noun("shell", "shells")} and {@plate.sparks.with_commas()} sparks in one exposure"
+}
+
+pub var current: Exposure? = none
+pub var finished: Exposure? = none
+
+pub fn expose(fresh: [Ember], launches: Int) {
+  var exposure = @current else Exposure { plate: Plate() }
+  exposure.plate.expose(fresh)
+  exposure.shells += launches
+  @current = exposure
+}
+
+// A blank plate never takes the place of a picture.
+pub fn close_shutter() {
+  if @current.take() is some(exposure) and exposure.plate.sparks > 0 { @finished = exposure }
+}
+
+pub fn discard_current() { @current = none }
+
+// Plates are kept on the GPU, and are lost with it.
+pub fn discard_all() { (@current, @finished) = (none, none) }

@@ -1,0 +1,89 @@
+// The poster: a small print in the corner of the sky, which opens into a large one.
+import browser
+import widgets/dialog
+import widgets/tabs
+import ../draw/plate
+import ./darkroom
+import ./studio
+
+table Edition | title: Str {
+  current     | "Exposing now"
+  finished    | "Last whole show"
+}
+
+var is_open = false
+var edition = Edition.current
+var small_print: HTMLCanvasElement? = none
+var large_print: HTMLCanvasElement? = none
+
+live shown = if @edition == :finished {
+  darkroom.finished else darkroom.current
+} else {
+  darkroom.current
+}
+
+pub fn open() {
+  @edition = if darkroom.finished is none { :current } else { :finished }
+  @is_open = true
+}
+
+fn close() { (@is_open, @large_print) = (false, none) }
+
+pub fn draw() {
+  if @small_print is some(canvas) and darkroom.current is some(exposure) {
+    exposure.plate.print(canvas)
+  }
+
+  if @large_print is some(canvas) and @shown is some(exposure) { exposure.plate.print(canvas) }
+}
+
+pub view Poster() {
+  <button class="plain corner" on.click={open()}>
+    <canvas
+      id="small-print"
+      width="320"
+      height="200"
+      aria-hidden="true"
+      on.mount={@small_print = element}
+    ></canvas>
+    "Poster"
+  </button>
+  if @is_open { <Enlargement/> }
+}
+
+view Enlargement() {
+  <dialog.Dialog class="enlargement" aria-label="The poster" on.close={close()}>
+    <div class="bar">
+      <tabs.Tabs
+        id="editions"
+        aria-label="Which exposure"
+        items={Edition.all}
+        selected={@edition}
+        disabled={if darkroom.finished is none { [Int(Edition.finished)] } else { [] }}
+        on.select={@edition = value}
+      >
+        view label(choice) { {choice.title} }
+      </tabs.Tabs>
+      <button class="end" on.click={close()}>"Close"</button>
+    </div>
+    <tabs.Panel id="editions">
+      <figure>
+        <canvas
+          id="print"
+          width={plate.width}
+          height={plate.height}
+          role="img"
+          aria-label="A long exposure of the show"
+          on.mount={@large_print = element}
+        ></canvas>
+        <input
+          aria-label="Title of the poster"
+          maxlength="40"
+          value={studio.work.title}
+          on.change={studio.change(it => it.title = value)}
+        />
+        <figcaption>{@shown?.caption() else ""}</figcaption>
+      </figure>
+    </tabs.Panel>
+  </dialog.Dialog>
+}

@@ -1,0 +1,54 @@
+import test_tabs { BrowserTab, TestColor, css, wait }
+import ../looking { flame_near, is_red, level, look, open_page }
+import ../rules/show { Aim, Cue }
+
+with test_tabs
+
+const heart = Cue { tick: 6, slot: 0, aim: Aim { x: 110, y: 30 } }
+
+// The color of a print at a place on the stage.
+fn print_color(tab: BrowserTab, print: Str, x: F64, y: F64) -> TestColor {
+  scale = tab.bounding_box(css(print)).width / 160.0
+  tab.color_at(css(print), x * scale, y * scale)
+}
+
+// Whether a print has red trails on the way to the heart's tip.
+fn has_heart(tab: BrowserTab, print: Str) -> Bool {
+  colors = List.filled_by(6, k => print_color(tab, print, 110.0 + F64(k) * 0.25, 46.0))
+  colors.any(color => color.r > 110 and color.r > color.g + 50)
+}
+
+// The plate is only exposed while the tab draws, so this draws every frame of the heart's burst.
+fn watch_heart() -> BrowserTab {
+  tab = open_page(cues: [heart])
+  wait(1500ms)
+  tab.set_frame_rate(4)
+  tab.set_gpu_drawing(true)
+  wait(2750ms)
+  tab.set_gpu_drawing(false)
+  tab.set_frame_rate(10)
+  wait(2s)
+  tab
+}
+
+test "the poster keeps a burst after it has gone from the sky, and after the show has ended" {
+  set_time_limit(8m)
+  tab = watch_heart()
+  look(tab)
+  expect level(flame_near(tab, 110.4, 46.0)) == 0
+  expect has_heart(tab, "#small-print")
+
+  tab.type("Time in the show", "36")
+  look(tab, after: 500ms)
+  expect not has_heart(tab, "#small-print")
+
+  tab.click("Poster")
+  look(tab)
+  expect has_heart(tab, "#print")
+  expect level(print_color(tab, "#print", 50.0, 30.0)) < 70
+  expect tab.texts(css("figcaption")) == ["1 shell and 14,208 sparks in one exposure"]
+
+  tab.click("Exposing now")
+  look(tab)
+  expect not has_heart(tab, "#print")
+}
