@@ -73,13 +73,28 @@ fn scatter_specks(edit pass: RenderPass, sparks: gpu.Buffer<Ember>) {
 // A plate that has had little light is printed brighter, and a crowded one darker.
 fn Plate.gain(self) -> F32 { sqrt(480_000 / F32(@sparks + 20_000)) }
 
-// Draws the plate's light over the scenery. In so long an exposure the stars turn into arcs.
 pub fn Plate.print(self, canvas: HTMLCanvasElement) {
   var frame = Frame.new(canvas)
   view = Lens(frame.width, frame.height)
+  above = @above_the_shore(edit frame, view)
+  frame.render_to_screen(black, (edit pass) => lake.draw(edit pass, above, view, 0, 0))
+}
+
+// Prints the plate, and waits for the print's pixels to come back from the GPU.
+pub fn Plate.print_and_read(self, canvas: HTMLCanvasElement) -> List<u32> {
+  var frame = Frame.new(canvas)
+  view = Lens(frame.width, frame.height)
+  above = @above_the_shore(edit frame, view)
+  print = graphics.create_texture_by_drawing(frame.width, frame.height, black.opaque(), (edit pass) => lake.draw(edit pass, above, view, 0, 0))
+  frame.render_to_screen(black, (edit pass) => pass.fill(pixel => print.sample(pixel.uv).rgb()))
+  await print.read()
+}
+
+// The plate's light over the scenery. In so long an exposure the stars turn into arcs.
+fn Plate.above_the_shore(self, edit frame: Frame, view: Lens) -> Texture {
   shine = Glow.new(edit frame, @light)
   gain = @gain()
-  above = frame.render_to_texture(frame.width, frame.height, transparent, (edit pass) => {
+  frame.render_to_texture(frame.width, frame.height, transparent, (edit pass) => {
     pass.camera = view.camera
     pass.fill(pixel => {
       (at, uv) = (pixel.position_2d(), pixel.uv)
@@ -88,6 +103,4 @@ pub fn Plate.print(self, canvas: HTMLCanvasElement) {
       scenery + (pixel.sample(@light, uv).rgb() + shine.halo(uv) * 0.2) * gain
     })
   })
-
-  frame.render_to_screen(black, (edit pass) => lake.draw(edit pass, above, view, 0, 0))
 }

@@ -2,6 +2,7 @@
 import browser
 import widgets/dialog
 import widgets/tabs
+import ../draw/paper
 import ../draw/plate
 import ./darkroom
 import ./studio
@@ -37,6 +38,15 @@ pub fn draw() {
   if @large_print is some(canvas) and @shown is some(exposure) { exposure.plate.print(canvas) }
 }
 
+action save() {
+  skip if running
+
+  canvas = @large_print else return
+  exposure = @shown else return
+  pixels = await exposure.plate.print_and_read(canvas)
+  Files.download(await paper.to_png(pixels, studio.work.title, exposure.caption()))
+}
+
 pub view Poster() {
   <button class="plain corner" on.click={open()}>
     <canvas
@@ -64,7 +74,8 @@ view Enlargement() {
       >
         view label(choice) { {choice.title} }
       </tabs.Tabs>
-      <button class="end" on.click={close()}>"Close"</button>
+      <button class="primary end" on.click={save()}>"Save as a picture"</button>
+      <button on.click={close()}>"Close"</button>
     </div>
     <tabs.Panel id="editions">
       <figure>

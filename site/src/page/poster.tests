@@ -1,4 +1,4 @@
-import test_tabs { BrowserTab, TestColor, css, wait }
+import test_tabs { BrowserTab, TestColor, becomes_true, css, wait }
 import ../looking { flame_near, is_red, level, look, open_page }
 import ../rules/show { Aim, Cue }
 
@@ -51,4 +51,19 @@ test "the poster keeps a burst after it has gone from the sky, and after the sho
   tab.click("Exposing now")
   look(tab)
   expect not has_heart(tab, "#print")
+}
+
+test "the poster is saved as a picture" {
+  set_time_limit(8m)
+  tab = open_page()
+  tab.click("Poster")
+  tab.set_gpu_drawing(true)
+  tab.click("Save as a picture")
+  tab.set_gpu_drawing(false)
+  expect becomes_true(10s, () => tab.downloads().size == 1)
+
+  // A PNG's header has its width and height. Blank paper would take far fewer bytes than this.
+  png = tab.downloads()[0].body
+  expect png.be32(16) == 2048 and png.be32(20) == 1464
+  expect png.size > 400_000
 }
