@@ -1,6 +1,7 @@
 // The page. It moves the night on 60 times a second, and draws it on each frame.
 import browser
 import gpu
+import widgets/dialog
 import widgets/toasts
 import widgets/tooltips
 import ./draw/cutaway
@@ -68,6 +69,7 @@ view Page() {
     <Bench/>
     <Outlook lacks_gpu={@has_gpu == false}/>
     <Desk/>
+    <dialog.ConfirmDialog/>
     <toasts.ToastList/>
     <tooltips.Tooltips/>
   </main>

@@ -1,6 +1,7 @@
 // The workbench, where the chosen shell lies open.
 import browser
 import icons { Icon }
+import ../packing/surprise
 import ../rules/shell { Shell }
 import ./buttons { IconButton }
 import ./hand
@@ -9,6 +10,12 @@ import ./studio
 import ./toolbox { Toolbox }
 
 pub var canvas: HTMLCanvasElement? = none
+
+fn pack_a_surprise() {
+  var dice = studio.new_dice()
+  studio.repack(surprise.new_shell(edit dice))
+  night.fire_overhead()
+}
 
 pub view Bench() {
   <section class="bench" aria-label="Workbench">
@@ -46,6 +53,7 @@ pub view Bench() {
       <button class="primary" on.click={night.fire_overhead()}>
         <Icon name={icons.flame}/>"Fire"
       </button>
+      <button on.click={pack_a_surprise()}>"Surprise me"</button>
       <button on.click={studio.repack(Shell())}>"Empty"</button>
     </footer>
   </section>

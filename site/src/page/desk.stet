@@ -1,10 +1,33 @@
 // The firing desk, under the sky: the rack, the show's controls and the timeline.
 import icons { Icon }
+import widgets/dialog
+import ../packing/surprise
 import ./buttons { IconButton }
 import ./cues
 import ./night
 import ./rack { Rack }
+import ./studio
 import ./timeline { Timeline }
+
+fn shuffle() {
+  var dice = studio.new_dice()
+  cues.replace_all(surprise.new_cues(edit dice, studio.work))
+  night.start_over()
+}
+
+fn reset() {
+  detail = "Your own shells and timeline will be replaced."
+  if await dialog.confirm(
+    "Go back to the first show?",
+    detail: detail,
+    accept: "Replace them",
+    is_destructive: true,
+  ) {
+    cues.choose_none()
+    studio.restore()
+    night.start_over()
+  }
+}
 
 pub view Desk() {
   <section class="desk" aria-label="The show">
@@ -35,6 +58,14 @@ pub view Desk() {
         <Icon name={icons.trash}/>
       </IconButton>
       <button class="ghost small" on.click={cues.replace_all([])}>"Clear"</button>
+      <button
+        class="ghost small"
+        data-tip="Make up a new timeline from these shells"
+        on.click={shuffle()}
+      >
+        "Shuffle"
+      </button>
+      <button class="ghost small" on.click={await reset()}>"Reset"</button>
       <label data-tip="Wind">
         <Icon name={icons.wind}/>
         <input

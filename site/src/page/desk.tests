@@ -1,4 +1,4 @@
-import test_tabs { css, wait }
+import test_tabs { css, open_tab, wait }
 import ../looking { flame_near, is_red, look, open_page }
 import ../packing/opening_night
 import ../rules/show { Aim, Cue }
@@ -43,4 +43,18 @@ test "a paused show fires nothing, but a shell can still be fired by hand" {
   expect tab.value("Time in the show") == "3"
   tab.click("Start over")
   expect tab.value("Time in the show") == "0"
+}
+
+test "a surprise and a shuffle change the show, and a reset brings the first one back" {
+  tab = open_tab("/")
+  tab.click("Surprise me")
+  tab.click("Shuffle")
+  expect not tab.is_visible("98 pieces · mass 14,112") and not tab.is_visible("Saturn at 6.8 s")
+
+  tab.click("Reset")
+  tab.click("Replace them")
+  expect tab.is_visible("98 pieces · mass 14,112") and tab.is_visible("Saturn at 6.8 s")
+
+  tab.click("Clear")
+  expect tab.is_visible("Tap here to put the bench's shell in the show.")
 }

@@ -1,5 +1,6 @@
 // The show that's being made, which the browser keeps, and which of its shells is on the bench.
 import json
+import random
 import storage
 import extra/undo { History }
 import ../packing/opening_night
@@ -39,6 +40,10 @@ pub fn repack(packing: Shell) { change(it => it.rack[@slot].shell = packing) }
 pub fn rename(name: Str) {
   if not name.is_blank() { change(it => it.rack[@slot].name = name.trim()) }
 }
+
+pub fn new_dice() -> random.Rng { random.new(Random.below(1 << 30)) }
+
+pub fn restore() { change(it => it = opening_night.new_show()) }
 
 pub fn step_back() {
   var earlier = copy @work
