@@ -16,6 +16,7 @@ import ./page/hand
 import ./page/night
 import ./page/outlook { Outlook }
 import ./page/poster
+import ./page/sound
 
 // A hidden tab gets no frames, so there's a limit to how much one frame catches up.
 const most_ticks_in_a_frame = 15.5
@@ -59,6 +60,7 @@ fn show_frame(edit picture: Scene, canvas: HTMLCanvasElement, news: News) {
   picture.draw(canvas, night.air)
   darkroom.expose(fresh, news.launches.size)
   poster.draw()
+  sound.play(news)
   if bench.canvas is some(surface) {
     cutaway.draw(surface, hand.packing, hand.sketch, night.air.seconds())
   }

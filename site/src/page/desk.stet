@@ -6,6 +6,7 @@ import ./buttons { IconButton }
 import ./cues
 import ./night
 import ./rack { Rack }
+import ./sound
 import ./studio
 import ./timeline { Timeline }
 
@@ -77,6 +78,9 @@ pub view Desk() {
           on.input={night.set_breeze(value)}
         />
       </label>
+      <IconButton label={if sound.is_on { "Turn sound off" } else { "Turn sound on" }} on.click={sound.toggle()}>
+        <Icon name={if sound.is_on { icons.volume_2 } else { icons.volume_x }}/>
+      </IconButton>
     </div>
     <Timeline/>
   </section>
