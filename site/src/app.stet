@@ -13,6 +13,7 @@ import ./page/bench { Bench }
 import ./page/darkroom
 import ./page/desk { Desk }
 import ./page/hand
+import ./page/keys
 import ./page/night
 import ./page/outlook { Outlook }
 import ./page/poster
@@ -67,7 +68,7 @@ fn show_frame(edit picture: Scene, canvas: HTMLCanvasElement, news: News) {
 }
 
 view Page() {
-  <main class="dark">
+  <main class="dark" on.keydown={keys.press(event)}>
     <Bench/>
     <Outlook lacks_gpu={@has_gpu == false}/>
     <Desk/>

@@ -5,6 +5,7 @@ import ../packing/surprise
 import ../rules/shell { Shell }
 import ./buttons { IconButton }
 import ./hand
+import ./keys { Help }
 import ./night
 import ./studio
 import ./toolbox { Toolbox }
@@ -35,6 +36,7 @@ pub view Bench() {
       >
         <Icon name={icons.redo_2}/>
       </IconButton>
+      <Help/>
     </header>
     <canvas
       id="bench"

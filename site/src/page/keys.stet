@@ -1,0 +1,55 @@
+// Keyboard shortcuts, and the help sheet that lists them.
+import icons { Icon }
+import widgets/dialog
+import widgets/shortcuts { Command }
+import ./buttons { IconButton }
+import ./cues
+import ./night
+import ./studio
+
+type Shortcut = fire | play | remove | undo | redo
+
+live commands = [
+  Command { id: Shortcut.fire, label: "Fire the shell on the bench", keys: "f" },
+  Command { id: Shortcut.play, label: "Play or pause the show", keys: "p" },
+  Command { id: Shortcut.remove, label: "Remove from the timeline", keys: "backspace" },
+  Command { id: Shortcut.undo, label: "Undo", keys: "mod+z" },
+  Command { id: Shortcut.redo, label: "Redo", keys: "mod+shift+z" },
+]
+
+var listener = shortcuts.Listener()
+
+pub fn press(event: KeyEvent) {
+  shortcut = @listener.press(event, @commands) else return
+  match shortcut {
+    :fire => night.fire_overhead()
+    :play => night.toggle_playing()
+    :remove => cues.remove_chosen()
+    :undo => studio.step_back()
+    :redo => studio.step_forward()
+  }
+}
+
+pub view Help() {
+  var is_open = false
+
+  <IconButton label="Help" on.click={@is_open = true}><Icon name={icons.info}/></IconButton>
+  if @is_open {
+    <dialog.Dialog aria-label="How it works" on.close={@is_open = false}>
+      <div class="stack">
+        <h2>"How it works"</h2>
+        <p>
+          "The farther a pellet is from the charge in the middle, the farther it flies. It burns from its outer layer to its core. A heavy one lasts longer, falls short and droops."
+        </p>
+        <p>
+          "Each divider between the charge and a piece makes it light a third of a second later. Any shell in the rack can be packed inside another."
+        </p>
+        <p>
+          "Tap the timeline to add the bench's shell, or turn on Record and tap the sky. Everything that's fired goes on the poster, until the show starts again."
+        </p>
+        <shortcuts.Sheet commands={@commands}/>
+        <button on.click={@is_open = false}>"Close"</button>
+      </div>
+    </dialog.Dialog>
+  }
+}
