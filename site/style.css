@@ -19,6 +19,7 @@ main {
   height: 100dvh;
   background: var(--panel);
 }
+main.watching { grid-template: "sky" 100dvh / 1fr; }
 
 .thumbnail {
   display: block;

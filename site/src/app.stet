@@ -62,16 +62,16 @@ fn show_frame(edit picture: Scene, canvas: HTMLCanvasElement, news: News) {
   darkroom.expose(fresh, news.launches.size)
   poster.draw()
   sound.play(news)
-  if bench.canvas is some(surface) {
+  if not outlook.fills_window and bench.canvas is some(surface) {
     cutaway.draw(surface, hand.packing, hand.sketch, night.air.seconds())
   }
 }
 
 view Page() {
-  <main class="dark" on.keydown={keys.press(event)}>
-    <Bench/>
+  <main class="dark" class.watching={outlook.fills_window} on.keydown={keys.press(event)}>
+    if not outlook.fills_window { <Bench/> }
     <Outlook lacks_gpu={@has_gpu == false}/>
-    <Desk/>
+    if not outlook.fills_window { <Desk/> }
     <dialog.ConfirmDialog/>
     <toasts.ToastList/>
     <tooltips.Tooltips/>

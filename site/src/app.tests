@@ -1,7 +1,7 @@
-import test_tabs { open_tab, wait }
+import test_tabs { css, open_tab, wait }
 import ./looking {
-  flame_near, colors_near, drag_on_bench, is_blue, is_green, is_red, level, look, open_page,
-  sky_color, tap_sky,
+  flame_near, bench_color, colors_near, drag_on_bench, is_blue, is_green, is_red, level, look,
+  open_page, sky_color, tap_sky,
 }
 
 with test_tabs
@@ -114,4 +114,23 @@ test "the night goes on after the browser takes the GPU away" {
   look(tab, after: 8s)
   expect level(sky_color(tab, 144.2, 11.8)) > 180
   expect tab.is_visible("Mass 14,208 = 14,208 sparks + 0 left")
+}
+
+test "the sky can fill the window, and the bench is drawn again when it comes back" {
+  set_time_limit(5m)
+  tab = open_page()
+  tab.click("Just watch")
+  sky = tab.bounding_box(css("#sky"))
+  expect (sky.width, sky.height) == (1100.0, 720.0)
+
+  tab.click("Back to the bench")
+  look(tab)
+  expect is_red(bench_color(tab, 22, 808))
+}
+
+test "the page fits a phone" {
+  set_time_limit(5m)
+  tab = open_tab("/")
+  tab.resize(360, 740)
+  expect not tab.overflows_horizontally(css("html"))
 }

@@ -1,5 +1,6 @@
 .outlook { grid-area: sky; position: relative; container-type: size; overflow: hidden; user-select: none; }
 canvas { position: absolute; width: 100%; height: 100%; cursor: crosshair; }
+.expand { position: absolute; right: 8px; bottom: 8px; border-radius: 8px; background: #0d0e1acc; }
 .alert { position: absolute; inset: 40% 10% auto; }
 
 .captions { position: absolute; inset: 8px 12px auto; display: flex; flex-wrap: wrap; column-gap: 2rem; justify-content: space-between; pointer-events: none; }

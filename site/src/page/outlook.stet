@@ -1,10 +1,12 @@
 // The view of the sky, and what's laid over it.
 import browser
+import icons { Icon }
 import shading { vec2 }
 import ../draw/lens { Lens }
 import ../flight/motion
 import ../flight/stage
 import ../rules/show { Aim, Cue }
+import ./buttons { IconButton }
 import ./cues
 import ./night
 import ./poster { Poster }
@@ -12,6 +14,9 @@ import ./studio
 import ./thumbnail { Thumbnail }
 
 pub var canvas: HTMLCanvasElement? = none
+
+// Whether the bench and the desk are put away.
+pub var fills_window = false
 
 fn aim_of(event: PointerEvent) -> Aim {
   framing = Lens(event.width.to_int_clamped(1, 16384), event.height.to_int_clamped(1, 16384))
@@ -49,6 +54,11 @@ pub view Outlook(lacks_gpu: Bool) {
     <div class="captions">
       <p>{@hint}</p>
       <Ledger/>
+    </div>
+    <div class="expand">
+      <IconButton label={if @fills_window { "Back to the bench" } else { "Just watch" }} on.click={@fills_window = not @fills_window}>
+        <Icon name={if @fills_window { icons.minimize } else { icons.maximize }}/>
+      </IconButton>
     </div>
     if lacks_gpu {
       <p class="alert">"This page needs a browser that has WebGPU."</p>
