@@ -13,7 +13,7 @@
 body { margin: 0; background: var(--panel); }
 
 main {
-  --shell-size: clamp(220px, 100dvh - 410px, max(312px, 24vw - 28px));
+  --shell-size: clamp(220px, 100dvh - 380px, max(312px, 24vw - 28px));
   display: grid;
   grid-template: "bench sky" minmax(12rem, 1fr) "bench desk" auto / max(340px, 24vw) minmax(0, 1fr);
   height: 100dvh;

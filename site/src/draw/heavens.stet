@@ -21,7 +21,11 @@ pub fn stars(at: Vec2, seconds: F32, pixel: F32) -> Rgb {
   luck = dice(cell)
   star_at = (cell + vec2(fract(luck * 91), fract(luck * 713)) * 0.7 + 0.15) * 4
   twinkle = 0.75 + sin(seconds * (1 + luck) + luck * 400) * 0.25
-  starlight * (smoothstep(0.06 + pixel, 0, (at - star_at).length()) * luck.powi(7) * twinkle * 0.7)
+
+  // A star is spread over a pixel, so it's dimmer where pixels are coarse.
+  radius = 0.06 + pixel
+  dot = smoothstep(radius, 0, (at - star_at).length()) * 0.13 / radius
+  starlight * (dot * luck.powi(7) * twinkle)
 }
 
 // Each thin ring around the pole has one arc in each of its sectors.

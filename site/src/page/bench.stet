@@ -3,6 +3,7 @@ import browser
 import icons { Icon }
 import ../packing/surprise
 import ../rules/shell { Shell }
+import ../rules/show { Design }
 import ./buttons { IconButton }
 import ./hand
 import ./keys { Help }
@@ -14,7 +15,8 @@ pub var canvas: HTMLCanvasElement? = none
 
 fn pack_a_surprise() {
   var dice = studio.new_dice()
-  studio.repack(surprise.new_shell(edit dice))
+  made_up = Design { name: "Surprise", shell: surprise.new_shell(edit dice) }
+  studio.change(it => it.rack[studio.slot] = made_up)
   night.fire_overhead()
 }
 

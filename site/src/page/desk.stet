@@ -78,7 +78,10 @@ pub view Desk() {
           on.input={night.set_breeze(value)}
         />
       </label>
-      <IconButton label={if sound.is_on { "Turn sound off" } else { "Turn sound on" }} on.click={sound.toggle()}>
+      <IconButton
+        label={if sound.is_on { "Turn sound off" } else { "Turn sound on" }}
+        on.click={sound.toggle()}
+      >
         <Icon name={if sound.is_on { icons.volume_2 } else { icons.volume_x }}/>
       </IconButton>
     </div>

@@ -48,6 +48,7 @@ test "a paused show fires nothing, but a shell can still be fired by hand" {
 test "a surprise and a shuffle change the show, and a reset brings the first one back" {
   tab = open_tab("/")
   tab.click("Surprise me")
+  expect tab.value("Name of the shell") == "Surprise"
   tab.click("Shuffle")
   expect not tab.is_visible("98 pieces · mass 14,112") and not tab.is_visible("Saturn at 6.8 s")
 

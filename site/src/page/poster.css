@@ -12,10 +12,9 @@ canvas { display: block; width: 100%; height: auto; background: #090a18; }
   box-shadow: 0 2px 14px black;
   font-size: 0.78rem;
   font-style: italic;
-  rotate: -2deg;
-  transition: rotate 0.2s, scale 0.2s;
+  transition: scale 0.2s;
 }
-.corner:hover { rotate: 0deg; scale: 1.06; }
+.corner:hover { scale: 1.06; }
 
 .enlargement { width: min(96vw, max(26rem, 138dvh - 150px)); max-width: none; max-height: 98dvh; padding: 12px 16px 16px; background: var(--panel); }
 .bar { display: flex; flex-wrap: wrap; gap: 8px; align-items: center; }
