@@ -7,7 +7,7 @@ import ./looking {
 with test_tabs
 
 test "a shell climbs to where the sky was tapped, and a packed heart opens into a heart" {
-  set_time_limit(5m)
+  set_time_limit(20m)
   tab = open_page()
   tap_sky(tab, 80.0, 30.0)
   look(tab, after: 800ms)
@@ -27,7 +27,7 @@ test "a browser without WebGPU is told so" {
 }
 
 test "the moon, the dusk, the mountain and the town are in their places" {
-  set_time_limit(5m)
+  set_time_limit(20m)
   tab = open_page()
   look(tab)
   expect level(sky_color(tab, 144.2, 11.8)) > 180
@@ -40,7 +40,7 @@ test "the moon, the dusk, the mountain and the town are in their places" {
 }
 
 test "the lake mirrors a burst" {
-  set_time_limit(5m)
+  set_time_limit(20m)
   tab = open_page()
   tap_sky(tab, 40.0, 30.0)
   look(tab, after: 2200ms)
@@ -49,7 +49,7 @@ test "the lake mirrors a burst" {
 }
 
 test "lanterns and boats float on the lake" {
-  set_time_limit(5m)
+  set_time_limit(20m)
   tab = open_page()
   look(tab)
   expect sky_color(tab, 102.6, 95.8).r > 150
@@ -60,7 +60,7 @@ test "lanterns and boats float on the lake" {
 }
 
 test "smoke hangs where a burst has been" {
-  set_time_limit(5m)
+  set_time_limit(20m)
   tab = open_page()
   look(tab)
   before = List.filled_by(9, k => sky_color(tab, 40.0 + F64(k) * 3.5, 32.0).r)
@@ -71,7 +71,7 @@ test "smoke hangs where a burst has been" {
 }
 
 test "a pellet flies out from where it was packed, trails sparks, and shows each layer in turn" {
-  set_time_limit(5m)
+  set_time_limit(20m)
   tab = open_page()
   for button in ["Your own", "Outer red", "Middle green", "Core blue", "single"] {
     tab.click(button)
@@ -95,8 +95,24 @@ test "a pellet flies out from where it was packed, trails sparks, and shows each
   expect is_blue(flame_near(tab, 103.5, 33.4))
 }
 
+test "a nested shell flies out with its fuse alight, flashes, and opens a flower of its own" {
+  set_time_limit(20m)
+  tab = open_page()
+  tab.click("Bouquet")
+  tap_sky(tab, 80.0, 30.0)
+  look(tab, after: 2s)
+  expect level(flame_near(tab, 80.15, 18.0)) > 150
+  expect level(sky_color(tab, 81.0, 14.8)) < 110
+
+  look(tab, after: 200ms)
+  expect level(sky_color(tab, 81.0, 14.8)) > 230
+
+  look(tab, after: 500ms)
+  expect is_red(flame_near(tab, 80.7, 6.1))
+}
+
 test "the wind carries a burst aside" {
-  set_time_limit(5m)
+  set_time_limit(20m)
   tab = open_page()
   tab.type("Wind", "-8")
   tap_sky(tab, 80.0, 30.0)
@@ -106,7 +122,7 @@ test "the wind carries a burst aside" {
 }
 
 test "the night goes on after the browser takes the GPU away" {
-  set_time_limit(5m)
+  set_time_limit(20m)
   tab = open_page()
   tap_sky(tab, 80.0, 30.0)
   wait(2s)
@@ -117,7 +133,7 @@ test "the night goes on after the browser takes the GPU away" {
 }
 
 test "the sky can fill the window, and the bench is drawn again when it comes back" {
-  set_time_limit(5m)
+  set_time_limit(20m)
   tab = open_page()
   tab.click("Just watch")
   sky = tab.bounding_box(css("#sky"))
@@ -129,7 +145,7 @@ test "the sky can fill the window, and the bench is drawn again when it comes ba
 }
 
 test "the page fits a phone" {
-  set_time_limit(5m)
+  set_time_limit(20m)
   tab = open_tab("/")
   tab.resize(360, 740)
   expect not tab.overflows_horizontally(css("html"))

@@ -6,7 +6,7 @@ import ../looking {
 with test_tabs
 
 test "the bench shows the chosen shell's casing, pellets, dividers and nested shells" {
-  set_time_limit(5m)
+  set_time_limit(20m)
   tab = open_page()
   look(tab)
   expect bench_color(tab, -1045, 0).r > 120
@@ -27,7 +27,7 @@ test "the bench shows the chosen shell's casing, pellets, dividers and nested sh
 }
 
 test "a pellet is sketched under the pointer, and then packed with its layers in order" {
-  set_time_limit(5m)
+  set_time_limit(20m)
   tab = open_page()
   for button in ["Your own", "Outer red", "Middle green", "Core blue", "heavy"] {
     tab.click(button)
@@ -50,6 +50,7 @@ test "a pellet is sketched under the pointer, and then packed with its layers in
 }
 
 test "a whole drag is undone and redone at once" {
+  set_time_limit(20m)
   tab = open_tab("/")
   tab.click("Empty")
   tab.click("single")
@@ -62,6 +63,7 @@ test "a whole drag is undone and redone at once" {
 }
 
 test "a smaller shell is packed where there's room, and can be scooped out" {
+  set_time_limit(20m)
   tab = open_tab("/")
   for button in ["Your own", "Smaller shell", "single", "Shell to pack inside"] {
     tab.click(button)

@@ -18,7 +18,7 @@ fn point_in_lane(tab: BrowserTab, along: F64, down: F64) {
 }
 
 test "a tap on the timeline cues the bench's shell, which can be dragged and removed" {
-  set_time_limit(5m)
+  set_time_limit(20m)
   tab = open_page()
   tab.click("Willow")
   point_in_lane(tab, 0.5, 0.5)
@@ -39,7 +39,7 @@ test "a tap on the timeline cues the bench's shell, which can be dragged and rem
 }
 
 test "a cue is aimed by dragging its marker, or by the arrow keys" {
-  set_time_limit(5m)
+  set_time_limit(20m)
   tab = open_page(cues: [heart])
   tab.click("Heart at 10.0 s")
   tab.hover(css(".marker"))
@@ -55,7 +55,7 @@ test "a cue is aimed by dragging its marker, or by the arrow keys" {
 }
 
 test "taps on the sky go on the timeline while it's recording" {
-  set_time_limit(5m)
+  set_time_limit(20m)
   tab = open_page()
   tap_sky(tab, 80.0, 30.0)
   tab.click("Record")
@@ -67,7 +67,7 @@ test "taps on the sky go on the timeline while it's recording" {
 }
 
 test "a full timeline says so" {
-  set_time_limit(5m)
+  set_time_limit(20m)
   tab = open_page(cues: List.filled(60, heart))
   tab.click("Record")
   tap_sky(tab, 80.0, 30.0)

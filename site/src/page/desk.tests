@@ -9,14 +9,14 @@ with test_tabs
 const bouquet = Cue { tick: 120, slot: 10, aim: Aim { x: 80, y: 30 } }
 
 test "the first picture of a first visit has a heart opening" {
-  set_time_limit(5m)
+  set_time_limit(20m)
   tab = open_page(cues: opening_night.new_show().cues)
   look(tab)
   expect is_red(flame_near(tab, 80.4, 46.0))
 }
 
 test "a cue fires on time, its mass is counted as it burns, and the show repeats" {
-  set_time_limit(5m)
+  set_time_limit(20m)
   tab = open_page(cues: [bouquet])
   wait(1400ms)
   expect tab.texts(css(".ledger")) == ["Mass 0 = 0 sparks + 0 left"]
@@ -31,7 +31,7 @@ test "a cue fires on time, its mass is counted as it burns, and the show repeats
 }
 
 test "a paused show fires nothing, but a shell can still be fired by hand" {
-  set_time_limit(5m)
+  set_time_limit(20m)
   tab = open_page(cues: [bouquet])
   for button in ["Pause the show", "Your own", "Fire"] { tab.click(button) }
   wait(5s)

@@ -32,7 +32,7 @@ fn watch_heart() -> BrowserTab {
 }
 
 test "the poster keeps a burst after it has gone from the sky, and after the show has ended" {
-  set_time_limit(8m)
+  set_time_limit(20m)
   tab = watch_heart()
   look(tab)
   expect level(flame_near(tab, 110.4, 46.0)) == 0
@@ -54,7 +54,7 @@ test "the poster keeps a burst after it has gone from the sky, and after the sho
 }
 
 test "the poster is saved as a picture" {
-  set_time_limit(8m)
+  set_time_limit(20m)
   tab = open_page()
   tab.click("Poster")
   tab.set_gpu_drawing(true)

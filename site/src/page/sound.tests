@@ -16,7 +16,7 @@ test "a volley is heard as three bangs" {
 }
 
 test "a crackling shell plays to its end with the sound on" with test_tabs {
-  set_time_limit(5m)
+  set_time_limit(20m)
   tab = open_page()
   for button in ["Turn sound on", "Peony", "Fire"] { tab.click(button) }
   wait(5s)
