@@ -11,7 +11,16 @@ import ./ink
 import ./lens { Lens, soft_dot }
 
 // `at`, `velocity` and `left` were the pellet's, and `luck` is a random number from 0 to 1.
-pub data Ember { at: Vec2, velocity: Vec2, left: F32, color: Rgb, tail: Tail, wind: F32, born: u32, luck: F32 }
+pub data Ember {
+  at: Vec2,
+  velocity: Vec2,
+  left: F32,
+  color: Rgb,
+  tail: Tail,
+  wind: F32,
+  born: u32,
+  luck: F32,
+}
 
 pub fn from_sparks(sparks: [Spark], wind: F32) -> List<Ember> {
   List.filled_by(sparks.size, k => {

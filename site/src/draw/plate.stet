@@ -85,7 +85,12 @@ pub fn Plate.print_and_read(self, canvas: HTMLCanvasElement) -> List<u32> {
   var frame = Frame.new(canvas)
   view = Lens(frame.width, frame.height)
   above = @above_the_shore(edit frame, view)
-  print = graphics.create_texture_by_drawing(frame.width, frame.height, black.opaque(), (edit pass) => lake.draw(edit pass, above, view, 0, 0))
+  print = graphics.create_texture_by_drawing(
+    frame.width,
+    frame.height,
+    black.opaque(),
+    (edit pass) => lake.draw(edit pass, above, view, 0, 0),
+  )
   frame.render_to_screen(black, (edit pass) => pass.fill(pixel => print.sample(pixel.uv).rgb()))
   await print.read()
 }

@@ -7,7 +7,8 @@ import ./motion { Body }
 // A star flies dark until the tick `catches_at`.
 pub data Star { body: Body, pellet: Pellet, catches_at: Int }
 
-// One unit of a pellet's mass, with the pellet's place and velocity, and the mass that it had `left`.
+// One unit of a pellet's mass, with the pellet's place and velocity, and the mass that it had
+// `left`.
 pub data Spark { at: Vec2, velocity: Vec2, pigment: Pigment, tail: Tail, left: Size, born: Int }
 
 // `mass` is that of every pellet that was ever added, and `shed` counts their sparks.
@@ -54,5 +55,12 @@ fn Star.shed_spark(edit self, now: Int) -> Spark? {
 
   if not @is_alight(now) { return none }
   pigment = try @pellet.shed_spark()
-  Spark { at: @body.at, velocity: @body.velocity, pigment, tail: @pellet.recipe.tail, left: @pellet.left, born: now }
+  Spark {
+    at: @body.at,
+    velocity: @body.velocity,
+    pigment,
+    tail: @pellet.recipe.tail,
+    left: @pellet.left,
+    born: now,
+  }
 }

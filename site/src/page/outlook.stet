@@ -56,7 +56,10 @@ pub view Outlook(lacks_gpu: Bool) {
       <Ledger/>
     </div>
     <div class="expand">
-      <IconButton label={if @fills_window { "Back to the bench" } else { "Just watch" }} on.click={@fills_window = not @fills_window}>
+      <IconButton
+        label={if @fills_window { "Back to the bench" } else { "Just watch" }}
+        on.click={@fills_window = not @fills_window}
+      >
         <Icon name={if @fills_window { icons.minimize } else { icons.maximize }}/>
       </IconButton>
     </div>
