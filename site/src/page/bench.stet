@@ -2,7 +2,6 @@
 import browser
 import icons { Icon }
 import ../packing/surprise
-import ../rules/shell { Shell }
 import ../rules/show { Design }
 import ./buttons { IconButton }
 import ./hand
@@ -48,8 +47,8 @@ pub view Bench() {
       on.pointerdown={hand.press(event)}
       on.pointermove={hand.move(event)}
       on.pointerup={hand.release(event)}
-      on.pointerleave={hand.leave()}
-      on.pointercancel={hand.leave()}
+      on.pointerleave={hand.leave(event)}
+      on.pointercancel={hand.leave(event)}
     ></canvas>
     <Label/>
     <Toolbox/>
@@ -58,7 +57,7 @@ pub view Bench() {
         <Icon name={icons.flame}/>"Fire"
       </button>
       <button on.click={pack_a_surprise()}>"Surprise me"</button>
-      <button on.click={studio.repack(Shell())}>"Empty"</button>
+      <button on.click={studio.empty_shell()}>"Empty"</button>
     </footer>
   </section>
 }

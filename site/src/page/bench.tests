@@ -1,4 +1,4 @@
-import test_tabs { css, open_tab, role }
+import test_tabs { css, open_blank_tab, open_tab, role }
 import ../looking {
   bench_color, drag_on_bench, is_blue, is_green, is_red, level, look, open_page, point_on_bench,
 }
@@ -86,4 +86,18 @@ test "a shell can be renamed" {
   tab.type("Name of the shell", "For Mina")
   tab.press("enter")
   expect tab.texts(css(".rack button"))[..2] == ["For Mina", "Peony"]
+}
+
+test "a second finger doesn't disturb a drag" {
+  set_time_limit(20m)
+  tab = open_blank_tab()
+  tab.add_touch_screen()
+  tab.visit("/")
+  for button in ["Your own", "single"] { tab.click(button) }
+  tab.finger_down(css("#bench"), 80.0, 100.0)
+  tab.finger_down(css("#bench"), 150.0, 100.0, finger: 2)
+  tab.finger_move(css("#bench"), 150.0, 160.0, finger: 2)
+  tab.finger_up(finger: 2)
+  tab.finger_up()
+  expect tab.texts(css(".contents")) == ["1 piece · mass 144"]
 }

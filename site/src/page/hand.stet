@@ -4,12 +4,13 @@ import widgets/toasts
 import ../draw/cutaway { Sketch }
 import ../packing/tools { Stroke }
 import ../rules/shell { Refusal, Shell }
+import ../rules/show { Slot }
 import ./studio
 import ./toolbox
 
 // `draft` is the shell with what the drag has done so far, and `from` is where the rest of it
 // began.
-data Drag { from: Vec2, draft: Shell }
+data Drag { pointer_id: Int, slot: Slot, from: Vec2, draft: Shell }
 
 var pointer: Vec2? = none
 var drag: Drag? = none
@@ -33,14 +34,24 @@ fn place_of(event: PointerEvent) -> Vec2 {
   (vec2(F32(event.x), F32(event.y)) * 2 / F32(max(event.width, 1.0)) - 1) * cutaway.reach
 }
 
+fn is_second_finger(event: PointerEvent) -> Bool {
+  @drag is some(drag) and drag.pointer_id != event.id
+}
+
 pub fn press(event: PointerEvent) {
-  if event.button != 0 { return }
-  @pointer = place_of(event)
-  @drag = Drag { from: place_of(event), draft: studio.design.shell }
+  if event.button != 0 or is_second_finger(event) { return }
+  @drag = Drag {
+    pointer_id: event.id,
+    slot: studio.slot,
+    from: place_of(event),
+    draft: studio.design.shell,
+  }
+
   move(event)
 }
 
 pub fn move(event: PointerEvent) {
+  if is_second_finger(event) { return }
   (kit, at) = (toolbox.kit, place_of(event))
   @pointer = at
   if kit.tool.is_brush() and edit @drag is some(drag) {
@@ -50,13 +61,16 @@ pub fn move(event: PointerEvent) {
 }
 
 pub fn release(event: PointerEvent) {
+  if is_second_finger(event) { return }
   var ended = @drag.take() else return
   refusal = toolbox.kit.apply(edit ended.draft, Stroke { from: ended.from, to: place_of(event) })
   if ended.draft == studio.design.shell and refusal is some(reason) { toasts.show(explain(reason)) }
-  studio.repack(ended.draft)
+  studio.change(it => it.rack[ended.slot].shell = ended.draft)
 }
 
-pub fn leave() { (@pointer, @drag) = (none, none) }
+pub fn leave(event: PointerEvent) {
+  if not is_second_finger(event) { (@pointer, @drag) = (none, none) }
+}
 
 fn explain(reason: Refusal) -> Text {
   match reason {

@@ -35,7 +35,7 @@ pub fn change(make: fn(edit Show)) {
   @saved.set(changed)
 }
 
-pub fn repack(packing: Shell) { change(it => it.rack[@slot].shell = packing) }
+pub fn empty_shell() { change(it => it.rack[@slot].shell = Shell()) }
 
 pub fn rename(name: Str) {
   if not name.is_blank() { change(it => it.rack[@slot].name = name.trim()) }
