@@ -95,6 +95,27 @@ test "a pellet flies out from where it was packed, trails sparks, and shows each
   expect is_blue(flame_near(tab, 103.5, 33.4))
 }
 
+test "every kind of spark lingers after its pellet has burned out" {
+  set_time_limit(20m)
+  tab = open_page()
+  tab.type("Wind", "0")
+  for button in ["Middle red", "Core red"] { tab.click(button) }
+  for k, tail in ["clean", "glitter", "willow", "crackle"] {
+    tab.click("Empty")
+    tab.click(tail)
+    drag_on_bench(tab, (0, 0), (0, 0))
+    tap_sky(tab, 35.0 + F64(k) * 30.0, 30.0)
+  }
+
+  look(tab, after: 4100ms)
+  expect tab.is_visible("Mass 960 = 960 sparks + 0 left")
+
+  // A shell that rose on a slant is still moving sideways when it bursts.
+  for x in [33.4, 64.45, 95.55, 126.6] {
+    expect colors_near(tab, x, 34.5).any(spark => spark.r > spark.g + 60)
+  }
+}
+
 test "a nested shell flies out with its fuse alight, flashes, and opens a flower of its own" {
   set_time_limit(20m)
   tab = open_page()
