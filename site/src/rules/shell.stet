@@ -107,15 +107,12 @@ pub fn Shell.divide(edit self, divider: Divider) {
 
 // Takes out everything that comes within `reach` of a spot.
 pub fn Shell.scoop(edit self, at: Spot, reach: Int) {
-  @dividers.retain(divider => not divider.is_within(reach, at))
-  while @pieces.find_where(piece => not piece.is_clear_of(at, reach)) is some(index) {
-    @take_out(index)
-  }
-}
+  claim @pieces == (old @pieces).filter(piece => not reaches(piece, at, reach))
+  claim @dividers == (old @dividers).filter(divider => not divider.is_within(reach, at))
 
-fn Shell.take_out(edit self, index: Size) {
-  @load -= @pieces[index].load()
-  _ = @pieces.remove(index)
+  @dividers.retain(divider => not divider.is_within(reach, at))
+  @pieces.retain(piece => piece.is_clear_of(at, reach))
+  @load = @pieces.sum(piece => piece.load())
 }
 
 // How many dividers the flame has to burn through to reach a spot.
@@ -130,3 +127,29 @@ pub fn Shell.mass(self) -> Int {
     :shell(inner, _) => inner.mass()
   })
 }
+
+// The rest is for proofs. It has its own geometry, so that a slip in the code's can't change both.
+
+pub proof fn pieces_fit(packed: Shell) {
+  claim every piece in packed.pieces { is_in_casing(piece) }
+  claim every i, a in packed.pieces {
+    every j, b in packed.pieces { i == j or not overlap(a, b) }
+  }
+}
+
+spec fn square(n: Int) -> Int { n * n }
+
+spec fn radius_of(piece: Piece) -> Int {
+  if piece.filling is :pellet(recipe) { recipe.weight.radius } else { 170 }
+}
+
+spec fn is_in_casing(piece: Piece) -> Bool {
+  square(piece.at.x) + square(piece.at.y) <= square(1000 - radius_of(piece))
+}
+
+// Whether some of the piece is less than `reach` from a spot.
+spec fn reaches(piece: Piece, at: Spot, reach: Int) -> Bool {
+  square(piece.at.x - at.x) + square(piece.at.y - at.y) < square(radius_of(piece) + reach)
+}
+
+spec fn overlap(a: Piece, b: Piece) -> Bool { reaches(a, b.at, radius_of(b)) }
