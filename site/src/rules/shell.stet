@@ -33,6 +33,18 @@ fn Piece.load(self) -> Int {
   if @filling is :shell(inner, _) { inner.load + 1 } else { 1 }
 }
 
+// Whether a shell can hold this piece and be at most three deep. The levels are spelled out, and
+// `Shell.depth` is proved to agree.
+fn Piece.is_shallow(self) -> Bool {
+  if @filling is :shell(inner, _) { inner.is_at_most_two_deep() } else { true }
+}
+
+fn Shell.is_at_most_two_deep(self) -> Bool {
+  not @pieces.any(piece => piece.filling is :shell(inner, _) and not inner.holds_no_shell())
+}
+
+fn Shell.holds_no_shell(self) -> Bool { @pieces.all(piece => piece.filling is :pellet(_)) }
+
 fn Piece.is_clear_of(self, at: Spot, radius: Int) -> Bool {
   @at.distance_squared(at) >= (@radius() + radius) * (@radius() + radius)
 }
@@ -52,6 +64,14 @@ pub type Shell {
     every earlier in 0..later { are_apart(@pieces[earlier], @pieces[later]) }
   }
   claim @load == @pieces.sum(piece => piece.load()) and @load <= max_load
+  claim every piece in @pieces { piece.is_shallow() }
+  // Every divider has a length and is inside the casing, and none is there twice.
+  claim @dividers.size <= max_dividers
+  claim every divider in @dividers { divider.fits() }
+  // allow(slow-guard): Their number has been tested already.
+  claim every later in 0..@dividers.size {
+    every earlier in 0..later { not @dividers[earlier].is_same_card(@dividers[later]) }
+  }
 
 // A saved shell that breaks those rules is refused when it's read.
 pub Shell is Json
@@ -60,6 +80,10 @@ pub fn Shell.new() -> Shell { Shell { pieces: [], dividers: [], load: 0 } }
 
 // A shell that holds no other shell has a depth of 1.
 pub fn Shell.depth(self) -> Int {
+  claim result >= 1
+  claim (result == 1) == @holds_no_shell()
+  claim (result <= 2) == @is_at_most_two_deep()
+
   var deepest = 0
   for piece in @pieces {
     if piece.filling is :shell(inner, _) { deepest = max(deepest, inner.depth()) }
@@ -72,6 +96,10 @@ pub type Refusal = no_room | too_full | too_deep
 
 // Why this piece can't be packed, or none if it can.
 pub fn Shell.refusal(self, piece: Piece) -> Refusal? {
+  // A piece that fits is accepted.
+  claim (result is none)
+    == (piece.is_shallow() and @load + piece.load() <= 1200 and has_room(self, piece))
+
   if piece.filling is :shell(inner, _) and inner.depth() >= max_depth { return :too_deep }
   if @load + piece.load() > max_load { return :too_full }
   if not piece.at.is_inside(piece.radius()) { return :no_room }
@@ -93,24 +121,33 @@ pub fn Shell.pack(edit self, piece: Piece) {
 }
 
 pub fn Shell.takes_divider(self, divider: Divider) -> Bool {
-  divider.from != divider.to
-    and divider.from.is_inside(0)
-    and divider.to.is_inside(0)
+  divider.fits()
     and @dividers.size < max_dividers
-    and not @dividers.has(divider)
-    and not @dividers.has(Divider { from: divider.to, to: divider.from })
+    and not @dividers.any(other => other.is_same_card(divider))
 }
 
 pub fn Shell.divide(edit self, divider: Divider) {
+  spec is_new = every other in old @dividers { not have_same_ends(other, divider) }
+  claim if is_new and is_sound(divider) and old @dividers.size < 36 {
+    @dividers == old @dividers + [divider] and @pieces == old @pieces
+  } else {
+    identical(self, old self)
+  }
+
   if @takes_divider(divider) { @dividers.push(divider) }
 }
 
 // Takes out everything that comes within `reach` of a spot.
 pub fn Shell.scoop(edit self, at: Spot, reach: Int) {
-  claim @pieces == (old @pieces).filter(piece => not reaches(piece, at, reach))
+  claim identical(@pieces, (old @pieces).filter(piece => not reaches(piece, at, reach)))
   claim @dividers == (old @dividers).filter(divider => not divider.is_within(reach, at))
 
   @dividers.retain(divider => not divider.is_within(reach, at))
+  proof filter_same(
+    @pieces,
+    piece => piece.is_clear_of(at, reach),
+    piece => not reaches(piece, at, reach),
+  )
   @pieces.retain(piece => piece.is_clear_of(at, reach))
   @load = @pieces.sum(piece => piece.load())
 }
@@ -137,6 +174,14 @@ pub proof fn pieces_fit(packed: Shell) {
   }
 }
 
+pub proof fn dividers_fit(packed: Shell) {
+  claim packed.dividers.size <= 36
+  claim every divider in packed.dividers { is_sound(divider) }
+  claim every i, a in packed.dividers {
+    every j, b in packed.dividers { i == j or not have_same_ends(a, b) }
+  }
+}
+
 spec fn square(n: Int) -> Int { n * n }
 
 spec fn radius_of(piece: Piece) -> Int {
@@ -153,3 +198,17 @@ spec fn reaches(piece: Piece, at: Spot, reach: Int) -> Bool {
 }
 
 spec fn overlap(a: Piece, b: Piece) -> Bool { reaches(a, b.at, radius_of(b)) }
+
+spec fn has_room(packed: Shell, piece: Piece) -> Bool {
+  is_in_casing(piece) and every other in packed.pieces { not overlap(other, piece) }
+}
+
+spec fn is_sound(divider: Divider) -> Bool {
+  divider.from != divider.to
+    and square(divider.from.x) + square(divider.from.y) <= square(1000)
+    and square(divider.to.x) + square(divider.to.y) <= square(1000)
+}
+
+spec fn have_same_ends(a: Divider, b: Divider) -> Bool {
+  (a.from == b.from and a.to == b.to) or (a.from == b.to and a.to == b.from)
+}

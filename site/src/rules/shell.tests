@@ -63,3 +63,59 @@ test "a divider has to be new, have a length, and be inside the casing" {
   for x in 0..50 { shell.divide(Divider { from: Spot(x, 0), to: Spot(x, 100) }) }
   expect shell.dividers.size == 36
 }
+
+// These write saved text by hand, since no Shell can break the rules.
+fn saved(pieces: [Text] = [], dividers: [Text] = [], load: Int = 0) -> Text {
+  `{"pieces":[` + pieces.join(",") + `],"dividers":[` + dividers.join(",") + `],"load":` + "{load}}"
+}
+
+fn saved_spot(x: Int, y: Int) -> Text { "\{\"x\":{x},\"y\":{y}}" }
+
+fn saved_pellet(x: Int, y: Int) -> Text {
+  `{"at":` + saved_spot(x, y) + `,"filling":{"pellet":{"outer":"red","middle":"red","core":"red"}}}`
+}
+
+fn saved_divider(x: Int, y: Int, to_x: Int, to_y: Int) -> Text {
+  `{"from":` + saved_spot(x, y) + `,"to":` + saved_spot(to_x, to_y) + "}"
+}
+
+fn saved_nest(depth: Int) -> Text {
+  var text = saved()
+  for load in 1..depth {
+    piece = `{"at":{"x":0,"y":0},"filling":{"shell":[` + text + `,"short"]}}`
+    text = saved(pieces: [piece], load: load)
+  }
+
+  text
+}
+
+fn is_read(text: Str) -> Bool { json.try_decode<Shell>(text) is not none }
+
+test "a saved shell is read only if it's at most three deep" {
+  expect is_read(saved_nest(each(1, 2, 3)))
+  expect not is_read(saved_nest(each(4, 5, 1000)))
+}
+
+test "a saved divider is read only if it's new, has a length, and is inside the casing" {
+  card = saved_divider(0, 100, 600, 800)
+  expect is_read(saved(dividers: [card]))
+  expect not is_read(saved(dividers: [card, card]))
+  expect not is_read(saved(dividers: [card, saved_divider(600, 800, 0, 100)]))
+  expect not is_read(saved(dividers: [saved_divider(0, 100, 0, 100)]))
+  expect not is_read(saved(dividers: [saved_divider(0, 100, 600, 801)]))
+  expect not is_read(saved(dividers: [saved_divider(600, 801, 0, 100)]))
+  expect not is_read(saved(dividers: List.filled(40, saved_divider(1000, 1000, 1000, 1000))))
+}
+
+test "a saved shell has at most 36 dividers" {
+  cards = List.filled_by(37, x => saved_divider(x, 0, x, 100))
+  expect is_read(saved(dividers: cards[..36]))
+  expect not is_read(saved(dividers: cards))
+}
+
+test "a saved shell's pieces can't overlap, or be miscounted" {
+  touching = [saved_pellet(0, 0), saved_pellet(0, 88)]
+  expect is_read(saved(pieces: touching, load: 2))
+  expect not is_read(saved(pieces: touching, load: each(1, 3)))
+  expect not is_read(saved(pieces: [saved_pellet(0, 0), saved_pellet(0, 87)], load: 2))
+}

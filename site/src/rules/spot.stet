@@ -21,6 +21,12 @@ pub fn Spot.is_inside(self, radius: Int) -> Bool {
 // A strip of card. It's thin enough to slide in anywhere, so it takes no room.
 pub data Divider { from: Spot, to: Spot }
 
+pub fn Divider.fits(self) -> Bool { @from != @to and @from.is_inside(0) and @to.is_inside(0) }
+
+pub fn Divider.is_same_card(self, other: Divider) -> Bool {
+  self == other or self == Divider { from: other.to, to: other.from }
+}
+
 // Whether the card stands in the way of a flame that goes straight from the charge to `spot`.
 pub fn Divider.shields(self, spot: Spot) -> Bool {
   // An end that's exactly in line counts as being on one side, so the joint of two cards stops the
