@@ -1,5 +1,5 @@
 import json
-import test_tabs { css, open_tab }
+import test_tabs { BrowserTab, css, open_blank_tab, open_tab }
 import ../rules/recipe { Recipe }
 import ../rules/shell { Piece }
 import ../rules/spot { Spot }
@@ -33,4 +33,43 @@ test "a saved shell with a pellet outside its casing isn't read" {
   text = json.encode_deep(packing)
   expect json.try_decode<Shell>(text) == packing
   expect json.try_decode<Shell>(text.replace("900", "990")) is none
+}
+
+// A show of one cue, with each shell the same.
+fn open_saved(packing: Str, aim: Str) -> BrowserTab {
+  rack = List.filled(12, `{"name":"Mine","shell":` + packing + "}").join(",")
+  tab = open_blank_tab()
+  tab.store(
+    :local,
+    "show",
+    `{"rack":[` + rack + `],"cues":[{"tick":60,"slot":0,"aim":` + aim + "}]}",
+  )
+  tab.visit("/")
+  tab
+}
+
+const bare = `{"pieces":[],"dividers":[],"load":0}`
+
+test "a show that was saved before aims had bounds is kept, with its aims in reach" {
+  (before, after) = each((`"x":40,"y":30`, `"x":40,"y":30`), (`"x":0,"y":255`, `"x":4,"y":66`))
+  tab = open_saved(bare, "\{{before}}")
+  expect tab.value("Name of the shell") == "Mine"
+  tab.click("Surprise me")
+  expect (tab.stored(:local, "show") else "").contains(`"aim":{"stet_version":2,` + after + "}")
+  tab.reload()
+  expect tab.is_visible("Surprise at 1.0 s")
+}
+
+test "a saved show that breaks a rule is set aside, and the first show opens" {
+  dot = `"dividers":[{"from":{"x":1000,"y":1000},"to":{"x":1000,"y":1000}}]`
+  tab = if each(true, false) {
+    open_saved(bare.replace(`"dividers":[]`, dot), `{"x":80,"y":30}`)
+  } else {
+    open_saved(bare, `{"stet_version":2,"x":80,"y":90}`)
+  }
+
+  broken = tab.stored(:local, "show")
+  expect tab.value("Name of the shell") == "Heart"
+  tab.click("Empty")
+  expect broken is not none and tab.stored(:local, "show.unread") == broken
 }

@@ -10,7 +10,7 @@ import ./thumbnail { Thumbnail }
 fn percent_along(tick: Int) -> F64 { F64(tick) * 100.0 / F64(length_ticks) }
 
 fn percent_down(cue: Cue) -> F64 {
-  F64(Int(cue.aim.y) - stage.ceiling) * 100.0 / F64(stage.floor - stage.ceiling)
+  F64(Int(cue.aim.y) - show.ceiling) * 100.0 / F64(show.floor - show.ceiling)
 }
 
 fn describe(cue: Cue) -> Text {
@@ -22,7 +22,7 @@ fn tick_under(event: PointerEvent) -> Int {
 }
 
 fn height_under(event: PointerEvent) -> F32 {
-  mix(F32(stage.ceiling), F32(stage.floor), F32(event.y / event.height))
+  mix(F32(show.ceiling), F32(show.floor), F32(event.y / event.height))
 }
 
 fn drag(event: PointerEvent) {

@@ -11,8 +11,27 @@ pub type Tick = Int where 0 <= it < length_ticks
 
 pub data Design { name: Text, shell: Shell }
 
-// Where a shell is to burst, in the stage's units.
-pub data Aim { x: u8, y: u8 }
+// How far a mortar can be aimed each way, in the stage's units, where y runs down.
+pub const leftmost = 4
+pub const rightmost = 156
+pub const ceiling = 16
+pub const floor = 66
+
+// Where a shell is to burst.
+pub data Aim { x: u8, y: u8 } where leftmost <= x <= rightmost and ceiling <= y <= floor
+
+pub Aim is Json {
+  version = 2
+
+  // An aim that's out of reach moves to the nearest one, as a tap there would.
+  fn upgrade(take old: AimV1) -> Aim {
+    Aim { x: old.x.clamp(leftmost, rightmost), y: old.y.clamp(ceiling, floor) }
+  }
+}
+
+// An aim as it was saved before it had bounds.
+data AimV1 { x: u8, y: u8 }
+pub AimV1 is Json
 
 pub data Cue { tick: Tick, slot: Slot, aim: Aim }
 
@@ -23,7 +42,7 @@ pub data Show {
   title: Text = "Sky Flowers over the Lake",
 } where rack.size == rack_size and cues.size <= max_cues
 
-pub Show is Json
+pub Show is Json { is_saved = true }
 
 pub fn Show.is_full(self) -> Bool { @cues.size == max_cues }
 
