@@ -1,7 +1,7 @@
 // The pellets that are in the air, which firework makers call stars, and the sparks that they shed.
 import shading { Vec2 }
 import ../rules/pellet { Pellet }
-import ../rules/recipe { Pigment, Tail }
+import ../rules/recipe { Pigment, Recipe, Tail }
 import ./motion { Body }
 
 // A star flies dark until the tick `catches_at`.
@@ -31,6 +31,12 @@ pub fn Stars.add(edit self, star: Star) {
 // Moves every star on by a tick, and returns the sparks of those that are alight.
 pub fn Stars.burn(edit self, now: Int, wind: F32) -> List<Spark> {
   claim @mass == old @mass and @shed == old @shed + result.size
+
+  // Each star that's alight sheds one spark, in the color that it has burned down to.
+  claim result.map(spark => spark.look()) == states(old @all).flat_map(state => state.sparks(now))
+
+  // Each is kept until its last spark, and is otherwise the same pellet.
+  claim states(@all) == states(old @all).flat_map(state => state.remains(now))
 
   var sparks = List<Spark>(), burning = List<Star>()
   for i in 0..@all.size {
@@ -63,4 +69,44 @@ fn Star.shed_spark(edit self, now: Int) -> Spark? {
     left: @pellet.left,
     born: now,
   }
+}
+
+// The rest is for proofs: what a tick does to a star, leaving out where it is.
+
+pub spec data StarState { recipe: Recipe, shed: Int, catches_at: Int }
+pub spec data SparkLook { pigment: Pigment, tail: Tail, left: Int, born: Int }
+
+pub spec fn Star.state(self) -> StarState {
+  StarState { recipe: @pellet.recipe, shed: @pellet.shed, catches_at: @catches_at }
+}
+
+pub spec fn states(stars: [Star]) -> [StarState] { stars.map(star => star.state()) }
+
+pub spec fn Spark.look(self) -> SparkLook {
+  SparkLook { pigment: @pigment, tail: @tail, left: @left, born: @born }
+}
+
+spec fn StarState.sheds(self, now: Int) -> Bool {
+  now >= @catches_at and @shed < @recipe.weight.mass
+}
+
+// The first third of a pellet's sparks have its outer color, and the last third its core's.
+pub spec fn StarState.sparks(self, now: Int) -> [SparkLook] {
+  if not @sheds(now) { return [] }
+  mass = @recipe.weight.mass
+  pigment = if 3 * @shed < mass {
+    @recipe.outer
+  } else if 3 * @shed < 2 * mass {
+    @recipe.middle
+  } else {
+    @recipe.core
+  }
+
+  [SparkLook { pigment, tail: @recipe.tail, left: mass - @shed - 1, born: now }]
+}
+
+// The star after this tick, or nothing if it has burned out.
+pub spec fn StarState.remains(self, now: Int) -> [StarState] {
+  shed = if @sheds(now) { @shed + 1 } else { @shed }
+  if shed < @recipe.weight.mass { [StarState { ..self, shed }] } else { [] }
 }
