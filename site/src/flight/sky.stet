@@ -1,12 +1,12 @@
 // Everything that's in the air, moved on a tick at a time.
 import shading { Vec2 }
-import ../rules/fuse { Freed, Lit }
+import ../rules/fuse { Freed, Lit, LitState }
 import ../rules/pellet { Pellet }
 import ../rules/recipe { Recipe }
-import ../rules/shell { Shell }
+import ../rules/shell { Piece, Shell }
 import ./motion { Body }
 import ./stage
-import ./stars { Spark, Star, Stars }
+import ./stars { Spark, Star, StarState, Stars, states }
 
 // A shell waits in its mortar while this many pellets are up, in shells or out of them.
 const crowd = 3000
@@ -55,6 +55,29 @@ pub fn Sky.seconds(self) -> F32 { F32(@now) * stage.tick_seconds }
 
 // Moves on by one tick, and adds what happens to `news`.
 pub fn Sky.step(edit self, breeze: F32, edit news: News) {
+  claim @now == old @now + 1
+
+  // Shells leave the mortars in the order that they were loaded, and never wait for an empty sky.
+  claim identical(old @waiting, launched(old self, self) + @waiting)
+  claim if old @rockets.is_empty() and old @stars.all.is_empty() {
+    @waiting.size < old @waiting.size or @waiting.is_empty()
+  }
+
+  // Each shell that's due bursts once, and gives way to the shells inside it. The rest stay shut.
+  claim news.bursts.size
+    == old news.bursts.size + in_flight(old self, self).count(lit => lit.opens_at <= @now)
+  claim identical(
+    fuses(@rockets),
+    in_flight(old self, self).flat_map(lit => shells_after(lit, @now)),
+  )
+  claim every rocket in @rockets { rocket.lit.opens_at > @now }
+
+  // Each of their pellets joins the stars once, and then all the stars burn.
+  claim states(@stars.all) == let_loose(old self, self).flat_map(star => star.remains(@now))
+  claim news.sparks.map(spark => spark.look())
+    == (old news.sparks).map(spark => spark.look())
+      + let_loose(old self, self).flat_map(star => star.sparks(@now))
+
   @launch_waiting(edit news)
   @now += 1
   @wind = breeze * motion.gust(@seconds())
@@ -67,6 +90,14 @@ pub fn Sky.step(edit self, breeze: F32, edit news: News) {
 fn Sky.load(self) -> Int { @stars.all.size + @rockets.sum(rocket => rocket.lit.load()) }
 
 fn Sky.launch_waiting(edit self, edit news: News) {
+  claim identical(old @waiting, launched(old self, self) + @waiting)
+  claim if old @rockets.is_empty() and old @stars.all.is_empty() {
+    @waiting.size < old @waiting.size or @waiting.is_empty()
+  }
+
+  claim identical(fuses(@rockets), fuses(old @rockets) + rising(launched(old self, self), @now))
+  claim states(@stars.all) == states(old @stars.all) + comets(launched(old self, self), @now)
+
   while not @waiting.is_empty() and @load() < crowd {
     order = @waiting.remove(0)
     body = motion.lift(order.aim)
@@ -78,26 +109,107 @@ fn Sky.launch_waiting(edit self, edit news: News) {
 }
 
 fn Sky.open_due(edit self, edit news: News) {
+  claim news.bursts.size
+    == old news.bursts.size + fuses(old @rockets).count(lit => lit.opens_at <= @now)
+  claim identical(fuses(@rockets), fuses(old @rockets).flat_map(lit => shells_after(lit, @now)))
+  claim every rocket in @rockets { rocket.lit.opens_at > @now }
+  claim states(@stars.all)
+    == states(old @stars.all) + fuses(old @rockets).flat_map(lit => stars_from(lit, @now))
+
   flying = replace(edit @rockets, [])
   for rocket in take flying {
-    if rocket.lit.open(@now) is some(contents) {
+    if rocket.burst(@now, edit @stars, edit @rockets) {
       news.bursts.push(Burst { at: rocket.body.at, power: rocket.power, born: @now })
-      for thing in contents { @scatter(thing, rocket) }
     } else {
       @rockets.push(rocket)
     }
   }
 }
 
-fn Sky.scatter(edit self, thing: Freed, holder: Rocket) {
-  match thing {
-    :pellet(at, pellet, catches_at) => {
-      body = holder.body.throw(at, pellet.recipe.weight.mass, holder.power)
-      @stars.add(Star { body, pellet, catches_at })
-    }
-    :shell(at, lit) => {
-      body = holder.body.throw(at, nested_mass, holder.power)
-      @rockets.push(Rocket { body, lit, power: holder.power * nested_power })
+// Scatters all that the shell holds, or returns false if it isn't due.
+fn Rocket.burst(self, now: Int, edit loose: Stars, edit rockets: List<Rocket>) -> Bool {
+  claim result == (@lit.opens_at <= now)
+  claim states(loose.all) == states(old loose.all) + stars_from(@lit.state(), now)
+  claim if result {
+    identical(fuses(rockets), fuses(old rockets) + shells_after(@lit.state(), now))
+  } else {
+    identical(rockets, old rockets)
+  }
+
+  claim if every rocket in old rockets { rocket.lit.opens_at > now } {
+    every rocket in rockets { rocket.lit.opens_at > now }
+  }
+
+  contents = @lit.open(now) else return false
+  spec lit = @lit.state()
+  for i, thing in contents {
+    invariant states(loose.all)
+      == states(old loose.all) + lit.shell.pieces[..i].flat_map(piece => as_star(lit, piece, now))
+    invariant identical(
+      fuses(rockets),
+      fuses(old rockets) + lit.shell.pieces[..i].flat_map(piece => as_shell(lit, piece, now)),
+    )
+
+    match thing {
+      :pellet(at, pellet, catches_at) => {
+        body = @body.throw(at, pellet.recipe.weight.mass, @power)
+        loose.add(Star { body, pellet, catches_at })
+      }
+      :shell(at, inner) => {
+        body = @body.throw(at, nested_mass, @power)
+        rockets.push(Rocket { body, lit: inner, power: @power * nested_power })
+      }
     }
   }
+
+  true
+}
+
+// The rest is for proofs: what a tick does to the shells, leaving out where they are.
+
+spec fn fuses(rockets: [Rocket]) -> [LitState] { rockets.map(rocket => rocket.lit.state()) }
+
+// The shells that left their mortars during a tick.
+spec fn launched(before: Sky, after: Sky) -> [Order] {
+  before.waiting[..max(before.waiting.size - after.waiting.size, 0)]
+}
+
+// The shells that could burst in that tick.
+spec fn in_flight(before: Sky, after: Sky) -> [LitState] {
+  fuses(before.rockets) + rising(launched(before, after), before.now)
+}
+
+// The stars that could burn in it.
+spec fn let_loose(before: Sky, after: Sky) -> [StarState] {
+  states(before.stars.all)
+    + comets(launched(before, after), before.now)
+    + in_flight(before, after).flat_map(lit => stars_from(lit, after.now))
+}
+
+spec fn rising(orders: [Order], now: Int) -> [LitState] {
+  orders.map(order => LitState { shell: order.shell, opens_at: now + motion.rise_ticks })
+}
+
+spec fn comets(orders: [Order], now: Int) -> [StarState] {
+  orders.map(_ => StarState { recipe: rising_comet, shed: 0, catches_at: now })
+}
+
+spec fn shells_after(lit: LitState, now: Int) -> [LitState] {
+  if now < lit.opens_at { return [lit] }
+  lit.shell.pieces.flat_map(piece => as_shell(lit, piece, now))
+}
+
+spec fn stars_from(lit: LitState, now: Int) -> [StarState] {
+  if now < lit.opens_at { return [] }
+  lit.shell.pieces.flat_map(piece => as_star(lit, piece, now))
+}
+
+spec fn as_shell(holder: LitState, piece: Piece, now: Int) -> [LitState] {
+  :shell(inner, length) = piece.filling else return []
+  [LitState { shell: inner, opens_at: holder.reaches(piece, now) + length.ticks }]
+}
+
+spec fn as_star(holder: LitState, piece: Piece, now: Int) -> [StarState] {
+  :pellet(made_of) = piece.filling else return []
+  [StarState { recipe: made_of, shed: 0, catches_at: holder.reaches(piece, now) }]
 }

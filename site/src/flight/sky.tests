@@ -90,3 +90,89 @@ test "a shell that has only just been loaded doesn't hold up the next" {
   sky.fire(Shell(), aim)
   expect not sky.is_backed_up()
 }
+
+// A plain model, which works out all that a shell will do without running a clock.
+data Forecast { bursts: List<Int> = [], sparks: List<(Int, Int)> = [] }
+
+fn Forecast.add_pellet(edit self, made_of: Recipe, tick: Int) {
+  third = made_of.weight.mass / 3
+  for layer, pigment in [made_of.outer, made_of.middle, made_of.core] {
+    for k in 0..third { @sparks.push((tick + layer * third + k, Int(pigment))) }
+  }
+}
+
+fn Forecast.add_shell(edit self, packed: Shell, tick: Int) {
+  @bursts.push(tick)
+  for piece in packed.pieces {
+    reached = tick + 20 * packed.dividers.count(divider => divider.shields(piece.at))
+    match piece.filling {
+      :pellet(made_of) => @add_pellet(made_of, reached)
+      :shell(inner, length) => @add_shell(inner, reached + length.ticks)
+    }
+  }
+}
+
+type FewSteps = List<Step> where it.size <= 8
+
+test "two shells that are up together do what the model says" (
+  first: FewSteps,
+  second: FewSteps,
+  gap: u8,
+) {
+  var twins = packed_by(second)
+  for x in [-800, 800] {
+    twins.pack(Piece { at: Spot(x, 0), filling: :shell(packed_by(first), :short) })
+  }
+
+  var sky = Sky(), news = News {}, model = Forecast {}
+  for packed in [twins, packed_by(first)] {
+    sky.fire(packed, aim)
+    model.add_pellet(rising_comet, sky.now + 1)
+    model.add_shell(packed, sky.now + 96)
+    for _ in 0..gap { sky.step(2, edit news) }
+  }
+
+  while not sky.is_empty() { sky.step(2, edit news) }
+  expect news.bursts.map(burst => burst.born) == model.bursts.sorted()
+  expect news.sparks.map(spark => (spark.born, Int(spark.pigment))).sorted()
+    == model.sparks.sorted()
+}
+
+// Where the pellet of one color is at a tick.
+fn place(news: News, pigment: Pigment, tick: Int) -> Vec2 {
+  news.sparks.first_where(spark => spark.pigment == pigment and spark.born == tick)?.at
+    else panic("it should be alight")
+}
+
+test "a burst opens in the shape that was packed, and a nested one is smaller" {
+  var steps: List<Step> = [
+    :pellet(Spot(0, 0), Recipe(:red, :red, :red)),
+    :pellet(Spot(800, -400), Recipe(:blue, :blue, :blue)),
+    :pellet(Spot(-800, 0), Recipe(:green, :green, :green, weight: :heavy)),
+  ]
+
+  (is_nested, opens_at, size) = each((false, 96, F32(1)), (true, 96 + 36, F32(0.42)))
+  if is_nested { steps.push(:wrap(Spot(1000, 0), :short)) }
+  var sky = Sky()
+  sky.fire(packed_by(steps), aim)
+  news = play_out(edit sky)
+  expect (place(news, :blue, opens_at) - news.bursts[news.bursts.size - 1].at).length() < 0.5
+
+  middle = place(news, :red, opens_at + 90)
+  expect (place(news, :blue, opens_at + 90) - middle - vec2(10, -5) * size).length() < 0.2
+  if not is_nested {
+    expect 7 < middle.x - place(news, :green, opens_at + 90).x < 8.5
+  }
+}
+
+test "the sky's wind carries pellets and nested shells" {
+  way = each(F32(-1), F32(1))
+  var sky = Sky(), news = News {}
+  sky.fire(
+    packed_by([:pellet(Spot(0, 0), Recipe(:red, :red, :red)), :wrap(Spot(0, 0), :long)]),
+    aim,
+  )
+  while not sky.is_empty() { sky.step(4 * way, edit news) }
+  expect (news.bursts[1].at.x - aim.x) * way > 3
+  expect (place(news, :red, 196 + 120).x - news.bursts[1].at.x) * way > 3
+}

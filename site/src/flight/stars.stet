@@ -22,6 +22,7 @@ spec fn mass_left(stars: [Star]) -> Int { stars.sum(star => star.pellet.left) }
 
 pub fn Stars.add(edit self, star: Star) {
   claim @mass == old @mass + star.pellet.recipe.weight.mass
+  claim states(@all) == states(old @all) + [star.state()]
 
   @mass += star.pellet.recipe.weight.mass
   @shed += star.pellet.shed

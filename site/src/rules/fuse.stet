@@ -34,6 +34,13 @@ pub fn Lit.open(self, now: Int) -> List<Freed>? {
     }
   }
 
+  // The flame reaches each piece after burning through the dividers in its way.
+  claim if result is some(freed) {
+    every i in 0..freed.size {
+      is_timed(freed[i], @shell.pieces[i], @state().reaches(@shell.pieces[i], now))
+    }
+  }
+
   if now < @opens_at { return none }
   @shell.pieces.map(piece => free(piece, now + divider_ticks * @shell.dividers_before(piece.at)))
 }
@@ -42,6 +49,24 @@ fn free(piece: Piece, catches_at: Int) -> Freed {
   match piece.filling {
     :pellet(recipe) => :pellet(piece.at, Pellet(recipe), catches_at)
     :shell(inner, fuse) => :shell(piece.at, Lit(inner, catches_at + fuse.ticks))
+  }
+}
+
+// The rest is for proofs.
+
+pub spec data LitState { shell: Shell, opens_at: Int }
+
+pub spec fn Lit.state(self) -> LitState { LitState { shell: @shell, opens_at: @opens_at } }
+
+// When the flame gets to a piece, if the shell opens `now`.
+pub spec fn LitState.reaches(self, piece: Piece, now: Int) -> Int {
+  now + 20 * @shell.dividers_before(piece.at)
+}
+
+spec fn is_timed(thing: Freed, piece: Piece, reached_at: Int) -> Bool {
+  match thing {
+    :pellet(_, _, catches_at) => catches_at == reached_at
+    :shell(_, lit) => piece.filling is :shell(_, fuse) and lit.opens_at == reached_at + fuse.ticks
   }
 }
 
