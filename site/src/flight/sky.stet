@@ -3,10 +3,10 @@ import shading { Vec2 }
 import ../rules/fuse { Freed, Lit, LitState }
 import ../rules/pellet { Pellet }
 import ../rules/recipe { Recipe }
-import ../rules/shell { Piece, Shell }
+import ../rules/shell { Piece, Shell, mass_inside, mass_of }
 import ./motion { Body }
 import ./stage
-import ./stars { Spark, Star, StarState, Stars, states }
+import ./stars { Spark, Star, StarState, Stars, mass_left, states }
 
 // A shell waits in its mortar while this many pellets are up, in shells or out of them.
 const crowd = 3000
@@ -29,25 +29,39 @@ pub data News { sparks: List<Spark> = [], bursts: List<Burst> = [], launches: Li
 
 data Order { shell: Shell, aim: Vec2 }
 
-// `blown` is how far the wind has carried the air since the start.
+// `blown` is how far the wind has carried the air since the start, and `fired` is the mass of all
+// that has been loaded into mortars.
 pub type Sky {
   pub readonly now: Int = 0,
   pub readonly wind: F32 = 0,
   pub readonly blown: F32 = 0,
   pub readonly rockets: List<Rocket> = [],
   pub readonly stars: Stars = Stars(),
+  pub readonly fired: Int = 0,
   waiting: List<Order> = [],
 }
+  // All of that mass is in a mortar, in a flying shell or in a pellet, or has been shed as sparks.
+  claim @fired
+    == mass_waiting(@waiting) + mass_flying(@rockets) + mass_left(@stars.all) + @stars.shed
 
 pub fn Sky.new() -> Sky { Sky {} }
 
 // Loads a mortar, which fires as soon as there's room in the sky.
-pub fn Sky.fire(edit self, shell: Shell, aim: Vec2) { @waiting.push(Order { shell, aim }) }
+pub fn Sky.fire(edit self, shell: Shell, aim: Vec2) {
+  claim @fired == old @fired + mass_with_comet(shell)
+  claim identical(@waiting, old @waiting + [Order { shell, aim }])
+  claim identical(@rockets, old @rockets) and identical(@stars, old @stars) and @now == old @now
+
+  @fired += shell.mass() + rising_comet.weight.mass
+  @waiting.push(Order { shell, aim })
+}
 
 // Whether a shell that was fired now would have to wait.
 pub fn Sky.is_backed_up(self) -> Bool { @load() + @waiting.sum(order => order.shell.load) >= crowd }
 
 pub fn Sky.is_empty(self) -> Bool {
+  claim if result { @stars.shed == @fired }
+
   @waiting.is_empty() and @rockets.is_empty() and @stars.all.is_empty()
 }
 
@@ -56,6 +70,10 @@ pub fn Sky.seconds(self) -> F32 { F32(@now) * stage.tick_seconds }
 // Moves on by one tick, and adds what happens to `news`.
 pub fn Sky.step(edit self, breeze: F32, edit news: News) {
   claim @now == old @now + 1
+
+  // The only mass that leaves the sky is the sparks in the news.
+  claim @fired == old @fired
+  claim news.sparks.size - old news.sparks.size == @stars.shed - old @stars.shed
 
   // Shells leave the mortars in the order that they were loaded, and never wait for an empty sky.
   claim identical(old @waiting, launched(old self, self) + @waiting)
@@ -117,7 +135,11 @@ fn Sky.open_due(edit self, edit news: News) {
     == states(old @stars.all) + fuses(old @rockets).flat_map(lit => stars_from(lit, @now))
 
   flying = replace(edit @rockets, [])
-  for rocket in take flying {
+  for i, rocket in take flying {
+    invariant @stars.shed == old @stars.shed
+    invariant @stars.mass + mass_flying(@rockets)
+      == old @stars.mass + mass_flying((old @rockets)[..i])
+
     if rocket.burst(@now, edit @stars, edit @rockets) {
       news.bursts.push(Burst { at: rocket.body.at, power: rocket.power, born: @now })
     } else {
@@ -129,6 +151,11 @@ fn Sky.open_due(edit self, edit news: News) {
 // Scatters all that the shell holds, or returns false if it isn't due.
 fn Rocket.burst(self, now: Int, edit loose: Stars, edit rockets: List<Rocket>) -> Bool {
   claim result == (@lit.opens_at <= now)
+  claim loose.shed == old loose.shed
+  claim loose.mass + mass_flying(rockets)
+    == old loose.mass
+      + mass_flying(old rockets)
+      + if result { mass_inside(@lit.state().shell) } else { 0 }
   claim states(loose.all) == states(old loose.all) + stars_from(@lit.state(), now)
   claim if result {
     identical(fuses(rockets), fuses(old rockets) + shells_after(@lit.state(), now))
@@ -143,6 +170,10 @@ fn Rocket.burst(self, now: Int, edit loose: Stars, edit rockets: List<Rocket>) -
   contents = @lit.open(now) else return false
   spec lit = @lit.state()
   for i, thing in contents {
+    invariant loose.mass + mass_flying(rockets)
+      == old loose.mass
+        + mass_flying(old rockets)
+        + lit.shell.pieces[..i].sum(piece => mass_of(piece))
     invariant states(loose.all)
       == states(old loose.all) + lit.shell.pieces[..i].flat_map(piece => as_star(lit, piece, now))
     invariant identical(
@@ -166,6 +197,14 @@ fn Rocket.burst(self, now: Int, edit loose: Stars, edit rockets: List<Rocket>) -
 }
 
 // The rest is for proofs: what a tick does to the shells, leaving out where they are.
+
+pub spec fn mass_with_comet(packed: Shell) -> Int { mass_inside(packed) + rising_comet.weight.mass }
+
+spec fn mass_waiting(orders: [Order]) -> Int { orders.sum(order => mass_with_comet(order.shell)) }
+
+spec fn mass_flying(rockets: [Rocket]) -> Int {
+  rockets.sum(rocket => mass_inside(rocket.lit.state().shell))
+}
 
 spec fn fuses(rockets: [Rocket]) -> [LitState] { rockets.map(rocket => rocket.lit.state()) }
 

@@ -82,7 +82,9 @@ test "when the sky is crowded, shells wait their turn and none is lost" {
   for _ in 0..24 { sky.fire(big, aim) }
   sky.step(0, edit news)
   expect news.launches.size == 21 and sky.is_backed_up()
+  expect sky.fired == 24 * 145 * 96
   expect play_out(edit sky).bursts.size == 24
+  expect sky.stars.shed == 24 * 145 * 96
 }
 
 test "a shell that has only just been loaded doesn't hold up the next" {

@@ -18,10 +18,11 @@ pub type Stars { pub readonly all: List<Star>, pub readonly mass: Int, pub reado
 
 pub fn Stars.new() -> Stars { Stars { all: [], mass: 0, shed: 0 } }
 
-spec fn mass_left(stars: [Star]) -> Int { stars.sum(star => star.pellet.left) }
+pub spec fn mass_left(stars: [Star]) -> Int { stars.sum(star => star.pellet.left) }
 
 pub fn Stars.add(edit self, star: Star) {
   claim @mass == old @mass + star.pellet.recipe.weight.mass
+  claim @shed == old @shed + star.pellet.shed
   claim states(@all) == states(old @all) + [star.state()]
 
   @mass += star.pellet.recipe.weight.mass

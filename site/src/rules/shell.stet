@@ -159,6 +159,8 @@ pub fn Shell.dividers_before(self, at: Spot) -> Size {
 
 // The mass of all the pellets inside, however deep they are.
 pub fn Shell.mass(self) -> Int {
+  claim result == mass_inside(self)
+
   @pieces.sum(piece => match piece.filling {
     :pellet(recipe) => recipe.weight.mass
     :shell(inner, _) => inner.mass()
@@ -179,6 +181,15 @@ pub proof fn dividers_fit(packed: Shell) {
   claim every divider in packed.dividers { is_sound(divider) }
   claim every i, a in packed.dividers {
     every j, b in packed.dividers { i == j or not have_same_ends(a, b) }
+  }
+}
+
+pub spec fn mass_inside(packed: Shell) -> Int { packed.pieces.sum(piece => mass_of(piece)) }
+
+pub spec fn mass_of(piece: Piece) -> Int {
+  match piece.filling {
+    :pellet(recipe) => recipe.weight.mass
+    :shell(inner, _) => mass_inside(inner)
   }
 }
 
