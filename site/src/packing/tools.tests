@@ -1,3 +1,4 @@
+import json
 import ../rules/spot { Spot }
 import ./designs
 
@@ -48,4 +49,17 @@ test "a tool says why a piece was left out" {
   tap = stroke(Spot(0, 0), Spot(0, 0))
   expect kit(:shell).apply(edit packing, tap) is none
   expect kit(:shell).apply(edit packing, tap) == :no_room
+}
+
+type Strokes = List<(Tool, Symmetry, Spot, Spot)> where it.size <= 8
+
+test "whatever the tools make is read back as it was saved" (strokes: Strokes) {
+  var packing = Shell()
+  for (tool, symmetry, from, to) in strokes {
+    // The shell is packed inside itself, so that it soon gets as deep as it can.
+    chosen = Kit { ..kit(tool, symmetry), nested: packing }
+    chosen.apply(edit packing, stroke(from, to))
+  }
+
+  expect json.try_decode<Shell>(json.encode_deep(packing)) == packing
 }

@@ -2,7 +2,7 @@ import json
 import test_tabs { BrowserTab, css, open_blank_tab, open_tab }
 import ../rules/recipe { Recipe }
 import ../rules/shell { Piece }
-import ../rules/spot { Spot }
+import ../rules/spot { Divider, Spot }
 
 with test_tabs
 
@@ -72,4 +72,22 @@ test "a saved show that breaks a rule is set aside, and the first show opens" {
   expect tab.value("Name of the shell") == "Heart"
   tab.click("Empty")
   expect broken is not none and tab.stored(:local, "show.unread") == broken
+}
+
+test "a shell that's at the limits of depth and dividers is still there after a reload" {
+  var made = opening_night.new_show(), deep = Shell()
+  deep.pack(Piece { at: Spot(0, 0), filling: :shell(made.rack[10].shell, :long) })
+  for x in 0..36 {
+    deep.divide(Divider { from: Spot(x, 0), to: Spot(600, 800) })
+  }
+
+  expect (deep.depth(), deep.dividers.size) == (3, 36)
+  made.rack[0].shell = deep
+
+  tab = open_blank_tab()
+  tab.store(:local, "show", to_json(made))
+  tab.visit("/")
+  tab.click("Clear")
+  tab.reload()
+  expect tab.texts(css(".contents")) == ["250 pieces · mass 24,192"]
 }

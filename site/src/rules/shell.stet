@@ -110,7 +110,7 @@ pub fn Shell.refusal(self, piece: Piece) -> Refusal? {
 // Adds the piece, unless it's refused.
 pub fn Shell.pack(edit self, piece: Piece) {
   claim if old @refusal(piece) is none {
-    @pieces == old @pieces + [piece]
+    @pieces == old @pieces + [piece] and @dividers == old @dividers
   } else {
     identical(self, old self)
   }
@@ -170,6 +170,7 @@ pub fn Shell.mass(self) -> Int {
 // The rest is for proofs. It has its own geometry, so that a slip in the code's can't change both.
 
 pub proof fn pieces_fit(packed: Shell) {
+  claim packed.load == packed.pieces.sum(piece => 1 + load_inside(piece)) <= 1200
   claim every piece in packed.pieces { is_in_casing(piece) }
   claim every i, a in packed.pieces {
     every j, b in packed.pieces { i == j or not overlap(a, b) }
@@ -191,6 +192,10 @@ pub spec fn mass_of(piece: Piece) -> Int {
     :pellet(recipe) => recipe.weight.mass
     :shell(inner, _) => mass_inside(inner)
   }
+}
+
+spec fn load_inside(piece: Piece) -> Int {
+  if piece.filling is :shell(inner, _) { inner.load } else { 0 }
 }
 
 spec fn square(n: Int) -> Int { n * n }
