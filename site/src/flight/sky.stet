@@ -60,6 +60,7 @@ pub fn Sky.fire(edit self, shell: Shell, aim: Vec2) {
 pub fn Sky.is_backed_up(self) -> Bool { @load() + @waiting.sum(order => order.shell.load) >= crowd }
 
 pub fn Sky.is_empty(self) -> Bool {
+  claim result == (@waiting.size + @rockets.size + @stars.all.size == 0)
   claim if result { @stars.shed == @fired }
 
   @waiting.is_empty() and @rockets.is_empty() and @stars.all.is_empty()

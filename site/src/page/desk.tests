@@ -45,6 +45,15 @@ test "a paused show fires nothing, but a shell can still be fired by hand" {
   expect tab.value("Time in the show") == "0"
 }
 
+// A heart has 98 pellets, so 31 fill the sky. With its comet, each has a mass of 14,208.
+test "once the sky is full, firing by hand is ignored" {
+  set_time_limit(20m)
+  tab = open_page()
+  for _ in 0..35 { tab.click("Fire") }
+  wait(6s)
+  expect tab.texts(css(".ledger")) == ["Mass 440,448 = 440,448 sparks + 0 left"]
+}
+
 test "a surprise and a shuffle change the show, and a reset brings the first one back" {
   tab = open_tab("/")
   tab.click("Surprise me")
