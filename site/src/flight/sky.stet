@@ -1,6 +1,6 @@
 // Everything that's in the air, moved on a tick at a time.
 import shading { Vec2 }
-import ../rules/fuse { Freed, Lit, LitState }
+import ../rules/fuse { Lit, LitState }
 import ../rules/pellet { Pellet }
 import ../rules/recipe { Recipe }
 import ../rules/shell { Piece, Shell, mass_inside, mass_of }
@@ -137,7 +137,6 @@ fn Sky.open_due(edit self, edit news: News) {
 
   flying = replace(edit @rockets, [])
   for i, rocket in take flying {
-    invariant @stars.shed == old @stars.shed
     invariant @stars.mass + mass_flying(@rockets)
       == old @stars.mass + mass_flying((old @rockets)[..i])
 
@@ -246,10 +245,10 @@ spec fn stars_from(lit: LitState, now: Int) -> [StarState] {
 
 spec fn as_shell(holder: LitState, piece: Piece, now: Int) -> [LitState] {
   :shell(inner, length) = piece.filling else return []
-  [LitState { shell: inner, opens_at: holder.reaches(piece, now) + length.ticks }]
+  [LitState { shell: inner, opens_at: holder.flame_tick(piece, now) + length.ticks }]
 }
 
 spec fn as_star(holder: LitState, piece: Piece, now: Int) -> [StarState] {
   :pellet(made_of) = piece.filling else return []
-  [StarState { recipe: made_of, shed: 0, catches_at: holder.reaches(piece, now) }]
+  [StarState { recipe: made_of, shed: 0, catches_at: holder.flame_tick(piece, now) }]
 }

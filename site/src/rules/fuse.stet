@@ -37,7 +37,7 @@ pub fn Lit.open(self, now: Int) -> List<Freed>? {
   // The flame reaches each piece after burning through the dividers in its way.
   claim if result is some(freed) {
     every i in 0..freed.size {
-      is_timed(freed[i], @shell.pieces[i], @state().reaches(@shell.pieces[i], now))
+      is_timed(freed[i], @shell.pieces[i], @state().flame_tick(@shell.pieces[i], now))
     }
   }
 
@@ -59,7 +59,7 @@ pub spec data LitState { shell: Shell, opens_at: Int }
 pub spec fn Lit.state(self) -> LitState { LitState { shell: @shell, opens_at: @opens_at } }
 
 // When the flame gets to a piece, if the shell opens `now`.
-pub spec fn LitState.reaches(self, piece: Piece, now: Int) -> Int {
+pub spec fn LitState.flame_tick(self, piece: Piece, now: Int) -> Int {
   now + 20 * @shell.dividers_before(piece.at)
 }
 
