@@ -139,17 +139,21 @@ pub fn Shell.divide(edit self, divider: Divider) {
 
 // Takes out everything that comes within `reach` of a spot.
 pub fn Shell.scoop(edit self, at: Spot, reach: Int) {
-  claim identical(@pieces, (old @pieces).filter(piece => not reaches(piece, at, reach)))
+  claim identical(@pieces, beyond(old @pieces, at, reach))
   claim @dividers == (old @dividers).filter(divider => not divider.is_within(reach, at))
 
   @dividers.retain(divider => not divider.is_within(reach, at))
-  proof filter_same(
-    @pieces,
-    piece => piece.is_clear_of(at, reach),
-    piece => not reaches(piece, at, reach),
-  )
-  @pieces.retain(piece => piece.is_clear_of(at, reach))
-  @load = @pieces.sum(piece => piece.load())
+  while @pieces.find_where(piece => not piece.is_clear_of(at, reach)) is some(index) {
+    invariant identical(beyond(@pieces, at, reach), beyond(old @pieces, at, reach))
+
+    proof leaves_the_rest(@pieces, index, at, reach)
+    @take_out(index)
+  }
+}
+
+fn Shell.take_out(edit self, index: Size) {
+  @load -= @pieces[index].load()
+  _ = @pieces.remove(index)
 }
 
 // How many dividers the flame has to burn through to reach a spot.
@@ -211,6 +215,15 @@ spec fn is_in_casing(piece: Piece) -> Bool {
 // Whether some of the piece is less than `reach` from a spot.
 spec fn reaches(piece: Piece, at: Spot, reach: Int) -> Bool {
   square(piece.at.x - at.x) + square(piece.at.y - at.y) < square(radius_of(piece) + reach)
+}
+
+spec fn beyond(pieces: [Piece], at: Spot, reach: Int) -> [Piece] {
+  pieces.filter(piece => not reaches(piece, at, reach))
+}
+
+proof fn leaves_the_rest(pieces: [Piece], index: Size, at: Spot, reach: Int) {
+  require index < pieces.size and reaches(pieces[index], at, reach)
+  claim identical(beyond(pieces.without(index), at, reach), beyond(pieces, at, reach))
 }
 
 spec fn overlap(a: Piece, b: Piece) -> Bool { reaches(a, b.at, radius_of(b)) }
