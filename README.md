@@ -18,15 +18,22 @@ The browser keeps your shells and timeline, and changes can be undone. Exposures
 ## The rules
 
 Proved, for every input:
-- **A pellet's whole-number mass equals the sparks that it has shed plus what's left.** The same sum holds over all the pellets that have been set loose in the sky, and each tick hands out exactly as many sparks as it takes from them.
-- **Its colors appear from the outer layer inward.** Each spark has the color of the layer on the surface, each layer is a third of the mass, and the fire never skips a layer or goes back to one.
-- **A nested shell never opens before the one that holds it.** A lit shell gives up nothing before it's due. Then it gives up every piece as it was packed, and each shell among them is due strictly later. That the sky tells it the true time, and scatters all that comes out, is only tested.
-- **Pellets and nested shells stay inside the casing and never overlap,** and a shell holds at most 1,200 of them. The proof uses the same distance formulas as the code. Those are only tested, as is that a piece which fits is accepted.
+- **A pellet's whole-number mass equals the sparks that it has shed plus what's left.** The same goes for the whole sky, from the moment that a mortar is loaded: all the mass that was fired is waiting in a mortar, in a rising or a nested shell, left in a pellet, or shed. Each tick hands out exactly as many sparks as it takes from the pellets, so an empty sky has shed it all. That the sky does empty is only tested.
+- **Its colors appear from the outer layer inward.** On each tick, each pellet that's alight in the sky sheds one spark. The first third of its sparks have its outer color, the next its middle one, and the last its core's. It stays in the sky until its last spark, and no longer.
+- **A nested shell never opens before the one that holds it.** The sky's clock moves a tick at a time, and each shell stays shut until it's due by that clock. Then it bursts once, each of its pieces joins the sky once, and each shell among them is due strictly later. A piece is held up by 20 ticks for each divider that shades it. Finding those dividers is only tested.
+- **Pellets and nested shells stay inside the casing and never overlap.** A shell holds at most 1,200 of them, and is at most three deep. It has at most 36 dividers, each of which has a length, is inside the casing and is there once. A piece or a divider that keeps to all this is accepted. The proof measures distances by formulas of its own.
+- **A scoop takes just the pieces that it reaches,** and leaves the others as they were. The same goes for dividers, but finding which of those it reaches is only tested.
+- **Each step of the timeline either waits, or fires the mass of just that tick's cues** and moves on by one.
+
+Those proofs stop at the sparks and bursts that the sky hands to the page. They don't say where anything is in the sky, how often the page moves the sky and the timeline on, or what's drawn.
+
+Checked at run time:
+- A saved show is checked as it's read, against the rules above for a shell, the rack's size and the timeline's limits. If it breaks one, the first show opens in its place, and the browser keeps the old text as "show.unread" at the next save.
+- An aim is within a mortar's reach, which is 4 to 156 across and 16 to 66 down, on a stage of 160 by 100. One that was saved before aims had bounds moves to the nearest place in reach.
 
 Only tested:
-- A shell bursts at the top of its flight, where it was aimed. Pellets of one weight keep their packed shape, heavy ones fall short and droop more, and the wind carries them.
-- Dividers delay just what they shade, and shells nest at most three deep.
-- Each cue fires once in a run, and all the mass that was packed comes out as sparks.
+- A shell bursts at the top of its flight, where it was aimed. Pellets of one weight keep their packed shape, heavy ones fall short and droop more, a nested burst is smaller, and the wind carries them all.
+- Each cue fires once in a run, and a full sky ignores a shot. The times of bursts and the times and colors of sparks are compared with a plain model.
 - The tools, the timeline, undo and saving.
 - The pictures. Tests read pixels for pellets and their colors, sparks, fuses, flashes, smoke, the scenery, the open shell and the poster. They run on Chromium's software GPU, so the frame rate on a real one hasn't been measured.
 - Sound plays without an error. Nobody has listened to it.
