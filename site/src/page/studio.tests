@@ -91,3 +91,33 @@ test "a shell that's at the limits of depth and dividers is still there after a 
   tab.reload()
   expect tab.texts(css(".contents")) == ["250 pieces · mass 24,192"]
 }
+
+// A tab that's frozen, or in the browser's Back list, doesn't hear of a save.
+test "a tab that missed another's save doesn't erase it" {
+  set_time_limit(20m)
+  tab = open_tab("/")
+  for button in ["Clear", "Shuffle", "Undo"] { tab.click(button) }
+  var theirs = opening_night.new_show()
+  theirs.rack[5].name = "Theirs"
+  tab.store(:local, "show", to_json(theirs), is_heard: false)
+
+  button = each("Empty", "Undo", "Redo")
+  tab.click(button)
+  tab.reload()
+  expect tab.is_visible("Theirs at 6.8 s")
+  expect tab.is_visible("0 pieces · mass 0") == (button == "Empty")
+}
+
+test "changes that found the storage full are saved with the next one" {
+  tab = open_tab("/")
+  tab.click("Shuffle")
+  tab.set_storage_full(true)
+  for button in ["Empty", "Peony", "Empty"] { tab.click(button) }
+  tab.set_storage_full(false)
+  tab.click("Clear")
+  tab.reload()
+  for name in ["Heart", "Peony"] {
+    tab.click(name)
+    expect tab.texts(css(".contents")) == ["0 pieces · mass 0"]
+  }
+}
