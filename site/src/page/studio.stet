@@ -26,9 +26,15 @@ fn to_json(made: Show) -> Text {
 
 pub fn pick(chosen: Slot) { @slot = chosen }
 
+// A tab that was frozen may have missed another tab's save.
+fn newest() -> Show {
+  @saved.read_again()
+  @work
+}
+
 // Makes one step that can be undone.
 pub fn change(make: fn(edit Show)) {
-  var changed = copy @work
+  var changed = newest()
   make(edit changed)
   if changed == @work { return }
   @history.record(@work)
@@ -46,11 +52,11 @@ pub fn new_dice() -> random.Rng { random.new(Random.below(1 << 30)) }
 pub fn restore() { change(it => it = opening_night.new_show()) }
 
 pub fn step_back() {
-  var earlier = copy @work
+  var earlier = newest()
   if @history.undo(edit earlier) { @saved.set(earlier) }
 }
 
 pub fn step_forward() {
-  var later = copy @work
+  var later = newest()
   if @history.redo(edit later) { @saved.set(later) }
 }
