@@ -101,3 +101,11 @@ test "a second finger doesn't disturb a drag" {
   tab.finger_up()
   expect tab.texts(css(".contents")) == ["1 piece · mass 144"]
 }
+
+test "a name that's being typed is kept when a cue of another shell is pressed" {
+  set_time_limit(20m)
+  tab = open_tab("/")
+  tab.type("Name of the shell", "For Mina")
+  tab.click("Saturn at 6.8 s")
+  expect tab.texts(css(".rack button"))[0] == "For Mina"
+}

@@ -67,3 +67,13 @@ test "the poster is saved as a picture" {
   expect png.be32(16) == 2048 and png.be32(20) == 1464
   expect png.size > 400_000
 }
+
+test "a title that's being typed is kept when Escape closes the poster" {
+  set_time_limit(20m)
+  tab = open_page()
+  tab.click("Poster")
+  tab.type("Title of the poster", "For Mina")
+  tab.press("escape")
+  tab.click("Poster")
+  expect tab.value("Title of the poster") == "For Mina"
+}
