@@ -1,5 +1,6 @@
 import json
 import test_tabs { BrowserTab, css, open_blank_tab, open_tab }
+import ../looking { open_page }
 import ../rules/recipe { Recipe }
 import ../rules/shell { Piece }
 import ../rules/spot { Divider, Spot }
@@ -119,5 +120,23 @@ test "changes that found the storage full are saved with the next one" {
   for name in ["Heart", "Peony"] {
     tab.click(name)
     expect tab.texts(css(".contents")) == ["0 pieces · mass 0"]
+  }
+}
+
+// A field that's removed, or whose page is closed, gets no last event to save in.
+test "whatever a text field shows is already saved, after every key" {
+  set_time_limit(20m)
+  tab = open_page()
+  tab.click("Poster")
+  for field in ["Title of the poster", "Name of the shell"] {
+    tab.type(field, "Zq")
+    for key in ["7", "space", "j", "backspace", "k"] {
+      tab.press(key)
+      shown = "\"{tab.value(field).trim()}\""
+      expect (tab.stored(:local, "show") else "").contains(shown)
+    }
+
+    expect tab.value(field) == "Zq7 k"
+    tab.press("escape")
   }
 }
