@@ -12,6 +12,6 @@ canvas { flex: none; align-self: center; width: var(--shell-size); height: var(-
 p { margin: 0; color: var(--muted-foreground); font-size: 0.78rem; }
 
 header, footer, .label { display: flex; gap: 6px; align-items: center; }
-h1, footer > button, input { flex: 1; }
-input { min-width: 0; min-height: 0; padding: 1px 4px; border-color: transparent; background: none; box-shadow: none; font: italic 1.05rem var(--serif); }
-input:hover { border-color: var(--seam); }
+h1, footer > button, .name { flex: 1; }
+.name { min-width: 0; min-height: 0; padding: 1px 4px; border-color: transparent; background: none; box-shadow: none; font: italic 1.05rem var(--serif); }
+.name:hover { border-color: var(--seam); }

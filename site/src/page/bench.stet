@@ -4,6 +4,7 @@ import icons { Icon }
 import ../packing/surprise
 import ../rules/show { Design }
 import ./buttons { IconButton }
+import ./fields { SavedField }
 import ./hand
 import ./keys { Help }
 import ./night
@@ -64,12 +65,14 @@ pub view Bench() {
 
 view Label() {
   <div class="label">
-    <input
+    <SavedField
+      class="name"
       aria-label="Name of the shell"
       maxlength="16"
       key={studio.slot}
-      value={studio.design.name}
-      on.change={studio.rename(value)}
+      saved={studio.design.name}
+      needs_text={true}
+      on.save={studio.add_to_step(it => it.rack[studio.slot].name = value)}
     />
     <p class="contents">
       "{hand.packing.load.with_noun("piece", "pieces")} · mass {hand.packing.mass().with_commas()}"

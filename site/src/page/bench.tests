@@ -109,3 +109,21 @@ test "a name that's being typed is kept when a cue of another shell is pressed" 
   tab.click("Saturn at 6.8 s")
   expect tab.texts(css(".rack button"))[0] == "For Mina"
 }
+
+test "each renaming is undone at once, and a blank name leaves the old one" {
+  set_time_limit(20m)
+  tab = open_tab("/")
+  tab.click("Empty")
+  for name in [" For Mina ", "", "For Jo"] {
+    tab.type("Name of the shell", name)
+    tab.press("enter")
+  }
+
+  for name in ["For Jo", "For Mina", "Heart"] {
+    expect tab.value("Name of the shell") == name
+    expect tab.texts(css(".contents")) == ["0 pieces · mass 0"]
+    tab.click("Undo")
+  }
+
+  expect tab.is_disabled("Undo")
+}

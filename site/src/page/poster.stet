@@ -5,6 +5,7 @@ import widgets/tabs
 import ../draw/paper
 import ../draw/plate
 import ./darkroom
+import ./fields { SavedField }
 import ./studio
 
 table Edition | title: Str {
@@ -87,11 +88,12 @@ view Enlargement() {
           aria-label="A long exposure of the show"
           on.mount={@large_print = element}
         ></canvas>
-        <input
+        <SavedField
+          class="title"
           aria-label="Title of the poster"
           maxlength="40"
-          value={studio.work.title}
-          on.change={studio.change(it => it.title = value)}
+          saved={studio.work.title}
+          on.save={studio.add_to_step(it => it.title = value)}
         />
         <figcaption>{@shown?.caption() else ""}</figcaption>
       </figure>

@@ -12,11 +12,12 @@ live saved = storage.slot(
   "show",
   opening_night.new_show(),
   to_text: to_json,
-  on.outside_change: @history.clear(),
+  on.outside_change: forget_steps(),
 )
 
 pub live work = @saved.value
 pub var history = History<Show>.new(max_steps: 100)
+var is_step_recorded = false
 pub var slot: Slot = 0
 pub live design = @work.rack[@slot]
 
@@ -34,29 +35,41 @@ fn newest() -> Show {
 
 // Makes one step that can be undone.
 pub fn change(make: fn(edit Show)) {
+  begin_step()
+  add_to_step(make)
+}
+
+pub fn begin_step() { @is_step_recorded = false }
+
+// Makes a change that's undone together with the others since `begin_step`.
+pub fn add_to_step(make: fn(edit Show)) {
   var changed = newest()
   make(edit changed)
   if changed == @work { return }
-  @history.record(@work)
+  if not @is_step_recorded { @history.record(@work) }
+  @is_step_recorded = true
   @saved.set(changed)
 }
 
 pub fn empty_shell() { change(it => it.rack[@slot].shell = Shell()) }
-
-pub fn rename(name: Str) {
-  if not name.is_blank() { change(it => it.rack[@slot].name = name.trim()) }
-}
 
 pub fn new_dice() -> random.Rng { random.new(Random.below(1 << 30)) }
 
 pub fn restore() { change(it => it = opening_night.new_show()) }
 
 pub fn step_back() {
+  begin_step()
   var earlier = newest()
   if @history.undo(edit earlier) { @saved.set(earlier) }
 }
 
 pub fn step_forward() {
+  begin_step()
   var later = newest()
   if @history.redo(edit later) { @saved.set(later) }
+}
+
+fn forget_steps() {
+  begin_step()
+  @history.clear()
 }
