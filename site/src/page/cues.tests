@@ -1,4 +1,4 @@
-import test_tabs { BrowserTab, css, wait }
+import test_tabs { BrowserTab, css, open_blank_tab, open_tab, wait }
 import ../looking { in_sky, open_page, tap_sky }
 
 with test_tabs
@@ -72,4 +72,47 @@ test "a full timeline says so" {
   tab.click("Record")
   tap_sky(tab, 80.0, 30.0)
   expect tab.is_visible("The timeline holds at most 60 shells.")
+}
+
+test "after an undo, Backspace removes the cue that was chosen" {
+  set_time_limit(20m)
+  tab = open_tab("/")
+  tab.click("Heart at 0.0 s")
+  tab.press("backspace")
+  tab.click("Saturn at 6.8 s")
+  tab.press("ctrl+z")
+  tab.press("backspace")
+  expect tab.is_visible("Peony at 4.6 s") and not tab.is_visible("Saturn at 6.8 s")
+}
+
+test "a cue that's dragged while another tab removes an earlier one replaces no other" {
+  set_time_limit(20m)
+  (tab, other) = (open_tab("/"), open_tab("/"))
+  tab.hover("Saturn at 6.8 s")
+  tab.pointer_down()
+  point_in_lane(tab, 0.5, 1.0)
+  other.press_in("Heart at 0.0 s", "enter")
+  other.press("backspace")
+  tab.pointer_up()
+  tab.reload()
+  expect tab.is_visible("Galaxy at 8.2 s") and tab.is_visible("Saturn at 18.0 s")
+  expect not tab.is_visible("Saturn at 6.8 s")
+}
+
+test "of two fingers on two cues, the later one drags its own" {
+  set_time_limit(20m)
+  tab = open_blank_tab()
+  tab.add_touch_screen()
+  tab.visit("/")
+  lane = tab.bounding_box(css("#lane"))
+  tab.finger_down("Saturn at 6.8 s", 14.0, 14.0)
+  tab.finger_down("Wheel at 12.2 s", 14.0, 14.0, finger: 2)
+  tab.finger_move(css("#lane"), lane.width * 0.1, 20.0)
+  tab.finger_up()
+  expect tab.is_visible("Wheel at 12.2 s")
+
+  tab.finger_move(css("#lane"), lane.width * 0.5, 20.0, finger: 2)
+  tab.finger_up(finger: 2)
+  tab.reload()
+  expect tab.is_visible("Saturn at 6.8 s") and tab.is_visible("Wheel at 18.0 s")
 }
