@@ -2,10 +2,11 @@
 import shading { Vec2, fract, vec2 }
 import widgets/toasts
 import ../flight/stage
-import ../rules/show { Aim, Cue }
+import ../rules/show { Aim, Cue, Pick }
 import ./studio
 
-pub var chosen: Int? = none
+var picked: Pick? = none
+pub live chosen = if @picked is some(pick) { studio.work.index_of(pick) } else { none }
 
 // The chosen cue while it's being dragged. The show only changes when it's dropped.
 pub var held: Cue? = none
@@ -34,15 +35,20 @@ pub fn add(tick: Int, aim: Aim) -> ignorable Int? {
 // The timeline doesn't say how far across the sky a shell goes, so new ones are spread out.
 pub fn add_at_height(tick: Int, y: F32) {
   x = 25 + fract(0.5 + F32(studio.work.cues.size) * 0.618) * 110
-  @chosen = add(tick, stage.nearest_aim(vec2(x, y)))
+  if add(tick, stage.nearest_aim(vec2(x, y))) is some(index) {
+    choose(index)
+  } else {
+    choose_none()
+  }
 }
 
 pub fn choose(index: Int) {
-  @chosen = index
-  studio.pick(studio.work.cues[index].slot)
+  cue = studio.work.cues[index]
+  @picked = Pick { cue, index }
+  studio.pick(cue.slot)
 }
 
-pub fn choose_none() { (@chosen, @held) = (none, none) }
+pub fn choose_none() { (@picked, @held) = (none, none) }
 
 pub fn grab(event: PointerEvent) {
   @held = @chosen_cue
@@ -62,11 +68,9 @@ pub fn drag_to(tick: Int, place: Vec2) {
 
 pub fn drop() {
   moved = @held.take() else return
-
-  // Undo or another tab may have removed the cue in the meantime.
-  if @chosen is some(index) and index < studio.work.cues.size {
-    studio.change(it => it.cues[index] = moved)
-  }
+  pick = @picked else return
+  studio.change(it => it.move_cue(pick, moved))
+  @picked = Pick { ..pick, cue: moved }
 }
 
 pub fn nudge(ticks: Int, by: Vec2) {
@@ -77,10 +81,7 @@ pub fn nudge(ticks: Int, by: Vec2) {
 }
 
 pub fn remove_chosen() {
-  if @chosen is some(index) and index < studio.work.cues.size {
-    studio.change(it => _ = it.cues.remove(index))
-  }
-
+  if @picked is some(pick) { studio.change(it => it.remove_cue(pick)) }
   choose_none()
 }
 

@@ -47,3 +47,35 @@ pub Show is Json { is_saved = true }
 pub fn Show.is_full(self) -> Bool { @cues.size == max_cues }
 
 pub fn nearest_tick(tick: Int) -> Tick { tick.clamp(0, length_ticks - 1) }
+
+// A cue that someone has picked, and where it was in the list then. Undo or another tab may have
+// changed the list since.
+pub data Pick { cue: Cue, index: Size }
+
+// Where the picked cue is now, or none if it has gone.
+pub fn Show.index_of(self, pick: Pick) -> Size? {
+  claim (result is none) == not @cues.has(pick.cue)
+  claim if result is some(index) { @cues.get(index) == pick.cue }
+
+  // Of two cues that are alike, it's the one that was picked.
+  claim if @cues.get(pick.index) == pick.cue { result == pick.index }
+
+  if pick.index < @cues.size { pick.index } else { none }
+}
+
+pub fn Show.move_cue(edit self, pick: Pick, to: Cue) {
+  // No other cue is lost.
+  claim every i, other in old @cues { other == pick.cue or @cues.get(i) == other }
+  claim if (old @cues).has(pick.cue) { @cues.has(to) } else { @cues == old @cues }
+  claim @cues.size == old @cues.size
+
+  if @index_of(pick) is some(index) { @cues[index] = to }
+}
+
+pub fn Show.remove_cue(edit self, pick: Pick) {
+  // No other cue is lost.
+  claim @cues.filter(cue => cue != pick.cue) == (old @cues).filter(cue => cue != pick.cue)
+  claim @cues.size == old @cues.size - if (old @cues).has(pick.cue) { 1 } else { 0 }
+
+  if @index_of(pick) is some(index) { _ = @cues.remove(index) }
+}
