@@ -8,16 +8,16 @@ import ./studio
 var picked: Pick? = none
 pub live chosen = if @picked is some(pick) { studio.work.index_of(pick) } else { none }
 
-// The chosen cue while it's being dragged. The show only changes when it's dropped.
-pub var held: Cue? = none
+// The chosen cue while it's being dragged. The show only changes when it's dropped. `grip` is how
+// far from the middle of its button it was grabbed, in pixels.
+data Drag { cue: Cue, pointer_id: Int, grip: (F64, F64) }
 
-// How far from the middle of its button the cue was grabbed, in pixels.
-var grip = (0.0, 0.0)
+var drag: Drag? = none
 
 pub live chosen_cue = if @chosen is some(index) { shown(index) } else { none }
 
 pub fn shown(index: Int) -> Cue? {
-  if @chosen == index and @held is some(cue) { cue } else { studio.work.cues.get(index) }
+  if @chosen == index and @drag is some(drag) { drag.cue } else { studio.work.cues.get(index) }
 }
 
 // Cues the shell that's on the bench, and returns its index.
@@ -44,40 +44,48 @@ pub fn add_at_height(tick: Int, y: F32) {
 
 pub fn choose(index: Int) {
   cue = studio.work.cues[index]
-  @picked = Pick { cue, index }
+  (@picked, @drag) = (Pick { cue, index }, none)
   studio.pick(cue.slot)
 }
 
-pub fn choose_none() { (@picked, @held) = (none, none) }
+pub fn choose_none() { (@picked, @drag) = (none, none) }
 
+// This takes over from any drag that another finger had begun.
 pub fn grab(event: PointerEvent) {
-  @held = @chosen_cue
-  @grip = (event.x - event.width / 2.0, event.y - event.height / 2.0)
+  grip = (event.x - event.width / 2.0, event.y - event.height / 2.0)
+  @drag = @chosen_cue.map(cue => Drag { cue, pointer_id: event.id, grip })
 }
 
-// The same event, moved to the middle of what's held, so that a cue doesn't jump when it's grabbed.
-pub fn centered(event: PointerEvent) -> PointerEvent {
-  PointerEvent { ..event, x: event.x - @grip.0, y: event.y - @grip.1 }
+// The cue that this pointer holds, and the event moved to the cue's middle, so that it doesn't jump
+// when it's grabbed.
+pub fn held_by(event: PointerEvent) -> (Cue, PointerEvent)? {
+  held = try @drag
+  if held.pointer_id != event.id { return none }
+  (held.cue, PointerEvent { ..event, x: event.x - held.grip.0, y: event.y - held.grip.1 })
 }
 
 pub fn drag_to(tick: Int, place: Vec2) {
-  if edit @held is some(cue) {
-    (cue.tick, cue.aim) = (show.nearest_tick(tick), stage.nearest_aim(place))
-  }
+  if edit @drag is some(drag) { drag.cue = placed(drag.cue, tick, place) }
 }
 
-pub fn drop() {
-  moved = @held.take() else return
-  pick = @picked else return
-  studio.change(it => it.move_cue(pick, moved))
-  @picked = Pick { ..pick, cue: moved }
+pub fn drop(event: PointerEvent) {
+  (moved, _) = held_by(event) else return
+  move_chosen(moved)
 }
 
 pub fn nudge(ticks: Int, by: Vec2) {
   cue = @chosen_cue else return
-  @held = cue
-  drag_to(cue.tick + ticks, stage.place_of(cue.aim) + by)
-  drop()
+  move_chosen(placed(cue, cue.tick + ticks, stage.place_of(cue.aim) + by))
+}
+
+fn placed(cue: Cue, tick: Int, place: Vec2) -> Cue {
+  Cue { ..cue, tick: show.nearest_tick(tick), aim: stage.nearest_aim(place) }
+}
+
+fn move_chosen(to: Cue) {
+  pick = @picked else return
+  studio.change(it => it.move_cue(pick, to))
+  (@picked, @drag) = (Pick { ..pick, cue: to }, none)
 }
 
 pub fn remove_chosen() {

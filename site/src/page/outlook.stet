@@ -30,7 +30,8 @@ fn tap(event: PointerEvent) {
 }
 
 fn drag(event: PointerEvent) {
-  if cues.held is some(cue) { cues.drag_to(cue.tick, stage.place_of(aim_of(event))) }
+  (cue, middle) = cues.held_by(event) else return
+  cues.drag_to(cue.tick, stage.place_of(aim_of(middle)))
 }
 
 live hint = if cues.chosen_cue is not none {
@@ -42,7 +43,7 @@ live hint = if cues.chosen_cue is not none {
 }
 
 pub view Outlook(lacks_gpu: Bool) {
-  <section class="outlook" aria-label="The sky" on.pointermove={drag(cues.centered(event))}>
+  <section class="outlook" aria-label="The sky" on.pointermove={drag(event)}>
     <canvas
       id="sky"
       role="img"
@@ -81,8 +82,8 @@ view Marker(cue: Cue) {
     style.width="{motion.power_at(stage.place_of(cue.aim)) * 30}%"
     on.pointerdown={cues.grab(event)}
     on.pointermove={}
-    on.pointerup={cues.drop()}
-    on.pointercancel={cues.drop()}
+    on.pointerup={cues.drop(event)}
+    on.pointercancel={cues.drop(event)}
     on.keydown.left.prevent={cues.nudge(0, vec2(-2, 0))}
     on.keydown.right.prevent={cues.nudge(0, vec2(2, 0))}
     on.keydown.up.prevent={cues.nudge(0, vec2(0, -2))}

@@ -26,9 +26,8 @@ fn height_under(event: PointerEvent) -> F32 {
 }
 
 fn drag(event: PointerEvent) {
-  if cues.held is some(cue) {
-    cues.drag_to(tick_under(event), vec2(F32(cue.aim.x), height_under(event)))
-  }
+  (cue, middle) = cues.held_by(event) else return
+  cues.drag_to(tick_under(middle), vec2(F32(cue.aim.x), height_under(middle)))
 }
 
 pub view Timeline() {
@@ -40,7 +39,7 @@ pub view Timeline() {
       on.click={
         if event.target_is_self { cues.add_at_height(tick_under(event), height_under(event)) }
       }
-      on.pointermove={drag(cues.centered(event))}
+      on.pointermove={drag(event)}
     >
       if studio.work.cues.is_empty() { <p>"Tap here to put the bench's shell in the show."</p> }
       <div class="playhead" style.left="{percent_along(night.leader.tick)}%"></div>
@@ -65,8 +64,8 @@ view Chip(index: Int, cue: Cue) {
       cues.grab(event)
     }
     on.pointermove={}
-    on.pointerup={cues.drop()}
-    on.pointercancel={cues.drop()}
+    on.pointerup={cues.drop(event)}
+    on.pointercancel={cues.drop(event)}
     on.keydown.left.prevent={cues.nudge(-12, vec2(0, 0))}
     on.keydown.right.prevent={cues.nudge(12, vec2(0, 0))}
     on.keydown.up.prevent={cues.nudge(0, vec2(0, -2))}

@@ -60,7 +60,7 @@ pub fn Show.index_of(self, pick: Pick) -> Size? {
   // Of two cues that are alike, it's the one that was picked.
   claim if @cues.get(pick.index) == pick.cue { result == pick.index }
 
-  if pick.index < @cues.size { pick.index } else { none }
+  if @cues.get(pick.index) == pick.cue { pick.index } else { @cues.find(pick.cue) }
 }
 
 pub fn Show.move_cue(edit self, pick: Pick, to: Cue) {
