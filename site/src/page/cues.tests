@@ -116,3 +116,12 @@ test "of two fingers on two cues, the later one drags its own" {
   tab.reload()
   expect tab.is_visible("Saturn at 6.8 s") and tab.is_visible("Wheel at 18.0 s")
 }
+
+test "an arrow moves the cue that has the focus, and not the one that was chosen before" {
+  set_time_limit(20m)
+  tab = open_tab("/")
+  tab.click("Saturn at 6.8 s")
+  tab.press("tab")
+  tab.press("right")
+  expect tab.is_visible("Saturn at 6.8 s") and tab.is_visible("Galaxy at 8.4 s")
+}
