@@ -1,5 +1,7 @@
+import json
 import test_tabs { BrowserTab, css, open_blank_tab, open_tab, wait }
 import ../looking { in_sky, open_page, tap_sky }
+import ../packing/opening_night
 
 with test_tabs
 
@@ -124,4 +126,20 @@ test "an arrow moves the cue that has the focus, and not the one that was chosen
   tab.press("tab")
   tab.press("right")
   expect tab.is_visible("Saturn at 6.8 s") and tab.is_visible("Galaxy at 8.4 s")
+}
+
+test "whichever cue is chosen, each arrow moves just the focused one" {
+  set_time_limit(20m)
+  tab = open_tab("/")
+  var expected = opening_night.new_show().cues
+  for first in ["Heart", "Saturn at 6.8 s", css(`.cue[aria-label^="Wheel"]`)] {
+    for (key, tick, y) in [
+      ("right", 744, 30), ("down", 744, 32), ("left", 732, 32), ("up", 732, 30),
+    ] {
+      tab.press_in(first, "enter")
+      tab.press_in(css(`.cue[aria-label^="Wheel"]`), key)
+      expected[8] = Cue { tick, slot: 9, aim: Aim { x: 80, y: u8(y) } }
+      expect json.try_decode<show.Show>(tab.stored(:local, "show") else "")?.cues == expected
+    }
+  }
 }
