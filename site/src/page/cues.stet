@@ -73,8 +73,9 @@ pub fn drop(event: PointerEvent) {
   move_chosen(moved)
 }
 
-pub fn nudge(ticks: Int, by: Vec2) {
-  cue = @chosen_cue else return
+pub fn nudge(index: Int, ticks: Int, by: Vec2) {
+  choose(index)
+  cue = studio.work.cues[index]
   move_chosen(placed(cue, cue.tick + ticks, stage.place_of(cue.aim) + by))
 }
 

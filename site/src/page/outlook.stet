@@ -51,7 +51,9 @@ pub view Outlook(lacks_gpu: Bool) {
       on.mount={@canvas = element}
       on.pointerdown={tap(event)}
     ></canvas>
-    if cues.chosen_cue is some(cue) { <div class="stage"><Marker cue={cue}/></div> }
+    if cues.chosen is some(index) and cues.shown(index) is some(cue) {
+      <div class="stage"><Marker index={index} cue={cue}/></div>
+    }
     <div class="captions">
       <p>{@hint}</p>
       <Ledger/>
@@ -73,7 +75,7 @@ pub view Outlook(lacks_gpu: Bool) {
 }
 
 // Shows where a cue will burst, and about how large it will be.
-view Marker(cue: Cue) {
+view Marker(index: Int, cue: Cue) {
   <button
     class="plain marker"
     aria-label="Where the chosen shell bursts"
@@ -84,10 +86,10 @@ view Marker(cue: Cue) {
     on.pointermove={}
     on.pointerup={cues.drop(event)}
     on.pointercancel={cues.drop(event)}
-    on.keydown.left.prevent={cues.nudge(0, vec2(-2, 0))}
-    on.keydown.right.prevent={cues.nudge(0, vec2(2, 0))}
-    on.keydown.up.prevent={cues.nudge(0, vec2(0, -2))}
-    on.keydown.down.prevent={cues.nudge(0, vec2(0, 2))}
+    on.keydown.left.prevent={cues.nudge(index, 0, vec2(-2, 0))}
+    on.keydown.right.prevent={cues.nudge(index, 0, vec2(2, 0))}
+    on.keydown.up.prevent={cues.nudge(index, 0, vec2(0, -2))}
+    on.keydown.down.prevent={cues.nudge(index, 0, vec2(0, 2))}
   >
     <Thumbnail packing={studio.work.rack[cue.slot].shell}/>
   </button>
