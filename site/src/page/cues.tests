@@ -143,3 +143,18 @@ test "whichever cue is chosen, each arrow moves just the focused one" {
     }
   }
 }
+
+test "an emptied shell can be brought back after an arrow has been held down" {
+  set_time_limit(20m)
+  tab = open_tab("/")
+  tab.click("Empty")
+  tab.focus("Saturn at 6.8 s")
+  tab.key_down("right")
+  for _ in 0..100 { tab.key_repeat("right") }
+  tab.key_up("right")
+  expect tab.is_visible("Saturn at 27.0 s")
+
+  while tab.is_enabled("Undo") { tab.press("ctrl+z") }
+  tab.click("Heart")
+  expect tab.texts(css(".contents")) == ["98 pieces · mass 14,112"]
+}
