@@ -158,3 +158,22 @@ test "an emptied shell can be brought back after an arrow has been held down" {
   tab.click("Heart")
   expect tab.texts(css(".contents")) == ["98 pieces · mass 14,112"]
 }
+
+test "each press of an arrow is one step to undo, however long it's held" {
+  set_time_limit(20m)
+  tab = open_tab("/")
+  tab.press_in("Saturn at 6.8 s", "down")
+  before = tab.stored(:local, "show")
+  for target in [css(`.cue[aria-pressed="true"]`), css(".marker")] {
+    for repeats, key in ["left", "right", "up", "down", "left"] {
+      tab.focus(target)
+      tab.key_down(key)
+      for _ in 0..repeats { tab.key_repeat(key) }
+      tab.key_up(key)
+      expect tab.stored(:local, "show") != before
+      tab.press("ctrl+z")
+      expect tab.stored(:local, "show") == before
+      tab.press_in("Saturn at 6.8 s", "enter")
+    }
+  }
+}
