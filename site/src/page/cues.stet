@@ -70,10 +70,13 @@ pub fn drag_to(tick: Int, place: Vec2) {
 
 pub fn drop(event: PointerEvent) {
   (moved, _) = held_by(event) else return
+  studio.begin_step()
   move_chosen(moved)
 }
 
-pub fn nudge(index: Int, ticks: Int, by: Vec2) {
+// A key that's held down makes one step to undo, as a drag does.
+pub fn nudge(index: Int, key: KeyEvent, ticks: Int, by: Vec2) {
+  if not key.repeat { studio.begin_step() }
   choose(index)
   cue = studio.work.cues[index]
   move_chosen(placed(cue, cue.tick + ticks, stage.place_of(cue.aim) + by))
@@ -85,7 +88,7 @@ fn placed(cue: Cue, tick: Int, place: Vec2) -> Cue {
 
 fn move_chosen(to: Cue) {
   pick = @picked else return
-  studio.change(it => it.move_cue(pick, to))
+  studio.add_to_step(it => it.move_cue(pick, to))
   (@picked, @drag) = (Pick { ..pick, cue: to }, none)
 }
 

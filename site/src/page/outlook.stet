@@ -86,10 +86,10 @@ view Marker(index: Int, cue: Cue) {
     on.pointermove={}
     on.pointerup={cues.drop(event)}
     on.pointercancel={cues.drop(event)}
-    on.keydown.left.prevent={cues.nudge(index, 0, vec2(-2, 0))}
-    on.keydown.right.prevent={cues.nudge(index, 0, vec2(2, 0))}
-    on.keydown.up.prevent={cues.nudge(index, 0, vec2(0, -2))}
-    on.keydown.down.prevent={cues.nudge(index, 0, vec2(0, 2))}
+    on.keydown.left.prevent={cues.nudge(index, event, 0, vec2(-2, 0))}
+    on.keydown.right.prevent={cues.nudge(index, event, 0, vec2(2, 0))}
+    on.keydown.up.prevent={cues.nudge(index, event, 0, vec2(0, -2))}
+    on.keydown.down.prevent={cues.nudge(index, event, 0, vec2(0, 2))}
   >
     <Thumbnail packing={studio.work.rack[cue.slot].shell}/>
   </button>
