@@ -127,3 +127,14 @@ test "each renaming is undone at once, and a blank name leaves the old one" {
 
   expect tab.is_disabled("Undo")
 }
+
+test "a drag keeps what another tab packs in the same shell meanwhile" {
+  set_time_limit(20m)
+  (tab, other) = (open_tab("/"), open_tab("/"))
+  for button in ["Empty", "single"] { tab.click(button) }
+  point_on_bench(tab, 0, -900)
+  tab.pointer_down()
+  drag_on_bench(other, (500, 0), (500, 0))
+  tab.pointer_up()
+  expect tab.texts(css(".contents")) == ["3 pieces · mass 432"]
+}
