@@ -138,3 +138,27 @@ test "a drag keeps what another tab packs in the same shell meanwhile" {
   tab.pointer_up()
   expect tab.texts(css(".contents")) == ["3 pieces · mass 432"]
 }
+
+test "with any tool, a change during a drag comes out as if it had been made before" {
+  set_time_limit(20m)
+  tab = open_tab("/")
+  tab.click("Empty")
+  emptied = tab.stored(:local, "show")
+  tab.click("Undo")
+  packed = tab.stored(:local, "show")
+  for number in 1..=8 {
+    tab.click(css(".tools > :nth-child({number})"))
+    tab.store(:local, "show", packed)
+    drag_on_bench(tab, (300, 100), (0, -825))
+    expected = tab.stored(:local, "show")
+    expect expected != packed
+
+    tab.store(:local, "show", emptied)
+    point_on_bench(tab, 300, 100)
+    tab.pointer_down()
+    point_on_bench(tab, 0, -825)
+    tab.store(:local, "show", packed, is_heard: number % 2 == 0)
+    tab.pointer_up()
+    expect tab.stored(:local, "show") == expected
+  }
+}
