@@ -2,15 +2,22 @@
 import shading { Vec2, vec2 }
 import widgets/toasts
 import ../draw/cutaway { Sketch }
-import ../packing/tools { Stroke }
+import ../packing/tools { Kit, Stroke }
 import ../rules/shell { Refusal, Shell }
 import ../rules/show { Slot }
 import ./studio
 import ./toolbox
 
-// `draft` is the shell with what the drag has done so far, and `from` is where the rest of it
-// began.
-data Drag { pointer_id: Int, slot: Slot, from: Vec2, draft: Shell }
+// `strokes` are what a brush has done so far, and `from` is where the rest of the drag began.
+// `draft` shows their result. It's never saved, since the shell may change before the drag ends.
+data Drag {
+  pointer_id: Int,
+  slot: Slot,
+  kit: Kit,
+  strokes: List<Stroke> = [],
+  from: Vec2,
+  draft: Shell,
+}
 
 var pointer: Vec2? = none
 var drag: Drag? = none
@@ -20,10 +27,11 @@ pub live sketch = if @pointer is some(at) { sketch_at(at) } else { Sketch {} }
 
 // What would be added if the tool were let go here.
 fn sketch_at(at: Vec2) -> Sketch {
-  if toolbox.kit.tool == :scoop { return Sketch { scoops: toolbox.kit.symmetry.copies(at) } }
+  kit = @drag?.kit else toolbox.kit
+  if kit.tool == :scoop { return Sketch { scoops: kit.symmetry.copies(at) } }
 
   var after = copy @packing
-  toolbox.kit.apply(edit after, Stroke { from: @drag?.from else at, to: at })
+  kit.apply(edit after, Stroke { from: @drag?.from else at, to: at })
   Sketch {
     pieces: after.pieces[@packing.pieces.size..],
     dividers: after.dividers[@packing.dividers.size..],
@@ -43,6 +51,7 @@ pub fn press(event: PointerEvent) {
   @drag = Drag {
     pointer_id: event.id,
     slot: studio.slot,
+    kit: toolbox.kit,
     from: place_of(event),
     draft: studio.design.shell,
   }
@@ -52,20 +61,32 @@ pub fn press(event: PointerEvent) {
 
 pub fn move(event: PointerEvent) {
   if is_second_finger(event) { return }
-  (kit, at) = (toolbox.kit, place_of(event))
+  at = place_of(event)
   @pointer = at
-  if kit.tool.is_brush() and edit @drag is some(drag) {
-    kit.apply(edit drag.draft, Stroke { from: drag.from, to: at })
+  if edit @drag is some(drag) and drag.kit.tool.is_brush() {
+    stroke = Stroke { from: drag.from, to: at }
+    drag.kit.apply(edit drag.draft, stroke)
+    drag.strokes.push(stroke)
     drag.from = at
   }
 }
 
 pub fn release(event: PointerEvent) {
   if is_second_finger(event) { return }
-  var ended = @drag.take() else return
-  refusal = toolbox.kit.apply(edit ended.draft, Stroke { from: ended.from, to: place_of(event) })
-  if ended.draft == studio.design.shell and refusal is some(reason) { toasts.show(explain(reason)) }
-  studio.change(it => it.rack[ended.slot].shell = ended.draft)
+  ended = @drag.take() else return
+  studio.change(it => {
+    if ended.finish(edit it.rack[ended.slot].shell, place_of(event)) is some(reason) {
+      toasts.show(explain(reason))
+    }
+  })
+}
+
+// Makes the whole drag in the shell as it is now. If none of it fits, this returns why.
+fn Drag.finish(self, edit packed: Shell, to: Vec2) -> Refusal? {
+  load = packed.load
+  for stroke in @strokes { @kit.apply(edit packed, stroke) }
+  refusal = @kit.apply(edit packed, Stroke { from: @from, to })
+  if packed.load == load { refusal } else { none }
 }
 
 pub fn leave(event: PointerEvent) {
