@@ -162,3 +162,14 @@ test "with any tool, a change during a drag comes out as if it had been made bef
     expect tab.stored(:local, "show") == expected
   }
 }
+
+test "a scoop on the casing's wall takes the pellet under its edge" {
+  set_time_limit(20m)
+  tab = open_tab("/")
+  for button in ["Your own", "single"] { tab.click(button) }
+  drag_on_bench(tab, (940, 0), (940, 0))
+  expect tab.texts(css(".contents")) == ["1 piece · mass 144"]
+  tab.click("Scoop out")
+  drag_on_bench(tab, (1015, 0), (1015, 0))
+  expect tab.texts(css(".contents")) == ["0 pieces · mass 0"]
+}
