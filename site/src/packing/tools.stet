@@ -79,6 +79,9 @@ fn Kit.divide(self, edit packing: Shell, stroke: Stroke) {
   }
 }
 
+// Where the scoop and its copies are, for a place of the pointer.
+pub fn Kit.scoops(self, pointer: Vec2) -> List<Vec2> { @symmetry.copies(pointer) }
+
 fn Kit.scoop(self, edit packing: Shell, stroke: Stroke) {
   for point in stroke.points().flat_map(point => @symmetry.copies(point)) {
     if point.length() <= F32(casing_radius) { packing.scoop(to_spot(point), scoop_reach) }

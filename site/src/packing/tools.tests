@@ -63,3 +63,23 @@ test "whatever the tools make is read back as it was saved" (strokes: Strokes) {
 
   expect json.try_decode<Shell>(json.encode_deep(packing)) == packing
 }
+
+test "wherever the pointer is, a scoop takes just the pieces that it's drawn over" (
+  symmetry: Symmetry,
+  angle: u8,
+) {
+  (scoop, full) = (kit(:scoop, symmetry), designs.peony())
+  for distance in 0..=1600 by 50 {
+    pointer = outline.clock_hand(F32(angle) / 256) * F32(distance)
+    var packing = copy full
+    scoop.apply(edit packing, Stroke { from: pointer, to: pointer })
+    for piece in full.pieces {
+      nearest =
+        scoop.scoops(pointer).map(at => (at - outline.to_point(piece.at)).length()).min() else 9999
+      gap = nearest - F32(piece.radius() + 90)
+
+      // A scoop's place is rounded to a whole unit.
+      if gap.abs() > 1 { expect packing.pieces.has(piece) == (gap > 0) }
+    }
+  }
+}

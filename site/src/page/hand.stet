@@ -28,7 +28,7 @@ pub live sketch = if @pointer is some(at) { sketch_at(at) } else { Sketch {} }
 // What would be added if the tool were let go here.
 fn sketch_at(at: Vec2) -> Sketch {
   kit = @drag?.kit else toolbox.kit
-  if kit.tool == :scoop { return Sketch { scoops: kit.symmetry.copies(at) } }
+  if kit.tool == :scoop { return Sketch { scoops: kit.scoops(at) } }
 
   var after = copy @packing
   kit.apply(edit after, Stroke { from: @drag?.from else at, to: at })
