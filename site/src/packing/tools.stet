@@ -79,12 +79,16 @@ fn Kit.divide(self, edit packing: Shell, stroke: Stroke) {
   }
 }
 
-// Where the scoop and its copies are, for a place of the pointer.
-pub fn Kit.scoops(self, pointer: Vec2) -> List<Vec2> { @symmetry.copies(pointer) }
+// Where the scoop and its copies are, for a place of the pointer. A scoop stops at the casing's
+// wall until the pointer is too far out for it to reach in.
+pub fn Kit.scoops(self, pointer: Vec2) -> List<Vec2> {
+  if pointer.length() > F32(casing_radius + scoop_reach) { return [] }
+  @symmetry.copies(pulled_inside(pointer, 0))
+}
 
 fn Kit.scoop(self, edit packing: Shell, stroke: Stroke) {
-  for point in stroke.points().flat_map(point => @symmetry.copies(point)) {
-    if point.length() <= F32(casing_radius) { packing.scoop(to_spot(point), scoop_reach) }
+  for point in stroke.points().flat_map(point => @scoops(point)) {
+    packing.scoop(to_spot(point), scoop_reach)
   }
 }
 
