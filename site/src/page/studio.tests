@@ -140,3 +140,15 @@ test "whatever a text field shows is already saved, after every key" {
     tab.press("escape")
   }
 }
+
+test "the page says when it can't read the saved show" {
+  set_time_limit(20m)
+  tab = open_saved(bare, `{"x":80,"y":30}`)
+  expect not tab.has_text(css("main"), "couldn't be read")
+  tab.store(:local, "show", `{"rack":[]}`)
+  expect tab.has_text(css("main"), "couldn't be read")
+  tab.reload()
+  expect tab.has_text(css("main"), "couldn't be read")
+  tab.click("Empty")
+  expect not tab.has_text(css("main"), "couldn't be read")
+}
