@@ -40,6 +40,11 @@ pub view Bench() {
       </IconButton>
       <Help/>
     </header>
+    if studio.is_unreadable {
+      <div class="alert" role="alert">
+        "Your saved show couldn't be read, so this is the first one. If you change it, the browser will set yours aside."
+      </div>
+    }
     <canvas
       id="bench"
       role="img"

@@ -16,6 +16,7 @@ live saved = storage.slot(
 )
 
 pub live work = @saved.value
+pub live is_unreadable = @saved.is_unreadable
 pub var history = History<Show>.new(max_steps: 100)
 var is_step_recorded = false
 pub var slot: Slot = 0
