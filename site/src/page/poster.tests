@@ -77,3 +77,14 @@ test "a title that's being typed is kept when Escape closes the poster" {
   tab.click("Poster")
   expect tab.value("Title of the poster") == "For Mina"
 }
+
+// An empty shell sheds just the 96 sparks of its comet.
+test "the open poster keeps its picture when the show ends" {
+  set_time_limit(20m)
+  tab = open_page()
+  tab.set_frame_rate(4)
+  tab.type("Time in the show", "35")
+  for button in ["Your own", "Fire", "Poster"] { tab.click(button) }
+  wait(3s)
+  expect tab.texts(css("figcaption")) == ["1 shell and 96 sparks in one exposure"]
+}
