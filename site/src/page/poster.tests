@@ -88,3 +88,25 @@ test "the open poster keeps its picture when the show ends" {
   wait(3s)
   expect tab.texts(css("figcaption")) == ["1 shell and 96 sparks in one exposure"]
 }
+
+test "both exposures last for as long as the poster is open, and then the show repeats" {
+  set_time_limit(20m)
+  tab = open_page(cues: [Cue { ..heart, tick: 2130, slot: 11 }])
+  tab.set_frame_rate(4)
+  for button in ["Your own", "Fire"] { tab.click(button) }
+  tab.type("Time in the show", "35")
+  wait(3s)
+  tab.type("Time in the show", "35")
+  tab.click("Poster")
+  for _ in 0..3 {
+    wait(3s)
+    tab.click("Last whole show")
+    expect tab.texts(css("figcaption")) == ["2 shells and 192 sparks in one exposure"]
+    tab.click("Exposing now")
+    expect tab.texts(css("figcaption")) == ["1 shell and 96 sparks in one exposure"]
+  }
+
+  tab.click("Close")
+  wait(500ms)
+  expect tab.value("Time in the show") == "0"
+}
