@@ -5,6 +5,7 @@ import ../flight/stage
 import ../rules/show { Aim }
 import ./cues
 import ./darkroom
+import ./poster
 import ./studio
 
 // A visit begins this far in, so that its first picture has a burst.
@@ -42,7 +43,8 @@ pub fn fire(aim: Aim) {
 pub fn fire_overhead() { fire(Aim { x: 80, y: 30 }) }
 
 pub fn advance(ticks: Int) -> News {
-  if @is_playing and @leader.is_over(@air) {
+  // A new run would replace the picture that someone is about to save.
+  if @is_playing and @leader.is_over(@air) and not poster.is_open {
     darkroom.close_shutter()
     start_over()
   }

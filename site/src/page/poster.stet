@@ -13,7 +13,7 @@ table Edition | title: Str {
   finished    | "Last whole show"
 }
 
-var is_open = false
+pub var is_open = false
 var edition = Edition.current
 var small_print: HTMLCanvasElement? = none
 var large_print: HTMLCanvasElement? = none
