@@ -173,3 +173,12 @@ test "a scoop on the casing's wall takes the pellet under its edge" {
   drag_on_bench(tab, (1015, 0), (1015, 0))
   expect tab.texts(css(".contents")) == ["0 pieces · mass 0"]
 }
+
+test "a pellet can be packed with only a keyboard" {
+  set_time_limit(20m)
+  tab = open_tab("/")
+  tab.press_in("Empty", "enter")
+  tab.press_in("Help", "tab")
+  tab.press("space")
+  expect tab.texts(css(".contents")) == ["1 piece · mass 144"]
+}
