@@ -1,7 +1,9 @@
-import test_tabs { css, open_blank_tab, open_tab, role }
+import json
+import test_tabs { BrowserTab, css, open_blank_tab, open_tab, role }
 import ../looking {
   bench_color, drag_on_bench, is_blue, is_green, is_red, level, look, open_page, point_on_bench,
 }
+import ../rules/shell { Shell }
 
 with test_tabs
 
@@ -181,4 +183,44 @@ test "a pellet can be packed with only a keyboard" {
   tab.press_in("Help", "tab")
   tab.press("space")
   expect tab.texts(css(".contents")) == ["1 piece · mass 144"]
+}
+
+fn saved_heart(tab: BrowserTab) -> Shell {
+  made =
+    json.try_decode<show.Show>(tab.stored(:local, "show") else "") else panic("it should be saved")
+  made.rack[0].shell
+}
+
+test "every tool does the same by keyboard as by pointer" {
+  set_time_limit(20m)
+  tab = open_tab("/")
+  for number in 1..=8 {
+    tab.reload()
+    tab.click(css(".tools > :nth-child({number})"))
+    point_on_bench(tab, 0, -500)
+    tab.pointer_down()
+    for step in 1..=6 { point_on_bench(tab, 0, -500 - step * 50) }
+    for (x, y) in [(-50, -800), (-40, -800), (-40, -790)] { point_on_bench(tab, x, y) }
+    tab.pointer_up()
+    by_pointer = saved_heart(tab)
+    tab.click("Undo")
+
+    tab.press_in("Help", "tab")
+    tab.key_down("space")
+    for key in List.filled(6, "up") + ["left", "shift+right", "shift+down"] {
+      tab.press(key)
+      tab.key_repeat("space")
+    }
+
+    tab.key_up("space")
+    by_keys = saved_heart(tab)
+    expect (by_keys.load, by_keys.dividers) == (by_pointer.load, by_pointer.dividers)
+
+    // A pointer's place is worked out from pixels, so it may be rounded the other way.
+    for k, piece in by_keys.pieces {
+      expect piece.at.distance_squared(by_pointer.pieces[k].at) <= 2
+    }
+
+    tab.click("Undo")
+  }
 }
