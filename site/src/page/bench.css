@@ -8,7 +8,12 @@
   border-right: 1px solid var(--seam);
 }
 h1 { margin: 0; color: var(--lamp); font: italic 1.4rem/1.2 var(--serif); }
-canvas { flex: none; align-self: center; width: var(--shell-size); height: var(--shell-size); cursor: crosshair; touch-action: none; }
+.open-shell { position: relative; flex: none; align-self: center; }
+canvas { display: block; width: var(--shell-size); height: var(--shell-size); cursor: crosshair; touch-action: none; }
+.crosshair, #bench-keys { position: absolute; visibility: hidden; color: white; pointer-events: none; }
+.crosshair { display: flex; translate: -50% -50%; filter: drop-shadow(0 0 2px black); }
+#bench-keys { inset: auto 0 0; background: #0d0e1acc; text-align: center; }
+canvas:focus-visible ~ .crosshair, canvas:focus-visible ~ #bench-keys { visibility: visible; }
 p { margin: 0; color: var(--muted-foreground); font-size: 0.78rem; }
 
 header, footer, .label { display: flex; gap: 6px; align-items: center; }

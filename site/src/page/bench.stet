@@ -1,6 +1,7 @@
 // The workbench, where the chosen shell lies open.
 import browser
 import icons { Icon }
+import ../draw/cutaway
 import ../packing/surprise
 import ../rules/show { Design }
 import ./buttons { IconButton }
@@ -45,17 +46,7 @@ pub view Bench() {
         "Your saved show couldn't be read, so this is the first one. If you change it, the browser will set yours aside."
       </div>
     }
-    <canvas
-      id="bench"
-      role="img"
-      aria-label="The open shell"
-      on.mount={@canvas = element}
-      on.pointerdown={hand.press(event)}
-      on.pointermove={hand.move(event)}
-      on.pointerup={hand.release(event)}
-      on.pointerleave={hand.leave(event)}
-      on.pointercancel={hand.leave(event)}
-    ></canvas>
+    <OpenShell/>
     <Label/>
     <Toolbox/>
     <footer>
@@ -66,6 +57,37 @@ pub view Bench() {
       <button on.click={studio.empty_shell()}>"Empty"</button>
     </footer>
   </section>
+}
+
+fn percent_across(coordinate: Int) -> F64 { 50.0 + F64(coordinate) * 50.0 / cutaway.reach }
+
+view OpenShell() {
+  <div class="open-shell">
+    <canvas
+      id="bench"
+      role="application"
+      tabindex="0"
+      aria-label="The open shell"
+      aria-describedby="bench-keys"
+      on.mount={@canvas = element}
+      on.pointerdown={hand.press(event)}
+      on.pointermove={hand.move(event)}
+      on.pointerup={hand.release(event)}
+      on.pointerleave={hand.leave(event)}
+      on.pointercancel={hand.leave(event)}
+      on.keydown={hand.press_key(event)}
+      on.keyup={hand.release_key(event)}
+      on.blur={hand.lose_focus()}
+    ></canvas>
+    <span
+      class="crosshair"
+      style.left="{percent_across(hand.crosshair.x)}%"
+      style.top="{percent_across(hand.crosshair.y)}%"
+    >
+      <Icon name={icons.crosshair}/>
+    </span>
+    <p id="bench-keys">"Arrows move, finely with Shift. Tap or hold Space."</p>
+  </div>
 }
 
 view Label() {

@@ -199,15 +199,15 @@ test "every tool does the same by keyboard as by pointer" {
     tab.click(css(".tools > :nth-child({number})"))
     point_on_bench(tab, 0, -500)
     tab.pointer_down()
-    for step in 1..=6 { point_on_bench(tab, 0, -500 - step * 50) }
-    for (x, y) in [(-50, -800), (-40, -800), (-40, -790)] { point_on_bench(tab, x, y) }
+    for step in 1..=7 { point_on_bench(tab, 0, -500 - step * 50) }
+    for (x, y) in [(-50, -850), (-50, -840), (0, -840), (0, -830)] { point_on_bench(tab, x, y) }
     tab.pointer_up()
     by_pointer = saved_heart(tab)
     tab.click("Undo")
 
     tab.press_in("Help", "tab")
     tab.key_down("space")
-    for key in List.filled(6, "up") + ["left", "shift+right", "shift+down"] {
+    for key in List.filled(7, "up") + ["left", "shift+down", "right", "shift+down"] {
       tab.press(key)
       tab.key_repeat("space")
     }

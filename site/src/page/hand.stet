@@ -1,17 +1,22 @@
-// What the pointer is doing in the open shell. A whole drag is one change to the show.
+// What a pointer or the keyboard is doing in the open shell. A whole drag is one change to the
+// show.
 import shading { Vec2, vec2 }
 import widgets/toasts
 import ../draw/cutaway { Sketch }
+import ../packing/outline { to_point, to_spot }
 import ../packing/tools { Kit, Stroke }
 import ../rules/shell { Refusal, Shell }
 import ../rules/show { Slot }
+import ../rules/spot { Spot }
 import ./studio
 import ./toolbox
+
+type Holder = pointer(Int) | keyboard
 
 // `strokes` are what a brush has done so far, and `from` is where the rest of the drag began.
 // `draft` shows their result. It's never saved, since the shell may change before the drag ends.
 data Drag {
-  pointer_id: Int,
+  holder: Holder,
   slot: Slot,
   kit: Kit,
   strokes: List<Stroke> = [],
@@ -21,6 +26,9 @@ data Drag {
 
 var pointer: Vec2? = none
 var drag: Drag? = none
+
+// Where the keyboard holds the tool.
+pub var crosshair = Spot(0, -500)
 
 pub live packing = @drag?.draft else studio.design.shell
 pub live sketch = if @pointer is some(at) { sketch_at(at) } else { Sketch {} }
@@ -42,26 +50,54 @@ fn place_of(event: PointerEvent) -> Vec2 {
   (vec2(F32(event.x), F32(event.y)) * 2 / F32(max(event.width, 1.0)) - 1) * cutaway.reach
 }
 
-fn is_second_finger(event: PointerEvent) -> Bool {
-  @drag is some(drag) and drag.pointer_id != event.id
+pub fn press(event: PointerEvent) {
+  if event.button == 0 { begin(:pointer(event.id), place_of(event)) }
 }
 
-pub fn press(event: PointerEvent) {
-  if event.button != 0 or is_second_finger(event) { return }
-  @drag = Drag {
-    pointer_id: event.id,
-    slot: studio.slot,
-    kit: toolbox.kit,
-    from: place_of(event),
-    draft: studio.design.shell,
+pub fn move(event: PointerEvent) { move_to(:pointer(event.id), place_of(event)) }
+
+pub fn release(event: PointerEvent) { end(:pointer(event.id), place_of(event)) }
+
+pub fn leave(event: PointerEvent) { cancel(:pointer(event.id)) }
+
+// Space stands for the pointer's button, and the arrows move it.
+pub fn press_key(event: KeyEvent) {
+  if event.ctrl or event.alt or event.meta { return }
+  step: F32 = if event.shift { 10 } else { 50 }
+  match event.key {
+    " " => if not event.repeat { begin(:keyboard, to_point(@crosshair)) }
+    "ArrowLeft" => steer(vec2(-step, 0))
+    "ArrowRight" => steer(vec2(step, 0))
+    "ArrowUp" => steer(vec2(0, -step))
+    "ArrowDown" => steer(vec2(0, step))
+    else => return
   }
 
-  move(event)
+  event.prevent_default()
 }
 
-pub fn move(event: PointerEvent) {
-  if is_second_finger(event) { return }
-  at = place_of(event)
+pub fn release_key(event: KeyEvent) {
+  if event.key == " " { end(:keyboard, to_point(@crosshair)) }
+}
+
+pub fn lose_focus() { cancel(:keyboard) }
+
+fn steer(by: Vec2) {
+  @crosshair = to_spot(to_point(@crosshair) + by)
+  move_to(:keyboard, to_point(@crosshair))
+}
+
+// A drag belongs to the finger, mouse or keyboard that began it.
+fn must_wait(holder: Holder) -> Bool { @drag is some(drag) and drag.holder != holder }
+
+fn begin(holder: Holder, at: Vec2) {
+  if must_wait(holder) { return }
+  @drag = Drag { holder, slot: studio.slot, kit: toolbox.kit, from: at, draft: studio.design.shell }
+  move_to(holder, at)
+}
+
+fn move_to(holder: Holder, at: Vec2) {
+  if must_wait(holder) { return }
   @pointer = at
   if edit @drag is some(drag) and drag.kit.tool.is_brush() {
     stroke = Stroke { from: drag.from, to: at }
@@ -71,11 +107,11 @@ pub fn move(event: PointerEvent) {
   }
 }
 
-pub fn release(event: PointerEvent) {
-  if is_second_finger(event) { return }
+fn end(holder: Holder, at: Vec2) {
+  if must_wait(holder) { return }
   ended = @drag.take() else return
   studio.change(it => {
-    if ended.finish(edit it.rack[ended.slot].shell, place_of(event)) is some(reason) {
+    if ended.finish(edit it.rack[ended.slot].shell, at) is some(reason) {
       toasts.show(explain(reason))
     }
   })
@@ -89,8 +125,8 @@ fn Drag.finish(self, edit packed: Shell, to: Vec2) -> Refusal? {
   if packed.load == load { refusal } else { none }
 }
 
-pub fn leave(event: PointerEvent) {
-  if not is_second_finger(event) { (@pointer, @drag) = (none, none) }
+fn cancel(holder: Holder) {
+  if not must_wait(holder) { (@pointer, @drag) = (none, none) }
 }
 
 fn explain(reason: Refusal) -> Text {

@@ -47,6 +47,9 @@ pub view Help() {
         <p>
           "Tap the timeline to add the bench's shell, or turn on Record and tap the sky. Everything that's fired goes on the poster, until the show starts again."
         </p>
+        <p>
+          "To pack with the keyboard, Tab to the open shell. The arrows move the tool, and Space presses it down."
+        </p>
         <shortcuts.Sheet commands={@commands}/>
         <button on.click={@is_open = false}>"Close"</button>
       </div>
