@@ -1,4 +1,4 @@
-import test_tabs { css, open_tab, wait }
+import test_tabs { css, open_tab, role, wait }
 import ./looking {
   flame_near, bench_color, colors_near, drag_on_bench, is_blue, is_green, is_red, level, look,
   open_page, sky_color, tap_sky,
@@ -170,4 +170,20 @@ test "the page fits a phone" {
   tab = open_tab("/")
   tab.resize(360, 740)
   expect not tab.overflows_horizontally(css("html"))
+}
+
+// There the sky stays at the top, and the rest scrolls under it.
+test "in a narrow window, no control is behind the sky while it has the focus" {
+  set_time_limit(20m)
+  tab = open_tab("/")
+  tab.resize(390, 700)
+  tab.focus("Time in the show")
+  for _ in 0..100 {
+    tab.press("shift+tab")
+    if tab.count(css(".outlook :focus")) > 0 { continue }
+    expect tab.bounding_box(css(":focus")).y + 1.0 >= tab.bounding_box(css("#sky")).height
+    if tab.is_focused(role(:button, "Help")) { break }
+  }
+
+  expect tab.is_focused(role(:button, "Help"))
 }
