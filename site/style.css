@@ -8,6 +8,7 @@
   --panel: #0d0e1a;
   --seam: #262840;
   --lamp: #f2c078;
+  --narrow-sky-height: min(70vw, 70dvh);
 }
 
 body { margin: 0; background: var(--panel); }
@@ -33,7 +34,12 @@ main.watching { grid-template: "sky" 100dvh / 1fr; }
 @media (max-width: 820px) {
   main {
     --shell-size: min(78vw, 420px);
-    grid-template: "sky" min(70vw, 70dvh) "bench" auto "desk" auto / minmax(0, 1fr);
+    grid-template: "sky" var(--narrow-sky-height) "bench" auto "desk" auto / minmax(0, 1fr);
     height: auto;
   }
+}
+
+/* Here the sky sticks to the top, so whatever gets the focus has to scroll clear of it. */
+@media (max-width: 820px) and (orientation: portrait) {
+  :root { scroll-padding-top: calc(var(--narrow-sky-height) + 3rem); }
 }
