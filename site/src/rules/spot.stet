@@ -29,6 +29,16 @@ pub fn Divider.is_same_card(self, other: Divider) -> Bool {
 
 // Whether the card stands in the way of a flame that goes straight from the charge to `spot`.
 pub fn Divider.shields(self, spot: Spot) -> Bool {
+  // By Cramer's rule, the two lines meet `flame / whole` of the way to the spot, and `card / whole`
+  // of the way along the card.
+  spec whole = spot.x * (@to.y - @from.y) - spot.y * (@to.x - @from.x)
+  spec flame = @from.x * @to.y - @from.y * @to.x
+  spec card = @from.x * spot.y - @from.y * spot.x
+  claim if is_part_of(flame, whole) and is_part_of(card, whole) { result }
+  claim if result {
+    is_part_of(flame, whole) and (is_part_of(card, whole) or card == 0 or card == whole)
+  }
+
   // An end that's exactly in line counts as being on one side, so the joint of two cards stops the
   // flame just once.
   spans_the_line = (turn(center, spot, @from) > 0) != (turn(center, spot, @to) > 0)
@@ -45,3 +55,6 @@ pub fn Divider.is_within(self, reach: Int, spot: Spot) -> Bool {
 
 // Twice the area of a triangle. Its sign says which side of the line from a to b has c.
 fn turn(a: Spot, b: Spot, c: Spot) -> Int { (b.x - a.x) * (c.y - a.y) - (b.y - a.y) * (c.x - a.x) }
+
+// Whether `part / whole` is strictly between 0 and 1.
+spec fn is_part_of(part: Int, whole: Int) -> Bool { 0 < part < whole or whole < part < 0 }
