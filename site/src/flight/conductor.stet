@@ -1,6 +1,6 @@
 // Plays a show's timeline.
 import ../rules/show { Show, Tick, length_ticks }
-import ./sky { Sky, mass_with_comet }
+import ./sky { Order, Sky, mass_with_comet }
 import ./stage
 
 // `tick` is the next one to be played.
@@ -17,6 +17,16 @@ pub fn Conductor.step(edit self, played: Show, edit air: Sky) {
     @tick == old @tick + 1
       and air.fired == old air.fired + due.sum(cue => mass_with_comet(played.rack[cue.slot].shell))
   }
+
+  // Each of those cues loads its own shell once, at its own aim.
+  claim waits
+    or identical(
+      air.orders(),
+      old air.orders() + due.map(cue => Order {
+        shell: played.rack[cue.slot].shell,
+        aim: stage.place_of(cue.aim),
+      }),
+    )
 
   if @tick >= length_ticks or air.is_backed_up() { return }
   for cue in played.cues {

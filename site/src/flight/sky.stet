@@ -27,7 +27,7 @@ pub data Burst { at: Vec2, power: F32, born: Int }
 // What has happened that can be seen or heard.
 pub data News { sparks: List<Spark> = [], bursts: List<Burst> = [], launches: List<Vec2> = [] }
 
-data Order { shell: Shell, aim: Vec2 }
+pub data Order { shell: Shell, aim: Vec2 }
 
 // `blown` is how far the wind has carried the air since the start, and `fired` is the mass of all
 // that has been loaded into mortars.
@@ -57,7 +57,13 @@ pub fn Sky.fire(edit self, shell: Shell, aim: Vec2) {
 }
 
 // Whether a shell that was fired now would have to wait.
-pub fn Sky.is_backed_up(self) -> Bool { @load() + @waiting.sum(order => order.shell.load) >= crowd }
+pub fn Sky.is_backed_up(self) -> Bool {
+  spec in_shells =
+    @orders().sum(order => order.shell.load) + fuses(@rockets).sum(lit => lit.shell.load)
+  claim result == (in_shells + @stars.all.size >= 3000)
+
+  @load() + @waiting.sum(order => order.shell.load) >= crowd
+}
 
 pub fn Sky.is_empty(self) -> Bool {
   claim result == (@waiting.size + @rockets.size + @stars.all.size == 0)
@@ -199,6 +205,8 @@ fn Rocket.burst(self, now: Int, edit loose: Stars, edit rockets: List<Rocket>) -
 // The rest is for proofs: what a tick does to the shells, leaving out where they are.
 
 pub spec fn mass_with_comet(packed: Shell) -> Int { mass_inside(packed) + rising_comet.weight.mass }
+
+pub spec fn Sky.orders(self) -> [Order] { @waiting }
 
 spec fn mass_waiting(orders: [Order]) -> Int { orders.sum(order => mass_with_comet(order.shell)) }
 
