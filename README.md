@@ -6,35 +6,41 @@ Pack a firework by hand, and watch the packing open over a lake at night. The bu
     stet prove
     stet test     # takes some minutes, since the pictures are drawn in software
 
+## Questions for the owner
+- **Should Start over clear the sky?** It begins a new poster at once, as Shuffle and Reset do, so shells that are still up mark the new one, and the unfinished one is gone. Clearing the sky would give a clean poster, but would put pellets out before they had shed their mass.
+- **Where should a tap be recorded after the 36 seconds?** A run isn't over until the sky is empty, so such taps all go on the last tick. The alternative is to stop recording there.
+- **Should one bad shell cost a whole saved show?** Today it's all set aside, and the page has no way to bring it back. The alternative is to keep the shells and cues that can be read.
+
 ## What you can do
-- **Pack a shell.** Draw pellets freehand, mirrored or sixfold, or size a ring, a heart, a star or a flower of them. A pellet has three layers of color, a weight and a kind of spark.
+- **Pack a shell.** Draw pellets freehand, mirrored or sixfold, or size a ring, a heart, a star or a flower of them. A pellet has three layers of color, a weight and a kind of spark. With a keyboard, Tab to the open shell, move by the arrows, and tap or hold Space.
 - **Add dividers and smaller shells.** Each divider between the charge and a piece makes it light a third of a second later. Any shell in the rack fits inside another, up to three deep and 1,200 pieces in all.
 - **Fire it.** Tap the sky. A lower burst is a smaller one. There's wind to set, and sound to turn on.
 - **Make a show.** The timeline is 36 seconds long, holds 60 shells, and repeats. Tap it to add a shell, or record your taps on the sky, and drag to time and aim each one. If the sky gets very crowded, the show waits and taps are ignored.
-- **Keep the poster.** Every spark marks a long exposure, which starts afresh with each run of the show. Give it a title, and save it as a PNG.
+- **Keep the poster.** Every spark marks a long exposure, which starts afresh with each run of the show. Give it a title, and save it as a PNG. The show doesn't repeat while the poster is open.
 
-The browser keeps your shells and timeline, and changes can be undone. Exposures are gone after a reload.
+The browser keeps your shells and timeline, though one that's killed may lose its last minute of saves. The last 100 changes can be undone, where a drag, a held arrow or a renaming is one. Exposures are gone after a reload, or if the browser takes the GPU away.
 
 ## The rules
 
 Proved, for every input:
 - **A pellet's whole-number mass equals the sparks that it has shed plus what's left.** The same goes for the whole sky, from the moment that a mortar is loaded: all the mass that was fired is waiting in a mortar, in a rising or a nested shell, left in a pellet, or shed. Each tick hands out exactly as many sparks as it takes from the pellets, so an empty sky has shed it all. That the sky does empty is only tested.
 - **Its colors appear from the outer layer inward.** On each tick, each pellet that's alight in the sky sheds one spark. The first third of its sparks have its outer color, the next its middle one, and the last its core's. It stays in the sky until its last spark, and no longer.
-- **A nested shell never opens before the one that holds it.** The sky's clock moves a tick at a time, and each shell stays shut until it's due by that clock. Then it bursts once, each of its pieces joins the sky once, and each shell among them is due strictly later. A piece is held up by 20 ticks for each divider that shades it. Finding those dividers is only tested.
+- **A nested shell never opens before the one that holds it.** The sky's clock moves a tick at a time, and each shell stays shut until it's due by that clock. Then it bursts once, each of its pieces joins the sky once, and each shell among them is due strictly later. A piece is held up by 20 ticks for each divider that crosses the line from the charge to it. Whether a divider counts when just its end is on that line is only tested.
 - **Pellets and nested shells stay inside the casing and never overlap.** A shell holds at most 1,200 of them, and is at most three deep. It has at most 36 dividers, each of which has a length, is inside the casing and is there once. A piece or a divider that keeps to all this is accepted. The proof measures distances by formulas of its own.
 - **A scoop takes just the pieces that it reaches,** and leaves the others as they were. The same goes for dividers, but finding which of those it reaches is only tested.
-- **Each step of the timeline either waits, or fires the mass of just that tick's cues** and moves on by one.
+- **Each step of the timeline either waits, or loads the shells of just that tick's cues,** once each and at their aims, and moves on by one. It waits only at its end, or while 3,000 pieces are loaded or in the sky.
+- **Moving or removing a cue loses no cue that differs from it,** however the timeline has changed since it was picked. That the page picks the right one is only tested.
 
 Those proofs stop at the sparks and bursts that the sky hands to the page. They don't say where anything is in the sky, how often the page moves the sky and the timeline on, or what's drawn.
 
 Checked at run time:
-- A saved show is checked as it's read, against the rules above for a shell, the rack's size and the timeline's limits. If it breaks one, the first show opens in its place, and the browser keeps the old text as "show.unread" at the next save.
+- A saved show is checked as it's read, against the rules above for a shell, the rack's size and the timeline's limits. If it breaks one, the page says so and opens the first show in its place, and the browser keeps the old text as "show.unread" at the next save.
 - An aim is within a mortar's reach, which is 4 to 156 across and 16 to 66 down, on a stage of 160 by 100. One that was saved before aims had bounds moves to the nearest place in reach.
 
 Only tested:
 - A shell bursts at the top of its flight, where it was aimed. Pellets of one weight keep their packed shape, heavy ones fall short and droop more, a nested burst is smaller, and the wind carries them all.
 - Each cue fires once in a run, and a full sky ignores a shot. The times of bursts and the times and colors of sparks are compared with a plain model.
-- The tools, the timeline, undo and saving.
+- The tools and the timeline, by pointer and by keyboard, and undo and saving, also with a second tab.
 - The pictures. Tests read pixels for pellets and their colors, sparks, fuses, flashes, smoke, the scenery, the open shell and the poster. They run on Chromium's software GPU, so the frame rate on a real one hasn't been measured.
 - Sound plays without an error. Nobody has listened to it.
 

@@ -1,5 +1,4 @@
-// What a pointer or the keyboard is doing in the open shell. A whole drag is one change to the
-// show.
+// What a pointer or the keyboard is doing in the open shell. A whole drag is one step to undo.
 import shading { Vec2, vec2 }
 import widgets/toasts
 import ../draw/cutaway { Sketch }

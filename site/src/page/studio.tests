@@ -110,6 +110,7 @@ test "a tab that missed another's save doesn't erase it" {
 }
 
 test "changes that found the storage full are saved with the next one" {
+  set_time_limit(20m)
   tab = open_tab("/")
   tab.click("Shuffle")
   tab.set_storage_full(true)

@@ -1,5 +1,5 @@
-// When things open and catch fire. The only way to get at what a lit shell holds is `Lit.open`, so
-// a nested shell can't open before its holder, whatever other modules do.
+// When things open and catch fire. Whatever `Lit.open` sets free is due later than its holder, and
+// the claims of `Sky.step` say that the sky lights a nested shell in no other way.
 import ./pellet { Pellet }
 import ./shell { Piece, Shell }
 import ./spot { Spot }
