@@ -177,3 +177,28 @@ test "each press of an arrow is one step to undo, however long it's held" {
     }
   }
 }
+
+test "each edit of the timeline goes by the newest save, even one that the tab missed" {
+  set_time_limit(20m)
+  tab = open_tab("/")
+  first = opening_night.new_show()
+  for count in [0, 59, 60] {
+    for way in ["tap", "right", "backspace"] {
+      tab.store(:local, "show", json.encode_deep(first))
+      tab.press_in("Saturn at 6.8 s", "enter")
+      newest = show.Show { ..first, cues: List.filled(count, heart) }
+      tab.store(:local, "show", json.encode_deep(newest), is_heard: false)
+      if way == "tap" {
+        point_in_lane(tab, 0.57, 0.5)
+        tab.pointer_down()
+        tab.pointer_up()
+      } else {
+        tab.press(way)
+      }
+
+      added = if way == "tap" and count < 60 { 1 } else { 0 }
+      expect tab.count("Heart at 10.0 s") == count and tab.count(css(".cue")) == count + added
+      expect tab.count(css(`.cue[aria-pressed="true"][aria-label="Saturn at 20.5 s"]`)) == added
+    }
+  }
+}
