@@ -22,13 +22,17 @@ pub fn shown(index: Int) -> Cue? {
 
 // Cues the shell that's on the bench, and returns its index.
 pub fn add(tick: Int, aim: Aim) -> ignorable Int? {
-  if studio.work.is_full() {
+  var index: Int? = none
+  studio.change(it => {
+    if it.is_full() { return }
+    index = it.cues.size
+    it.cues.push(Cue { tick: show.nearest_tick(tick), slot: studio.slot, aim })
+  })
+
+  if index is none {
     toasts.show("The timeline holds at most {show.max_cues} shells.")
-    return none
   }
 
-  index = studio.work.cues.size
-  studio.change(it => it.cues.push(Cue { tick: show.nearest_tick(tick), slot: studio.slot, aim }))
   index
 }
 
