@@ -9,16 +9,21 @@ Pack a firework by hand, and watch the packing open over a lake at night. The bu
 ## Questions for the owner
 - **Should Start over clear the sky?** It begins a new poster at once, as Shuffle and Reset do, so shells that are still up mark the new one, and the unfinished one is gone. Clearing the sky would give a clean poster, but would put pellets out before they had shed their mass.
 - **Where should a tap be recorded after the 36 seconds?** A run isn't over until the sky is empty, so such taps all go on the last tick. The alternative is to stop recording there.
-- **Should one bad shell cost a whole saved show?** Today it's all set aside, and the page has no way to bring it back. The alternative is to keep the shells and cues that can be read.
 
 ## What you can do
 - **Pack a shell.** Draw pellets freehand, mirrored or sixfold, or size a ring, a heart, a star or a flower of them. A pellet has three layers of color, a weight and a kind of spark. With a keyboard, Tab to the open shell, move by the arrows, and tap or hold Space.
 - **Add dividers and smaller shells.** Each divider between the charge and a piece makes it light a third of a second later. Any shell in the rack fits inside another, up to three deep and 1,200 pieces in all.
-- **Fire it.** Tap the sky. A lower burst is a smaller one. There's wind to set, and sound to turn on.
+- **Fire it.** Tap the sky. A lower burst is a smaller one. There's sound to turn on.
+- **Set the wind,** from -8 to 8. It's part of the show. Reset puts it back to 1, and Shuffle and Clear leave it.
 - **Make a show.** The timeline is 36 seconds long, holds 60 shells, and repeats. Tap it to add a shell, or record your taps on the sky, and drag to time and aim each one. If the sky gets very crowded, the show waits and taps are ignored.
 - **Keep the poster.** Every spark marks a long exposure, which starts afresh with each run of the show. Give it a title, and save it as a PNG. The show doesn't repeat while the poster is open.
 
-The browser keeps your shells and timeline, though one that's killed may lose its last minute of saves. The last 100 changes can be undone, where a drag, a held arrow or a renaming is one. Exposures are gone after a reload, or if the browser takes the GPU away.
+The browser keeps your shells, timeline and wind. The last 100 changes can be undone, where a drag, a held arrow or a renaming is one.
+
+## Limits
+- One bad shell sets a whole saved show aside. The page says so, and has no way to bring it back.
+- A browser that's killed may lose its last minute of saves.
+- The posters are gone if the browser takes the GPU away, and after a reload.
 
 ## The rules
 
@@ -34,8 +39,9 @@ Proved, for every input:
 Those proofs stop at the sparks and bursts that the sky hands to the page. They don't say where anything is in the sky, how often the page moves the sky and the timeline on, or what's drawn.
 
 Checked at run time:
-- A saved show is checked as it's read, against the rules above for a shell, the rack's size and the timeline's limits. If it breaks one, the page says so and opens the first show in its place, and the browser keeps the old text as "show.unread" at the next save.
+- A saved show is checked as it's read, against the rules above for a shell, the rack's size, the timeline's limits and the wind's, which is a whole number from -8 to 8. If it breaks one, the page says so and opens the first show in its place, and the browser keeps the old text as "show.unread" at the next save.
 - An aim is within a mortar's reach, which is 4 to 156 across and 16 to 66 down, on a stage of 160 by 100. One that was saved before aims had bounds moves to the nearest place in reach.
+- A show that was saved without a wind opens with all that it had, and a wind of 1.
 
 Only tested:
 - A shell bursts at the top of its flight, where it was aimed. Pellets of one weight keep their packed shape, heavy ones fall short and droop more, a nested burst is smaller, and the wind carries them all.
