@@ -17,6 +17,14 @@ pub fn open_page(cues: [Cue] = []) -> BrowserTab {
   tab
 }
 
+// For whole runs of a show, this has as few and as small frames as will keep time.
+pub fn open_small_page(cues: [Cue] = []) -> BrowserTab {
+  tab = open_page(cues: cues)
+  tab.resize(400, 300)
+  tab.set_frame_rate(4)
+  tab
+}
+
 // Lets some time pass, and draws its last frame.
 pub fn look(tab: BrowserTab, after: Duration = 100ms) {
   wait(after - 100ms)

@@ -1,5 +1,6 @@
 import test_tabs { BrowserTab, TestColor, becomes_true, css, wait }
-import ../looking { flame_near, is_red, level, look, open_page }
+import ../looking { flame_near, is_red, level, look, open_page, open_small_page, tap_sky }
+import ../packing/opening_night
 import ../rules/show { Aim, Cue }
 
 with test_tabs
@@ -109,4 +110,64 @@ test "both exposures last for as long as the poster is open, and then the show r
   tab.click("Close")
   wait(500ms)
   expect tab.value("Time in the show") == "0"
+}
+
+// The caption of one of the poster's editions, or none if that can't be chosen.
+fn caption_of(tab: BrowserTab, title: Str) -> Text? {
+  tab.click("Poster")
+  var caption: Text? = none
+  if tab.is_enabled(title) {
+    tab.click(title)
+    caption = tab.texts(css("figcaption"))[0]
+  }
+
+  tab.click("Close")
+  caption
+}
+
+fn play_to(tab: BrowserTab, second: Int) {
+  expect becomes_true(60s, () => tab.value("Time in the show") == "{second}")
+}
+
+fn let_run_end(tab: BrowserTab) {
+  play_to(tab, 36)
+  play_to(tab, 0)
+}
+
+const one_heart = "1 shell and 14,208 sparks in one exposure"
+const first_show = "25 shells and 436,560 sparks in one exposure"
+
+test "a shell from before Start over bursts in the sky, and leaves the new poster alone" {
+  set_time_limit(20m)
+  tab = open_page()
+  tab.click("Bouquet")
+  tap_sky(tab, 50.0, 30.0)
+  wait(500ms)
+  for button in ["Start over", "Heart"] { tab.click(button) }
+  tap_sky(tab, 110.0, 30.0)
+  wait(1500ms)
+  tab.set_frame_rate(4)
+  tab.set_gpu_drawing(true)
+  wait(750ms)
+  expect is_red(flame_near(tab, 50.0, 6.1))
+  wait(2s)
+  tab.set_gpu_drawing(false)
+  wait(7750ms)
+  expect tab.texts(css(".ledger")) == ["Mass 38,496 = 38,496 sparks + 0 left"]
+
+  tab.click("Poster")
+  tab.set_frame_rate(10)
+  look(tab, after: 400ms)
+  expect tab.texts(css("figcaption")) == [one_heart]
+  expect has_heart(tab, "#print")
+  for x in 25..75 { expect level(print_color(tab, "#print", F64(x), 30.0)) < 90 }
+}
+
+test "a run that's begun under the last one's finale has just its own sparks" {
+  set_time_limit(20m)
+  tab = open_small_page(cues: opening_night.new_show().cues)
+  play_to(tab, 31)
+  tab.click("Start over")
+  let_run_end(tab)
+  expect caption_of(tab, "Last whole show") == first_show
 }
