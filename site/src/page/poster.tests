@@ -171,3 +171,24 @@ test "a run that's begun under the last one's finale has just its own sparks" {
   let_run_end(tab)
   expect caption_of(tab, "Last whole show") == first_show
 }
+
+// The three bouquets have burst, are rising, and are in the mortar. An empty shell follows them.
+test "however a run is begun, its poster has just the shells fired since, and the sky has all" {
+  set_time_limit(20m)
+  tab = open_small_page(cues: [Cue { ..heart, slot: 10 }])
+  tab.click("Bouquet")
+  for delay in [1500ms, 500ms] {
+    wait(delay)
+    tab.click("Fire")
+  }
+
+  buttons: List<Str> = each(["Start over"], ["Shuffle"], ["Reset", "Replace them"])
+  for button in buttons + ["Pause the show"] { tab.click(button) }
+  wait(500ms)
+  expect caption_of(tab, "Exposing now") == "0 shells and 0 sparks in one exposure"
+
+  for button in ["Your own", "Fire"] { tab.click(button) }
+  wait(6s)
+  expect caption_of(tab, "Exposing now") == "1 shell and 96 sparks in one exposure"
+  expect tab.texts(css(".ledger")) == ["Mass 72,960 = 72,960 sparks + 0 left"]
+}
