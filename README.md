@@ -7,7 +7,6 @@ Pack a firework by hand, and watch the packing open over a lake at night. The bu
     stet test     # takes some minutes, since the pictures are drawn in software
 
 ## Questions for the owner
-- **Should Start over clear the sky?** It begins a new poster at once, as Shuffle and Reset do, so shells that are still up mark the new one, and the unfinished one is gone. Clearing the sky would give a clean poster, but would put pellets out before they had shed their mass.
 - **Where should a tap be recorded after the 36 seconds?** A run isn't over until the sky is empty, so such taps all go on the last tick. The alternative is to stop recording there.
 
 ## What you can do
@@ -17,6 +16,7 @@ Pack a firework by hand, and watch the packing open over a lake at night. The bu
 - **Set the wind,** from -8 to 8. It's part of the show. Reset puts it back to 1, and Shuffle and Clear leave it.
 - **Make a show.** The timeline is 36 seconds long, holds 60 shells, and repeats. Tap it to add a shell, or record your taps on the sky, and drag to time and aim each one. If the sky gets very crowded, the show waits and taps are ignored.
 - **Keep the poster.** Every spark marks a long exposure, which starts afresh with each run of the show. Give it a title, and save it as a PNG. The show doesn't repeat while the poster is open.
+- **Start over.** That begins a new run and a blank poster, as Shuffle and Reset do. Earlier shells burn out in the sky and count in the line of mass, but nothing of theirs is on the new poster or in its caption.
 
 The browser keeps your shells, timeline and wind. The last 100 changes can be undone, where a drag, a held arrow or a renaming is one.
 

@@ -59,7 +59,7 @@ fn show_frame(edit picture: Scene, canvas: HTMLCanvasElement, news: News) {
   fresh = embers.from_sparks(news.sparks, night.air.wind)
   picture.take_in(fresh, news.bursts, night.air)
   picture.draw(canvas, night.air)
-  darkroom.expose(fresh, news.launches.size)
+  darkroom.expose(news, fresh, night.air.run)
   poster.draw()
   sound.play(news)
   if not outlook.fills_window and bench.canvas is some(surface) {

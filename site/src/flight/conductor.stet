@@ -25,6 +25,7 @@ pub fn Conductor.step(edit self, played: Show, edit air: Sky) {
       old air.orders() + due.map(cue => Order {
         shell: played.rack[cue.slot].shell,
         aim: stage.place_of(cue.aim),
+        run: old air.run,
       }),
     )
 

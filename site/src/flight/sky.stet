@@ -24,13 +24,16 @@ pub data Rocket { body: Body, lit: Lit, power: F32 }
 
 pub data Burst { at: Vec2, power: F32, born: Int }
 
-// What has happened that can be seen or heard.
-pub data News { sparks: List<Spark> = [], bursts: List<Burst> = [], launches: List<Vec2> = [] }
+pub data Launch { at: Vec2, run: Int }
 
-pub data Order { shell: Shell, aim: Vec2 }
+// What has happened that can be seen or heard.
+pub data News { sparks: List<Spark> = [], bursts: List<Burst> = [], launches: List<Launch> = [] }
+
+pub data Order { shell: Shell, aim: Vec2, run: Int }
 
 // `blown` is how far the wind has carried the air since the start, and `fired` is the mass of all
-// that has been loaded into mortars.
+// that has been loaded into mortars. `run` numbers the runs of the show. A shell takes that number
+// as it's loaded, and passes it on to all that comes of it.
 pub type Sky {
   pub readonly now: Int = 0,
   pub readonly wind: F32 = 0,
@@ -38,6 +41,7 @@ pub type Sky {
   pub readonly rockets: List<Rocket> = [],
   pub readonly stars: Stars = Stars(),
   pub readonly fired: Int = 0,
+  pub readonly run: Int = 0,
   waiting: List<Order> = [],
 }
   // All of that mass is in a mortar, in a flying shell or in a pellet, or has been shed as sparks.
@@ -46,14 +50,22 @@ pub type Sky {
 
 pub fn Sky.new() -> Sky { Sky {} }
 
+pub fn Sky.begin_run(edit self) {
+  // Nothing is put out.
+  claim identical(self, Sky { ..old self, run: old @run + 1 })
+
+  @run += 1
+}
+
 // Loads a mortar, which fires as soon as there's room in the sky.
 pub fn Sky.fire(edit self, shell: Shell, aim: Vec2) {
   claim @fired == old @fired + mass_with_comet(shell)
-  claim identical(@waiting, old @waiting + [Order { shell, aim }])
+  claim identical(@waiting, old @waiting + [Order { shell, aim, run: @run }])
   claim identical(@rockets, old @rockets) and identical(@stars, old @stars) and @now == old @now
+  claim @run == old @run
 
   @fired += shell.mass() + rising_comet.weight.mass
-  @waiting.push(Order { shell, aim })
+  @waiting.push(Order { shell, aim, run: @run })
 }
 
 // Whether a shell that was fired now would have to wait.
@@ -76,7 +88,7 @@ pub fn Sky.seconds(self) -> F32 { F32(@now) * stage.tick_seconds }
 
 // Moves on by one tick, and adds what happens to `news`.
 pub fn Sky.step(edit self, breeze: F32, edit news: News) {
-  claim @now == old @now + 1
+  claim @now == old @now + 1 and @run == old @run
 
   // The only mass that leaves the sky is the sparks in the news.
   claim @fired == old @fired
@@ -87,6 +99,11 @@ pub fn Sky.step(edit self, breeze: F32, edit news: News) {
   claim if old @rockets.is_empty() and old @stars.all.is_empty() {
     @waiting.size < old @waiting.size or @waiting.is_empty()
   }
+
+  // Each is announced once, with its run.
+  claim news.launches.map(launch => launch.run)
+    == (old news.launches).map(launch => launch.run)
+      + launched(old self, self).map(order => order.run)
 
   // Each shell that's due bursts once, and gives way to the shells inside it. The rest stay shut.
   claim news.bursts.size
@@ -120,16 +137,19 @@ fn Sky.launch_waiting(edit self, edit news: News) {
     @waiting.size < old @waiting.size or @waiting.is_empty()
   }
 
+  claim news.launches.map(launch => launch.run)
+    == (old news.launches).map(launch => launch.run)
+      + launched(old self, self).map(order => order.run)
   claim identical(fuses(@rockets), fuses(old @rockets) + rising(launched(old self, self), @now))
   claim states(@stars.all) == states(old @stars.all) + comets(launched(old self, self), @now)
 
   while not @waiting.is_empty() and @load() < crowd {
     order = @waiting.remove(0)
     body = motion.lift(order.aim)
-    lit = Lit(order.shell, @now + motion.rise_ticks)
+    lit = Lit(order.shell, @now + motion.rise_ticks, order.run)
     @rockets.push(Rocket { body, lit, power: motion.power_at(order.aim) })
-    @stars.add(Star { body, pellet: Pellet(rising_comet), catches_at: @now })
-    news.launches.push(body.at)
+    @stars.add(Star { body, pellet: Pellet(rising_comet), catches_at: @now, run: order.run })
+    news.launches.push(Launch { at: body.at, run: order.run })
   }
 }
 
@@ -190,7 +210,7 @@ fn Rocket.burst(self, now: Int, edit loose: Stars, edit rockets: List<Rocket>) -
     match thing {
       :pellet(at, pellet, catches_at) => {
         body = @body.throw(at, pellet.recipe.weight.mass, @power)
-        loose.add(Star { body, pellet, catches_at })
+        loose.add(Star { body, pellet, catches_at, run: @lit.run })
       }
       :shell(at, inner) => {
         body = @body.throw(at, nested_mass, @power)
@@ -234,11 +254,15 @@ spec fn let_loose(before: Sky, after: Sky) -> [StarState] {
 }
 
 spec fn rising(orders: [Order], now: Int) -> [LitState] {
-  orders.map(order => LitState { shell: order.shell, opens_at: now + motion.rise_ticks })
+  orders.map(order => LitState {
+    shell: order.shell,
+    opens_at: now + motion.rise_ticks,
+    run: order.run,
+  })
 }
 
 spec fn comets(orders: [Order], now: Int) -> [StarState] {
-  orders.map(_ => StarState { recipe: rising_comet, shed: 0, catches_at: now })
+  orders.map(order => StarState { recipe: rising_comet, shed: 0, catches_at: now, run: order.run })
 }
 
 spec fn shells_after(lit: LitState, now: Int) -> [LitState] {
@@ -253,10 +277,23 @@ spec fn stars_from(lit: LitState, now: Int) -> [StarState] {
 
 spec fn as_shell(holder: LitState, piece: Piece, now: Int) -> [LitState] {
   :shell(inner, length) = piece.filling else return []
-  [LitState { shell: inner, opens_at: holder.flame_tick(piece, now) + length.ticks }]
+  [
+    LitState {
+      shell: inner,
+      opens_at: holder.flame_tick(piece, now) + length.ticks,
+      run: holder.run,
+    },
+  ]
 }
 
 spec fn as_star(holder: LitState, piece: Piece, now: Int) -> [StarState] {
   :pellet(made_of) = piece.filling else return []
-  [StarState { recipe: made_of, shed: 0, catches_at: holder.flame_tick(piece, now) }]
+  [
+    StarState {
+      recipe: made_of,
+      shed: 0,
+      catches_at: holder.flame_tick(piece, now),
+      run: holder.run,
+    },
+  ]
 }

@@ -178,3 +178,39 @@ test "the sky's wind carries pellets and nested shells" {
   expect (news.bursts[1].at.x - aim.x) * way > 3
   expect (place(news, :red, 196 + 120).x - news.bursts[1].at.x) * way > 3
 }
+
+type Event = fire(FewSteps) | wait(u8) | begin_run
+type Events = List<Event> where it.size <= 10
+
+test "each run is given just the shells that were fired in it, and the sky burns as before" (
+  events: Events,
+) {
+  var sky = Sky(), news = News {}, undisturbed = Sky(), usual = News {}
+  var fired = List<(Int, Int)>(), run = 0
+  for event in events {
+    match event {
+      :fire(steps) => {
+        sky.fire(packed_by(steps), aim)
+        undisturbed.fire(packed_by(steps), aim)
+        fired.push((run, packed_by(steps).mass() + 96))
+      }
+      :wait(ticks) => for _ in 0..ticks {
+        sky.step(0, edit news)
+        undisturbed.step(0, edit usual)
+      }
+      :begin_run => {
+        sky.begin_run()
+        run += 1
+      }
+    }
+  }
+
+  while not sky.is_empty() { sky.step(0, edit news) }
+  while not undisturbed.is_empty() { undisturbed.step(0, edit usual) }
+  expect news.sparks.map(spark => Spark { ..spark, run: 0 }) == usual.sparks
+  expect news.launches.map(launch => launch.run) == fired.map(shot => shot.0)
+  for number in 0..=run {
+    expect news.sparks.count(spark => spark.run == number)
+      == fired.filter(shot => shot.0 == number).sum(shot => shot.1)
+  }
+}

@@ -4,12 +4,20 @@ import ../rules/pellet { Pellet }
 import ../rules/recipe { Pigment, Recipe, Tail }
 import ./motion { Body }
 
-// A star flies dark until the tick `catches_at`.
-pub data Star { body: Body, pellet: Pellet, catches_at: Int }
+// A star flies dark until the tick `catches_at`. It and its sparks have the `run` of its shell.
+pub data Star { body: Body, pellet: Pellet, catches_at: Int, run: Int }
 
 // One unit of a pellet's mass, with the pellet's place and velocity, and the mass that it had
 // `left`.
-pub data Spark { at: Vec2, velocity: Vec2, pigment: Pigment, tail: Tail, left: Size, born: Int }
+pub data Spark {
+  at: Vec2,
+  velocity: Vec2,
+  pigment: Pigment,
+  tail: Tail,
+  left: Size,
+  born: Int,
+  run: Int,
+}
 
 // `mass` is that of every pellet that was ever added, and `shed` counts their sparks.
 pub type Stars { pub readonly all: List<Star>, pub readonly mass: Int, pub readonly shed: Int }
@@ -70,22 +78,23 @@ fn Star.shed_spark(edit self, now: Int) -> Spark? {
     tail: @pellet.recipe.tail,
     left: @pellet.left,
     born: now,
+    run: @run,
   }
 }
 
 // The rest is for proofs: what a tick does to a star, leaving out where it is.
 
-pub spec data StarState { recipe: Recipe, shed: Int, catches_at: Int }
-pub spec data SparkLook { pigment: Pigment, tail: Tail, left: Int, born: Int }
+pub spec data StarState { recipe: Recipe, shed: Int, catches_at: Int, run: Int }
+pub spec data SparkLook { pigment: Pigment, tail: Tail, left: Int, born: Int, run: Int }
 
 pub spec fn Star.state(self) -> StarState {
-  StarState { recipe: @pellet.recipe, shed: @pellet.shed, catches_at: @catches_at }
+  StarState { recipe: @pellet.recipe, shed: @pellet.shed, catches_at: @catches_at, run: @run }
 }
 
 pub spec fn states(stars: [Star]) -> [StarState] { stars.map(star => star.state()) }
 
 pub spec fn Spark.look(self) -> SparkLook {
-  SparkLook { pigment: @pigment, tail: @tail, left: @left, born: @born }
+  SparkLook { pigment: @pigment, tail: @tail, left: @left, born: @born, run: @run }
 }
 
 spec fn StarState.sheds(self, now: Int) -> Bool {
@@ -104,7 +113,7 @@ pub spec fn StarState.sparks(self, now: Int) -> [SparkLook] {
     @recipe.core
   }
 
-  [SparkLook { pigment, tail: @recipe.tail, left: mass - @shed - 1, born: now }]
+  [SparkLook { pigment, tail: @recipe.tail, left: mass - @shed - 1, born: now, run: @run }]
 }
 
 // The star after this tick, or nothing if it has burned out.

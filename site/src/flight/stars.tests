@@ -2,7 +2,7 @@ import shading { vec2 }
 
 fn star_at(x: F32, made_of: Recipe, catches_at: Int) -> Star {
   body = Body { at: vec2(x, 30), velocity: vec2(0, 6), drag: 0, gravity: 0 }
-  Star { body, pellet: Pellet(made_of), catches_at }
+  Star { body, pellet: Pellet(made_of), catches_at, run: 0 }
 }
 
 // The claims leave out where a spark is, so this tells the stars apart by that.

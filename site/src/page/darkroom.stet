@@ -1,6 +1,7 @@
 // The exposure that's being made, and the last one that was finished.
 import ../draw/embers { Ember }
 import ../draw/plate { Plate }
+import ../flight/sky { News }
 
 pub data Exposure { plate: Plate, shells: Int = 0 }
 
@@ -11,10 +12,16 @@ pub fn Exposure.caption(self) -> Text {
 pub var current: Exposure? = none
 pub var finished: Exposure? = none
 
-pub fn expose(fresh: [Ember], launches: Int) {
+// Takes in just what belongs to this run. `fresh` has an ember for each spark in the news.
+pub fn expose(news: News, fresh: [Ember], run: Int) {
+  var marks = List<Ember>()
+  for k, spark in news.sparks {
+    if spark.run == run { marks.push(fresh[k]) }
+  }
+
   var exposure = @current else Exposure { plate: Plate() }
-  exposure.plate.expose(fresh)
-  exposure.shells += launches
+  exposure.plate.expose(marks)
+  exposure.shells += news.launches.count(launch => launch.run == run)
   @current = exposure
 }
 

@@ -27,6 +27,7 @@ pub fn seek(tick: Int) { @leader.tick = tick }
 
 pub fn start_over() {
   darkroom.discard_current()
+  @air.begin_run()
   seek(0)
   @is_playing = true
 }

@@ -32,7 +32,13 @@ pub fn play(news: News) {
 }
 
 fn bangs(news: News) -> List<Bang> {
-  thumps = news.launches.map(at => Bang { x: at.x, delay: 0, length: 0.35, pitch: 320, volume: 1 })
+  thumps = news.launches.map(launch => Bang {
+    x: launch.at.x,
+    delay: 0,
+    length: 0.35,
+    pitch: 320,
+    volume: 1,
+  })
 
   // The sound takes a moment to cross the lake, and a larger burst is deeper and longer.
   booms = news.bursts.map(burst => {

@@ -7,10 +7,10 @@ import ./spot { Spot }
 // How many ticks the flame takes to burn through one divider.
 pub const divider_ticks = 20
 
-// A shell whose fuse is burning.
-pub type Lit { shell: Shell, pub readonly opens_at: Int }
+// A shell whose fuse is burning, and the run of the show that it was fired in.
+pub type Lit { shell: Shell, pub readonly opens_at: Int, pub readonly run: Int }
 
-pub fn Lit.new(shell: Shell, opens_at: Int) -> Lit { Lit { shell, opens_at } }
+pub fn Lit.new(shell: Shell, opens_at: Int, run: Int) -> Lit { Lit { shell, opens_at, run } }
 
 pub fn Lit.load(self) -> Size { @shell.load }
 
@@ -34,6 +34,13 @@ pub fn Lit.open(self, now: Int) -> List<Freed>? {
     }
   }
 
+  // It belongs to the same run as its holder.
+  claim if result is some(freed) {
+    every thing in freed {
+      if thing is :shell(_, inner) { inner.run == @run }
+    }
+  }
+
   // The flame reaches each piece after burning through the dividers in its way.
   claim if result is some(freed) {
     every i in 0..freed.size {
@@ -42,21 +49,23 @@ pub fn Lit.open(self, now: Int) -> List<Freed>? {
   }
 
   if now < @opens_at { return none }
-  @shell.pieces.map(piece => free(piece, now + divider_ticks * @shell.dividers_before(piece.at)))
+  @shell.pieces.map(piece => @free(piece, now + divider_ticks * @shell.dividers_before(piece.at)))
 }
 
-fn free(piece: Piece, catches_at: Int) -> Freed {
+fn Lit.free(self, piece: Piece, catches_at: Int) -> Freed {
   match piece.filling {
     :pellet(recipe) => :pellet(piece.at, Pellet(recipe), catches_at)
-    :shell(inner, fuse) => :shell(piece.at, Lit(inner, catches_at + fuse.ticks))
+    :shell(inner, fuse) => :shell(piece.at, Lit(inner, catches_at + fuse.ticks, @run))
   }
 }
 
 // The rest is for proofs.
 
-pub spec data LitState { shell: Shell, opens_at: Int }
+pub spec data LitState { shell: Shell, opens_at: Int, run: Int }
 
-pub spec fn Lit.state(self) -> LitState { LitState { shell: @shell, opens_at: @opens_at } }
+pub spec fn Lit.state(self) -> LitState {
+  LitState { shell: @shell, opens_at: @opens_at, run: @run }
+}
 
 // When the flame gets to a piece, if the shell opens `now`.
 pub spec fn LitState.flame_tick(self, piece: Piece, now: Int) -> Int {

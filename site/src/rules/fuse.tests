@@ -4,7 +4,7 @@ import ./spot { Divider }
 const ruby = Recipe(:red, :red, :red)
 
 test "a shell stays shut until its fuse has burned down" {
-  lit = Lit(Shell(), 100)
+  lit = Lit(Shell(), 100, 0)
   expect lit.open(99) is none
   expect lit.open(100) is not none
 }
@@ -21,7 +21,7 @@ test "each divider in the way holds the flame up, for pellets and for fuses" {
     packed.divide(Divider { from: Spot(x, -50), to: Spot(x, 50) })
   }
 
-  freed = Lit(packed, 100).open(100) else panic("the shell is due")
+  freed = Lit(packed, 100, 0).open(100) else panic("the shell is due")
   times = freed.map(thing => match thing {
     :pellet(_, _, catches_at) => catches_at
     :shell(_, inner) => inner.opens_at
