@@ -31,6 +31,7 @@ Proved, for every input:
 - **A pellet's whole-number mass equals the sparks that it has shed plus what's left.** The same goes for the whole sky, from the moment that a mortar is loaded: all the mass that was fired is waiting in a mortar, in a rising or a nested shell, left in a pellet, or shed. Each tick hands out exactly as many sparks as it takes from the pellets, so an empty sky has shed it all. That the sky does empty is only tested.
 - **Its colors appear from the outer layer inward.** On each tick, each pellet that's alight in the sky sheds one spark. The first third of its sparks have its outer color, the next its middle one, and the last its core's. It stays in the sky until its last spark, and no longer.
 - **A nested shell never opens before the one that holds it.** The sky's clock moves a tick at a time, and each shell stays shut until it's due by that clock. Then it bursts once, each of its pieces joins the sky once, and each shell among them is due strictly later. A piece is held up by 20 ticks for each divider that crosses the line from the charge to it. Whether a divider counts when just its end is on that line is only tested.
+- **Each spark belongs to the run in which its shell was fired,** be it from a pellet, a comet or a nested shell, however long the shell waited in its mortar. When a run begins, nothing in the sky or a mortar belongs to it, and nothing is put out. That the poster takes just its own run's sparks and shells is only tested.
 - **Pellets and nested shells stay inside the casing and never overlap.** A shell holds at most 1,200 of them, and is at most three deep. It has at most 36 dividers, each of which has a length, is inside the casing and is there once. A piece or a divider that keeps to all this is accepted. The proof measures distances by formulas of its own.
 - **A scoop takes just the pieces that it reaches,** and leaves the others as they were. The same goes for dividers, but finding which of those it reaches is only tested.
 - **Each step of the timeline either waits, or loads the shells of just that tick's cues,** once each and at their aims, and moves on by one. It waits only at its end, or while 3,000 pieces are loaded or in the sky.

@@ -47,12 +47,21 @@ pub type Sky {
   // All of that mass is in a mortar, in a flying shell or in a pellet, or has been shed as sparks.
   claim @fired
     == mass_waiting(@waiting) + mass_flying(@rockets) + mass_left(@stars.all) + @stars.shed
+  // Nothing belongs to a run that has yet to begin.
+  claim every order in @waiting { order.run <= @run }
+  claim every lit in fuses(@rockets) { lit.run <= @run }
+  claim every star in states(@stars.all) { star.run <= @run }
 
 pub fn Sky.new() -> Sky { Sky {} }
 
 pub fn Sky.begin_run(edit self) {
   // Nothing is put out.
   claim identical(self, Sky { ..old self, run: old @run + 1 })
+
+  // Nothing that's in the sky or a mortar belongs to the new run.
+  claim every order in @waiting { order.run != @run }
+  claim every lit in fuses(@rockets) { lit.run != @run }
+  claim every star in states(@stars.all) { star.run != @run }
 
   @run += 1
 }
