@@ -192,3 +192,41 @@ test "however a run is begun, its poster has just the shells fired since, and th
   expect caption_of(tab, "Exposing now") == "1 shell and 96 sparks in one exposure"
   expect tab.texts(css(".ledger")) == ["Mass 72,960 = 72,960 sparks + 0 left"]
 }
+
+test "runs whose playhead is moved past a cue, either way, leave the last whole show alone" {
+  set_time_limit(80m)
+  tab = open_small_page(cues: opening_night.new_show().cues)
+  let_run_end(tab)
+  for (from, to, shells) in [(8, "33", 7), (12, "4", 30)] {
+    play_to(tab, from)
+    tab.type("Time in the show", to)
+    play_to(tab, 36)
+    expect (caption_of(tab, "Exposing now") else "").starts_with("{shells} shells and")
+    play_to(tab, 0)
+    expect caption_of(tab, "Last whole show") == first_show
+  }
+}
+
+test "a run that loses its picture with the GPU isn't a whole show, and the next one is" {
+  set_time_limit(80m)
+  tab = open_small_page(cues: opening_night.new_show().cues)
+  play_to(tab, 27)
+  tab.lose_gpu(missing_for: 1s)
+  let_run_end(tab)
+  expect caption_of(tab, "Last whole show") is none
+  let_run_end(tab)
+  expect caption_of(tab, "Last whole show") == first_show
+}
+
+test "when the GPU takes the open poster, what's left isn't called the last whole show" {
+  set_time_limit(20m)
+  tab = open_small_page(cues: [Cue { ..heart, slot: 11 }])
+  wait(1s)
+  tab.type("Time in the show", "36")
+  play_to(tab, 1)
+  tab.click("Poster")
+  expect tab.texts(css(`[role="tab"][aria-selected="true"]`)) == ["Last whole show"]
+  tab.lose_gpu(missing_for: 1s)
+  wait(3s)
+  expect tab.texts(css(`[role="tab"][aria-selected="true"]`)) == ["Exposing now"]
+}
