@@ -3,8 +3,22 @@ import ../rules/show { Show, Tick, length_ticks }
 import ./sky { Order, Sky, mass_with_comet }
 import ./stage
 
-// `tick` is the next one to be played.
-pub data Conductor { tick: Int = 0 }
+// Plays one run. `tick` is the next one to be played, and `has_passed_cue` is whether a move of the
+// playhead has skipped or repeated any.
+pub type Conductor { pub readonly tick: Int = 0, pub readonly has_passed_cue: Bool = false }
+
+pub fn Conductor.new() -> Conductor { Conductor {} }
+
+// Moves the playhead.
+pub fn Conductor.seek(edit self, tick: Int, played: Show) {
+  claim @tick == tick
+
+  // A move is harmless just if it leaves the same cues to be played.
+  spec is_harmless = every cue in played.cues { (cue.tick >= tick) == (cue.tick >= old @tick) }
+  claim @has_passed_cue == (old @has_passed_cue or not is_harmless)
+
+  @tick = tick
+}
 
 // Fires the cues of one tick. While the sky is too full, the show waits for it.
 pub fn Conductor.step(edit self, played: Show, edit air: Sky) {
@@ -17,6 +31,8 @@ pub fn Conductor.step(edit self, played: Show, edit air: Sky) {
     @tick == old @tick + 1
       and air.fired == old air.fired + due.sum(cue => mass_with_comet(played.rack[cue.slot].shell))
   }
+
+  claim @has_passed_cue == old @has_passed_cue
 
   // Each of those cues loads its own shell once, at its own aim.
   claim waits

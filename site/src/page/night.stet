@@ -12,7 +12,7 @@ import ./studio
 const head_start_ticks = 135
 
 pub var air = Sky()
-pub var leader = Conductor {}
+pub var leader = Conductor()
 pub var is_playing = true
 pub var is_recording = false
 pub var breeze = 1
@@ -23,12 +23,12 @@ pub fn toggle_recording() { @is_recording = not @is_recording }
 
 pub fn set_breeze(speed: Int) { @breeze = speed }
 
-pub fn seek(tick: Int) { @leader.tick = tick }
+pub fn seek(tick: Int) { @leader.seek(tick, studio.work) }
 
 pub fn start_over() {
   darkroom.discard_current()
   @air.begin_run()
-  seek(0)
+  @leader = Conductor()
   @is_playing = true
 }
 
@@ -46,7 +46,7 @@ pub fn fire_overhead() { fire(Aim { x: 80, y: 30 }) }
 pub fn advance(ticks: Int) -> News {
   // A new run would replace the picture that someone is about to save.
   if @is_playing and @leader.is_over(@air) and not poster.is_open {
-    darkroom.close_shutter()
+    if not @leader.has_passed_cue { darkroom.close_shutter() }
     start_over()
   }
 
