@@ -16,6 +16,7 @@ Pack a firework by hand, and watch the packing open over a lake at night. The bu
 - **Set the wind,** from -8 to 8. It's part of the show. Reset puts it back to 1, and Shuffle and Clear leave it.
 - **Make a show.** The timeline is 36 seconds long, holds 60 shells, and repeats. Tap it to add a shell, or record your taps on the sky, and drag to time and aim each one. If the sky gets very crowded, the show waits and taps are ignored.
 - **Keep the poster.** Every spark marks a long exposure, which starts afresh with each run of the show. Give it a title, and save it as a PNG. The show doesn't repeat while the poster is open.
+- **Go back to the last whole show.** A run isn't whole if the playhead was moved past a cue, in either direction, or if some of its picture was lost with the GPU. It can still be saved from "Exposing now", but when it ends, "Last whole show" stays as it was. Pausing, editing, firing by hand and a move that passes no cue leave a run whole, and so does losing the GPU before the run's first spark. A move is judged by the timeline as it is at that moment.
 - **Start over.** That begins a new run and a blank poster, as Shuffle and Reset do. Earlier shells burn out in the sky and count in the line of mass, but nothing of theirs is on the new poster or in its caption.
 
 The browser keeps your shells, timeline and wind. The last 100 changes can be undone, where a drag, a held arrow or a renaming is one.
@@ -35,12 +36,14 @@ Proved, for every input:
 - **Pellets and nested shells stay inside the casing and never overlap.** A shell holds at most 1,200 of them, and is at most three deep. It has at most 36 dividers, each of which has a length, is inside the casing and is there once. A piece or a divider that keeps to all this is accepted. The proof measures distances by formulas of its own.
 - **A scoop takes just the pieces that it reaches,** and leaves the others as they were. The same goes for dividers, but finding which of those it reaches is only tested.
 - **Each step of the timeline either waits, or loads the shells of just that tick's cues,** once each and at their aims, and moves on by one. It waits only at its end, or while 3,000 pieces are loaded or in the sky.
+- **A move of the playhead is noted just when it changes which cues are left to play,** and stays noted for the rest of the run. That such a run isn't kept as "Last whole show" is only tested.
 - **Moving or removing a cue loses no cue that differs from it,** however the timeline has changed since it was picked. That the page picks the right one is only tested.
 
 Those proofs stop at the sparks and bursts that the sky hands to the page. They don't say where anything is in the sky, how often the page moves the sky and the timeline on, or what's drawn.
 
 Checked at run time:
 - A saved show is checked as it's read, against the rules above for a shell, the rack's size, the timeline's limits and the wind's, which is a whole number from -8 to 8. If it breaks one, the page says so and opens the first show in its place, and the browser keeps the old text as "show.unread" at the next save.
+- A run becomes "Last whole show" only if its poster has counted as many sparks as the mass that was fired in it.
 - An aim is within a mortar's reach, which is 4 to 156 across and 16 to 66 down, on a stage of 160 by 100. One that was saved before aims had bounds moves to the nearest place in reach.
 - A show that was saved without a wind opens with all that it had, and a wind of 1.
 

@@ -17,6 +17,8 @@ pub fn Conductor.seek(edit self, tick: Int, played: Show) {
   spec is_harmless = every cue in played.cues { (cue.tick >= tick) == (cue.tick >= old @tick) }
   claim @has_passed_cue == (old @has_passed_cue or not is_harmless)
 
+  (from, to) = (min(@tick, tick), max(@tick, tick))
+  if played.cues.any(cue => from <= cue.tick < to) { @has_passed_cue = true }
   @tick = tick
 }
 

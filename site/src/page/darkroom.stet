@@ -1,4 +1,4 @@
-// The exposure that's being made, and the last one that was finished.
+// The exposure that's being made, and the last one that had a whole run.
 import ../draw/embers { Ember }
 import ../draw/plate { Plate }
 import ../flight/sky { News }
@@ -25,9 +25,10 @@ pub fn expose(news: News, fresh: [Ember], run: Int) {
   @current = exposure
 }
 
-// A blank plate never takes the place of a picture.
-pub fn close_shutter() {
-  if @current.take() is some(exposure) and exposure.plate.sparks > 0 { @finished = exposure }
+// Ends a run that has shed `mass` sparks. A plate that's blank, or that lacks some of them, never
+// takes the place of a picture.
+pub fn close_shutter(mass: Int) {
+  if @current.take() is some(exposure) and mass > 0 and exposure.plate.sparks == mass { @finished = exposure }
 }
 
 pub fn discard_current() { @current = none }

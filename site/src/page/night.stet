@@ -16,6 +16,7 @@ pub var leader = Conductor()
 pub var is_playing = true
 pub var is_recording = false
 pub var breeze = 1
+var fired_before_run = 0
 
 pub fn toggle_playing() { @is_playing = not @is_playing }
 
@@ -28,6 +29,7 @@ pub fn seek(tick: Int) { @leader.seek(tick, studio.work) }
 pub fn start_over() {
   darkroom.discard_current()
   @air.begin_run()
+  @fired_before_run = @air.fired
   @leader = Conductor()
   @is_playing = true
 }
@@ -46,7 +48,7 @@ pub fn fire_overhead() { fire(Aim { x: 80, y: 30 }) }
 pub fn advance(ticks: Int) -> News {
   // A new run would replace the picture that someone is about to save.
   if @is_playing and @leader.is_over(@air) and not poster.is_open {
-    if not @leader.has_passed_cue { darkroom.close_shutter() }
+    if not @leader.has_passed_cue { darkroom.close_shutter(@air.fired - @fired_before_run) }
     start_over()
   }
 

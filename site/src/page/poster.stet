@@ -14,20 +14,15 @@ table Edition | title: Str {
 }
 
 pub var is_open = false
-var edition = Edition.current
+var chosen = Edition.finished
 var small_print: HTMLCanvasElement? = none
 var large_print: HTMLCanvasElement? = none
 
-live shown = if @edition == :finished {
-  darkroom.finished else darkroom.current
-} else {
-  darkroom.current
-}
+// The last whole show may be lost with the GPU while it's being looked at.
+live edition = if darkroom.finished is none { Edition.current } else { @chosen }
+live shown = if @edition == :finished { darkroom.finished } else { darkroom.current }
 
-pub fn open() {
-  @edition = if darkroom.finished is none { :current } else { :finished }
-  @is_open = true
-}
+pub fn open() { (@chosen, @is_open) = (:finished, true) }
 
 fn close() { (@is_open, @large_print) = (false, none) }
 
@@ -71,7 +66,7 @@ view Enlargement() {
         items={Edition.all}
         selected={@edition}
         disabled={if darkroom.finished is none { [Int(Edition.finished)] } else { [] }}
-        on.select={@edition = value}
+        on.select={@chosen = value}
       >
         view label(choice) { {choice.title} }
       </tabs.Tabs>
