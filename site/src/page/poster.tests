@@ -241,7 +241,6 @@ test "a run is whole unless a move passed a cue, or some of its picture was lost
   cases: List<(List<Step>, Text?)> = [
     ([:move(1), :play(3), :move(2)], one),
     ([:play(2), :press("Pause the show"), :press("Fire"), :press("Play the show")], two),
-    ([:play(2), :press("Clear"), :move(0), :play(1)], one),
     ([:lose_gpu, :play(2)], one),
     ([:play(2), :lose_gpu, :press("Start over"), :play(2)], one),
     ([:press("Fire"), :move(2), :press("Start over"), :play(2)], one),
@@ -249,19 +248,22 @@ test "a run is whole unless a move passed a cue, or some of its picture was lost
     ([:play(2), :move(1), :play(2)], none),
     ([:move(2), :move(1), :play(2)], none),
     ([:play(2), :lose_gpu, :press("Fire")], none),
+    ([:play(2), :press("Clear"), :move(0), :play(1)], one),
   ]
 
-  (steps, expected) = cases[each(0..cases.size)]
   tab = open_small_page(cues: [Cue { ..heart, tick: 90, slot: 11 }])
-  tab.click("Your own")
-  for step in steps + [:move(36), :play(0)] {
-    match step {
-      :play(second) => play_to(tab, second)
-      :move(second) => tab.type("Time in the show", "{second}")
-      :press(button) => tab.click(button)
-      :lose_gpu => tab.lose_gpu(missing_for: 1s)
+  for (steps, expected) in cases {
+    tab.reload()
+    tab.click("Your own")
+    for step in steps + [:move(36), :play(0)] {
+      match step {
+        :play(second) => play_to(tab, second)
+        :move(second) => tab.type("Time in the show", "{second}")
+        :press(button) => tab.click(button)
+        :lose_gpu => tab.lose_gpu(missing_for: 1s)
+      }
     }
-  }
 
-  expect caption_of(tab, "Last whole show") == expected
+    expect caption_of(tab, "Last whole show") == expected
+  }
 }
