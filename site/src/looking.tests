@@ -1,6 +1,6 @@
 // Helpers for the tests that open the page and look at its pictures.
 import json
-import test_tabs { BrowserTab, TestColor, css, open_blank_tab, wait }
+import test_tabs { BrowserTab, TestColor, becomes_true, css, open_blank_tab, wait }
 import ./packing/opening_night
 import ./rules/show { Cue, Show }
 
@@ -23,6 +23,10 @@ pub fn open_small_page(cues: [Cue] = []) -> BrowserTab {
   tab.resize(400, 300)
   tab.set_frame_rate(4)
   tab
+}
+
+pub fn play_to(tab: BrowserTab, second: Int) {
+  expect becomes_true(60s, () => tab.value("Time in the show") == "{second}")
 }
 
 // Lets some time pass, and draws its last frame.

@@ -1,6 +1,6 @@
 import json
 import test_tabs { BrowserTab, css, open_blank_tab, open_tab, wait }
-import ../looking { in_sky, open_page, tap_sky }
+import ../looking { in_sky, open_page, open_small_page, play_to, tap_sky }
 import ../packing/opening_night
 
 with test_tabs
@@ -201,4 +201,37 @@ test "each edit of the timeline goes by the newest save, even one that the tab m
       expect tab.count(css(`.cue[aria-pressed="true"][aria-label="Saturn at 20.5 s"]`)) == added
     }
   }
+}
+
+const recording_hint = "Recording. Each shell that you fire goes on the timeline."
+const ended_hint = "The timeline has ended. Recording goes on when the show repeats."
+
+fn hint_of(tab: BrowserTab) -> Text { tab.texts(css(".captions > p"))[0] }
+
+// The last second has more frames, so that the playhead doesn't overshoot.
+fn play_exactly_to(tab: BrowserTab, second: Int) {
+  play_to(tab, second - 1)
+  tab.set_frame_rate(30)
+  while tab.value("Time in the show") != "{second}" { wait(20ms) }
+  tab.set_frame_rate(4)
+}
+
+test "shells that are fired after the timeline's end go up, and aren't recorded" {
+  set_time_limit(20m)
+  tab = open_small_page()
+  for button in ["Record", "Start over"] { tab.click(button) }
+  play_exactly_to(tab, 35)
+  for _ in 0..4 {
+    tab.click("Fire")
+    wait(2s)
+    expect tab.count(css(".cue")) == 1 and tab.is_visible("Heart at 35.0 s")
+    expect hint_of(tab) == ended_hint
+  }
+
+  play_to(tab, 0)
+  expect tab.texts(css(".ledger")) == ["Mass 56,832 = 56,832 sparks + 0 left"]
+  expect hint_of(tab) == recording_hint
+  play_exactly_to(tab, 5)
+  tab.click("Fire")
+  expect tab.count(css(".cue")) == 2 and tab.is_visible("Heart at 5.0 s")
 }

@@ -1,5 +1,5 @@
 import test_tabs { BrowserTab, TestColor, becomes_true, css, wait }
-import ../looking { flame_near, is_red, level, look, open_page, open_small_page, tap_sky }
+import ../looking { flame_near, is_red, level, look, open_page, open_small_page, play_to, tap_sky }
 import ../packing/opening_night
 import ../rules/show { Aim, Cue }
 
@@ -123,10 +123,6 @@ fn caption_of(tab: BrowserTab, title: Str) -> Text? {
 
   tab.click("Close")
   caption
-}
-
-fn play_to(tab: BrowserTab, second: Int) {
-  expect becomes_true(60s, () => tab.value("Time in the show") == "{second}")
 }
 
 fn let_run_end(tab: BrowserTab) {
