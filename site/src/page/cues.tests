@@ -235,3 +235,30 @@ test "shells that are fired after the timeline's end go up, and aren't recorded"
   tab.click("Fire")
   expect tab.count(css(".cue")) == 2 and tab.is_visible("Heart at 5.0 s")
 }
+
+// With no GPU the show stands still, so only the slider moves the playhead.
+test "however a shell is fired, it's recorded at the playhead or the page says that it can't be" {
+  set_time_limit(20m)
+  tab = open_tab("/")
+  for button in ["Your own", "Record"] { tab.click(button) }
+  for way in ["sky", "f", "Fire", "Surprise me"] {
+    for second in [0, 1, 35, 36, 20, 36] {
+      tab.click("Clear")
+      tab.type("Time in the show", "{second}")
+      match way {
+        "sky" => tap_sky(tab, 80.0, 20.0)
+        "f" => tab.press_in("Clear", "f")
+        else => tab.click(way)
+      }
+
+      is_on_timeline = second < 36
+      expect tab.count(css(".cue")) == if is_on_timeline { 1 } else { 0 }
+      expect tab.count(css(`.cue[aria-label$=" at ` + "{second}" + `.0 s"]`))
+        == tab.count(css(".cue"))
+      expect hint_of(tab) == if is_on_timeline { recording_hint } else { ended_hint }
+    }
+  }
+
+  tab.click("Record")
+  expect hint_of(tab) == "Tap the sky to fire the shell on the bench."
+}
