@@ -6,15 +6,12 @@ Pack a firework by hand, and watch the packing open over a lake at night. The bu
     stet prove
     stet test     # takes some minutes, since the pictures are drawn in software
 
-## Questions for the owner
-- **Where should a tap be recorded after the 36 seconds?** A run isn't over until the sky is empty, so such taps all go on the last tick. The alternative is to stop recording there.
-
 ## What you can do
 - **Pack a shell.** Draw pellets freehand, mirrored or sixfold, or size a ring, a heart, a star or a flower of them. A pellet has three layers of color, a weight and a kind of spark. With a keyboard, Tab to the open shell, move by the arrows, and tap or hold Space.
 - **Add dividers and smaller shells.** Each divider between the charge and a piece makes it light a third of a second later. Any shell in the rack fits inside another, up to three deep and 1,200 pieces in all.
 - **Fire it.** Tap the sky. A lower burst is a smaller one. There's sound to turn on.
 - **Set the wind,** from -8 to 8. It's part of the show. Reset puts it back to 1, and Shuffle and Clear leave it.
-- **Make a show.** The timeline is 36 seconds long, holds 60 shells, and repeats. Tap it to add a shell, or record your taps on the sky, and drag to time and aim each one. If the sky gets very crowded, the show waits and taps are ignored.
+- **Make a show.** The timeline is 36 seconds long, holds 60 shells, and repeats. Tap it to add a shell, or record your taps on the sky, and drag to time and aim each one. Once the playhead is at 36 s, a tap fires a shell but isn't recorded, and the page says so, until the show repeats or the playhead is moved back. If the sky gets very crowded, the show waits and taps are ignored.
 - **Keep the poster.** Every spark marks a long exposure, which starts afresh with each run of the show. Give it a title, and save it as a PNG. The show doesn't repeat while the poster is open.
 - **Go back to the last whole show.** A run isn't whole if the playhead was moved past a cue, in either direction, or if some of its picture was lost with the GPU. It can still be saved from "Exposing now", but when it ends, "Last whole show" stays as it was. Pausing, editing, firing by hand and a move that passes no cue leave a run whole, and so does losing the GPU before the run's first spark. A move is judged by the timeline as it is at that moment.
 - **Start over.** That begins a new run and a blank poster, as Shuffle and Reset do. Earlier shells burn out in the sky and count in the line of mass, but nothing of theirs is on the new poster or in its caption.

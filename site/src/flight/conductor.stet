@@ -47,7 +47,7 @@ pub fn Conductor.step(edit self, played: Show, edit air: Sky) {
       }),
     )
 
-  if @tick >= length_ticks or air.is_backed_up() { return }
+  if @is_at_end() or air.is_backed_up() { return }
   for cue in played.cues {
     if cue.tick == @tick {
       air.fire(played.rack[cue.slot].shell, stage.place_of(cue.aim))
@@ -57,5 +57,7 @@ pub fn Conductor.step(edit self, played: Show, edit air: Sky) {
   @tick += 1
 }
 
+pub fn Conductor.is_at_end(self) -> Bool { @tick >= length_ticks }
+
 // A show isn't over until its last pellet has burned out.
-pub fn Conductor.is_over(self, air: Sky) -> Bool { @tick >= length_ticks and air.is_empty() }
+pub fn Conductor.is_over(self, air: Sky) -> Bool { @is_at_end() and air.is_empty() }

@@ -36,6 +36,8 @@ fn drag(event: PointerEvent) {
 
 live hint = if cues.chosen_cue is not none {
   "Drag the faint shell to aim it."
+} else if night.is_recording and night.leader.is_at_end() {
+  "The timeline has ended. Recording goes on when the show repeats."
 } else if night.is_recording {
   "Recording. Each shell that you fire goes on the timeline."
 } else {
