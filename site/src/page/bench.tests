@@ -1,9 +1,11 @@
 import json
-import test_tabs { BrowserTab, css, open_blank_tab, open_tab, role }
+import test_tabs { BrowserTab, css, open_blank_tab, open_tab, role, wait }
 import ../looking {
   bench_color, drag_on_bench, is_blue, is_green, is_red, level, look, open_page, point_on_bench,
 }
+import ../packing/opening_night
 import ../rules/shell { Shell }
+import ../rules/spot { Divider, Spot }
 
 with test_tabs
 
@@ -223,4 +225,49 @@ test "every tool does the same by keyboard as by pointer" {
 
     tab.click("Undo")
   }
+}
+
+const divider_limit = "A shell holds at most 36 dividers."
+
+// The heart is given this many dividers, and the sixfold divider is in hand.
+fn open_divided(count: Int) -> BrowserTab {
+  var made = opening_night.new_show()
+  for x in 0..count {
+    made.rack[0].shell.divide(Divider { from: Spot(x, 0), to: Spot(600, 800) })
+  }
+
+  tab = open_blank_tab()
+  tab.store(:local, "show", json.encode_deep(made))
+  tab.visit("/")
+  for button in ["Divider", "sixfold"] { tab.click(button) }
+  tab
+}
+
+fn drag_a_divider(tab: BrowserTab, by_keys: Bool) {
+  if not by_keys { return drag_on_bench(tab, (0, -500), (100, -500)) }
+  tab.focus(css("#bench"))
+  tab.key_down("space")
+  for _ in 0..2 { tab.press("right") }
+  tab.key_up("space")
+}
+
+test "each drag that loses dividers to the limit says so once, and adds those that fit" {
+  set_time_limit(20m)
+  by_keys = each(false, true)
+  tab = open_divided(34)
+  drag_a_divider(tab, by_keys)
+  full = saved_heart(tab)
+  expect full.dividers.size == 36 and tab.count(divider_limit) == 1
+
+  wait(10s)
+  expect not tab.is_visible(divider_limit)
+  drag_a_divider(tab, by_keys)
+  expect saved_heart(tab) == full and tab.count(divider_limit) == 1
+}
+
+test "a drag whose dividers just fit says nothing" {
+  set_time_limit(20m)
+  tab = open_divided(30)
+  drag_a_divider(tab, each(false, true))
+  expect saved_heart(tab).dividers.size == 36 and not tab.is_visible(divider_limit)
 }
