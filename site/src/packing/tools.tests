@@ -83,3 +83,25 @@ test "wherever the pointer is, a scoop takes just the pieces that it's drawn ove
     }
   }
 }
+
+test "the divider tool gives the limit as its reason just when that has kept a copy out" (
+  symmetry: Symmetry,
+  from: Spot,
+  to: Spot,
+) {
+  wanted = drawn(kit(:divider, symmetry), from, to).dividers
+  for count in 29..=36 {
+    var packing = Shell()
+    for x in 0..count {
+      packing.divide(Divider { from: Spot(x, 1), to: Spot(600, 799) })
+    }
+
+    // The second time, some copies are there already.
+    for _ in 0..2 {
+      refusal = kit(:divider, symmetry).apply(edit packing, stroke(from, to))
+      is_short = wanted.any(card => not packing.dividers.any(other => other.is_same_card(card)))
+      expect if is_short { refusal == :too_many_dividers } else { refusal is none }
+      expect not is_short or packing.dividers.size == 36
+    }
+  }
+}

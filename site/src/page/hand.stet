@@ -133,5 +133,6 @@ fn explain(reason: Refusal) -> Text {
     :no_room => "There's no room there."
     :too_full => "A shell holds at most {shell.max_load.with_commas()} pieces."
     :too_deep => "Shells only nest {shell.max_depth} deep."
+    :too_many_dividers => "A shell holds at most {shell.max_dividers} dividers."
   }
 }

@@ -92,7 +92,7 @@ pub fn Shell.depth(self) -> Int {
   deepest + 1
 }
 
-pub type Refusal = no_room | too_full | too_deep
+pub type Refusal = no_room | too_full | too_deep | too_many_dividers
 
 // Why this piece can't be packed, or none if it can.
 pub fn Shell.refusal(self, piece: Piece) -> Refusal? {
@@ -126,7 +126,9 @@ pub fn Shell.takes_divider(self, divider: Divider) -> Bool {
     and not @dividers.any(other => other.is_same_card(divider))
 }
 
-pub fn Shell.divide(edit self, divider: Divider) {
+// Adds the divider if it can. One that has no length, or is there already, is no loss, so only the
+// limit is given as a reason.
+pub fn Shell.divide(edit self, divider: Divider) -> ignorable Refusal? {
   spec is_new = every other in old @dividers { not have_same_ends(other, divider) }
   claim if is_new and is_sound(divider) and old @dividers.size < 36 {
     @dividers == old @dividers + [divider] and @pieces == old @pieces
@@ -134,7 +136,15 @@ pub fn Shell.divide(edit self, divider: Divider) {
     identical(self, old self)
   }
 
+  // A divider that could have been added is never left out without a word.
+  claim if is_new and is_sound(divider) and @dividers.size == old @dividers.size {
+    result == :too_many_dividers
+  } else {
+    result is none
+  }
+
   if @takes_divider(divider) { @dividers.push(divider) }
+  none
 }
 
 // Takes out everything that comes within `reach` of a spot.
