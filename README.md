@@ -8,7 +8,7 @@ Pack a firework by hand, and watch the packing open over a lake at night. The bu
 
 ## What you can do
 - **Pack a shell.** Draw pellets freehand, mirrored or sixfold, or size a ring, a heart, a star or a flower of them. A pellet has three layers of color, a weight and a kind of spark. With a keyboard, Tab to the open shell, move by the arrows, and tap or hold Space.
-- **Add dividers and smaller shells.** Each divider between the charge and a piece makes it light a third of a second later. Any shell in the rack fits inside another, up to three deep and 1,200 pieces in all.
+- **Add dividers and smaller shells.** Each divider between the charge and a piece makes it light a third of a second later. Any shell in the rack fits inside another, up to three deep and 1,200 pieces in all. A shell holds 36 dividers. If that keeps out any of a drag's, the page says so once, and adds those that fit.
 - **Fire it.** Tap the sky. A lower burst is a smaller one. There's sound to turn on.
 - **Set the wind,** from -8 to 8. It's part of the show. Reset puts it back to 1, and Shuffle and Clear leave it.
 - **Make a show.** The timeline is 36 seconds long, holds 60 shells, and repeats. Tap it to add a shell, or record your taps on the sky, and drag to time and aim each one. Once the playhead is at 36 s, a tap fires a shell but isn't recorded, and the page says so, until the show repeats or the playhead is moved back. If the sky gets very crowded, the show waits and taps are ignored.
@@ -30,7 +30,7 @@ Proved, for every input:
 - **Its colors appear from the outer layer inward.** On each tick, each pellet that's alight in the sky sheds one spark. The first third of its sparks have its outer color, the next its middle one, and the last its core's. It stays in the sky until its last spark, and no longer.
 - **A nested shell never opens before the one that holds it.** The sky's clock moves a tick at a time, and each shell stays shut until it's due by that clock. Then it bursts once, each of its pieces joins the sky once, and each shell among them is due strictly later. A piece is held up by 20 ticks for each divider that crosses the line from the charge to it. Whether a divider counts when just its end is on that line is only tested.
 - **Each spark belongs to the run in which its shell was fired,** be it from a pellet, a comet or a nested shell, however long the shell waited in its mortar. When a run begins, nothing in the sky or a mortar belongs to it, and nothing is put out. That the poster takes just its own run's sparks and shells is only tested.
-- **Pellets and nested shells stay inside the casing and never overlap.** A shell holds at most 1,200 of them, and is at most three deep. It has at most 36 dividers, each of which has a length, is inside the casing and is there once. A piece or a divider that keeps to all this is accepted. The proof measures distances by formulas of its own.
+- **Pellets and nested shells stay inside the casing and never overlap.** A shell holds at most 1,200 of them, and is at most three deep. It has at most 36 dividers, each of which has a length, is inside the casing and is there once. A piece or a divider that keeps to all this is accepted. A divider is refused for the limit just when nothing else is wrong with it, and that the page then says so is only tested. The proof measures distances by formulas of its own.
 - **A scoop takes just the pieces that it reaches,** and leaves the others as they were. The same goes for dividers, but finding which of those it reaches is only tested.
 - **Each step of the timeline either waits, or loads the shells of just that tick's cues,** once each and at their aims, and moves on by one. It waits only at its end, or while 3,000 pieces are loaded or in the sky.
 - **A move of the playhead is noted just when it changes which cues are left to play,** and stays noted for the rest of the run. That such a run isn't kept as "Last whole show" is only tested.

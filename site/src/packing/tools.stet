@@ -34,7 +34,7 @@ fn Stroke.points(self) -> List<Vec2> {
   List.filled_by(steps + 1, k => @from.mix(@to, F32(k) / F32(steps)))
 }
 
-// Packs whatever fits. If some piece doesn't, this returns why.
+// Packs whatever fits. If some piece or divider doesn't, this returns why.
 pub fn Kit.apply(self, edit packing: Shell, stroke: Stroke) -> ignorable Refusal? {
   match @tool {
     :pellet => pack_all(edit packing, @copies(stroke.points(), :pellet(@recipe)))
@@ -43,10 +43,7 @@ pub fn Kit.apply(self, edit packing: Shell, stroke: Stroke) -> ignorable Refusal
     :heart => pack_all(edit packing, @stamp(:heart, stroke.to))
     :star => pack_all(edit packing, @stamp(:star, stroke.to))
     :flower => pack_all(edit packing, @stamp(:flower, stroke.to))
-    :divider => {
-      @divide(edit packing, stroke)
-      none
-    }
+    :divider => @divide(edit packing, stroke)
     :scoop => {
       @scoop(edit packing, stroke)
       none
@@ -72,11 +69,15 @@ fn Kit.stamp(self, shape: Outline, pointer: Vec2) -> List<Piece> {
   shape.pellets(pulled_inside(pointer, @recipe.weight.radius).length(), @recipe)
 }
 
-fn Kit.divide(self, edit packing: Shell, stroke: Stroke) {
+fn Kit.divide(self, edit packing: Shell, stroke: Stroke) -> Refusal? {
+  var refusal: Refusal? = none
   ends = @symmetry.copies(pulled_inside(stroke.to, 0))
   for k, start in @symmetry.copies(pulled_inside(stroke.from, 0)) {
-    packing.divide(Divider { from: to_spot(start), to: to_spot(ends[k]) })
+    card = Divider { from: to_spot(start), to: to_spot(ends[k]) }
+    if packing.divide(card) is some(reason) { refusal = reason }
   }
+
+  refusal
 }
 
 // Where the scoop and its copies are, for a place of the pointer. A scoop stops at the casing's

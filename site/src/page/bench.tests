@@ -257,12 +257,12 @@ test "each drag that loses dividers to the limit says so once, and adds those th
   tab = open_divided(34)
   drag_a_divider(tab, by_keys)
   full = saved_heart(tab)
-  expect full.dividers.size == 36 and tab.count(divider_limit) == 1
+  expect full.dividers.size == 36 and tab.count(css("[data-kind]"), showing: divider_limit) == 1
 
   wait(10s)
   expect not tab.is_visible(divider_limit)
   drag_a_divider(tab, by_keys)
-  expect saved_heart(tab) == full and tab.count(divider_limit) == 1
+  expect saved_heart(tab) == full and tab.count(css("[data-kind]"), showing: divider_limit) == 1
 }
 
 test "a drag whose dividers just fit says nothing" {

@@ -116,7 +116,8 @@ fn end(holder: Holder, at: Vec2) {
   })
 }
 
-// Makes the whole drag in the shell as it is now. If none of it fits, this returns why.
+// Makes the whole drag in the shell as it is now. If none of its pieces fit, or any of its dividers
+// doesn't, this returns why.
 fn Drag.finish(self, edit packed: Shell, to: Vec2) -> Refusal? {
   load = packed.load
   for stroke in @strokes { @kit.apply(edit packed, stroke) }

@@ -120,12 +120,6 @@ pub fn Shell.pack(edit self, piece: Piece) {
   @pieces.push(piece)
 }
 
-pub fn Shell.takes_divider(self, divider: Divider) -> Bool {
-  divider.fits()
-    and @dividers.size < max_dividers
-    and not @dividers.any(other => other.is_same_card(divider))
-}
-
 // Adds the divider if it can. One that has no length, or is there already, is no loss, so only the
 // limit is given as a reason.
 pub fn Shell.divide(edit self, divider: Divider) -> ignorable Refusal? {
@@ -143,7 +137,9 @@ pub fn Shell.divide(edit self, divider: Divider) -> ignorable Refusal? {
     result is none
   }
 
-  if @takes_divider(divider) { @dividers.push(divider) }
+  if not divider.fits() or @dividers.any(other => other.is_same_card(divider)) { return none }
+  if @dividers.size >= max_dividers { return :too_many_dividers }
+  @dividers.push(divider)
   none
 }
 
