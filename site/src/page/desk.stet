@@ -9,6 +9,7 @@ import ./rack { Rack }
 import ./sound
 import ./studio
 import ./timeline { Timeline }
+import ./wind { WindSlider }
 
 fn shuffle() {
   var dice = studio.new_dice()
@@ -69,14 +70,7 @@ pub view Desk() {
       <button class="ghost small" on.click={await reset()}>"Reset"</button>
       <label data-tip="Wind">
         <Icon name={icons.wind}/>
-        <input
-          type="range"
-          aria-label="Wind"
-          min="-8"
-          max="8"
-          value={night.breeze}
-          on.input={night.set_breeze(value)}
-        />
+        <WindSlider/>
       </label>
       <IconButton
         label={if sound.is_on { "Turn sound off" } else { "Turn sound on" }}

@@ -7,6 +7,7 @@ import ./cues
 import ./darkroom
 import ./poster
 import ./studio
+import ./wind
 
 // A visit begins this far in, so that its first picture has a burst.
 const head_start_ticks = 135
@@ -15,14 +16,11 @@ pub var air = Sky()
 pub var leader = Conductor()
 pub var is_playing = true
 pub var is_recording = false
-pub var breeze = 1
 var fired_before_run = 0
 
 pub fn toggle_playing() { @is_playing = not @is_playing }
 
 pub fn toggle_recording() { @is_recording = not @is_recording }
-
-pub fn set_breeze(speed: Int) { @breeze = speed }
 
 pub fn seek(tick: Int) { @leader.seek(tick, studio.work) }
 
@@ -56,7 +54,7 @@ pub fn advance(ticks: Int) -> News {
   var news = News {}
   for _ in 0..(if needs_head_start { head_start_ticks } else { ticks }) {
     if @is_playing { @leader.step(studio.work, edit @air) }
-    @air.step(F32(@breeze), edit news)
+    @air.step(F32(wind.speed), edit news)
   }
 
   news

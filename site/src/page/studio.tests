@@ -153,3 +153,15 @@ test "the page says when it can't read the saved show" {
   tab.click("Empty")
   expect not tab.has_text(css("main"), "couldn't be read")
 }
+
+test "a show that was saved without a wind opens with all that it had, and a wind of 1" {
+  tab = open_saved(bare, `{"stet_version":2,"x":80,"y":30}`)
+  expect tab.is_visible("Mine at 1.0 s") and tab.value("Wind") == "1"
+  expect not tab.has_text(css("main"), "couldn't be read")
+
+  tab.type("Wind", "8")
+  text = tab.stored(:local, "show") else panic("it should be saved")
+  tab.store(:local, "show", text.replace(`"wind":8`, `"wind":9`))
+  tab.reload()
+  expect tab.has_text(css("main"), "couldn't be read") and tab.value("Wind") == "1"
+}

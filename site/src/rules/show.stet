@@ -1,4 +1,5 @@
-// All that a person makes: a rack of shells, and a timeline that says when and where to fire them.
+// All that a person makes: a rack of shells, a timeline that says when and where to fire them, and
+// the wind that they're fired in.
 import json { Json }
 import ./shell { Shell }
 
@@ -35,11 +36,17 @@ pub AimV1 is Json
 
 pub data Cue { tick: Tick, slot: Slot, aim: Aim }
 
+pub const strongest_wind = 8
+
+// A wind below 0 blows to the left.
+pub type Wind = Int where -strongest_wind <= it <= strongest_wind
+
 // The cues are in no particular order.
 pub data Show {
   rack: List<Design>,
   cues: List<Cue> = [],
   title: Text = "Sky Flowers over the Lake",
+  wind: Wind = 1,
 } where rack.size == rack_size and cues.size <= max_cues
 
 pub Show is Json { is_saved = true }
