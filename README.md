@@ -47,6 +47,7 @@ Checked at run time:
 Only tested:
 - A shell bursts at the top of its flight, where it was aimed. Pellets of one weight keep their packed shape, heavy ones fall short and droop more, a nested burst is smaller, and the wind carries them all.
 - Each cue fires once in a run, and a full sky ignores a shot. The times of bursts and the times and colors of sparks are compared with a plain model.
+- Recording stops at 36 s, however a shell is fired, and goes on when the playhead is back on the timeline.
 - The tools, the timeline and the wind, by pointer and by keyboard, and undo and saving, also with a second tab.
 - The pictures. Tests read pixels for pellets and their colors, sparks, fuses, flashes, smoke, the scenery, the open shell and the poster. They run on Chromium's software GPU, so the frame rate on a real one hasn't been measured.
 - Sound plays without an error. Nobody has listened to it.

@@ -34,7 +34,8 @@ pub fn Conductor.step(edit self, played: Show, edit air: Sky) {
       and air.fired == old air.fired + due.sum(cue => mass_with_comet(played.rack[cue.slot].shell))
   }
 
-  claim @has_passed_cue == old @has_passed_cue
+  // It stays in the same run, and forgets no move of the playhead.
+  claim air.run == old air.run and @has_passed_cue == old @has_passed_cue
 
   // Each of those cues loads its own shell once, at its own aim.
   claim waits
