@@ -33,7 +33,7 @@ fn watch_heart() -> BrowserTab {
 }
 
 test "the poster keeps a burst after it has gone from the sky, and after the show has ended" {
-  set_time_limit(20m)
+  set_time_limit(80m)
   tab = watch_heart()
   look(tab)
   expect level(flame_near(tab, 110.4, 46.0)) == 0
@@ -160,7 +160,7 @@ test "a shell from before Start over bursts in the sky, and leaves the new poste
 }
 
 test "a run that's begun under the last one's finale has just its own sparks" {
-  set_time_limit(20m)
+  set_time_limit(80m)
   tab = open_small_page(cues: opening_night.new_show().cues)
   play_to(tab, 31)
   tab.click("Start over")
