@@ -25,7 +25,10 @@ pub fn open_small_page(cues: [Cue] = []) -> BrowserTab {
   tab
 }
 
+// The small page is scrolled up to the sky first. Painting the timeline at each frame is so slow
+// without a real GPU that the backlog can keep the next test's page from loading.
 pub fn play_to(tab: BrowserTab, second: Int) {
+  tab.focus("Poster")
   expect becomes_true(60s, () => tab.value("Time in the show") == "{second}")
 }
 

@@ -222,7 +222,7 @@ test "shells that are fired after the timeline's end go up, and aren't recorded"
   for button in ["Record", "Start over"] { tab.click(button) }
   play_exactly_to(tab, 35)
   for _ in 0..4 {
-    tab.click("Fire")
+    tab.press("f")
     wait(2s)
     expect tab.count(css(".cue")) == 1 and tab.is_visible("Heart at 35.0 s")
     expect hint_of(tab) == ended_hint

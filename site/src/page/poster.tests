@@ -136,6 +136,7 @@ const first_show = "25 shells and 436,560 sparks in one exposure"
 test "a shell from before Start over bursts in the sky, and leaves the new poster alone" {
   set_time_limit(20m)
   tab = open_page()
+  tab.resize(640, 420)
   tab.click("Bouquet")
   tap_sky(tab, 50.0, 30.0)
   wait(500ms)
