@@ -4,7 +4,7 @@ Pack a firework by hand, and watch the packing open over a lake at night. The bu
 
     stet run      # serves it at http://127.0.0.1:8080
     stet prove
-    stet test     # takes some minutes, since the pictures are drawn in software
+    stet test     # takes up to half an hour, since the pictures are drawn in software
 
 ## What you can do
 - **Pack a shell.** Draw pellets freehand, mirrored or sixfold, or size a ring, a heart, a star or a flower of them. A pellet has three layers of color, a weight and a kind of spark. With a keyboard, Tab to the open shell, move by the arrows, and tap or hold Space.

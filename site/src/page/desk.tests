@@ -16,7 +16,7 @@ test "the first picture of a first visit has a heart opening" {
 }
 
 test "a cue fires on time, its mass is counted as it burns, and the show repeats" {
-  set_time_limit(20m)
+  set_time_limit(80m)
   tab = open_page(cues: [bouquet])
   wait(1400ms)
   expect tab.texts(css(".ledger")) == ["Mass 0 = 0 sparks + 0 left"]
