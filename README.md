@@ -8,7 +8,11 @@ Pack a firework by hand, and watch the packing open over a lake at night. The bu
 
 ## What you can do
 - **Pack a shell.** Draw pellets freehand, mirrored or sixfold, or size a ring, a heart, a star or a flower of them. A pellet has three layers of color, a weight and a kind of spark. With a keyboard, Tab to the open shell, move by the arrows, and tap or hold Space.
-- **Add dividers and smaller shells.** Each divider between the charge and a piece makes it light a third of a second later. Any shell in the rack fits inside another, up to three deep and 1,200 pieces in all. A shell holds 36 dividers. If that keeps out any of a drag's, the page says so once, and adds those that fit.
+- **Add dividers and smaller shells.** Each divider between the charge and a piece makes it light a third of a second later. Any shell in the rack fits inside another, up to three deep and 1,200 pieces in all. A shell holds 36 dividers. If the 1,200 or the 36 cuts a drag short, the page says so once, and keeps what fit.
+- **Select** pieces and dividers. A tap adds one or takes it out, and a tap on nothing clears the selection. A drag from something selected moves the selection, and any other draws a box, which adds the pieces whose centers are in it and the dividers with both ends in it. "Select all" takes everything, and "Select alike" adds each pellet with the same colors, weight and sparks as a selected one. Undo, Redo, another tool, another shell on the bench, or any change to its packing but a rework clears the selection.
+- **Rework the selection.** Move it, Turn it a quarter clockwise or Flip it left to right about the charge, or Remove it. Choose one layer's color, a weight or a kind of spark for its pellets, or a fuse for its shells. If the result would put anything outside the casing, overlap two pieces or have a divider twice, nothing changes, and the page says "There's no room there."
+- **Open a nested shell,** when it's all that's selected. Every tool but "Surprise me" works on it, and changes no other. The 1,200 pieces and three deep count from the outermost shell, which is still the one that's fired and cued. A trail leads back out. An open shell is known by its place in its holder, and if Undo, Redo, Reset or another tab leaves no shell there, the bench goes back to the outermost one and a drag under way is dropped.
+- **Copy the shell on the bench** to another slot, whose cues then fire the copy. It asks before replacing a shell that has anything in it. The name is the outermost shell's with " copy" added, cut to 16 characters.
 - **Fire it.** Tap the sky. A lower burst is a smaller one. There's sound to turn on.
 - **Set the wind,** from -8 to 8. It's part of the show. Reset puts it back to 1, and Shuffle and Clear leave it.
 - **Make a show.** The timeline is 36 seconds long, holds 60 shells, and repeats. Tap it to add a shell, or record your taps on the sky, and drag to time and aim each one. Once the playhead is at 36 s, a tap fires a shell but isn't recorded, and the page says so, until the show repeats or the playhead is moved back. If the sky gets very crowded, the show waits and taps are ignored.
@@ -16,7 +20,15 @@ Pack a firework by hand, and watch the packing open over a lake at night. The bu
 - **Go back to the last whole show.** A run isn't whole if the playhead was moved past a cue, in either direction, or if some of its picture was lost with the GPU. It can still be saved from "Exposing now", but when it ends, "Last whole show" stays as it was. Pausing, editing, firing by hand and a move that passes no cue leave a run whole, and so does losing the GPU before the run's first spark. A move is judged by the timeline as it is at that moment.
 - **Start over.** That begins a new run and a blank poster, as Shuffle and Reset do. Earlier shells burn out in the sky and count in the line of mass, but nothing of theirs is on the new poster or in its caption.
 
-The browser keeps your shells, timeline and wind. The last 100 changes can be undone, where a drag, a held arrow or a renaming is one.
+The browser keeps your shells, timeline and wind. The last 100 changes can be undone, where a drag, a held arrow, a renaming, a rework or a copy is one. Selecting, opening and a refused change are none.
+
+Decided where the ticket on reworking is silent:
+- Turn and Flip carry a nested shell to its new place, and don't turn or mirror what's inside it.
+- What's chosen for a selection doesn't change what the other tools pack.
+- A press is a tap until it strays 3 pixels, or 8 for a finger or a pen, or until an arrow is pressed. A tap that misses by no more than that takes the nearest thing. A box includes its edges.
+- Another tab's change to a name, or to anything outside the shell on the bench, leaves the selection.
+- Pressing the outermost shell in the rack leads back out to it. Adding or choosing one of its cues doesn't.
+- If the nested shell that's being copied goes while the page is asking, nothing is copied, and the page says so.
 
 ## Limits
 - One bad shell sets a whole saved show aside. The page says so, and has no way to bring it back.
