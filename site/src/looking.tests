@@ -1,8 +1,12 @@
 // Helpers for the tests that open the page and look at its pictures.
 import json
 import test_tabs { BrowserTab, TestColor, becomes_true, css, open_blank_tab, wait }
+import ./packing/designs
 import ./packing/opening_night
+import ./rules/recipe { Recipe }
+import ./rules/shell { Piece, Shell }
 import ./rules/show { Cue, Show }
+import ./rules/spot { Spot }
 
 // Drawing is slow without a real GPU, so it's off until `look`, and there are ten frames a second.
 pub fn open_page(cues: [Cue] = []) -> BrowserTab {
@@ -107,3 +111,30 @@ pub fn is_red(color: TestColor) -> Bool { color.r > 150 and color.r > max(color.
 pub fn is_green(color: TestColor) -> Bool { is_red(TestColor { ..color, r: color.g, g: color.r }) }
 
 pub fn is_blue(color: TestColor) -> Bool { is_red(TestColor { ..color, r: color.b, b: color.r }) }
+
+// A shell of 1,001 to 1,200 pieces, which are all in five smaller shells near its bottom.
+pub fn loaded_with(load: Int) -> Shell {
+  pellets = List.filled_by(load - 1001, k => Piece {
+    at: Spot(k % 15 * 72 - 500, k / 15 * 72 - 500),
+    filling: :pellet(Recipe(:red, :red, :red, weight: :light)),
+  })
+
+  inner = List.filled(4, designs.bouquet()) + [designs.packed([pellets])]
+  spots = [Spot(-680, 400), Spot(-340, 700), Spot(340, 700), Spot(680, 400), Spot(0, 800)]
+  designs.packed([List.filled_by(5, k => Piece { at: spots[k], filling: :shell(inner[k], :long) })])
+}
+
+// The first show, with this packing in place of the heart's.
+pub fn open_with(packing: Shell) -> BrowserTab {
+  var made = opening_night.new_show()
+  made.rack[0].shell = packing
+  tab = open_blank_tab()
+  tab.store(:local, "show", json.encode_deep(made))
+  tab.visit("/")
+  tab
+}
+
+pub fn contents(tab: BrowserTab) -> Text { tab.texts(css(".contents")).join("") }
+
+// How many toasts say this.
+pub fn times_said(tab: BrowserTab, text: Str) -> Int { tab.count(css("[data-kind]"), showing: text) }

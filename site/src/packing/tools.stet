@@ -26,15 +26,21 @@ pub const scoop_reach = 90
 // All that's chosen on the bench. `nested` and `fuse` are for the tool that packs a smaller shell.
 pub data Kit { tool: Tool, symmetry: Symmetry, recipe: Recipe, nested: Shell, fuse: Fuse }
 
-pub data Stroke { from: Vec2, to: Vec2 }
+// `via` is where a brush has been on its way.
+pub data Stroke { from: Vec2, via: List<Vec2> = [], to: Vec2 }
 
 // Points that are close together, so that a quick drag leaves no gaps.
 fn Stroke.points(self) -> List<Vec2> {
-  steps = ((@to - @from).length() / 12).to_int_clamped(0, 400) + 1
-  List.filled_by(steps + 1, k => @from.mix(@to, F32(k) / F32(steps)))
+  stops = [@from] + @via + [@to]
+  List.filled_by(stops.size - 1, k => points_between(stops[k], stops[k + 1])).flatten()
 }
 
-// Packs whatever fits. If some piece or divider doesn't, this returns why.
+fn points_between(from: Vec2, to: Vec2) -> List<Vec2> {
+  steps = ((to - from).length() / 12).to_int_clamped(0, 400) + 1
+  List.filled_by(steps + 1, k => from.mix(to, F32(k) / F32(steps)))
+}
+
+// Packs whatever fits. If no piece does, or a limit cuts the stroke short, this returns why.
 pub fn Kit.apply(self, edit packing: Shell, stroke: Stroke) -> ignorable Refusal? {
   match @tool {
     :pellet => pack_all(edit packing, @copies(stroke.points(), :pellet(@recipe)))
@@ -52,12 +58,17 @@ pub fn Kit.apply(self, edit packing: Shell, stroke: Stroke) -> ignorable Refusal
 }
 
 fn pack_all(edit packing: Shell, pieces: [Piece]) -> Refusal? {
+  load = packing.load
   var refusal: Refusal? = none
   for piece in pieces {
-    if packing.refusal(piece) is some(reason) { refusal = reason } else { packing.pack(piece) }
+    refusal = packing.refusal(piece)
+    if refusal is none { packing.pack(piece) }
+
+    // A stroke's pieces are all alike, so no more of them will fit.
+    if refusal == :too_full and packing.has_room_for(piece) { return refusal }
   }
 
-  refusal
+  if packing.load == load { refusal } else { none }
 }
 
 fn Kit.copies(self, points: [Vec2], filling: Filling) -> List<Piece> {

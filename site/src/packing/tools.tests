@@ -1,4 +1,5 @@
 import json
+import ../looking { loaded_with }
 import ../rules/spot { Spot }
 import ./designs
 
@@ -104,4 +105,23 @@ test "the divider tool gives the limit as its reason just when that has kept a c
       expect not is_short or packing.dividers.size == 36
     }
   }
+}
+
+test "a stroke gives the 1,200 as its reason just when that has cut it short" {
+  (tool, symmetry) = (each(Tool.pellet, :ring, :star), each(Symmetry.single, :mirror))
+  (from, to) = each((Spot(-300, -200), Spot(100, -300)), (Spot(200, -200), Spot(200, -200)))
+  wanted = drawn(kit(tool, symmetry), from, to).pieces
+  for spare in [0, wanted.size - 1, wanted.size, wanted.size + 1] {
+    var packing = loaded_with(1200 - spare)
+    refusal = kit(tool, symmetry).apply(edit packing, stroke(from, to))
+    expect packing.pieces[5..] == wanted.first_items(spare)
+    expect if spare < wanted.size { refusal == :too_full } else { refusal is none }
+  }
+}
+
+test "of six smaller shells, those that fit the 1,200 are kept" {
+  var packing = loaded_with(1001)
+  six = Kit { ..kit(:shell, :sixfold), nested: designs.heart() }
+  expect six.apply(edit packing, stroke(Spot(0, -350), Spot(0, -350))) == :too_full
+  expect packing.load == 1001 + 2 * 99
 }

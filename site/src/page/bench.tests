@@ -271,3 +271,18 @@ test "a drag whose dividers just fit says nothing" {
   drag_a_divider(tab, each(false, true))
   expect saved_heart(tab).dividers.size == 36 and not tab.is_visible(divider_limit)
 }
+
+test "a drag that the 1,200 cuts short says so once, and one that just fits says nothing" {
+  set_time_limit(20m)
+  spare = each(4, 5)
+  tab = looking.open_with(looking.loaded_with(1200 - spare))
+  tab.click("single")
+  tab.focus(css("#bench"))
+  tab.key_down("space")
+
+  // It lays five pellets on its way out, and none on its way back.
+  for key in List.filled(8, "right") + ["left", "left"] { tab.press(key) }
+  tab.key_up("space")
+  expect saved_heart(tab).load == 1200
+  expect looking.times_said(tab, "A shell holds at most 1,200 pieces.") == 5 - spare
+}

@@ -12,16 +12,12 @@ import ./toolbox
 
 type Holder = pointer(Int) | keyboard
 
-// `strokes` are what a brush has done so far, and `from` is where the rest of the drag began.
-// `draft` shows their result. It's never saved, since the shell may change before the drag ends.
-data Drag {
-  holder: Holder,
-  slot: Slot,
-  kit: Kit,
-  strokes: List<Stroke> = [],
-  from: Vec2,
-  draft: Shell,
-}
+// `from` is where the drag began, and `via` is where a brush has been since. `draft` shows what it
+// has done so far. That's never saved, since the shell may change before the drag ends.
+data Drag { holder: Holder, slot: Slot, kit: Kit, from: Vec2, via: List<Vec2> = [], draft: Shell }
+
+// Where the part of the drag that isn't in its draft begins.
+fn Drag.reached(self) -> Vec2 { @via.last() else @from }
 
 var pointer: Vec2? = none
 var drag: Drag? = none
@@ -38,7 +34,7 @@ fn sketch_at(at: Vec2) -> Sketch {
   if kit.tool == :scoop { return Sketch { scoops: kit.scoops(at) } }
 
   var after = copy @packing
-  kit.apply(edit after, Stroke { from: @drag?.from else at, to: at })
+  kit.apply(edit after, Stroke { from: @drag?.reached() else at, to: at })
   Sketch {
     pieces: after.pieces[@packing.pieces.size..],
     dividers: after.dividers[@packing.dividers.size..],
@@ -99,30 +95,22 @@ fn move_to(holder: Holder, at: Vec2) {
   if must_wait(holder) { return }
   @pointer = at
   if edit @drag is some(drag) and drag.kit.tool.is_brush() {
-    stroke = Stroke { from: drag.from, to: at }
-    drag.kit.apply(edit drag.draft, stroke)
-    drag.strokes.push(stroke)
-    drag.from = at
+    drag.kit.apply(edit drag.draft, Stroke { from: drag.reached(), to: at })
+    drag.via.push(at)
   }
 }
 
 fn end(holder: Holder, at: Vec2) {
   if must_wait(holder) { return }
   ended = @drag.take() else return
+
+  // The whole drag is made again, in the shell as it is now.
+  whole = Stroke { from: ended.from, via: ended.via, to: at }
   studio.change(it => {
-    if ended.finish(edit it.rack[ended.slot].shell, at) is some(reason) {
+    if ended.kit.apply(edit it.rack[ended.slot].shell, whole) is some(reason) {
       toasts.show(explain(reason))
     }
   })
-}
-
-// Makes the whole drag in the shell as it is now. If none of its pieces fit, or any of its dividers
-// doesn't, this returns why.
-fn Drag.finish(self, edit packed: Shell, to: Vec2) -> Refusal? {
-  load = packed.load
-  for stroke in @strokes { @kit.apply(edit packed, stroke) }
-  refusal = @kit.apply(edit packed, Stroke { from: @from, to })
-  if packed.load == load { refusal } else { none }
 }
 
 fn cancel(holder: Holder) {

@@ -102,9 +102,15 @@ pub fn Shell.refusal(self, piece: Piece) -> Refusal? {
 
   if piece.filling is :shell(inner, _) and inner.depth() >= max_depth { return :too_deep }
   if @load + piece.load() > max_load { return :too_full }
-  if not piece.at.is_inside(piece.radius()) { return :no_room }
-  if not @pieces.all(other => are_apart(other, piece)) { return :no_room }
+  if not @has_room_for(piece) { return :no_room }
   none
+}
+
+// Whether the piece would be inside the casing and clear of the others, whatever the limits say.
+pub fn Shell.has_room_for(self, piece: Piece) -> Bool {
+  claim result == has_room(self, piece)
+
+  piece.at.is_inside(piece.radius()) and @pieces.all(other => are_apart(other, piece))
 }
 
 // Adds the piece, unless it's refused.
