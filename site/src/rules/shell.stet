@@ -28,6 +28,8 @@ pub fn Piece.radius(self) -> Int {
   }
 }
 
+pub fn Piece.recipe(self) -> Recipe? { if @filling is :pellet(recipe) { recipe } else { none } }
+
 // How many things this piece puts in the sky, counting itself.
 fn Piece.load(self) -> Int {
   if @filling is :shell(inner, _) { inner.load + 1 } else { 1 }
@@ -45,7 +47,7 @@ fn Shell.is_at_most_two_deep(self) -> Bool {
 
 fn Shell.holds_no_shell(self) -> Bool { @pieces.all(piece => piece.filling is :pellet(_)) }
 
-fn Piece.is_clear_of(self, at: Spot, radius: Int) -> Bool {
+pub fn Piece.is_clear_of(self, at: Spot, radius: Int) -> Bool {
   @at.distance_squared(at) >= (@radius() + radius) * (@radius() + radius)
 }
 

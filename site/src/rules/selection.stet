@@ -1,0 +1,104 @@
+// A shell, and which of its own pieces and dividers are selected.
+import ./shell { Piece, Shell }
+import ./spot { Divider, Spot }
+
+// One of a shell's pieces or dividers, by its index.
+pub type Part = piece(Size) | divider(Size)
+
+// Half the width that a divider is drawn with.
+pub const card_reach = 11
+
+// A box includes its edges.
+pub data Area { left: Int, top: Int, right: Int, bottom: Int }
+
+fn Area.has(self, at: Spot) -> Bool { @left <= at.x <= @right and @top <= at.y <= @bottom }
+
+// There's a mark for each piece and each divider, which is true if it's selected.
+pub type Selection { pub readonly shell: Shell, piece_marks: List<Bool>, divider_marks: List<Bool> }
+  claim @piece_marks.size == @shell.pieces.size and @divider_marks.size == @shell.dividers.size
+
+// Nothing is selected at first.
+pub fn Selection.new(shell: Shell) -> Selection { marked(shell, false) }
+
+pub fn Selection.all(shell: Shell) -> Selection { marked(shell, true) }
+
+fn marked(shell: Shell, mark: Bool) -> Selection {
+  Selection {
+    shell,
+    piece_marks: List.filled(shell.pieces.size, mark),
+    divider_marks: List.filled(shell.dividers.size, mark),
+  }
+}
+
+pub fn Selection.has(self, part: Part) -> Bool {
+  match part {
+    :piece(index) => @piece_marks[index]
+    :divider(index) => @divider_marks[index]
+  }
+}
+
+pub fn Selection.pieces(self) -> List<Piece> { those_marked(@shell.pieces, @piece_marks, true) }
+
+pub fn Selection.dividers(self) -> List<Divider> {
+  those_marked(@shell.dividers, @divider_marks, true)
+}
+
+pub fn Selection.count(self) -> Int {
+  @piece_marks.count(it => it) + @divider_marks.count(it => it)
+}
+
+fn those_marked<T: Copy>(items: [T], marks: [Bool], mark: Bool) -> List<T> {
+  var found = List<T>()
+  for index, item in items {
+    if marks[index] == mark { found.push(item) }
+  }
+
+  found
+}
+
+// The nearest part that's within `slack` of a spot. Of several, it's the one that's drawn on top.
+pub fn Selection.part_near(self, at: Spot, slack: Int) -> Part? {
+  for reach in 0..=slack {
+    piece = @shell.pieces.find_where(piece => not piece.is_clear_of(at, reach))
+    if piece is some(index) and @shell.pieces[index].filling is :pellet(_) { return :piece(index) }
+    if @shell.dividers.find_last_where(card => card.is_within(reach + card_reach, at))
+        is some(index) {
+      return :divider(index)
+    }
+
+    if piece is some(index) { return :piece(index) }
+  }
+
+  none
+}
+
+// Whether a drag from this spot takes hold of the selection, even if something lies over it there.
+pub fn Selection.is_held_at(self, at: Spot, slack: Int) -> Bool {
+  (@part_near(at, slack) is some(part) and @has(part))
+    or @pieces().any(piece => not piece.is_clear_of(at, 0))
+    or @dividers().any(card => card.is_within(card_reach, at))
+}
+
+pub fn Selection.toggle(edit self, part: Part) {
+  match part {
+    :piece(index) => @piece_marks[index] = not @piece_marks[index]
+    :divider(index) => @divider_marks[index] = not @divider_marks[index]
+  }
+}
+
+// Adds the pieces whose centers are in the box, and the dividers with both ends in it.
+pub fn Selection.add_within(edit self, box: Area) {
+  @piece_marks =
+    List.filled_by(@piece_marks.size, i => @piece_marks[i] or box.has(@shell.pieces[i].at))
+  @divider_marks = List.filled_by(@divider_marks.size, i => {
+    @divider_marks[i] or (box.has(@shell.dividers[i].from) and box.has(@shell.dividers[i].to))
+  })
+}
+
+// Adds each pellet that's made just as a selected one is.
+pub fn Selection.add_alike(edit self) {
+  recipes = @pieces().filter_map(piece => piece.recipe())
+  @piece_marks = List.filled_by(@piece_marks.size, i => {
+    @piece_marks[i] or (@shell.pieces[i].recipe() is some(recipe) and recipes.has(recipe))
+  })
+}
