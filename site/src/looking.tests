@@ -64,7 +64,7 @@ pub fn sky_color(tab: BrowserTab, x: F64, y: F64) -> TestColor {
 }
 
 // Where a spot in the open shell is, in the pixels of the bench's canvas.
-fn on_bench(tab: BrowserTab, x: Int, y: Int) -> (F64, F64) {
+pub fn on_bench(tab: BrowserTab, x: Int, y: Int) -> (F64, F64) {
   half = tab.bounding_box(css("#bench")).width / 2.0
   (half * (1.0 + F64(x) / 1120.0), half * (1.0 + F64(y) / 1120.0))
 }
@@ -138,3 +138,16 @@ pub fn contents(tab: BrowserTab) -> Text { tab.texts(css(".contents")).join("") 
 
 // How many toasts say this.
 pub fn times_said(tab: BrowserTab, text: Str) -> Int { tab.count(css("[data-kind]"), showing: text) }
+
+pub fn tap_on_bench(tab: BrowserTab, x: Int, y: Int) { drag_on_bench(tab, (x, y), (x, y)) }
+
+pub fn click_each(tab: BrowserTab, buttons: [Str]) {
+  for button in buttons { tab.click(button) }
+}
+
+pub fn selected(tab: BrowserTab) -> Text { tab.texts(css(".count")).join("") }
+
+pub fn saved_show(tab: BrowserTab) -> Show {
+  text = tab.stored(:local, "show") else return opening_night.new_show()
+  json.try_decode<Show>(text) else panic("it should be readable")
+}

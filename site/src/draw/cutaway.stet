@@ -7,6 +7,7 @@ import shading {
 }
 import ../packing/outline { to_point }
 import ../packing/tools { scoop_reach }
+import ../rules/selection { Area, card_reach }
 import ../rules/shell { Piece, Shell }
 import ../rules/spot { Divider, casing_radius }
 import ./ink
@@ -59,12 +60,31 @@ fn card(divider: Divider, center: Vec2, scale: F32) -> Card {
   Card {
     from: center + to_point(divider.from) * scale,
     to: center + to_point(divider.to) * scale,
-    half_width: 11 * scale,
+    half_width: F32(card_reach) * scale,
   }
 }
 
-// What the tool in hand is about to do, which is drawn faintly.
-pub data Sketch { pieces: List<Piece> = [], dividers: List<Divider> = [], scoops: List<Vec2> = [] }
+// A bright line that runs all around a stroke, `radius` away from it.
+pub data Mark { from: Vec2, to: Vec2, radius: F32, color: Rgb = white }
+
+pub fn marks_of(pieces: [Piece], dividers: [Divider]) -> List<Mark> {
+  pieces.map(it => Mark { from: to_point(it.at), to: to_point(it.at), radius: F32(it.radius()) + 4 })
+    + dividers.map(it => Mark { from: to_point(it.from), to: to_point(it.to), radius: 26 })
+}
+
+pub fn sides_of(box: Area) -> List<Mark> {
+  (left, top, right, bottom) = (F32(box.left), F32(box.top), F32(box.right), F32(box.bottom))
+  corners = [vec2(left, top), vec2(right, top), vec2(right, bottom), vec2(left, bottom)]
+  List.filled_by(4, k => Mark { from: corners[k], to: corners[(k + 1) % 4], radius: 0 })
+}
+
+// What the tool in hand is about to do, which is drawn faintly, and the marks that go over it all.
+pub data Sketch {
+  pieces: List<Piece> = [],
+  dividers: List<Divider> = [],
+  scoops: List<Vec2> = [],
+  marks: List<Mark> = [],
+}
 
 pub fn draw(canvas: HTMLCanvasElement, packing: Shell, sketch: Sketch, seconds: F32) {
   graphics.resize_to_display(canvas)
@@ -77,7 +97,21 @@ pub fn draw(canvas: HTMLCanvasElement, packing: Shell, sketch: Sketch, seconds: 
     parts_of(packing.pieces, packing.dividers).draw(edit pass, 1, edge, seconds)
     parts_of(sketch.pieces, sketch.dividers).draw(edit pass, 0.4, edge, seconds)
     draw_scoops(edit pass, sketch.scoops, edge)
+    if not sketch.marks.is_empty() { draw_marks(edit pass, sketch.marks, edge) }
   })
+}
+
+// The line has a dark border, so that it shows against a pellet of any color.
+fn draw_marks(edit pass: RenderPass, marks: [Mark], edge: F32) {
+  pass.draw_quads(
+    gpu.Buffer.of(marks),
+    :alpha,
+    mark => Quad.stroke(mark.from, mark.to, mark.radius + 16 + edge),
+    (pixel, mark) => {
+      distance = (segment(pixel.position_2d(), mark.from, mark.to) - mark.radius).abs()
+      (mark.color * cover(distance - 6, edge)).with_alpha(cover(distance - 14, edge))
+    },
+  )
 }
 
 fn draw_scoops(edit pass: RenderPass, scoops: [Vec2], edge: F32) {

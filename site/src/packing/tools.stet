@@ -6,7 +6,7 @@ import ../rules/shell { Filling, Fuse, Piece, Refusal, Shell }
 import ../rules/spot { Divider, casing_radius }
 import ./outline { Outline, piece_at, to_spot }
 
-pub type Tool = pellet | ring | heart | star | flower | divider | shell | scoop
+pub type Tool = pellet | ring | heart | star | flower | divider | shell | scoop | select
 
 // Whether the tool works all along a drag. The others wait until it's let go.
 pub fn Tool.is_brush(self) -> Bool { self is :pellet | :scoop }
@@ -54,6 +54,7 @@ pub fn Kit.apply(self, edit packing: Shell, stroke: Stroke) -> ignorable Refusal
       @scoop(edit packing, stroke)
       none
     }
+    :select => none
   }
 }
 

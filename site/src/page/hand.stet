@@ -2,11 +2,13 @@
 import shading { Vec2, vec2 }
 import widgets/toasts
 import ../draw/cutaway { Sketch }
+import ../packing/gesture { Gesture }
 import ../packing/outline { to_point, to_spot }
 import ../packing/tools { Kit, Stroke }
 import ../rules/shell { Refusal, Shell }
 import ../rules/show { Slot }
 import ../rules/spot { Spot }
+import ./rework
 import ./studio
 import ./toolbox
 
@@ -14,10 +16,13 @@ type Holder = pointer(Int) | keyboard
 
 // `from` is where the drag began, and `via` is where a brush has been since. `draft` shows what it
 // has done so far. That's never saved, since the shell may change before the drag ends.
-data Drag { holder: Holder, slot: Slot, kit: Kit, from: Vec2, via: List<Vec2> = [], draft: Shell }
+data Work { kit: Kit, from: Vec2, via: List<Vec2> = [], draft: Shell }
 
 // Where the part of the drag that isn't in its draft begins.
-fn Drag.reached(self) -> Vec2 { @via.last() else @from }
+fn Work.reached(self) -> Vec2 { @via.last() else @from }
+
+type Doing = packing(Work) | selecting(Gesture)
+data Drag { holder: Holder, slot: Slot, doing: Doing }
 
 var pointer: Vec2? = none
 var drag: Drag? = none
@@ -25,16 +30,31 @@ var drag: Drag? = none
 // Where the keyboard holds the tool.
 pub var crosshair = Spot(0, -500)
 
-pub live packing = @drag?.draft else studio.design.shell
-pub live sketch = if @pointer is some(at) { sketch_at(at) } else { Sketch {} }
+live work = if @drag?.doing is some(:packing(under_way)) { some(under_way) } else { none }
+live sweep = if @drag is some(drag) { gesture_of(drag) } else { none }
+
+pub live packing = @work?.draft else studio.design.shell
+pub live sketch = if @work is none and toolbox.kit.tool == :select {
+  rework.sketch(@sweep)
+} else if @pointer is some(at) {
+  sketch_at(at)
+} else {
+  Sketch {}
+}
+
+// A gesture means nothing once its shell has left the bench, or its tool has been put down.
+fn gesture_of(drag: Drag) -> Gesture? {
+  :selecting(made) = drag.doing else return none
+  if drag.slot == studio.slot and toolbox.kit.tool == :select { made } else { none }
+}
 
 // What would be added if the tool were let go here.
 fn sketch_at(at: Vec2) -> Sketch {
-  kit = @drag?.kit else toolbox.kit
+  kit = @work?.kit else toolbox.kit
   if kit.tool == :scoop { return Sketch { scoops: kit.scoops(at) } }
 
   var after = copy @packing
-  kit.apply(edit after, Stroke { from: @drag?.reached() else at, to: at })
+  kit.apply(edit after, Stroke { from: @work?.reached() else at, to: at })
   Sketch {
     pieces: after.pieces[@packing.pieces.size..],
     dividers: after.dividers[@packing.dividers.size..],
@@ -45,8 +65,14 @@ fn place_of(event: PointerEvent) -> Vec2 {
   (vec2(F32(event.x), F32(event.y)) * 2 / F32(max(event.width, 1.0)) - 1) * cutaway.reach
 }
 
+// How far a tap may stray or miss, in the casing's units.
+fn slack_of(event: PointerEvent) -> Int {
+  pixels = if event.touch or event.pen { 8.0 } else { 3.0 }
+  (pixels * 2.0 * cutaway.reach / max(event.width, 1.0)).to_int_clamped()
+}
+
 pub fn press(event: PointerEvent) {
-  if event.button == 0 { begin(:pointer(event.id), place_of(event)) }
+  if event.button == 0 { begin(:pointer(event.id), place_of(event), slack_of(event)) }
 }
 
 pub fn move(event: PointerEvent) { move_to(:pointer(event.id), place_of(event)) }
@@ -60,7 +86,7 @@ pub fn press_key(event: KeyEvent) {
   if event.ctrl or event.alt or event.meta { return }
   step: F32 = if event.shift { 10 } else { 50 }
   match event.key {
-    " " => if not event.repeat { begin(:keyboard, to_point(@crosshair)) }
+    " " => if not event.repeat { begin(:keyboard, to_point(@crosshair), 0) }
     "ArrowLeft" => steer(vec2(-step, 0))
     "ArrowRight" => steer(vec2(step, 0))
     "ArrowUp" => steer(vec2(0, -step))
@@ -85,29 +111,49 @@ fn steer(by: Vec2) {
 // A drag belongs to the finger, mouse or keyboard that began it.
 fn must_wait(holder: Holder) -> Bool { @drag is some(drag) and drag.holder != holder }
 
-fn begin(holder: Holder, at: Vec2) {
+fn begin(holder: Holder, at: Vec2, slack: Int) {
   if must_wait(holder) { return }
-  @drag = Drag { holder, slot: studio.slot, kit: toolbox.kit, from: at, draft: studio.design.shell }
+  doing: Doing = if toolbox.kit.tool == :select {
+    :selecting(Gesture(at, slack))
+  } else {
+    :packing(Work { kit: toolbox.kit, from: at, draft: studio.design.shell })
+  }
+
+  @drag = Drag { holder, slot: studio.slot, doing }
   move_to(holder, at)
 }
 
 fn move_to(holder: Holder, at: Vec2) {
   if must_wait(holder) { return }
   @pointer = at
-  if edit @drag is some(drag) and drag.kit.tool.is_brush() {
-    drag.kit.apply(edit drag.draft, Stroke { from: drag.reached(), to: at })
-    drag.via.push(at)
+  if edit @drag is some(drag) {
+    match edit drag.doing {
+      :packing(under_way) => under_way.move_to(at)
+      :selecting(under_way) => under_way.move_to(at)
+    }
   }
+}
+
+fn Work.move_to(edit self, at: Vec2) {
+  if not @kit.tool.is_brush() { return }
+  @kit.apply(edit @draft, Stroke { from: @reached(), to: at })
+  @via.push(at)
 }
 
 fn end(holder: Holder, at: Vec2) {
   if must_wait(holder) { return }
   ended = @drag.take() else return
+  if ended.doing is :packing(done) { pack(done, ended.slot, at) }
+  var made = gesture_of(ended) else return
+  made.move_to(at)
+  rework.finish(made)
+}
 
-  // The whole drag is made again, in the shell as it is now.
-  whole = Stroke { from: ended.from, via: ended.via, to: at }
+// Makes the whole drag again, in the shell as it is now.
+fn pack(done: Work, slot: Slot, to: Vec2) {
+  whole = Stroke { from: done.from, via: done.via, to }
   studio.change(it => {
-    if ended.kit.apply(edit it.rack[ended.slot].shell, whole) is some(reason) {
+    if done.kit.apply(edit it.rack[slot].shell, whole) is some(reason) {
       toasts.show(explain(reason))
     }
   })

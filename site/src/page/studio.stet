@@ -1,9 +1,11 @@
-// The show that's being made, which the browser keeps, and which of its shells is on the bench.
+// The show that's being made, which the browser keeps, which of its shells is on the bench, and what's
+// selected there.
 import json
 import random
 import storage
 import extra/undo { History }
 import ../packing/opening_night
+import ../rules/selection { Selection }
 import ../rules/shell { Shell }
 import ../rules/show { Show, Slot }
 
@@ -12,7 +14,7 @@ live saved = storage.slot(
   "show",
   opening_night.new_show(),
   to_text: to_json,
-  on.outside_change: forget_steps(),
+  on.outside_change: hear_other_tab(),
 )
 
 pub live work = @saved.value
@@ -22,11 +24,35 @@ var is_step_recorded = false
 pub var slot: Slot = 0
 pub live design = @work.rack[@slot]
 
+var selected: Selection? = none
+pub live chosen = @selected else Selection(@design.shell)
+
 fn to_json(made: Show) -> Text {
   json.encode_deep(made) catch _ { panic("shells only nest a few deep") }
 }
 
-pub fn pick(chosen: Slot) { @slot = chosen }
+pub fn pick(picked: Slot) {
+  if picked != @slot { select_none() }
+  @slot = picked
+}
+
+pub fn select(make: fn(edit Selection)) {
+  var changed = copy @chosen
+  make(edit changed)
+  @selected = changed
+}
+
+pub fn select_none() { @selected = none }
+
+// Brings the bench into line with a show that has just changed.
+fn settle() {
+  if @chosen.shell != @design.shell { select_none() }
+}
+
+fn save(changed: Show) {
+  @saved.set(changed)
+  settle()
+}
 
 // A tab that was frozen may have missed another tab's save.
 fn newest() -> Show {
@@ -49,7 +75,7 @@ pub fn add_to_step(make: fn(edit Show)) {
   if changed == @work { return }
   if not @is_step_recorded { @history.record(@work) }
   @is_step_recorded = true
-  @saved.set(changed)
+  save(changed)
 }
 
 pub fn empty_shell() { change(it => it.rack[@slot].shell = Shell()) }
@@ -61,16 +87,22 @@ pub fn restore() { change(it => it = opening_night.new_show()) }
 pub fn step_back() {
   begin_step()
   var earlier = newest()
-  if @history.undo(edit earlier) { @saved.set(earlier) }
+  if @history.undo(edit earlier) { go_to(earlier) }
 }
 
 pub fn step_forward() {
   begin_step()
   var later = newest()
-  if @history.redo(edit later) { @saved.set(later) }
+  if @history.redo(edit later) { go_to(later) }
 }
 
-fn forget_steps() {
+fn go_to(version: Show) {
+  select_none()
+  save(version)
+}
+
+fn hear_other_tab() {
   begin_step()
   @history.clear()
+  settle()
 }

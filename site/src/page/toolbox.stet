@@ -6,6 +6,7 @@ import ../packing/tools { Kit, Symmetry, Tool }
 import ../rules/recipe { Pigment, Recipe, Tail, Weight }
 import ../rules/shell { Fuse }
 import ../rules/show { Slot }
+import ./rework { SelectionControls }
 import ./studio
 import ./thumbnail { Thumbnail }
 
@@ -32,6 +33,7 @@ table title(of: Tool) -> Str {
   :divider => "Divider"
   :shell   => "Smaller shell"
   :scoop   => "Scoop out"
+  :select => "Select"
 }
 
 table hint(of: Tool) -> Str {
@@ -40,6 +42,12 @@ table hint(of: Tool) -> Str {
   :divider                            => "Drag out a card. Whatever it shades lights late."
   :shell                              => "Tap to pack a shell that opens after this one."
   :scoop                              => "Drag over things to take them out."
+  :select => "Tap or box things, and then drag or change them."
+}
+
+fn take_up(choice: Tool) {
+  if choice != @tool { studio.select_none() }
+  @tool = choice
 }
 
 pub view Toolbox() {
@@ -49,13 +57,17 @@ pub view Toolbox() {
         aria-label={title(choice)}
         data-tip={title(choice)}
         aria-pressed={choice == @tool}
-        on.click={@tool = choice}
+        on.click={take_up(choice)}
       >
         <ToolIcon of={choice}/>
       </button>
     }
   </div>
   <p class="hint">{hint(@tool)}</p>
+  if @tool == :select { <SelectionControls/> } else { <Settings/> }
+}
+
+view Settings() {
   <div class="settings">
     if @tool == :shell {
       <NestedPicker/>
@@ -84,6 +96,7 @@ view ToolIcon(of: Tool) {
       :divider => icons.slash
       :shell => icons.bomb
       :scoop => icons.eraser
+      :select => icons.square_dashed_mouse_pointer
     }}
   />
 }

@@ -59,7 +59,7 @@ fn those_marked<T: Copy>(items: [T], marks: [Bool], mark: Bool) -> List<T> {
 // The nearest part that's within `slack` of a spot. Of several, it's the one that's drawn on top.
 pub fn Selection.part_near(self, at: Spot, slack: Int) -> Part? {
   for reach in 0..=slack {
-    piece = @shell.pieces.find_where(piece => not piece.is_clear_of(at, reach))
+    piece = @shell.pieces.find_where(piece => piece.is_within(reach, at))
     if piece is some(index) and @shell.pieces[index].filling is :pellet(_) { return :piece(index) }
     if @shell.dividers.find_last_where(card => card.is_within(reach + card_reach, at))
         is some(index) {
@@ -75,7 +75,7 @@ pub fn Selection.part_near(self, at: Spot, slack: Int) -> Part? {
 // Whether a drag from this spot takes hold of the selection, even if something lies over it there.
 pub fn Selection.is_held_at(self, at: Spot, slack: Int) -> Bool {
   (@part_near(at, slack) is some(part) and @has(part))
-    or @pieces().any(piece => not piece.is_clear_of(at, 0))
+    or @pieces().any(piece => piece.is_within(0, at))
     or @dividers().any(card => card.is_within(card_reach, at))
 }
 

@@ -47,9 +47,11 @@ fn Shell.is_at_most_two_deep(self) -> Bool {
 
 fn Shell.holds_no_shell(self) -> Bool { @pieces.all(piece => piece.filling is :pellet(_)) }
 
-pub fn Piece.is_clear_of(self, at: Spot, radius: Int) -> Bool {
+fn Piece.is_clear_of(self, at: Spot, radius: Int) -> Bool {
   @at.distance_squared(at) >= (@radius() + radius) * (@radius() + radius)
 }
+
+pub fn Piece.is_within(self, reach: Int, at: Spot) -> Bool { not @is_clear_of(at, reach) }
 
 fn are_apart(a: Piece, b: Piece) -> Bool { a.is_clear_of(b.at, b.radius()) }
 

@@ -1,0 +1,34 @@
+// What a press of the Select tool comes to.
+import shading { Vec2 }
+import ../rules/selection { Area, Part, Selection }
+import ../rules/spot { Coordinate, Spot }
+
+// A hand is never quite still or exact, so a press is a tap until it strays more than `slack`, and
+// may miss by that much.
+pub type Gesture { from: Vec2, to: Vec2, slack: Int, has_strayed: Bool = false }
+
+pub type Meaning = tap(Part?) | box(Area)
+
+pub fn Gesture.new(at: Vec2, slack: Int) -> Gesture { Gesture { from: at, to: at, slack } }
+
+pub fn Gesture.move_to(edit self, at: Vec2) {
+  @to = at
+  if (@to - @from).length() > F32(@slack) { @has_strayed = true }
+}
+
+// What it would mean if it ended now.
+pub fn Gesture.meaning(self, chosen: Selection) -> Meaning {
+  if not @has_strayed {
+    return :tap(chosen.part_near(spot_under(@from) else return :tap(none), @slack))
+  }
+
+  (low, high) = (@from.min(@to), @from.max(@to))
+  :box(Area { left: whole(low.x), top: whole(low.y), right: whole(high.x), bottom: whole(high.y) })
+}
+
+fn whole(distance: F32) -> Int { distance.round().to_int_clamped() }
+
+// The bench reaches a little farther than any spot does.
+fn spot_under(point: Vec2) -> Spot? {
+  Spot(try Coordinate.of(whole(point.x)), try Coordinate.of(whole(point.y)))
+}

@@ -1,0 +1,109 @@
+import test_tabs { BrowserTab, css, open_blank_tab, open_tab }
+import ../looking {
+  bench_color, click_each, contents, drag_on_bench, look, open_page, point_on_bench, saved_show,
+  selected, tap_on_bench,
+}
+
+with test_tabs
+
+test "taps and boxes select, whatever Repeat says, and are no step to undo" {
+  set_time_limit(20m)
+  tab = open_tab("/")
+  click_each(tab, ["Smile", "sixfold", "Select"])
+  expect selected(tab) == "0 selected" and tab.is_disabled("Select alike")
+  tap_on_bench(tab, -310, -350)
+  expect selected(tab) == "1 selected"
+  drag_on_bench(tab, (450, -150), (150, -400))
+  expect selected(tab) == "6 selected"
+  tap_on_bench(tab, 310, -350)
+  expect selected(tab) == "5 selected"
+  tab.click("Select alike")
+  expect selected(tab) == "10 selected"
+  tap_on_bench(tab, 0, 0)
+  expect selected(tab) == "0 selected"
+
+  // The wheel has 186 pellets and 15 dividers.
+  click_each(tab, ["Wheel", "Select all"])
+  expect selected(tab) == "201 selected"
+  tap_on_bench(tab, 1100, 0)
+  drag_on_bench(tab, (-1100, -1100), (1100, 1100))
+  expect selected(tab) == "201 selected"
+  expect tab.is_disabled("Undo") and tab.stored(:local, "show") is none
+}
+
+test "what's selected is ringed, and so is what a box is about to add" {
+  set_time_limit(20m)
+  tab = open_page()
+  click_each(tab, ["Smile", "Select"])
+  tap_on_bench(tab, -310, -350)
+  point_on_bench(tab, 150, -450)
+  tab.pointer_down()
+  point_on_bench(tab, 450, -320)
+  look(tab)
+
+  // Only white has much red in it, since the eyes are aqua.
+  expect bench_color(tab, -310, -398).r > 180 and bench_color(tab, 310, -398).r > 180
+  expect bench_color(tab, 200, -450).r > 180
+  expect bench_color(tab, 363, -139).r < 120
+}
+
+test "a finger that wobbles and just misses still taps" {
+  set_time_limit(20m)
+  tab = open_blank_tab()
+  tab.add_touch_screen()
+  tab.visit("/")
+  click_each(tab, ["Smile", "Select"])
+  (left, top) = looking.on_bench(tab, 310, -420)
+  for count in ["1 selected", "0 selected"] {
+    tab.finger_down(css("#bench"), left, top)
+    tab.finger_move(css("#bench"), left + 5.0, top)
+    tab.finger_up()
+    expect selected(tab) == count
+  }
+}
+
+test "Undo, Redo, another tool, another shell and a new packing each clear the selection" {
+  set_time_limit(20m)
+  tab = open_tab("/")
+  click_each(tab, ["Clear", "Select"])
+  ways: List<List<Str>> = [
+    ["Undo"],
+    ["Redo"],
+    ["Divider", "Select"],
+    ["Peony", "Heart"],
+    ["Surprise me"],
+    ["Empty"],
+  ]
+
+  for buttons in ways {
+    click_each(tab, ["Select all", "Select", tab.value("Name of the shell"), "Fire"])
+    expect selected(tab) != "0 selected"
+    click_each(tab, buttons)
+    expect selected(tab) == "0 selected"
+  }
+}
+
+test "another tab clears the selection by changing this shell, and not by changing another" {
+  set_time_limit(20m)
+  (tab, other) = (open_tab("/"), open_tab("/"))
+  click_each(tab, ["Select", "Select all"])
+  click_each(other, ["Peony", "Empty", "Shuffle"])
+  expect selected(tab) == "98 selected"
+  click_each(other, ["Heart", "Empty", "Undo"])
+  expect selected(tab) == "0 selected" and contents(tab) == "98 pieces · mass 14,112"
+}
+
+test "a box selects nothing if the tool or the shell is changed under it" {
+  set_time_limit(20m)
+  tab = open_tab("/")
+  for button in ["Divider", "Peony"] {
+    tab.click("Select")
+    point_on_bench(tab, -1100, -1100)
+    tab.pointer_down()
+    point_on_bench(tab, 1100, 1100)
+    tab.press_in(button, "enter")
+    tab.pointer_up()
+    tab.click("Select")
+    expect selected(tab) == "0 selected" and tab.is_disabled("Undo")
+  }
+}
