@@ -137,7 +137,9 @@ pub fn open_with(packing: Shell) -> BrowserTab {
 pub fn contents(tab: BrowserTab) -> Text { tab.texts(css(".contents")).join("") }
 
 // How many toasts say this.
-pub fn times_said(tab: BrowserTab, text: Str) -> Int { tab.count(css("[data-kind]"), showing: text) }
+pub fn times_said(tab: BrowserTab, text: Str) -> Int {
+  tab.count(css("[data-kind]"), showing: text)
+}
 
 pub fn tap_on_bench(tab: BrowserTab, x: Int, y: Int) { drag_on_bench(tab, (x, y), (x, y)) }
 

@@ -68,8 +68,11 @@ fn card(divider: Divider, center: Vec2, scale: F32) -> Card {
 pub data Mark { from: Vec2, to: Vec2, radius: F32, color: Rgb = white }
 
 pub fn marks_of(pieces: [Piece], dividers: [Divider]) -> List<Mark> {
-  pieces.map(it => Mark { from: to_point(it.at), to: to_point(it.at), radius: F32(it.radius()) + 4 })
-    + dividers.map(it => Mark { from: to_point(it.from), to: to_point(it.to), radius: 26 })
+  pieces.map(it => Mark {
+    from: to_point(it.at),
+    to: to_point(it.at),
+    radius: F32(it.radius()) + 4,
+  }) + dividers.map(it => Mark { from: to_point(it.from), to: to_point(it.to), radius: 26 })
 }
 
 pub fn sides_of(box: Area) -> List<Mark> {

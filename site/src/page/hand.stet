@@ -34,6 +34,7 @@ live work = if @drag?.doing is some(:packing(under_way)) { some(under_way) } els
 live sweep = if @drag is some(drag) { gesture_of(drag) } else { none }
 
 pub live packing = @work?.draft else studio.design.shell
+
 pub live sketch = if @work is none and toolbox.kit.tool == :select {
   rework.sketch(@sweep)
 } else if @pointer is some(at) {

@@ -1,7 +1,6 @@
 // The Select tool: what its gestures and its controls do.
 import ../draw/cutaway { Mark, Sketch }
 import ../packing/gesture { Gesture }
-import ../rules/selection { Selection }
 import ./studio
 
 // Marks what's selected, and shows what a gesture would do if it ended now.
@@ -30,9 +29,7 @@ pub view SelectionControls() {
 
   <div class="selecting">
     <p class="count" role="status">"{@count} selected"</p>
-    <button class="small" on.click={studio.select(it => it = Selection.all(it.shell))}>
-      "Select all"
-    </button>
+    <button class="small" on.click={studio.select(it => it.add_all())}>"Select all"</button>
     <button
       class="small"
       disabled={@recipes.is_empty()}

@@ -1,5 +1,5 @@
-// The show that's being made, which the browser keeps, which of its shells is on the bench, and what's
-// selected there.
+// The show that's being made, which the browser keeps, which of its shells is on the bench, and
+// what's selected there.
 import json
 import random
 import storage

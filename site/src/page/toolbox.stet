@@ -33,7 +33,7 @@ table title(of: Tool) -> Str {
   :divider => "Divider"
   :shell   => "Smaller shell"
   :scoop   => "Scoop out"
-  :select => "Select"
+  :select  => "Select"
 }
 
 table hint(of: Tool) -> Str {
@@ -42,7 +42,7 @@ table hint(of: Tool) -> Str {
   :divider                            => "Drag out a card. Whatever it shades lights late."
   :shell                              => "Tap to pack a shell that opens after this one."
   :scoop                              => "Drag over things to take them out."
-  :select => "Tap or box things, and then drag or change them."
+  :select                             => "Tap or box things, and then drag or change them."
 }
 
 fn take_up(choice: Tool) {

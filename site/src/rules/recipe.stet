@@ -40,3 +40,11 @@ pub fn Recipe.pigment(self, layer: Layer) -> Pigment {
     :core => @core
   }
 }
+
+pub fn Recipe.with_pigment(self, layer: Layer, pigment: Pigment) -> Recipe {
+  match layer {
+    :outer => Recipe { ..self, outer: pigment }
+    :middle => Recipe { ..self, middle: pigment }
+    :core => Recipe { ..self, core: pigment }
+  }
+}

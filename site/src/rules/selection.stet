@@ -1,4 +1,5 @@
 // A shell, and which of its own pieces and dividers are selected.
+import ./change { Change, is_divider_changed, is_piece_changed }
 import ./shell { Piece, Shell }
 import ./spot { Divider, Spot }
 
@@ -18,15 +19,11 @@ pub type Selection { pub readonly shell: Shell, piece_marks: List<Bool>, divider
   claim @piece_marks.size == @shell.pieces.size and @divider_marks.size == @shell.dividers.size
 
 // Nothing is selected at first.
-pub fn Selection.new(shell: Shell) -> Selection { marked(shell, false) }
-
-pub fn Selection.all(shell: Shell) -> Selection { marked(shell, true) }
-
-fn marked(shell: Shell, mark: Bool) -> Selection {
+pub fn Selection.new(shell: Shell) -> Selection {
   Selection {
     shell,
-    piece_marks: List.filled(shell.pieces.size, mark),
-    divider_marks: List.filled(shell.dividers.size, mark),
+    piece_marks: List.filled(shell.pieces.size, false),
+    divider_marks: List.filled(shell.dividers.size, false),
   }
 }
 
@@ -86,6 +83,11 @@ pub fn Selection.toggle(edit self, part: Part) {
   }
 }
 
+pub fn Selection.add_all(edit self) {
+  @piece_marks.fill(true)
+  @divider_marks.fill(true)
+}
+
 // Adds the pieces whose centers are in the box, and the dividers with both ends in it.
 pub fn Selection.add_within(edit self, box: Area) {
   @piece_marks =
@@ -101,4 +103,65 @@ pub fn Selection.add_alike(edit self) {
   @piece_marks = List.filled_by(@piece_marks.size, i => {
     @piece_marks[i] or (@shell.pieces[i].recipe() is some(recipe) and recipes.has(recipe))
   })
+}
+
+// Changes all that's selected, which stays selected, or returns false if there's no room.
+pub fn Selection.rework(edit self, change: Change) -> Bool {
+  claim if result { is_reworked(old self, change, @shell) } else { identical(self, old self) }
+  claim @piece_marks == old @piece_marks and @divider_marks == old @divider_marks
+
+  // It's refused only if no shell that keeps the rules of packing could be the outcome.
+  claim every wanted: Shell { result or not is_reworked(old self, change, wanted) }
+
+  pieces = @changed_pieces(change) else return false
+  dividers = @changed_dividers(change) else return false
+  @shell = Shell.from_parts(pieces, dividers) else return false
+  true
+}
+
+fn Selection.changed_pieces(self, change: Change) -> List<Piece>? {
+  var changed = List<Piece>()
+  for index, piece in @shell.pieces {
+    changed.push(if @piece_marks[index] { try change.of_piece(piece) } else { piece })
+  }
+
+  changed
+}
+
+fn Selection.changed_dividers(self, change: Change) -> List<Divider>? {
+  var changed = List<Divider>()
+  for index, divider in @shell.dividers {
+    changed.push(if @divider_marks[index] { try change.of_divider(divider) } else { divider })
+  }
+
+  changed
+}
+
+// The shell without what's selected.
+pub fn Selection.rest(self) -> Shell {
+  pieces = those_marked(@shell.pieces, @piece_marks, false)
+  dividers = those_marked(@shell.dividers, @divider_marks, false)
+  Shell.from_parts(pieces, dividers) else panic("taking things out breaks no rule")
+}
+
+// The rest is for proofs.
+
+// Nothing is added or lost, all that's selected is changed, and nothing else is.
+spec fn is_reworked(before: Selection, change: Change, after: Shell) -> Bool {
+  after.pieces.size == before.shell.pieces.size
+    and after.dividers.size == before.shell.dividers.size
+    and (every i, piece in before.shell.pieces {
+      if before.piece_marks[i] {
+        is_piece_changed(piece, change, after.pieces[i])
+      } else {
+        after.pieces[i] == piece
+      }
+    })
+    and (every i, divider in before.shell.dividers {
+      if before.divider_marks[i] {
+        is_divider_changed(divider, change, after.dividers[i])
+      } else {
+        after.dividers[i] == divider
+      }
+    })
 }

@@ -1,4 +1,5 @@
 import ../packing/designs
+import ./fuse { Lit }
 import ./recipe { Recipe }
 
 const ruby = Recipe(:red, :red, :red)
@@ -74,4 +75,89 @@ test "no nested shell is alike another" {
   chosen.toggle(:piece(2))
   chosen.add_alike()
   expect chosen.count() == 1
+}
+
+fn only(shell: Shell, part: Part) -> Selection {
+  var chosen = Selection(shell)
+  chosen.toggle(part)
+  chosen
+}
+
+fn all_of(shell: Shell) -> Selection {
+  var chosen = Selection(shell)
+  chosen.add_all()
+  chosen
+}
+
+fn shift(across: i32, down: i32) -> Change { :move(:shift(across, down)) }
+
+test "a pellet may touch another or the casing, and pass through another, but not overlap" {
+  heavy = pellet_at(0, -500, made_of: Recipe { ..ruby, weight: :heavy })
+  var chosen = only(shell_of([heavy, pellet_at(300, -500)]), :piece(1))
+  expect not chosen.rework(shift(-210, 0)) and not chosen.rework(shift(-201, 0))
+  expect chosen.rework(shift(-200, 0)) and not chosen.rework(:weight(:heavy))
+  expect chosen.rework(shift(-400, 0)) and chosen.shell.pieces == [heavy, pellet_at(-300, -500)]
+
+  chosen = only(chosen.shell, :piece(0))
+  expect not chosen.rework(shift(0, -445)) and chosen.rework(shift(0, -444))
+  expect chosen.rework(shift(0, 1888)) and chosen.pieces()[0].at == Spot(0, 944)
+}
+
+fn first_catches_at(packed: Shell) -> Int {
+  some([:pellet(_, _, catches_at), ..]) = Lit(packed, 0, 0).open(0) else panic("it has a pellet")
+  catches_at
+}
+
+test "a turn takes a divider's shadow with its pellet, and a flip of the divider takes it off" {
+  var chosen = all_of(shell_of([pellet_at(0, -500)], dividers: [card(-100, -250, 100, -250)]))
+  expect chosen.rework(:move(:turn))
+  expect chosen.shell == shell_of([pellet_at(500, 0)], dividers: [card(250, -100, 250, 100)])
+  expect first_catches_at(chosen.shell) == 20
+
+  chosen.toggle(:piece(0))
+  expect chosen.rework(:move(:flip))
+  expect chosen.shell == shell_of([pellet_at(500, 0)], dividers: [card(-250, -100, -250, 100)])
+  expect first_catches_at(chosen.shell) == 0
+}
+
+test "four turns, or two flips, leave a wheel or a bouquet exactly as it was" {
+  packed = each(designs.ghost_wheel(), designs.bouquet())
+  (times, change) = each((4, Change.move(:turn)), (2, Change.move(:flip)))
+  var chosen = all_of(packed)
+  for time in 1..=times {
+    expect chosen.rework(change) and (chosen.shell == packed) == (time == times)
+  }
+}
+
+test "a divider can't land on another, either way round, or leave the casing" {
+  cards = [
+    card(100, 0, 200, 50), card(-200, 50, -100, 0), card(100, 300, 200, 350), card(0, 0, 0, 1000),
+  ]
+  var chosen = only(shell_of([], dividers: cards), :divider(0))
+  expect not chosen.rework(:move(:flip)) and not chosen.rework(shift(0, 300))
+  expect chosen.rework(shift(0, 301))
+  chosen = only(chosen.shell, :divider(3))
+  expect not chosen.rework(shift(0, 1)) and not chosen.rework(shift(1, 0))
+}
+
+test "no change reaches inside a nested shell" (change: Change) {
+  var chosen = all_of(designs.bouquet())
+  _ = chosen.rework(change)
+  for k, piece in designs.bouquet().pieces[..9] {
+    :shell(inner, fuse) = piece.filling else panic("the small shells come first")
+    expect chosen.shell.pieces[k].filling
+      == :shell(inner, if change is :fuse(it) { it } else { fuse })
+  }
+}
+
+test "removing leaves just what wasn't selected, in order" (taps: List<u8>) {
+  wheel = designs.ghost_wheel()
+  var chosen = Selection(wheel)
+  for tap in taps {
+    chosen.toggle(if tap < 186 { :piece(Int(tap)) } else { :divider(Int(tap) % 15) })
+  }
+
+  (rest, pieces, cards) = (chosen.rest(), chosen.pieces(), chosen.dividers())
+  expect rest.pieces == wheel.pieces.filter(piece => not pieces.has(piece))
+  expect rest.dividers == wheel.dividers.filter(divider => not cards.has(divider))
 }

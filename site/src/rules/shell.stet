@@ -28,7 +28,9 @@ pub fn Piece.radius(self) -> Int {
   }
 }
 
-pub fn Piece.recipe(self) -> Recipe? { if @filling is :pellet(recipe) { recipe } else { none } }
+pub fn Piece.recipe(self) -> Recipe? {
+  if @filling is :pellet(recipe) { recipe } else { none }
+}
 
 // How many things this piece puts in the sky, counting itself.
 fn Piece.load(self) -> Int {
@@ -81,6 +83,29 @@ pub type Shell {
 pub Shell is Json
 
 pub fn Shell.new() -> Shell { Shell { pieces: [], dividers: [], load: 0 } }
+
+// The shell that holds just these, or none if that would break a rule.
+pub fn Shell.from_parts(pieces: [Piece], dividers: [Divider]) -> Shell? {
+  claim if result is some(made) { made.pieces == pieces and made.dividers == dividers }
+  claim every other: Shell {
+    if other.pieces == pieces and other.dividers == dividers { result is not none }
+  }
+
+  load = pieces.sum(piece => piece.load())
+  if load > max_load or dividers.size > max_dividers { return none }
+  for k, piece in pieces {
+    if not piece.is_shallow() or not piece.at.is_inside(piece.radius()) { return none }
+    if not pieces[..k].all(earlier => are_apart(earlier, piece)) { return none }
+  }
+
+  for k, divider in dividers {
+    if not divider.fits() or dividers[..k].any(earlier => earlier.is_same_card(divider)) {
+      return none
+    }
+  }
+
+  Shell { pieces, dividers, load }
+}
 
 // A shell that holds no other shell has a depth of 1.
 pub fn Shell.depth(self) -> Int {
