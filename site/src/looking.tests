@@ -1,6 +1,8 @@
 // Helpers for the tests that open the page and look at its pictures.
 import json
+import shading { vec2 }
 import test_tabs { BrowserTab, TestColor, becomes_true, css, open_blank_tab, wait }
+import ./flight/sky { News, Sky }
 import ./packing/designs
 import ./packing/opening_night
 import ./rules/recipe { Recipe }
@@ -152,4 +154,12 @@ pub fn selected(tab: BrowserTab) -> Text { tab.texts(css(".count")).join("") }
 pub fn saved_show(tab: BrowserTab) -> Show {
   text = tab.stored(:local, "show") else return opening_night.new_show()
   json.try_decode<Show>(text) else panic("it should be readable")
+}
+
+// How many sparks a shell sheds, with its rising comet.
+pub fn sparks_of(packing: Shell) -> Int {
+  var air = Sky(), news = News {}
+  air.fire(packing, vec2(80, 30))
+  while not air.is_empty() { air.step(0, edit news) }
+  news.sparks.size
 }

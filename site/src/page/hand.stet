@@ -1,13 +1,13 @@
 // What a pointer or the keyboard is doing in the open shell. A whole drag is one step to undo.
 import shading { Vec2, vec2 }
-import widgets/toasts
 import ../draw/cutaway { Sketch }
 import ../packing/gesture { Gesture }
 import ../packing/outline { to_point, to_spot }
 import ../packing/tools { Kit, Stroke }
-import ../rules/shell { Refusal, Shell }
+import ../rules/shell { Shell }
 import ../rules/show { Slot }
 import ../rules/spot { Spot }
+import ./refusals
 import ./rework
 import ./studio
 import ./toolbox
@@ -155,20 +155,11 @@ fn pack(done: Work, slot: Slot, to: Vec2) {
   whole = Stroke { from: done.from, via: done.via, to }
   studio.change(it => {
     if done.kit.apply(edit it.rack[slot].shell, whole) is some(reason) {
-      toasts.show(explain(reason))
+      refusals.explain(reason)
     }
   })
 }
 
 fn cancel(holder: Holder) {
   if not must_wait(holder) { (@pointer, @drag) = (none, none) }
-}
-
-fn explain(reason: Refusal) -> Text {
-  match reason {
-    :no_room => "There's no room there."
-    :too_full => "A shell holds at most {shell.max_load.with_commas()} pieces."
-    :too_deep => "Shells only nest {shell.max_depth} deep."
-    :too_many_dividers => "A shell holds at most {shell.max_dividers} dividers."
-  }
 }

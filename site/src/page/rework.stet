@@ -1,7 +1,15 @@
 // The Select tool: what its gestures and its controls do.
+import browser
+import icons { Icon }
 import ../draw/cutaway { Mark, Sketch }
 import ../packing/gesture { Gesture }
+import ../rules/change { Change }
+import ./refusals
 import ./studio
+
+// What the selected pellets are made of, and the selected shells' fuses.
+pub live recipes = studio.chosen.pieces().filter_map(piece => piece.recipe())
+pub live fuses = studio.chosen.pieces().filter_map(piece => piece.fuse())
 
 // Marks what's selected, and shows what a gesture would do if it ended now.
 pub fn sketch(under_way: Gesture?) -> Sketch {
@@ -23,9 +31,18 @@ pub fn finish(ended: Gesture) {
   }
 }
 
-pub view SelectionControls() {
+pub fn apply(how: Change) {
+  if not studio.rework(how) { refusals.explain(:no_room) }
+}
+
+// The button is about to be disabled, so the focus needs somewhere to go.
+fn remove() {
+  studio.remove_selected()
+  Window.focus("bench")
+}
+
+pub view SelectionButtons() {
   live count = studio.chosen.count()
-  live recipes = studio.chosen.pieces().filter_map(piece => piece.recipe())
 
   <div class="selecting">
     <p class="count" role="status">"{@count} selected"</p>
@@ -37,5 +54,14 @@ pub view SelectionControls() {
     >
       "Select alike"
     </button>
+  </div>
+  <div class="reworking">
+    <button class="small" disabled={@count == 0} on.click={apply(:move(:turn))}>
+      <Icon name={icons.rotate_cw}/>"Turn"
+    </button>
+    <button class="small" disabled={@count == 0} on.click={apply(:move(:flip))}>
+      <Icon name={icons.flip_horizontal_2}/>"Flip"
+    </button>
+    <button class="small" disabled={@count == 0} on.click={remove()}>"Remove"</button>
   </div>
 }

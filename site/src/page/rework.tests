@@ -1,8 +1,12 @@
+import json
 import test_tabs { BrowserTab, css, open_blank_tab, open_tab }
 import ../looking {
   bench_color, click_each, contents, drag_on_bench, look, open_page, point_on_bench, saved_show,
-  selected, tap_on_bench,
+  selected, tap_on_bench, times_said,
 }
+import ../packing/designs
+import ../packing/opening_night
+import ../rules/recipe { Recipe }
 
 with test_tabs
 
@@ -106,4 +110,76 @@ test "a box selects nothing if the tool or the shell is changed under it" {
     tab.click("Select")
     expect selected(tab) == "0 selected" and tab.is_disabled("Undo")
   }
+}
+
+const no_room = "There's no room there."
+
+test "a heart's outline can't be made heavy, and can be made light or removed" {
+  set_time_limit(20m)
+  tab = open_tab("/")
+  tab.click("Select")
+  tap_on_bench(tab, 0, 808)
+  click_each(tab, ["Select alike", "heavy"])
+  expect selected(tab) == "48 selected" and times_said(tab, no_room) == 1
+  expect contents(tab) == "98 pieces · mass 14,112" and tab.is_disabled("Undo")
+
+  tab.click("light")
+  expect selected(tab) == "48 selected" and contents(tab) == "98 pieces · mass 11,808"
+  expect looking.sparks_of(saved_show(tab).rack[0].shell) == 11904
+  tab.click("Undo")
+  expect contents(tab) == "98 pieces · mass 14,112" and tab.is_disabled("Undo")
+
+  tap_on_bench(tab, 0, 808)
+  click_each(tab, ["Select alike", "Remove"])
+  tab.reload()
+  expect contents(tab) == "50 pieces · mass 7,200"
+}
+
+fn pressed(tab: BrowserTab) -> List<Text> {
+  tab.texts(css(".settings .segmented [aria-pressed=true]"))
+}
+
+test "each choice changes just that in the selection, and not what the brush packs" {
+  tab = open_tab("/")
+  click_each(tab, ["Bouquet", "Select", "Select all"])
+  expect pressed(tab) == ["medium", "glitter"]
+  expect tab.attribute("Middle gold", "aria-pressed") == "true"
+  click_each(tab, ["Outer red", "Middle green", "Core blue", "light", "willow", "long"])
+  expect pressed(tab) == ["light", "willow", "long"] and selected(tab) == "33 selected"
+
+  after = saved_show(tab).rack[10].shell.pieces
+  for k, before in designs.bouquet().pieces {
+    expect after[k].at == before.at
+      and after[k].filling == match before.filling {
+        :shell(inner, _) => :shell(inner, :long)
+        :pellet(_) => :pellet(Recipe(:red, :green, :blue, weight: :light, tail: :willow))
+      }
+  }
+
+  tab.click("Lay pellets")
+  expect pressed(tab) == ["medium", "clean", "mirror"]
+  for _ in 0..6 { tab.click("Undo") }
+  expect saved_show(tab) == opening_night.new_show() and tab.is_disabled("Undo")
+}
+
+test "Turn goes clockwise and Flip left to right, and the wheel comes back as it was" {
+  tab = open_tab("/")
+  click_each(tab, ["Wheel", "Select"])
+  expect tab.is_disabled("Turn") and tab.is_disabled("Flip") and tab.is_disabled("Remove")
+  click_each(tab, ["Select all", "Turn"])
+  expect saved_show(tab).rack[9].shell.pieces[0].at.x == 955
+  tab.click("Flip")
+  expect saved_show(tab).rack[9].shell.pieces[0].at.x == -955
+  click_each(tab, ["Flip", "Turn", "Turn", "Turn"])
+  expect saved_show(tab) == opening_night.new_show() and selected(tab) == "201 selected"
+}
+
+test "a rework does nothing to a shell whose change this tab had missed" {
+  tab = open_tab("/")
+  click_each(tab, ["Select", "Select all"])
+  var theirs = opening_night.new_show()
+  theirs.rack[0].shell = designs.smile()
+  tab.store(:local, "show", json.encode_deep(theirs), is_heard: false)
+  tab.click(each("Turn", "Remove", "Outer green"))
+  expect saved_show(tab) == theirs and selected(tab) == "0 selected"
 }

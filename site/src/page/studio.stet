@@ -5,6 +5,7 @@ import random
 import storage
 import extra/undo { History }
 import ../packing/opening_night
+import ../rules/change { Change }
 import ../rules/selection { Selection }
 import ../rules/shell { Shell }
 import ../rules/show { Show, Slot }
@@ -79,6 +80,20 @@ pub fn add_to_step(make: fn(edit Show)) {
 }
 
 pub fn empty_shell() { change(it => it.rack[@slot].shell = Shell()) }
+
+// Returns false if there's no room. The selection is read inside the step, since a save that this
+// tab had missed may clear it.
+pub fn rework(how: Change) -> Bool {
+  var fits = true
+  change(it => {
+    select(selection => fits = selection.rework(how))
+    it.rack[@slot].shell = @chosen.shell
+  })
+
+  fits
+}
+
+pub fn remove_selected() { change(it => it.rack[@slot].shell = @chosen.rest()) }
 
 pub fn new_dice() -> random.Rng { random.new(Random.below(1 << 30)) }
 

@@ -3,10 +3,11 @@ import icons { Icon }
 import widgets/menus
 import ../draw/ink
 import ../packing/tools { Kit, Symmetry, Tool }
-import ../rules/recipe { Pigment, Recipe, Tail, Weight }
+import ../rules/change { Change }
+import ../rules/recipe { Layer, Pigment, Recipe, Tail, Weight }
 import ../rules/shell { Fuse }
 import ../rules/show { Slot }
-import ./rework { SelectionControls }
+import ./rework { SelectionButtons }
 import ./studio
 import ./thumbnail { Thumbnail }
 
@@ -64,23 +65,23 @@ pub view Toolbox() {
     }
   </div>
   <p class="hint">{hint(@tool)}</p>
-  if @tool == :select { <SelectionControls/> } else { <Settings/> }
-}
-
-view Settings() {
+  if @tool == :select { <SelectionButtons/> }
   <div class="settings">
-    if @tool == :shell {
+    if @tool == :select {
+      if not rework.recipes.is_empty() {
+        <PelletChoices recipes={rework.recipes} on.choose={rework.apply(value)}/>
+      }
+      if not rework.fuses.is_empty() {
+        <Choice label="Fuse" among={Fuse.all} name={it => it.name} chosen={rework.fuses} on.choose={rework.apply(:fuse(value))}/>
+      }
+    } else if @tool == :shell {
       <NestedPicker/>
-      <Choice label="Fuse" among={Fuse.all} name={it => it.name} chosen={edit @fuse}/>
+      <Choice label="Fuse" among={Fuse.all} name={it => it.name} chosen={[@fuse]} on.choose={@fuse = value}/>
     } else if @tool is not :divider | :scoop {
-      <Swatches label="Outer" chosen={edit @mix.outer}/>
-      <Swatches label="Middle" chosen={edit @mix.middle}/>
-      <Swatches label="Core" chosen={edit @mix.core}/>
-      <Choice label="Weight" among={Weight.all} name={it => it.name} chosen={edit @mix.weight}/>
-      <Choice label="Sparks" among={Tail.all} name={it => it.name} chosen={edit @mix.tail}/>
+      <PelletChoices recipes={[@mix]} on.choose={@mix = value.of_recipe(@mix)}/>
     }
-    if @tool is not :ring | :heart | :star | :flower {
-      <Choice label="Repeat" among={Symmetry.all} name={it => it.name} chosen={edit @symmetry}/>
+    if @tool is not :ring | :heart | :star | :flower | :select {
+      <Choice label="Repeat" among={Symmetry.all} name={it => it.name} chosen={[@symmetry]} on.choose={@symmetry = value}/>
     }
   </div>
 }
@@ -101,26 +102,35 @@ view ToolIcon(of: Tool) {
   />
 }
 
-view Swatches(label: Str, edit chosen: Pigment) {
+// A choice is shown as pressed if all of these recipes have it.
+view PelletChoices(recipes: [Recipe], on.choose: Change) {
+  for (label, layer) in [("Outer", Layer.outer), ("Middle", Layer.middle), ("Core", Layer.core)] key label {
+    <Swatches label={label} chosen={recipes.map(it => it.pigment(layer))} on.choose={on.choose(:color(layer, value))}/>
+  }
+  <Choice label="Weight" among={Weight.all} name={it => it.name} chosen={recipes.map(it => it.weight)} on.choose={on.choose(:weight(value))}/>
+  <Choice label="Sparks" among={Tail.all} name={it => it.name} chosen={recipes.map(it => it.tail)} on.choose={on.choose(:tail(value))}/>
+}
+
+view Swatches(label: Str, chosen: [Pigment], on.choose: Pigment) {
   <span>{label}</span>
   <div class="swatches" role="group" aria-label="{label} layer">
     for pigment in Pigment.all {
       <button
         class="plain"
         aria-label="{label} {pigment.name}"
-        aria-pressed={pigment == @chosen}
+        aria-pressed={chosen.all(it => it == pigment)}
         style.color={ink.swatch(pigment)}
-        on.click={@chosen = pigment}
+        on.click={on.choose(pigment)}
       ></button>
     }
   </div>
 }
 
-view Choice<T: Equal + Owned + Copy>(label: Str, among: [T], name: fn(T) -> Text, edit chosen: T) {
+view Choice<T: Equal + Owned + Copy>(label: Str, among: [T], name: fn(T) -> Text, chosen: [T], on.choose: T) {
   <span>{label}</span>
   <div class="segmented" role="group" aria-label={label}>
     for k, choice in among key k {
-      <button class="small" aria-pressed={choice == @chosen} on.click={@chosen = choice}>
+      <button class="small" aria-pressed={chosen.all(it => it == choice)} on.click={on.choose(choice)}>
         {name(choice)}
       </button>
     }

@@ -25,12 +25,18 @@ pub fn Change.of_piece(self, piece: Piece) -> Piece? {
 }
 
 fn Change.of_filling(self, filling: Filling) -> Filling {
-  match (self, filling) {
-    (:color(layer, pigment), :pellet(recipe)) => :pellet(recipe.with_pigment(layer, pigment))
-    (:weight(weight), :pellet(recipe)) => :pellet(Recipe { ..recipe, weight })
-    (:tail(tail), :pellet(recipe)) => :pellet(Recipe { ..recipe, tail })
-    (:fuse(fuse), :shell(inner, _)) => :shell(inner, fuse)
-    else => filling
+  match filling {
+    :pellet(recipe) => :pellet(@of_recipe(recipe))
+    :shell(inner, fuse) => :shell(inner, if self is :fuse(chosen) { chosen } else { fuse })
+  }
+}
+
+pub fn Change.of_recipe(self, recipe: Recipe) -> Recipe {
+  match self {
+    :color(layer, pigment) => recipe.with_pigment(layer, pigment)
+    :weight(weight) => Recipe { ..recipe, weight }
+    :tail(tail) => Recipe { ..recipe, tail }
+    :move(_) | :fuse(_) => recipe
   }
 }
 

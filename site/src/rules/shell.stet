@@ -32,6 +32,8 @@ pub fn Piece.recipe(self) -> Recipe? {
   if @filling is :pellet(recipe) { recipe } else { none }
 }
 
+pub fn Piece.fuse(self) -> Fuse? { if @filling is :shell(_, fuse) { fuse } else { none } }
+
 // How many things this piece puts in the sky, counting itself.
 fn Piece.load(self) -> Int {
   if @filling is :shell(inner, _) { inner.load + 1 } else { 1 }
