@@ -32,9 +32,9 @@ data Bead { at: Vec2, radius: F32, outer: Rgb, middle: Rgb, core: Rgb }
 // Everything to draw, with the contents of nested shells shrunk into place.
 data Parts { casings: List<Casing> = [], cards: List<Card> = [], beads: List<Bead> = [] }
 
-fn parts_of(pieces: [Piece], dividers: [Divider]) -> Parts {
+fn parts_of(pieces: [Piece], dividers: [Divider], shift: Vec2 = vec2(0, 0)) -> Parts {
   var parts = Parts {}
-  parts.add(pieces, dividers, vec2(0, 0), 1)
+  parts.add(pieces, dividers, shift, 1)
   parts
 }
 
@@ -67,12 +67,12 @@ fn card(divider: Divider, center: Vec2, scale: F32) -> Card {
 // A bright line that runs all around a stroke, `radius` away from it.
 pub data Mark { from: Vec2, to: Vec2, radius: F32, color: Rgb = white }
 
-pub fn marks_of(pieces: [Piece], dividers: [Divider]) -> List<Mark> {
+pub fn marks_of(pieces: [Piece], dividers: [Divider], color: Rgb = white) -> List<Mark> {
   pieces.map(it => Mark {
     from: to_point(it.at),
     to: to_point(it.at),
-    radius: F32(it.radius()) + 4,
-  }) + dividers.map(it => Mark { from: to_point(it.from), to: to_point(it.to), radius: 26 })
+    radius: F32(it.radius()) + 4, color,
+  }) + dividers.map(it => Mark { from: to_point(it.from), to: to_point(it.to), radius: 26, color })
 }
 
 pub fn sides_of(box: Area) -> List<Mark> {
@@ -82,11 +82,13 @@ pub fn sides_of(box: Area) -> List<Mark> {
 }
 
 // What the tool in hand is about to do, which is drawn faintly, and the marks that go over it all.
+// The pieces, dividers and marks are drawn `shift` away from their own places.
 pub data Sketch {
   pieces: List<Piece> = [],
   dividers: List<Divider> = [],
   scoops: List<Vec2> = [],
   marks: List<Mark> = [],
+  shift: Vec2 = vec2(0, 0),
 }
 
 pub fn draw(canvas: HTMLCanvasElement, packing: Shell, sketch: Sketch, seconds: F32) {
@@ -98,20 +100,20 @@ pub fn draw(canvas: HTMLCanvasElement, packing: Shell, sketch: Sketch, seconds: 
     draw_casings(edit pass, [Casing { at: vec2(0, 0), radius: F32(casing_radius) }], 1, edge)
     draw_firelight(edit pass, packing.dividers, seconds)
     parts_of(packing.pieces, packing.dividers).draw(edit pass, 1, edge, seconds)
-    parts_of(sketch.pieces, sketch.dividers).draw(edit pass, 0.4, edge, seconds)
+    parts_of(sketch.pieces, sketch.dividers, shift: sketch.shift).draw(edit pass, 0.4, edge, seconds)
     draw_scoops(edit pass, sketch.scoops, edge)
-    if not sketch.marks.is_empty() { draw_marks(edit pass, sketch.marks, edge) }
+    if not sketch.marks.is_empty() { draw_marks(edit pass, sketch.marks, sketch.shift, edge) }
   })
 }
 
 // The line has a dark border, so that it shows against a pellet of any color.
-fn draw_marks(edit pass: RenderPass, marks: [Mark], edge: F32) {
+fn draw_marks(edit pass: RenderPass, marks: [Mark], shift: Vec2, edge: F32) {
   pass.draw_quads(
     gpu.Buffer.of(marks),
     :alpha,
-    mark => Quad.stroke(mark.from, mark.to, mark.radius + 16 + edge),
+    mark => Quad.stroke(mark.from + shift, mark.to + shift, mark.radius + 16 + edge),
     (pixel, mark) => {
-      distance = (segment(pixel.position_2d(), mark.from, mark.to) - mark.radius).abs()
+      distance = (segment(pixel.position_2d() - shift, mark.from, mark.to) - mark.radius).abs()
       (mark.color * cover(distance - 6, edge)).with_alpha(cover(distance - 14, edge))
     },
   )

@@ -5,11 +5,14 @@ import ../rules/spot { Coordinate, Spot }
 
 // A hand is never quite still or exact, so a press is a tap until it strays more than `slack`, and
 // may miss by that much.
-pub type Gesture { from: Vec2, to: Vec2, slack: Int, has_strayed: Bool = false }
+pub type Gesture { from: Vec2, to: Vec2, slack: Int, holds_selection: Bool, has_strayed: Bool = false }
 
-pub type Meaning = tap(Part?) | box(Area)
+pub type Meaning = tap(Part?) | box(Area) | move(across: i32, down: i32)
 
-pub fn Gesture.new(at: Vec2, slack: Int) -> Gesture { Gesture { from: at, to: at, slack } }
+pub fn Gesture.new(at: Vec2, slack: Int, chosen: Selection) -> Gesture {
+  holds_selection = spot_under(at) is some(spot) and chosen.is_held_at(spot, slack)
+  Gesture { from: at, to: at, slack, holds_selection }
+}
 
 pub fn Gesture.move_to(edit self, at: Vec2) {
   @to = at
@@ -22,11 +25,12 @@ pub fn Gesture.meaning(self, chosen: Selection) -> Meaning {
     return :tap(chosen.part_near(spot_under(@from) else return :tap(none), @slack))
   }
 
+  if @holds_selection { return :move(whole(@to.x - @from.x), whole(@to.y - @from.y)) }
   (low, high) = (@from.min(@to), @from.max(@to))
   :box(Area { left: whole(low.x), top: whole(low.y), right: whole(high.x), bottom: whole(high.y) })
 }
 
-fn whole(distance: F32) -> Int { distance.round().to_int_clamped() }
+fn whole(distance: F32) -> i32 { i32(distance.round().to_int_clamped()) }
 
 // The bench reaches a little farther than any spot does.
 fn spot_under(point: Vec2) -> Spot? {

@@ -13,6 +13,8 @@ canvas { display: block; width: var(--shell-size); height: var(--shell-size); cu
 .crosshair, #bench-keys { position: absolute; visibility: hidden; color: white; pointer-events: none; }
 .crosshair { display: flex; translate: -50% -50%; filter: drop-shadow(0 0 2px black); }
 #bench-keys { inset: auto 0 0; background: #0d0e1acc; text-align: center; }
+.verdict { position: absolute; inset: 0 auto auto 0; pointer-events: none; }
+.verdict > span { padding: 2px 4px; border-radius: 4px; background: #0d0e1acc; }
 canvas:focus-visible ~ .crosshair, canvas:focus-visible ~ #bench-keys { visibility: visible; }
 p { margin: 0; color: var(--muted-foreground); font-size: 0.78rem; }
 

@@ -86,6 +86,13 @@ view OpenShell() {
     >
       <Icon name={icons.crosshair}/>
     </span>
+    <p class="verdict" role="status">
+      if hand.fits is some(fits) {
+        <span class={if fits { "success" } else { "danger" }}>
+          if fits { "It fits here." } else { "It doesn't fit here." }
+        </span>
+      }
+    </p>
     <p id="bench-keys">"Arrows move, finely with Shift. Tap or hold Space."</p>
   </div>
 }

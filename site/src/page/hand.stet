@@ -35,8 +35,9 @@ live sweep = if @drag is some(drag) { gesture_of(drag) } else { none }
 
 pub live packing = @work?.draft else studio.design.shell
 
+pub live fits = rework.verdict(@sweep)
 pub live sketch = if @work is none and toolbox.kit.tool == :select {
-  rework.sketch(@sweep)
+  rework.sketch(@sweep, @fits)
 } else if @pointer is some(at) {
   sketch_at(at)
 } else {
@@ -115,7 +116,7 @@ fn must_wait(holder: Holder) -> Bool { @drag is some(drag) and drag.holder != ho
 fn begin(holder: Holder, at: Vec2, slack: Int) {
   if must_wait(holder) { return }
   doing: Doing = if toolbox.kit.tool == :select {
-    :selecting(Gesture(at, slack))
+    :selecting(Gesture(at, slack, studio.chosen))
   } else {
     :packing(Work { kit: toolbox.kit, from: at, draft: studio.design.shell })
   }

@@ -1,7 +1,8 @@
 // The Select tool: what its gestures and its controls do.
 import browser
 import icons { Icon }
-import ../draw/cutaway { Mark, Sketch }
+import shading { rgb, vec2 }
+import ../draw/cutaway { Sketch }
 import ../packing/gesture { Gesture }
 import ../rules/change { Change }
 import ./refusals
@@ -11,16 +12,31 @@ import ./studio
 pub live recipes = studio.chosen.pieces().filter_map(piece => piece.recipe())
 pub live fuses = studio.chosen.pieces().filter_map(piece => piece.fuse())
 
-// Marks what's selected, and shows what a gesture would do if it ended now.
-pub fn sketch(under_way: Gesture?) -> Sketch {
-  var chosen = copy studio.chosen
-  var sides = List<Mark>()
-  if under_way?.meaning(chosen) is some(:box(area)) {
-    chosen.add_within(area)
-    sides = cutaway.sides_of(area)
-  }
+// Whether the selection would fit if it were dropped now, or none if it isn't being moved.
+pub fn verdict(under_way: Gesture?) -> Bool? {
+  var trial = copy studio.chosen
+  some(:move(across, down)) = under_way?.meaning(trial) else return none
+  if trial.count() > 0 { trial.rework(:move(:shift(across, down))) } else { none }
+}
 
-  Sketch { marks: cutaway.marks_of(chosen.pieces(), chosen.dividers()) + sides }
+// Marks what's selected, and shows what a gesture would do if it ended now.
+pub fn sketch(under_way: Gesture?, fits: Bool?) -> Sketch {
+  var chosen = copy studio.chosen
+  match under_way?.meaning(chosen) {
+    some(:move(across, down)) => {
+      (pieces, dividers) = (chosen.pieces(), chosen.dividers())
+      color = if fits == true { rgb(0.1, 1, 0.25) } else { rgb(1, 0.06, 0.05) }
+      marks = cutaway.marks_of(pieces, dividers, color: color)
+      Sketch { pieces, dividers, marks, shift: vec2(F32(across), F32(down)) }
+    }
+    some(:box(area)) => {
+      chosen.add_within(area)
+      Sketch {
+        marks: cutaway.marks_of(chosen.pieces(), chosen.dividers()) + cutaway.sides_of(area),
+      }
+    }
+    else => Sketch { marks: cutaway.marks_of(chosen.pieces(), chosen.dividers()) }
+  }
 }
 
 pub fn finish(ended: Gesture) {
@@ -28,6 +44,7 @@ pub fn finish(ended: Gesture) {
     :tap(some(part)) => studio.select(it => it.toggle(part))
     :tap(none) => studio.select_none()
     :box(area) => studio.select(it => it.add_within(area))
+    :move(across, down) => apply(:move(:shift(across, down)))
   }
 }
 

@@ -1,12 +1,13 @@
 import json
 import test_tabs { BrowserTab, css, open_blank_tab, open_tab }
 import ../looking {
-  bench_color, click_each, contents, drag_on_bench, look, open_page, point_on_bench, saved_show,
-  selected, tap_on_bench, times_said,
+  bench_color, click_each, contents, drag_on_bench, is_green, is_red, look, open_page,
+  point_on_bench, saved_show, selected, tap_on_bench, times_said,
 }
 import ../packing/designs
 import ../packing/opening_night
 import ../rules/recipe { Recipe }
+import ../rules/spot { Spot }
 
 with test_tabs
 
@@ -181,5 +182,135 @@ test "a rework does nothing to a shell whose change this tab had missed" {
   theirs.rack[0].shell = designs.smile()
   tab.store(:local, "show", json.encode_deep(theirs), is_heard: false)
   tab.click(each("Turn", "Remove", "Outer green"))
+  expect saved_show(tab) == theirs and selected(tab) == "0 selected"
+}
+
+fn spots_in(tab: BrowserTab, slot: Int) -> List<Spot> {
+  saved_show(tab).rack[slot].shell.pieces.map(piece => piece.at)
+}
+
+test "an eye moves as one, even to where some of it was, and stays put if it would hit the ring" {
+  set_time_limit(20m)
+  tab = open_tab("/")
+  click_each(tab, ["Smile", "Select"])
+  drag_on_bench(tab, (150, -400), (450, -150))
+  expect selected(tab) == "5 selected"
+  drag_on_bench(tab, (310, -350), (310, -250))
+  lowered = designs.smile().pieces.map(piece => {
+    is_in_eye = 150 <= piece.at.x <= 450 and -400 <= piece.at.y <= -150
+    if is_in_eye { Spot(piece.at.x, piece.at.y + 100) } else { piece.at }
+  })
+
+  expect spots_in(tab, 6) == lowered
+    and lowered.has(Spot(310, -250))
+    and times_said(tab, no_room) == 0
+  drag_on_bench(tab, (310, -250), (810, -250))
+  expect spots_in(tab, 6) == lowered
+    and selected(tab) == "5 selected"
+    and times_said(tab, no_room) == 1
+  tab.click("Undo")
+  expect saved_show(tab) == opening_night.new_show() and tab.is_disabled("Undo")
+}
+
+test "a move shows where it would land and whether it fits, and one that comes back is no step" {
+  set_time_limit(20m)
+  tab = open_page()
+  click_each(tab, ["Smile", "Select"])
+  tap_on_bench(tab, 310, -350)
+  tab.pointer_down()
+  point_on_bench(tab, 0, 200)
+  look(tab)
+  expect is_green(bench_color(tab, 0, 152)) and bench_color(tab, 15, 200).b > 90
+  expect tab.is_visible("It fits here.")
+
+  point_on_bench(tab, 0, -1040)
+  look(tab)
+  expect is_red(bench_color(tab, 0, -1088)) and tab.is_visible("It doesn't fit here.")
+
+  point_on_bench(tab, 310, -350)
+  tab.pointer_up()
+  expect not tab.is_visible("It fits here.") and selected(tab) == "1 selected"
+  expect tab.is_disabled("Undo")
+}
+
+// Steers the crosshair along one axis.
+fn steer(tab: BrowserTab, by: Int, back: Str, on: Str) {
+  arrow = if by < 0 { back } else { on }
+  for _ in 0..by.abs() / 50 { tab.press(arrow) }
+  for _ in 0..by.abs() % 50 / 10 { tab.press("shift+{arrow}") }
+}
+
+type Way = mouse | finger | keys
+
+// `crosshair` is where the keyboard last left the tool.
+fn drag_by(
+  way: Way,
+  tab: BrowserTab,
+  edit crosshair: (Int, Int),
+  from: (Int, Int),
+  to: (Int, Int),
+) {
+  match way {
+    :mouse => drag_on_bench(tab, from, to)
+    :finger => {
+      (start, end) = (looking.on_bench(tab, from.0, from.1), looking.on_bench(tab, to.0, to.1))
+      tab.finger_down(css("#bench"), start.0, start.1)
+      if to != from { tab.finger_move(css("#bench"), end.0, end.1) }
+      tab.finger_up()
+    }
+    :keys => {
+      tab.focus(css("#bench"))
+      for k, stop in [from, to] {
+        steer(tab, stop.0 - crosshair.0, "left", "right")
+        steer(tab, stop.1 - crosshair.1, "up", "down")
+        crosshair = stop
+        if k == 0 { tab.key_down("space") } else { tab.key_up("space") }
+      }
+    }
+  }
+}
+
+test "by mouse, finger or keys, a pellet can be dropped just where it fits" {
+  set_time_limit(20m)
+  way = each(Way.all)
+  tab = open_blank_tab()
+  if way == :finger { tab.add_touch_screen() }
+  tab.visit("/")
+  var crosshair = (0, -500)
+  click_each(tab, ["Your own", "single", "heavy"])
+  drag_by(way, tab, edit crosshair, (0, -500), (0, -500))
+  tab.click("medium")
+  drag_by(way, tab, edit crosshair, (300, -500), (300, -500))
+  tab.click("Select")
+  drag_by(way, tab, edit crosshair, (300, -500), (300, -500))
+
+  drag_by(way, tab, edit crosshair, (300, -500), (90, -500))
+  expect spots_in(tab, 11) == [Spot(0, -500), Spot(300, -500)] and tab.is_visible(no_room)
+  drag_by(way, tab, edit crosshair, (300, -500), (100, -500))
+  tab.press_in("heavy", "enter")
+  expect spots_in(tab, 11) == [Spot(0, -500), Spot(100, -500)]
+    and contents(tab) == "2 pieces · mass 384"
+  drag_by(way, tab, edit crosshair, (100, -500), (-300, -500))
+  expect spots_in(tab, 11) == [Spot(0, -500), Spot(-300, -500)]
+
+  drag_by(way, tab, edit crosshair, (-200, -300), (-200, -300))
+  drag_by(way, tab, edit crosshair, (-200, -300), (100, -600))
+  drag_by(way, tab, edit crosshair, (0, -500), (0, -950))
+  expect spots_in(tab, 11) == [Spot(0, -500), Spot(-300, -500)]
+  drag_by(way, tab, edit crosshair, (0, -500), (0, -940))
+  expect spots_in(tab, 11) == [Spot(0, -940), Spot(-300, -500)]
+}
+
+test "a move does nothing if another tab changes the shell under it" {
+  set_time_limit(20m)
+  tab = open_tab("/")
+  click_each(tab, ["Smile", "Select"])
+  tap_on_bench(tab, 310, -350)
+  tab.pointer_down()
+  point_on_bench(tab, 0, 0)
+  var theirs = opening_night.new_show()
+  theirs.rack[6].shell.scoop(Spot(0, -900), 10)
+  tab.store(:local, "show", json.encode_deep(theirs), is_heard: each(true, false))
+  tab.pointer_up()
   expect saved_show(tab) == theirs and selected(tab) == "0 selected"
 }
