@@ -71,7 +71,8 @@ pub fn marks_of(pieces: [Piece], dividers: [Divider], color: Rgb = white) -> Lis
   pieces.map(it => Mark {
     from: to_point(it.at),
     to: to_point(it.at),
-    radius: F32(it.radius()) + 4, color,
+    radius: F32(it.radius()) + 4,
+    color,
   }) + dividers.map(it => Mark { from: to_point(it.from), to: to_point(it.to), radius: 26, color })
 }
 
@@ -100,7 +101,8 @@ pub fn draw(canvas: HTMLCanvasElement, packing: Shell, sketch: Sketch, seconds: 
     draw_casings(edit pass, [Casing { at: vec2(0, 0), radius: F32(casing_radius) }], 1, edge)
     draw_firelight(edit pass, packing.dividers, seconds)
     parts_of(packing.pieces, packing.dividers).draw(edit pass, 1, edge, seconds)
-    parts_of(sketch.pieces, sketch.dividers, shift: sketch.shift).draw(edit pass, 0.4, edge, seconds)
+    parts_of(sketch.pieces, sketch.dividers, shift: sketch.shift)
+      .draw(edit pass, 0.4, edge, seconds)
     draw_scoops(edit pass, sketch.scoops, edge)
     if not sketch.marks.is_empty() { draw_marks(edit pass, sketch.marks, sketch.shift, edge) }
   })

@@ -5,7 +5,13 @@ import ../rules/spot { Coordinate, Spot }
 
 // A hand is never quite still or exact, so a press is a tap until it strays more than `slack`, and
 // may miss by that much.
-pub type Gesture { from: Vec2, to: Vec2, slack: Int, holds_selection: Bool, has_strayed: Bool = false }
+pub type Gesture {
+  from: Vec2,
+  to: Vec2,
+  slack: Int,
+  holds_selection: Bool,
+  has_strayed: Bool = false,
+}
 
 pub type Meaning = tap(Part?) | box(Area) | move(across: i32, down: i32)
 

@@ -2,7 +2,7 @@
 import math { tau }
 import shading { Vec2, direction, vec2 }
 import ../rules/recipe { Recipe }
-import ../rules/shell { Filling, Fuse, Piece, Refusal, Shell }
+import ../rules/shell { Filling, Fuse, Holders, Piece, Refusal, Shell }
 import ../rules/spot { Divider, casing_radius }
 import ./outline { Outline, piece_at, to_spot }
 
@@ -41,14 +41,19 @@ fn points_between(from: Vec2, to: Vec2) -> List<Vec2> {
 }
 
 // Packs whatever fits. If no piece does, or a limit cuts the stroke short, this returns why.
-pub fn Kit.apply(self, edit packing: Shell, stroke: Stroke) -> ignorable Refusal? {
+pub fn Kit.apply(
+  self,
+  edit packing: Shell,
+  stroke: Stroke,
+  holders: Holders = Holders {},
+) -> ignorable Refusal? {
   match @tool {
-    :pellet => pack_all(edit packing, @copies(stroke.points(), :pellet(@recipe)))
-    :shell => pack_all(edit packing, @copies([stroke.to], :shell(@nested, @fuse)))
-    :ring => pack_all(edit packing, @stamp(:ring, stroke.to))
-    :heart => pack_all(edit packing, @stamp(:heart, stroke.to))
-    :star => pack_all(edit packing, @stamp(:star, stroke.to))
-    :flower => pack_all(edit packing, @stamp(:flower, stroke.to))
+    :pellet => pack_all(edit packing, holders, @copies(stroke.points(), :pellet(@recipe)))
+    :shell => pack_all(edit packing, holders, @copies([stroke.to], :shell(@nested, @fuse)))
+    :ring => pack_all(edit packing, holders, @stamp(:ring, stroke.to))
+    :heart => pack_all(edit packing, holders, @stamp(:heart, stroke.to))
+    :star => pack_all(edit packing, holders, @stamp(:star, stroke.to))
+    :flower => pack_all(edit packing, holders, @stamp(:flower, stroke.to))
     :divider => @divide(edit packing, stroke)
     :scoop => {
       @scoop(edit packing, stroke)
@@ -58,11 +63,11 @@ pub fn Kit.apply(self, edit packing: Shell, stroke: Stroke) -> ignorable Refusal
   }
 }
 
-fn pack_all(edit packing: Shell, pieces: [Piece]) -> Refusal? {
+fn pack_all(edit packing: Shell, holders: Holders, pieces: [Piece]) -> Refusal? {
   load = packing.load
   var refusal: Refusal? = none
   for piece in pieces {
-    refusal = packing.refusal(piece)
+    refusal = packing.refusal(piece, holders: holders)
     if refusal is none { packing.pack(piece) }
 
     // A stroke's pieces are all alike, so no more of them will fit.

@@ -36,6 +36,7 @@ live sweep = if @drag is some(drag) { gesture_of(drag) } else { none }
 pub live packing = @work?.draft else studio.design.shell
 
 pub live fits = rework.verdict(@sweep)
+
 pub live sketch = if @work is none and toolbox.kit.tool == :select {
   rework.sketch(@sweep, @fits)
 } else if @pointer is some(at) {
@@ -155,9 +156,7 @@ fn end(holder: Holder, at: Vec2) {
 fn pack(done: Work, slot: Slot, to: Vec2) {
   whole = Stroke { from: done.from, via: done.via, to }
   studio.change(it => {
-    if done.kit.apply(edit it.rack[slot].shell, whole) is some(reason) {
-      refusals.explain(reason)
-    }
+    if done.kit.apply(edit it.rack[slot].shell, whole) is some(reason) { refusals.explain(reason) }
   })
 }
 

@@ -72,16 +72,34 @@ pub view Toolbox() {
         <PelletChoices recipes={rework.recipes} on.choose={rework.apply(value)}/>
       }
       if not rework.fuses.is_empty() {
-        <Choice label="Fuse" among={Fuse.all} name={it => it.name} chosen={rework.fuses} on.choose={rework.apply(:fuse(value))}/>
+        <Choice
+          label="Fuse"
+          among={Fuse.all}
+          name={it => it.name}
+          chosen={rework.fuses}
+          on.choose={rework.apply(:fuse(value))}
+        />
       }
     } else if @tool == :shell {
       <NestedPicker/>
-      <Choice label="Fuse" among={Fuse.all} name={it => it.name} chosen={[@fuse]} on.choose={@fuse = value}/>
+      <Choice
+        label="Fuse"
+        among={Fuse.all}
+        name={it => it.name}
+        chosen={[@fuse]}
+        on.choose={@fuse = value}
+      />
     } else if @tool is not :divider | :scoop {
       <PelletChoices recipes={[@mix]} on.choose={@mix = value.of_recipe(@mix)}/>
     }
     if @tool is not :ring | :heart | :star | :flower | :select {
-      <Choice label="Repeat" among={Symmetry.all} name={it => it.name} chosen={[@symmetry]} on.choose={@symmetry = value}/>
+      <Choice
+        label="Repeat"
+        among={Symmetry.all}
+        name={it => it.name}
+        chosen={[@symmetry]}
+        on.choose={@symmetry = value}
+      />
     }
   </div>
 }
@@ -104,11 +122,28 @@ view ToolIcon(of: Tool) {
 
 // A choice is shown as pressed if all of these recipes have it.
 view PelletChoices(recipes: [Recipe], on.choose: Change) {
-  for (label, layer) in [("Outer", Layer.outer), ("Middle", Layer.middle), ("Core", Layer.core)] key label {
-    <Swatches label={label} chosen={recipes.map(it => it.pigment(layer))} on.choose={on.choose(:color(layer, value))}/>
+  for (label, layer) in [("Outer", Layer.outer), ("Middle", Layer.middle), ("Core", Layer.core)]
+      key label {
+    <Swatches
+      label={label}
+      chosen={recipes.map(it => it.pigment(layer))}
+      on.choose={on.choose(:color(layer, value))}
+    />
   }
-  <Choice label="Weight" among={Weight.all} name={it => it.name} chosen={recipes.map(it => it.weight)} on.choose={on.choose(:weight(value))}/>
-  <Choice label="Sparks" among={Tail.all} name={it => it.name} chosen={recipes.map(it => it.tail)} on.choose={on.choose(:tail(value))}/>
+  <Choice
+    label="Weight"
+    among={Weight.all}
+    name={it => it.name}
+    chosen={recipes.map(it => it.weight)}
+    on.choose={on.choose(:weight(value))}
+  />
+  <Choice
+    label="Sparks"
+    among={Tail.all}
+    name={it => it.name}
+    chosen={recipes.map(it => it.tail)}
+    on.choose={on.choose(:tail(value))}
+  />
 }
 
 view Swatches(label: Str, chosen: [Pigment], on.choose: Pigment) {
@@ -126,11 +161,21 @@ view Swatches(label: Str, chosen: [Pigment], on.choose: Pigment) {
   </div>
 }
 
-view Choice<T: Equal + Owned + Copy>(label: Str, among: [T], name: fn(T) -> Text, chosen: [T], on.choose: T) {
+view Choice<T: Equal + Owned + Copy>(
+  label: Str,
+  among: [T],
+  name: fn(T) -> Text,
+  chosen: [T],
+  on.choose: T,
+) {
   <span>{label}</span>
   <div class="segmented" role="group" aria-label={label}>
     for k, choice in among key k {
-      <button class="small" aria-pressed={chosen.all(it => it == choice)} on.click={on.choose(choice)}>
+      <button
+        class="small"
+        aria-pressed={chosen.all(it => it == choice)}
+        on.click={on.choose(choice)}
+      >
         {name(choice)}
       </button>
     }

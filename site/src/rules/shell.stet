@@ -32,7 +32,9 @@ pub fn Piece.recipe(self) -> Recipe? {
   if @filling is :pellet(recipe) { recipe } else { none }
 }
 
-pub fn Piece.fuse(self) -> Fuse? { if @filling is :shell(_, fuse) { fuse } else { none } }
+pub fn Piece.fuse(self) -> Fuse? {
+  if @filling is :shell(_, fuse) { fuse } else { none }
+}
 
 // How many things this piece puts in the sky, counting itself.
 fn Piece.load(self) -> Int {
@@ -125,14 +127,23 @@ pub fn Shell.depth(self) -> Int {
 
 pub type Refusal = no_room | too_full | too_deep | too_many_dividers
 
+// How many shells are around a nested one, and the load that they have apart from what's in it.
+// The limits count from the outermost.
+pub data Holders { count: Size = 0, load: Size = 0 }
+
 // Why this piece can't be packed, or none if it can.
-pub fn Shell.refusal(self, piece: Piece) -> Refusal? {
+pub fn Shell.refusal(self, piece: Piece, holders: Holders = Holders {}) -> Refusal? {
   // A piece that fits is accepted.
   claim (result is none)
-    == (piece.is_shallow() and @load + piece.load() <= 1200 and has_room(self, piece))
+    == ((if piece.filling is :shell(inner, _) { is_shallow_under(inner, holders.count + 1) })
+      and holders.load + @load + piece.load() <= 1200
+      and has_room(self, piece))
 
-  if piece.filling is :shell(inner, _) and inner.depth() >= max_depth { return :too_deep }
-  if @load + piece.load() > max_load { return :too_full }
+  if piece.filling is :shell(inner, _) and holders.count + inner.depth() >= max_depth {
+    return :too_deep
+  }
+
+  if holders.load + @load + piece.load() > max_load { return :too_full }
   if not @has_room_for(piece) { return :no_room }
   none
 }
@@ -155,6 +166,16 @@ pub fn Shell.pack(edit self, piece: Piece) {
   if @refusal(piece) is not none { return }
   @load += piece.load()
   @pieces.push(piece)
+}
+
+// This shell with a new packing in one of its smaller shells, or none if that's too full or deep.
+pub fn Shell.refilled(self, index: Size, inner: Shell) -> Shell? {
+  :shell(was, fuse) = @pieces[index].filling else return none
+  var pieces = copy @pieces
+  pieces[index].filling = :shell(inner, fuse)
+  load = @load - was.load + inner.load
+  if load > max_load or not pieces[index].is_shallow() { return none }
+  Shell { pieces, dividers: @dividers, load }
 }
 
 // Adds the divider if it can. One that has no length, or is there already, is no loss, so only the
@@ -239,6 +260,17 @@ pub spec fn mass_of(piece: Piece) -> Int {
     :pellet(recipe) => recipe.weight.mass
     :shell(inner, _) => mass_inside(inner)
   }
+}
+
+pub spec fn Holders.can_hold(self, packed: Shell) -> Bool {
+  @load + packed.load <= 1200 and is_shallow_under(packed, @count)
+}
+
+// Whether a shell can be inside that many others, and the outermost be at most three deep.
+pub spec fn is_shallow_under(packed: Shell, holders: Int) -> Bool {
+  holders == 0
+    or (holders == 1 and packed.is_at_most_two_deep())
+    or (holders == 2 and packed.holds_no_shell())
 }
 
 spec fn load_inside(piece: Piece) -> Int {

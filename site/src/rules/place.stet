@@ -1,0 +1,76 @@
+// Finding a shell in the show, however deep it's nested, and changing just that one.
+import ./shell { Holders, Piece, Shell }
+import ./show { Show, Slot }
+import ./spot { Spot }
+
+// `trail` has the center of each nested shell on the way in, within the one before it.
+pub data Place { slot: Slot, trail: List<Spot> = [] }
+
+pub fn Place.is_nested(self) -> Bool { not @trail.is_empty() }
+
+// This is none if there's no shell there.
+pub fn Place.shell_in(self, made: Show) -> Shell? { inside(made.rack[@slot].shell, @trail) }
+
+pub fn Place.holders_in(self, made: Show) -> Holders? {
+  Holders { count: @trail.size, load: made.rack[@slot].shell.load - (try @shell_in(made)).load }
+}
+
+// Gives the shell that's there a new packing. It returns false if there's none, or if the outermost
+// shell would be too full or too deep.
+pub fn Place.put(self, edit made: Show, packing: Shell) -> Bool {
+  claim result == (@holders_in(old made) is some(holders) and holders.can_hold(packing))
+  claim if result {
+    is_replaced((old made).rack[@slot].shell, @trail, packing, made.rack[@slot].shell)
+  } else {
+    made == old made
+  }
+
+  // The rest of the rack is as it was, and so are the name and the timeline.
+  claim every slot, design in made.rack { slot == @slot or design == (old made).rack[slot] }
+  claim made.rack[@slot].name == (old made).rack[@slot].name and made.cues == (old made).cues
+
+  made.rack[@slot].shell = replaced(made.rack[@slot].shell, @trail, packing) else return false
+  true
+}
+
+// The index and the packing of the nested shell whose center is at a spot.
+fn nested_at(holder: Shell, at: Spot) -> (Size, Shell)? {
+  index = try holder.pieces.find_where(piece => piece.at == at)
+  if holder.pieces[index].filling is :shell(inner, _) { (index, inner) } else { none }
+}
+
+fn inside(outer: Shell, trail: [Spot]) -> Shell? {
+  if trail.is_empty() { return outer }
+  (_, inner) = try nested_at(outer, trail[0])
+  inside(inner, trail[1..])
+}
+
+fn replaced(outer: Shell, trail: [Spot], take packing: Shell) -> Shell? {
+  claim if result is some(after) { is_replaced(outer, trail, packing, after) }
+
+  if trail.is_empty() { return packing }
+  (index, inner) = try nested_at(outer, trail[0])
+  outer.refilled(index, try replaced(inner, trail[1..], packing))
+}
+
+// The rest is for proofs.
+
+// The trail leads to `packing`, and nothing that's off the trail has changed.
+spec fn is_replaced(before: Shell, trail: [Spot], packing: Shell, after: Shell) -> Bool {
+  decreases trail.size
+
+  if trail.is_empty() { return after == packing }
+  after.dividers == before.dividers
+    and after.pieces.size == before.pieces.size
+    and every i, piece in before.pieces {
+      if piece.at == trail[0] {
+        after.pieces[i].at == piece.at
+          and piece.filling is :shell(was, old_fuse)
+          and after.pieces[i].filling is :shell(now, fuse)
+          and fuse == old_fuse
+          and is_replaced(was, trail[1..], packing, now)
+      } else {
+        after.pieces[i] == piece
+      }
+    }
+}
