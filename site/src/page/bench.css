@@ -22,3 +22,4 @@ header, footer, .label { display: flex; gap: 6px; align-items: center; }
 h1, footer > button, .name { flex: 1; }
 .name { min-width: 0; min-height: 0; padding: 1px 4px; border-color: transparent; background: none; box-shadow: none; font: italic 1.05rem var(--serif); }
 .name:hover { border-color: var(--seam); }
+.label { flex-wrap: wrap; }

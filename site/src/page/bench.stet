@@ -9,6 +9,7 @@ import ./fields { SavedField }
 import ./hand
 import ./keys { Help }
 import ./night
+import ./rework { Trail }
 import ./studio
 import ./toolbox { Toolbox }
 
@@ -53,7 +54,7 @@ pub view Bench() {
       <button class="primary" on.click={night.fire_overhead()}>
         <Icon name={icons.flame}/>"Fire"
       </button>
-      <button on.click={pack_a_surprise()}>"Surprise me"</button>
+      <button disabled={studio.place.is_nested()} on.click={pack_a_surprise()}>"Surprise me"</button>
       <button on.click={studio.empty_shell()}>"Empty"</button>
     </footer>
   </section>
@@ -99,15 +100,19 @@ view OpenShell() {
 
 view Label() {
   <div class="label">
-    <SavedField
-      class="name"
-      aria-label="Name of the shell"
-      maxlength="16"
-      key={studio.slot}
-      saved={studio.design.name}
-      needs_text={true}
-      on.save={studio.add_to_step(it => it.rack[studio.slot].name = value)}
-    />
+    if studio.place.is_nested() {
+      <Trail/>
+    } else {
+      <SavedField
+        class="name"
+        aria-label="Name of the shell"
+        maxlength="16"
+        key={studio.slot}
+        saved={studio.design.name}
+        needs_text={true}
+        on.save={studio.add_to_step(it => it.rack[studio.slot].name = value)}
+      />
+    }
     <p class="contents">
       "{hand.packing.load.with_noun("piece", "pieces")} · mass {hand.packing.mass().with_commas()}"
     </p>

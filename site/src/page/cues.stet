@@ -49,7 +49,7 @@ pub fn add_at_height(tick: Int, y: F32) {
 pub fn choose(index: Int) {
   cue = studio.work.cues[index]
   (@picked, @drag) = (Pick { cue, index }, none)
-  studio.pick(cue.slot)
+  if cue.slot != studio.slot { studio.pick(cue.slot) }
 }
 
 pub fn choose_none() { (@picked, @drag) = (none, none) }

@@ -4,8 +4,8 @@ import ../draw/cutaway { Sketch }
 import ../packing/gesture { Gesture }
 import ../packing/outline { to_point, to_spot }
 import ../packing/tools { Kit, Stroke }
-import ../rules/shell { Shell }
-import ../rules/show { Slot }
+import ../rules/place { Place }
+import ../rules/shell { Holders, Shell }
 import ../rules/spot { Spot }
 import ./refusals
 import ./rework
@@ -16,13 +16,13 @@ type Holder = pointer(Int) | keyboard
 
 // `from` is where the drag began, and `via` is where a brush has been since. `draft` shows what it
 // has done so far. That's never saved, since the shell may change before the drag ends.
-data Work { kit: Kit, from: Vec2, via: List<Vec2> = [], draft: Shell }
+data Work { kit: Kit, from: Vec2, via: List<Vec2> = [], draft: Shell, holders: Holders }
 
 // Where the part of the drag that isn't in its draft begins.
 fn Work.reached(self) -> Vec2 { @via.last() else @from }
 
 type Doing = packing(Work) | selecting(Gesture)
-data Drag { holder: Holder, slot: Slot, doing: Doing }
+data Drag { holder: Holder, place: Place, doing: Doing }
 
 var pointer: Vec2? = none
 var drag: Drag? = none
@@ -33,7 +33,7 @@ pub var crosshair = Spot(0, -500)
 live work = if @drag?.doing is some(:packing(under_way)) { some(under_way) } else { none }
 live sweep = if @drag is some(drag) { gesture_of(drag) } else { none }
 
-pub live packing = @work?.draft else studio.design.shell
+pub live packing = @work?.draft else studio.packing
 
 pub live fits = rework.verdict(@sweep)
 
@@ -48,7 +48,7 @@ pub live sketch = if @work is none and toolbox.kit.tool == :select {
 // A gesture means nothing once its shell has left the bench, or its tool has been put down.
 fn gesture_of(drag: Drag) -> Gesture? {
   :selecting(made) = drag.doing else return none
-  if drag.slot == studio.slot and toolbox.kit.tool == :select { made } else { none }
+  if drag.place == studio.place and toolbox.kit.tool == :select { made } else { none }
 }
 
 // What would be added if the tool were let go here.
@@ -57,7 +57,7 @@ fn sketch_at(at: Vec2) -> Sketch {
   if kit.tool == :scoop { return Sketch { scoops: kit.scoops(at) } }
 
   var after = copy @packing
-  kit.apply(edit after, Stroke { from: @work?.reached() else at, to: at })
+  kit.apply(edit after, Stroke { from: @work?.reached() else at, to: at }, holders: @work?.holders else studio.holders)
   Sketch {
     pieces: after.pieces[@packing.pieces.size..],
     dividers: after.dividers[@packing.dividers.size..],
@@ -106,6 +106,11 @@ pub fn release_key(event: KeyEvent) {
 
 pub fn lose_focus() { cancel(:keyboard) }
 
+// A drag in a nested shell ends when that shell goes, even if it then comes back.
+pub fn drop_if_gone() {
+  if @drag is some(drag) and drag.place.shell_in(studio.work) is none { @drag = none }
+}
+
 fn steer(by: Vec2) {
   @crosshair = to_spot(to_point(@crosshair) + by)
   move_to(:keyboard, to_point(@crosshair))
@@ -119,10 +124,10 @@ fn begin(holder: Holder, at: Vec2, slack: Int) {
   doing: Doing = if toolbox.kit.tool == :select {
     :selecting(Gesture(at, slack, studio.chosen))
   } else {
-    :packing(Work { kit: toolbox.kit, from: at, draft: studio.design.shell })
+    :packing(Work { kit: toolbox.kit, from: at, draft: studio.packing, holders: studio.holders })
   }
 
-  @drag = Drag { holder, slot: studio.slot, doing }
+  @drag = Drag { holder, place: studio.place, doing }
   move_to(holder, at)
 }
 
@@ -139,24 +144,24 @@ fn move_to(holder: Holder, at: Vec2) {
 
 fn Work.move_to(edit self, at: Vec2) {
   if not @kit.tool.is_brush() { return }
-  @kit.apply(edit @draft, Stroke { from: @reached(), to: at })
+  @kit.apply(edit @draft, Stroke { from: @reached(), to: at }, holders: @holders)
   @via.push(at)
 }
 
 fn end(holder: Holder, at: Vec2) {
   if must_wait(holder) { return }
   ended = @drag.take() else return
-  if ended.doing is :packing(done) { pack(done, ended.slot, at) }
+  if ended.doing is :packing(done) { pack(done, ended.place, at) }
   var made = gesture_of(ended) else return
   made.move_to(at)
   rework.finish(made)
 }
 
 // Makes the whole drag again, in the shell as it is now.
-fn pack(done: Work, slot: Slot, to: Vec2) {
+fn pack(done: Work, place: Place, to: Vec2) {
   whole = Stroke { from: done.from, via: done.via, to }
-  studio.change(it => {
-    if done.kit.apply(edit it.rack[slot].shell, whole) is some(reason) { refusals.explain(reason) }
+  studio.repack(place, (edit packed, holders) => {
+    if done.kit.apply(edit packed, whole, holders: holders) is some(reason) { refusals.explain(reason) }
   })
 }
 

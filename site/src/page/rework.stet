@@ -5,6 +5,7 @@ import shading { rgb, vec2 }
 import ../draw/cutaway { Sketch }
 import ../packing/gesture { Gesture }
 import ../rules/change { Change }
+import ../rules/place { Place }
 import ./refusals
 import ./studio
 
@@ -52,10 +53,35 @@ pub fn apply(how: Change) {
   if not studio.rework(how) { refusals.explain(:no_room) }
 }
 
-// The button is about to be disabled, so the focus needs somewhere to go.
+// Remove, Open and the trail's buttons put themselves out of use, so they hand on the focus.
 fn remove() {
   studio.remove_selected()
   Window.focus("bench")
+}
+
+fn open(at: Place) {
+  studio.open(at)
+  Window.focus("bench")
+}
+
+fn open_selected() {
+  open(Place { slot: studio.slot, trail: studio.place.trail + [studio.chosen.pieces()[0].at] })
+}
+
+// The way in to the nested shell on the bench, with a button for each shell around it.
+pub view Trail() {
+  live spots = studio.place.trail
+
+  <nav class="trail" aria-label="Shells that are open">
+    for level in 0..@spots.size {
+      name = if level == 0 { studio.design.name } else { "{level + 1} deep" }
+      <button class="link" aria-label="Back out to {name}" on.click={open(Place { slot: studio.slot, trail: @spots[..level] })}>
+        {name}
+      </button>
+      <Icon name={icons.chevron_right}/>
+    }
+    <span aria-current="location">"{@spots.size + 1} deep"</span>
+  </nav>
 }
 
 pub view SelectionButtons() {
@@ -80,5 +106,6 @@ pub view SelectionButtons() {
       <Icon name={icons.flip_horizontal_2}/>"Flip"
     </button>
     <button class="small" disabled={@count == 0} on.click={remove()}>"Remove"</button>
+    <button class="small" disabled={@count != 1 or @fuses.is_empty()} on.click={open_selected()}>"Open"</button>
   </div>
 }

@@ -6,9 +6,11 @@ import storage
 import extra/undo { History }
 import ../packing/opening_night
 import ../rules/change { Change }
+import ../rules/place { Place }
 import ../rules/selection { Selection }
-import ../rules/shell { Shell }
+import ../rules/shell { Holders, Shell }
 import ../rules/show { Show, Slot }
+import ./hand
 
 // Undo mustn't erase what another tab has done.
 live saved = storage.slot(
@@ -22,20 +24,27 @@ pub live work = @saved.value
 pub live is_unreadable = @saved.is_unreadable
 pub var history = History<Show>.new(max_steps: 100)
 var is_step_recorded = false
-pub var slot: Slot = 0
+
+// `design` is the outermost shell, and `packing` is the one on the bench, which may be inside it.
+pub var place = Place { slot: 0 }
+pub live slot = @place.slot
 pub live design = @work.rack[@slot]
+pub live packing = @place.shell_in(@work) else @design.shell
+pub live holders = @place.holders_in(@work) else Holders {}
 
 var selected: Selection? = none
-pub live chosen = @selected else Selection(@design.shell)
+pub live chosen = @selected else Selection(@packing)
 
 fn to_json(made: Show) -> Text {
   json.encode_deep(made) catch _ { panic("shells only nest a few deep") }
 }
 
-pub fn pick(picked: Slot) {
-  if picked != @slot { select_none() }
-  @slot = picked
+pub fn open(at: Place) {
+  if at != @place { select_none() }
+  @place = at
 }
+
+pub fn pick(picked: Slot) { open(Place { slot: picked }) }
 
 pub fn select(make: fn(edit Selection)) {
   var changed = copy @chosen
@@ -47,7 +56,9 @@ pub fn select_none() { @selected = none }
 
 // Brings the bench into line with a show that has just changed.
 fn settle() {
-  if @chosen.shell != @design.shell { select_none() }
+  if @place.shell_in(@work) is none { pick(@slot) }
+  if @chosen.shell != @packing { select_none() }
+  hand.drop_if_gone()
 }
 
 fn save(changed: Show) {
@@ -79,21 +90,31 @@ pub fn add_to_step(make: fn(edit Show)) {
   save(changed)
 }
 
-pub fn empty_shell() { change(it => it.rack[@slot].shell = Shell()) }
+// Changes the shell at a place, as one step. A save that this tab had missed may leave none there.
+pub fn repack(at: Place, make: fn(edit Shell, Holders)) {
+  change(it => {
+    (some(was), some(around)) = (at.shell_in(it), at.holders_in(it)) else return
+    var packed = was
+    make(edit packed, around)
+    if not at.put(edit it, packed) { panic("each tool keeps to the outermost shell's limits") }
+  })
+}
+
+pub fn empty_shell() { repack(@place, (edit packed, _) => packed = Shell()) }
 
 // Returns false if there's no room. The selection is read inside the step, since a save that this
 // tab had missed may clear it.
 pub fn rework(how: Change) -> Bool {
   var fits = true
-  change(it => {
+  repack(@place, (edit packed, _) => {
     select(selection => fits = selection.rework(how))
-    it.rack[@slot].shell = @chosen.shell
+    packed = @chosen.shell
   })
 
   fits
 }
 
-pub fn remove_selected() { change(it => it.rack[@slot].shell = @chosen.rest()) }
+pub fn remove_selected() { repack(@place, (edit packed, _) => packed = @chosen.rest()) }
 
 pub fn new_dice() -> random.Rng { random.new(Random.below(1 << 30)) }
 
