@@ -31,6 +31,8 @@ main.watching { grid-template: "sky" 100dvh / 1fr; }
   background: #08070d;
 }
 
+.option { display: flex; gap: 8px; align-items: center; --thumbnail-size: 26px; }
+
 @media (max-width: 820px) {
   main {
     --shell-size: min(78vw, 420px);

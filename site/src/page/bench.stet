@@ -3,8 +3,9 @@ import browser
 import icons { Icon }
 import ../draw/cutaway
 import ../packing/surprise
-import ../rules/show { Design }
+import ../rules/show { Design, longest_name }
 import ./buttons { IconButton }
+import ./copying { CopyMenu }
 import ./fields { SavedField }
 import ./hand
 import ./keys { Help }
@@ -56,6 +57,7 @@ pub view Bench() {
       </button>
       <button disabled={studio.place.is_nested()} on.click={pack_a_surprise()}>"Surprise me"</button>
       <button on.click={studio.empty_shell()}>"Empty"</button>
+      <CopyMenu/>
     </footer>
   </section>
 }
@@ -106,7 +108,7 @@ view Label() {
       <SavedField
         class="name"
         aria-label="Name of the shell"
-        maxlength="16"
+        maxlength={longest_name}
         key={studio.slot}
         saved={studio.design.name}
         needs_text={true}

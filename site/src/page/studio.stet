@@ -67,7 +67,7 @@ fn save(changed: Show) {
 }
 
 // A tab that was frozen may have missed another tab's save.
-fn newest() -> Show {
+pub fn newest() -> Show {
   @saved.read_again()
   @work
 }

@@ -15,5 +15,3 @@
   background: radial-gradient(currentColor 7px, transparent 8px);
 }
 .swatches > button[aria-pressed="true"] { box-shadow: inset 0 0 0 1.5px currentColor, 0 0 10px -2px currentColor; }
-
-.option { display: flex; gap: 8px; align-items: center; --thumbnail-size: 26px; }

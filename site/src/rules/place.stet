@@ -1,6 +1,6 @@
 // Finding a shell in the show, however deep it's nested, and changing just that one.
 import ./shell { Holders, Piece, Shell }
-import ./show { Show, Slot }
+import ./show { Design, Show, Slot, longest_name }
 import ./spot { Spot }
 
 // `trail` has the center of each nested shell on the way in, within the one before it.
@@ -31,6 +31,27 @@ pub fn Place.put(self, edit made: Show, packing: Shell) -> Bool {
 
   made.rack[@slot].shell = replaced(made.rack[@slot].shell, @trail, packing) else return false
   true
+}
+
+// Puts a copy of the shell that's there in a slot, or returns false if there's none.
+pub fn Place.copy_to(self, edit made: Show, slot: Slot) -> Bool {
+  claim result == (@shell_in(old made) is not none)
+  claim if result { made.rack[slot].shell == @shell_in(old made) } else { made == old made }
+  claim every other, design in made.rack { other == slot or design == (old made).rack[other] }
+  claim made.cues == (old made).cues
+
+  packing = @shell_in(made) else return false
+  made.rack[slot] = Design { name: name_of_copy(made.rack[@slot].name), shell: packing }
+  true
+}
+
+fn name_of_copy(original: Str) -> Text {
+  var name = ""
+  for letter in "{original} copy".chars {
+    if name.char_count() < longest_name { name.push_char(letter) }
+  }
+
+  name
 }
 
 // The index and the packing of the nested shell whose center is at a spot.

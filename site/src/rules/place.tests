@@ -77,3 +77,10 @@ test "whatever a tool does at any depth can be put back, and the show is read as
   expect made.rack[11].shell.load <= 1200 and made.rack[11].shell.depth() <= 3
   expect json.try_decode<Shell>(json.encode_deep(made.rack[11].shell)) == made.rack[11].shell
 }
+
+test "a copy's name is cut to 16 characters, and not bytes" {
+  expect name_of_copy("Butterfly") == "Butterfly copy"
+  expect name_of_copy("Butterfly copy") == "Butterfly copy c"
+  expect name_of_copy("Sixteen letters!") == "Sixteen letters!"
+  expect name_of_copy("Étoile d'été 🎆") == "Étoile d'été 🎆 c"
+}

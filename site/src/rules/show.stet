@@ -6,6 +6,7 @@ import ./shell { Shell }
 pub const rack_size = 12
 pub const length_ticks = 36 * 60
 pub const max_cues = 60
+pub const longest_name = 16
 
 pub type Slot = Int where 0 <= it < rack_size
 pub type Tick = Int where 0 <= it < length_ticks
