@@ -31,6 +31,9 @@ main.watching { grid-template: "sky" 100dvh / 1fr; }
   background: #08070d;
 }
 
+/* One of these buttons is a menu's, which the bench's own styles don't reach. */
+.bench > footer > button { flex: 1 1 auto; padding-inline: 4px; }
+
 .option { display: flex; gap: 8px; align-items: center; --thumbnail-size: 26px; }
 
 @media (max-width: 820px) {

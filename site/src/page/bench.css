@@ -3,7 +3,7 @@
   display: flex;
   flex-direction: column;
   gap: 7px;
-  padding: 10px 14px 12px;
+  padding: 10px 13px 12px 14px;
   overflow-y: auto;
   border-right: 1px solid var(--seam);
 }
@@ -19,7 +19,7 @@ canvas:focus-visible ~ .crosshair, canvas:focus-visible ~ #bench-keys { visibili
 p { margin: 0; color: var(--muted-foreground); font-size: 0.78rem; }
 
 header, footer, .label { display: flex; gap: 6px; align-items: center; }
-h1, footer > button, .name { flex: 1; }
+h1, .name { flex: 1; }
 .name { min-width: 0; min-height: 0; padding: 1px 4px; border-color: transparent; background: none; box-shadow: none; font: italic 1.05rem var(--serif); }
 .name:hover { border-color: var(--seam); }
 .label { flex-wrap: wrap; }

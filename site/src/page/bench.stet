@@ -55,7 +55,9 @@ pub view Bench() {
       <button class="primary" on.click={night.fire_overhead()}>
         <Icon name={icons.flame}/>"Fire"
       </button>
-      <button disabled={studio.place.is_nested()} on.click={pack_a_surprise()}>"Surprise me"</button>
+      <button disabled={studio.place.is_nested()} on.click={pack_a_surprise()}>
+        "Surprise me"
+      </button>
       <button on.click={studio.empty_shell()}>"Empty"</button>
       <CopyMenu/>
     </footer>

@@ -286,3 +286,22 @@ test "a drag that the 1,200 cuts short says so once, and one that just fits says
   expect saved_heart(tab).load == 1200
   expect looking.times_said(tab, "A shell holds at most 1,200 pieces.") == 5 - spare
 }
+
+test "the bench fits a phone and a laptop, three deep in a shell with a long name" {
+  set_time_limit(20m)
+  tab = looking.open_with(looking.loaded_with(1200))
+  (width, height) = each((320, 640), (1100, 720))
+  tab.resize(width, height)
+  tab.type("Name of the shell", "WWWWWWWWWWWWWWWW")
+  tab.click("Select")
+  for (x, y) in [(680, 400), (778, -137)] {
+    looking.tap_on_bench(tab, x, y)
+    tab.click("Open")
+  }
+
+  tab.click("Select all")
+  expect tab.is_visible("3 deep") and tab.is_visible("24 selected")
+  for part in ["html", ".bench", ".bench > footer", ".trail", ".reworking"] {
+    expect not tab.overflows_horizontally(css(part))
+  }
+}

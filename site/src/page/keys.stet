@@ -37,7 +37,8 @@ pub view Help() {
   if @is_open {
     <dialog.Dialog aria-label="How it works" on.close={@is_open = false}>
       <div class="stack">
-        <h2>"How it works"</h2>
+        // Or the focus would go to Close, and a phone would open the sheet at its end.
+        <h2 tabindex="-1" autofocus>"How it works"</h2>
         <p>
           "The farther a pellet is from the charge in the middle, the farther it flies. It burns from its outer layer to its core. A heavy one lasts longer, falls short and droops."
         </p>
@@ -45,10 +46,19 @@ pub view Help() {
           "Each divider between the charge and a piece makes it light a third of a second later. Any shell in the rack can be packed inside another."
         </p>
         <p>
+          "To rework a shell, take the Select tool. Tap a piece or a divider to add it or take it out, drag a box around several, or tap nothing to start again. Select alike adds the pellets that match a selected one."
+        </p>
+        <p>
+          "Drag something that's selected to move it all, or Turn, Flip or Remove it. A color, weight, spark or fuse that you choose changes just that. If there's no room, nothing changes."
+        </p>
+        <p>
+          "Select one smaller shell and press Open to work inside it. The trail under it leads back out, and Fire still sends up the whole shell. Copy to… puts the shell on the bench in another slot of the rack."
+        </p>
+        <p>
           "Tap the timeline to add the bench's shell, or turn on Record and tap the sky. Everything that's fired goes on the poster, until the show starts again."
         </p>
         <p>
-          "To pack with the keyboard, Tab to the open shell. The arrows move the tool, and Space presses it down."
+          "To pack or select with the keyboard, Tab to the open shell. The arrows move the tool, and Space presses it down. Hold Space and use the arrows to drag."
         </p>
         <shortcuts.Sheet commands={@commands}/>
         <button on.click={@is_open = false}>"Close"</button>

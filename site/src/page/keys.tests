@@ -1,4 +1,4 @@
-import test_tabs { open_tab }
+import test_tabs { css, open_tab }
 
 with test_tabs
 
@@ -20,4 +20,15 @@ test "the help lists the keys" {
   tab = open_tab("/")
   tab.click("Help")
   expect tab.is_visible("Fire the shell on the bench")
+}
+
+test "the help explains reworking, and opens at its top on a phone" {
+  tab = open_tab("/")
+  tab.resize(320, 640)
+  tab.click("Help")
+  for words in ["Select alike", "Turn, Flip or Remove", "press Open", "Copy to…", "Hold Space"] {
+    expect tab.has_text(css("dialog"), words)
+  }
+
+  expect tab.bounding_box(css("dialog h2")).y > 0.0
 }

@@ -103,7 +103,7 @@ pub view SelectionButtons() {
       <Icon name={icons.rotate_cw}/>"Turn"
     </button>
     <button class="small" disabled={@count == 0} on.click={apply(:move(:flip))}>
-      <Icon name={icons.flip_horizontal_2}/>"Flip"
+      <Icon name={icons.arrow_left_right}/>"Flip"
     </button>
     <button class="small" disabled={@count == 0} on.click={remove()}>"Remove"</button>
     <button class="small" disabled={@count != 1 or @fuses.is_empty()} on.click={open_selected()}>"Open"</button>
