@@ -57,7 +57,11 @@ fn sketch_at(at: Vec2) -> Sketch {
   if kit.tool == :scoop { return Sketch { scoops: kit.scoops(at) } }
 
   var after = copy @packing
-  kit.apply(edit after, Stroke { from: @work?.reached() else at, to: at }, holders: @work?.holders else studio.holders)
+  kit.apply(
+    edit after,
+    Stroke { from: @work?.reached() else at, to: at },
+    holders: @work?.holders else studio.holders,
+  )
   Sketch {
     pieces: after.pieces[@packing.pieces.size..],
     dividers: after.dividers[@packing.dividers.size..],
@@ -161,7 +165,9 @@ fn end(holder: Holder, at: Vec2) {
 fn pack(done: Work, place: Place, to: Vec2) {
   whole = Stroke { from: done.from, via: done.via, to }
   studio.repack(place, (edit packed, holders) => {
-    if done.kit.apply(edit packed, whole, holders: holders) is some(reason) { refusals.explain(reason) }
+    if done.kit.apply(edit packed, whole, holders: holders) is some(reason) {
+      refusals.explain(reason)
+    }
   })
 }
 

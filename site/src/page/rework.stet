@@ -75,7 +75,11 @@ pub view Trail() {
   <nav class="trail" aria-label="Shells that are open">
     for level in 0..@spots.size {
       name = if level == 0 { studio.design.name } else { "{level + 1} deep" }
-      <button class="link" aria-label="Back out to {name}" on.click={open(Place { slot: studio.slot, trail: @spots[..level] })}>
+      <button
+        class="link"
+        aria-label="Back out to {name}"
+        on.click={open(Place { slot: studio.slot, trail: @spots[..level] })}
+      >
         {name}
       </button>
       <Icon name={icons.chevron_right}/>
@@ -106,6 +110,8 @@ pub view SelectionButtons() {
       <Icon name={icons.arrow_left_right}/>"Flip"
     </button>
     <button class="small" disabled={@count == 0} on.click={remove()}>"Remove"</button>
-    <button class="small" disabled={@count != 1 or @fuses.is_empty()} on.click={open_selected()}>"Open"</button>
+    <button class="small" disabled={@count != 1 or @fuses.is_empty()} on.click={open_selected()}>
+      "Open"
+    </button>
   </div>
 }

@@ -61,6 +61,8 @@ fn nested_at(holder: Shell, at: Spot) -> (Size, Shell)? {
 }
 
 fn inside(outer: Shell, trail: [Spot]) -> Shell? {
+  claim every packing: Shell { (result == packing) == leads_to(outer, trail, packing) }
+
   if trail.is_empty() { return outer }
   (_, inner) = try nested_at(outer, trail[0])
   inside(inner, trail[1..])
@@ -75,6 +77,17 @@ fn replaced(outer: Shell, trail: [Spot], take packing: Shell) -> Shell? {
 }
 
 // The rest is for proofs.
+
+spec fn leads_to(outer: Shell, trail: [Spot], packing: Shell) -> Bool {
+  decreases trail.size
+
+  if trail.is_empty() { return outer == packing }
+  any piece in outer.pieces {
+    piece.at == trail[0]
+      and piece.filling is :shell(inner, _)
+      and leads_to(inner, trail[1..], packing)
+  }
+}
 
 // The trail leads to `packing`, and nothing that's off the trail has changed.
 spec fn is_replaced(before: Shell, trail: [Spot], packing: Shell, after: Shell) -> Bool {

@@ -44,7 +44,10 @@ pub fn Selection.count(self) -> Int {
   @piece_marks.count(it => it) + @divider_marks.count(it => it)
 }
 
-fn those_marked<T: Copy>(items: [T], marks: [Bool], mark: Bool) -> List<T> {
+fn those_marked<T: Copy + Equal>(items: [T], marks: [Bool], mark: Bool) -> List<T> {
+  require marks.size == items.size
+  claim result == with_mark(items, marks, mark)
+
   var found = List<T>()
   for index, item in items {
     if marks[index] == mark { found.push(item) }
@@ -139,12 +142,21 @@ fn Selection.changed_dividers(self, change: Change) -> List<Divider>? {
 
 // The shell without what's selected.
 pub fn Selection.rest(self) -> Shell {
+  claim result.pieces == with_mark(@shell.pieces, @piece_marks, false)
+  claim result.dividers == with_mark(@shell.dividers, @divider_marks, false)
+
   pieces = those_marked(@shell.pieces, @piece_marks, false)
   dividers = those_marked(@shell.dividers, @divider_marks, false)
   Shell.from_parts(pieces, dividers) else panic("taking things out breaks no rule")
 }
 
 // The rest is for proofs.
+
+spec fn with_mark<T: Copy>(items: [T], marks: [Bool], mark: Bool) -> [T] {
+  require marks.size == items.size
+
+  range_list(0, items.size).filter(i => marks[i] == mark).map(i => items[i])
+}
 
 // Nothing is added or lost, all that's selected is changed, and nothing else is.
 spec fn is_reworked(before: Selection, change: Change, after: Shell) -> Bool {
