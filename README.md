@@ -33,6 +33,7 @@ Decided where the ticket on reworking is silent:
 ## Limits
 - One bad shell sets a whole saved show aside. The page says so, and has no way to bring it back.
 - A browser that's killed may lose its last minute of saves.
+- A divider whose end is exactly in line with a piece counts on one side only, so Flip can change when that piece lights. It does for six of Wheel's pellets.
 - The posters are gone if the browser takes the GPU away, and after a reload.
 
 ## The rules
@@ -43,6 +44,9 @@ Proved, for every input:
 - **A nested shell never opens before the one that holds it.** The sky's clock moves a tick at a time, and each shell stays shut until it's due by that clock. Then it bursts once, each of its pieces joins the sky once, and each shell among them is due strictly later. A piece is held up by 20 ticks for each divider that crosses the line from the charge to it. Whether a divider counts when just its end is on that line is only tested.
 - **Each spark belongs to the run in which its shell was fired,** be it from a pellet, a comet or a nested shell, however long the shell waited in its mortar. When a run begins, nothing in the sky or a mortar belongs to it, and nothing is put out. That the poster takes just its own run's sparks and shells is only tested.
 - **Pellets and nested shells stay inside the casing and never overlap.** A shell holds at most 1,200 of them, and is at most three deep. It has at most 36 dividers, each of which has a length, is inside the casing and is there once. A piece or a divider that keeps to all this is accepted. A divider is refused for the limit just when nothing else is wrong with it, and that the page then says so is only tested. The proof measures distances by formulas of its own.
+- **A rework changes all that's selected or nothing, and nothing else.** A move, a turn or a flip keeps every piece and divider, and the exact distances between the selected centers and ends. A color, a weight, a spark or a fuse changes just that, and nothing inside a nested shell. It's refused only if the result would break a rule of packing. Remove leaves just what wasn't selected. What a tap, a box or "Select alike" selects, and which rework a drag or a button asks for, is only tested.
+- **However deep the edit, the outermost shell keeps those rules of packing.** A nested shell's new packing goes in just that shell, and the rest of the rack and the cues stay as they were. It's accepted just when the outermost shell stays within 1,200 pieces and three deep. That each tool stops at those limits is tested, and checked on every change.
+- **A copy is the shell that it was made from,** and leaves the other slots and the cues as they were. Its name, and the asking, are only tested.
 - **A scoop takes just the pieces that it reaches,** and leaves the others as they were. The same goes for dividers, but finding which of those it reaches is only tested.
 - **Each step of the timeline either waits, or loads the shells of just that tick's cues,** once each and at their aims, and moves on by one. It waits only at its end, or while 3,000 pieces are loaded or in the sky.
 - **A move of the playhead is noted just when it changes which cues are left to play,** and stays noted for the rest of the run. That such a run isn't kept as "Last whole show" is only tested.
@@ -61,7 +65,8 @@ Only tested:
 - Each cue fires once in a run, and a full sky ignores a shot. The times of bursts and the times and colors of sparks are compared with a plain model.
 - Recording stops at 36 s, however a shell is fired, and goes on when the playhead is back on the timeline.
 - The tools, the timeline and the wind, by pointer and by keyboard, and undo and saving, also with a second tab.
-- The pictures. Tests read pixels for pellets and their colors, sparks, fuses, flashes, smoke, the scenery, the open shell and the poster. They run on Chromium's software GPU, so the frame rate on a real one hasn't been measured.
+- Selecting and moving by mouse, finger and keyboard, what clears a selection, opening a shell and going back out, and the message for a drag that the 1,200 cuts short. The bench fits a screen that's 320 pixels wide.
+- The pictures. Tests read pixels for pellets and their colors, sparks, fuses, flashes, smoke, the scenery, the open shell, its selection and the poster. They run on Chromium's software GPU, so the frame rate on a real one hasn't been measured.
 - Sound plays without an error. Nobody has listened to it.
 
 ## The code
@@ -69,9 +74,9 @@ It's in site/src. app.stet runs the frames.
 
 | Folder | What's in it |
 |-|-|
-| rules | Pellets, shells, fuses and the show, in whole numbers. Start here. |
+| rules | Pellets, shells, selections, fuses and the show, in whole numbers. Start here. |
 | flight | Motion, the stars and rockets in the air, and playing the timeline |
-| packing | Outlines, the bench's tools, and the ready-made and random designs |
+| packing | Outlines, the bench's tools and gestures, and the ready-made and random designs |
 | draw | The shaders. Pellets move on the CPU, and each spark is sent to the GPU once. |
 | page | The views and their state |
 
