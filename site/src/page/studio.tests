@@ -360,3 +360,13 @@ test "a recorded shot and a chosen cue leave a nested shell open, and cue the ou
   tab.click("Saturn at 6.8 s")
   expect trail(tab).is_empty() and tab.value("Name of the shell") == "Saturn"
 }
+
+test "no run of clicks breaks the page, from a selection in a nested shell" {
+  set_time_limit(20m)
+  tab = open_tab("/")
+  tab.click("Bouquet")
+  open_nested(tab, violet)
+  tab.click("Select all")
+  tab.run_random_steps(80)
+  expect not tab.has_text(css("main"), "couldn't be read")
+}
