@@ -266,6 +266,7 @@ spec fn rising(orders: [Order], now: Int) -> [LitState] {
   orders.map(order => LitState {
     shell: order.shell,
     opens_at: now + motion.rise_ticks,
+    outermost_at: now + motion.rise_ticks,
     run: order.run,
   })
 }
@@ -289,7 +290,8 @@ spec fn as_shell(holder: LitState, piece: Piece, now: Int) -> [LitState] {
   [
     LitState {
       shell: inner,
-      opens_at: holder.flame_tick(piece, now) + length.ticks,
+      opens_at: holder.due_tick(piece, length, now),
+      outermost_at: holder.outermost_at,
       run: holder.run,
     },
   ]

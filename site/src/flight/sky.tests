@@ -103,13 +103,16 @@ fn Forecast.add_pellet(edit self, made_of: Recipe, tick: Int) {
   }
 }
 
-fn Forecast.add_shell(edit self, packed: Shell, tick: Int) {
+// `crash` is 1.5 seconds after the outermost shell's burst.
+fn Forecast.add_shell(edit self, packed: Shell, tick: Int, crash: Int) {
   @bursts.push(tick)
   for piece in packed.pieces {
     reached = tick + 20 * packed.dividers.count(divider => divider.shields(piece.at))
     match piece.filling {
       :pellet(made_of) => @add_pellet(made_of, reached)
-      :shell(inner, length) => @add_shell(inner, reached + length.ticks)
+      :shell(inner, :together) =>
+        @add_shell(inner, if tick < crash { crash } else { tick + 1 }, crash)
+      :shell(inner, length) => @add_shell(inner, reached + length.ticks, crash)
     }
   }
 }
@@ -130,7 +133,7 @@ test "two shells that are up together do what the model says" (
   for packed in [twins, packed_by(first)] {
     sky.fire(packed, aim)
     model.add_pellet(rising_comet, sky.now + 1)
-    model.add_shell(packed, sky.now + 96)
+    model.add_shell(packed, sky.now + 96, sky.now + 96 + 90)
     for _ in 0..gap { sky.step(2, edit news) }
   }
 

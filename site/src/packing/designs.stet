@@ -6,6 +6,9 @@ import ../rules/shell { Fuse, Piece, Shell }
 import ../rules/spot { Divider }
 import ./outline { Outline, along, clock_hand, piece_at, to_spot }
 
+// The fuses that ready-made and random shells use.
+pub const staggered_fuses = [Fuse.short, :medium, :long]
+
 // Packs each group in turn, and leaves out whatever has no room.
 pub fn packed(groups: [List<Piece>]) -> Shell {
   var result = Shell()
@@ -133,7 +136,7 @@ pub fn bouquet() -> Shell {
   flowers = List.filled_by(colors.size, k => {
     piece_at(
       clock_hand(F32(k) / F32(colors.size)) * 790,
-      :shell(floret(colors[k]), Fuse.all[k % 3]),
+      :shell(floret(colors[k]), staggered_fuses[k % 3]),
     )
   })
 

@@ -1,7 +1,7 @@
 // Shells and timelines that are made up at random.
 import random { Rng }
 import ../rules/recipe { Pigment, Recipe, Tail }
-import ../rules/shell { Fuse, Piece, Shell }
+import ../rules/shell { Piece, Shell }
 import ../rules/show { Aim, Cue, Show, Slot, length_ticks, rack_size }
 import ./designs
 import ./outline { Outline, along, clock_hand, piece_at }
@@ -23,7 +23,7 @@ fn outer_figure(edit dice: Rng) -> List<Piece> {
     0 => turns.map(turn => {
       piece_at(
         clock_hand(turn) * 800,
-        :shell(designs.floret(made_of.outer), one_of(edit dice, Fuse.all)),
+        :shell(designs.floret(made_of.outer), one_of(edit dice, designs.staggered_fuses)),
       )
     })
     1 => {

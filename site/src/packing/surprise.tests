@@ -20,3 +20,15 @@ test "a rack of empty shells makes an empty show" {
   for edit design in bare.rack { design.shell = Shell() }
   expect new_cues(edit dice, bare).is_empty()
 }
+
+fn uses_together(packed: Shell) -> Bool {
+  packed.pieces.any(
+    piece => piece.filling is :shell(inner, fuse) and (fuse == :together or uses_together(inner))
+  )
+}
+
+test "neither a surprise nor the first show uses together" (seed: u32) {
+  var dice = random.new(seed)
+  expect not uses_together(new_shell(edit dice))
+  expect not first_show.rack.any(design => uses_together(design.shell))
+}

@@ -169,6 +169,22 @@ test "a show that was saved without a wind opens with all that it had, and a win
   expect tab.has_text(css("main"), "couldn't be read") and tab.value("Wind") == "1"
 }
 
+// The page wrote this text when there were only three fuses.
+test "a shell that was saved before there was a together fuse opens as it was" {
+  pellet = `{"outer":"red","middle":"red","core":"red","weight":"medium","tail":"clean"}`
+  small =
+    `{"pieces":[{"at":{"x":0,"y":0},"filling":{"pellet":` + pellet + `}}],"dividers":[],"load":1}`
+  middle = `{"pieces":[{"at":{"x":0,"y":0},"filling":{"shell":[`
+    + small
+    + `,"long"]}}],"dividers":[],"load":2}`
+  upper = `{"at":{"x":0,"y":-500},"filling":{"shell":[` + middle + `,"short"]}}`
+  lower = `{"at":{"x":0,"y":500},"filling":{"shell":[` + bare + `,"medium"]}}`
+  text = `{"pieces":[` + upper + "," + lower + `],"dividers":[],"load":4}`
+  tab = open_saved(text, `{"x":80,"y":30}`)
+  expect contents(tab) == "4 pieces · mass 144"
+  expect json.encode_deep(saved_show(tab).rack[0].shell) == text
+}
+
 const violet = (778, -137)
 
 fn open_nested(tab: BrowserTab, at: (Int, Int)) {

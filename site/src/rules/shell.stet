@@ -11,11 +11,13 @@ pub const max_dividers = 36
 // A shell shrinks to this radius when it's packed in another.
 pub const nested_radius = 170
 
-// How long a nested shell flies after its fuse catches. There are 60 ticks in a second.
+// How long a nested shell's fuse burns, from when the flame reaches it. `together` counts from the
+// outermost shell's burst instead. There are 60 ticks in a second.
 pub table Fuse | ticks: Int {
   short        | 36
   medium       | 66
   long         | 100
+  together     | 90
 }
 
 pub type Filling = pellet(Recipe) | shell(Shell, Fuse)
