@@ -1,5 +1,7 @@
 import shading { vec2 }
+import ../packing/designs
 import ../rules/recipe { Pigment }
+import ../rules/selection { Selection }
 import ../rules/shell { Fuse, Piece }
 import ../rules/spot { Divider, Spot }
 
@@ -216,4 +218,130 @@ test "each run is given just the shells that were fired in it, and the sky burns
     expect news.sparks.count(spark => spark.run == number)
       == fired.filter(shot => shot.0 == number).sum(shot => shot.1)
   }
+}
+
+fn all_on(length: Fuse, packed: Shell) -> Shell {
+  var chosen = Selection(packed)
+  chosen.add_all()
+  expect chosen.rework(:fuse(length))
+  chosen.shell
+}
+
+fn nested(x: Int, y: Int, inner: Shell, length: Fuse) -> Piece {
+  Piece { at: Spot(x, y), filling: :shell(inner, length) }
+}
+
+fn fired_alone(packed: Shell) -> News {
+  var sky = Sky()
+  sky.fire(packed, aim)
+  play_out(edit sky)
+}
+
+// Each tick on which shells burst, counted from the first, and how many do.
+fn crashes(news: News) -> List<(Int, Int)> {
+  var counts = Map<Int, Int>()
+  for burst in news.bursts {
+    counts.get_or_insert(burst.born - news.bursts[0].born, 0) += 1
+  }
+
+  counts.map((tick, count) => (tick, count))
+}
+
+// The ticks on which pellets of this mass shed their first spark, counted from the first burst.
+fn lightings(news: News, mass: Int) -> List<Int> {
+  ticks = news.sparks
+    .filter(spark => spark.left == mass - 1)
+    .map(spark => spark.born - news.bursts[0].born)
+  ticks.filter(tick => tick >= 0)
+}
+
+test "a bouquet opens three at a time, or in one crash on together" {
+  expect crashes(fired_alone(designs.bouquet())) == [(0, 1), (36, 3), (66, 3), (100, 3)]
+  finale = all_on(:together, designs.bouquet())
+  news = fired_alone(finale)
+  expect crashes(news) == [(0, 1), (90, 9)]
+  expect (finale.load, finale.mass(), news.sparks.size) == (249, 24192, 24288)
+}
+
+test "one shell of a bouquet on together leaves the others' times" {
+  var chosen = Selection(designs.bouquet())
+  chosen.toggle(chosen.part_near(Spot(778, -137), 0) else panic("the violet shell is there"))
+  expect chosen.rework(:fuse(:together))
+  expect crashes(fired_alone(chosen.shell)) == [(0, 1), (36, 3), (66, 3), (90, 1), (100, 2)]
+}
+
+test "dividers don't hold up a shell on together, and still hold up a pellet behind it" {
+  (length, star_at, heart_at) = each((Fuse.medium, 66, 106), (Fuse.together, 90, 90))
+  var packed = designs.packed([
+    [
+      nested(0, -500, designs.heart(), length),
+      nested(0, 500, designs.star(), length),
+      Piece { at: Spot(0, -800), filling: :pellet(Recipe(:red, :red, :red)) },
+    ],
+  ])
+
+  for y in [-200, -250] {
+    packed.divide(Divider { from: Spot(-100, y), to: Spot(100, y) })
+  }
+
+  news = fired_alone(packed)
+  expect news.bursts.map(burst => burst.born - 96) == [0, star_at, heart_at]
+  expect lightings(news, 144) == [40] + List.filled(90, star_at) + List.filled(98, heart_at)
+  expect news.sparks.size == 27312
+}
+
+test "shells on together open on one tick, whatever their depth" {
+  finale = all_on(:together, designs.bouquet())
+  packed = designs.packed([
+    [
+      nested(0, -500, finale, :short),
+      nested(0, 500, finale, :medium),
+      nested(500, 0, designs.heart(), :together),
+    ],
+  ])
+
+  news = fired_alone(packed)
+  expect crashes(news) == [(0, 1), (36, 1), (66, 1), (90, 19)]
+  expect (packed.load, packed.mass(), news.sparks.size) == (599, 62496, 62592)
+}
+
+test "shells on together whose holder is late open on the tick after it" {
+  (length, holder_at) = each((Fuse.together, 90), (Fuse.long, 100))
+  news =
+    fired_alone(designs.packed([[nested(0, -500, all_on(:together, designs.bouquet()), length)]]))
+  expect crashes(news) == [(0, 1), (holder_at, 1), (holder_at + 1, 9)] and news.sparks.size == 24288
+}
+
+test "a wheel on together still sweeps around" {
+  news = fired_alone(designs.packed([[nested(0, -500, designs.ghost_wheel(), :together)]]))
+  expect crashes(news) == [(0, 1), (90, 1)]
+  expect Set.of(lightings(news, 96)) == Set.of([90, 110, 130, 150, 170, 190])
+}
+
+test "each shell that's fired keeps its own time for together" {
+  var sky = Sky(), news = News {}
+  for _ in 0..2 {
+    sky.fire(all_on(:together, designs.bouquet()), aim)
+    for _ in 0..30 { sky.step(0, edit news) }
+  }
+
+  expect crashes(play_out(edit sky)) == [(0, 1), (30, 1), (90, 9), (120, 9)]
+}
+
+test "together counts from the burst of a shell that had to wait in its mortar" {
+  var sky = Sky()
+  for _ in 0..31 { sky.fire(designs.heart(), aim) }
+  expect sky.is_backed_up()
+  sky.fire(all_on(:together, designs.bouquet()), aim)
+  [(0, 31), (late, 1), crash] =
+    crashes(play_out(edit sky)) else panic("it should burst after the hearts")
+  expect late > 90 and crash == (late + 90, 9)
+}
+
+test "no choice of fuse changes a shell's pieces, mass or sparks" (steps: FewSteps, length: Fuse) {
+  before = packed_by(steps)
+  after =
+    packed_by(steps.map(step => if step is :wrap(at, _) { Step.wrap(at, length) } else { step }))
+  expect (after.load, after.mass()) == (before.load, before.mass())
+  expect fired_alone(after).sparks.size == fired_alone(before).sparks.size
 }
