@@ -305,3 +305,18 @@ test "the bench fits a phone and a laptop, three deep in a shell with a long nam
     expect not tab.overflows_horizontally(css(part))
   }
 }
+
+test "the four fuses fit in one row on a phone, for the tool and for a selection" {
+  set_time_limit(20m)
+  tab = open_tab("/")
+  tab.resize(320, 640)
+  ways: List<List<Str>> = [["Smaller shell"], ["Bouquet", "Select", "Select all"]]
+  for buttons in ways {
+    looking.click_each(tab, buttons + ["together"])
+    boxes = tab.bounding_boxes(css("[aria-label=Fuse] button"))
+    expect boxes.size == 4 and boxes.all(box => box.y == boxes[0].y)
+    for part in ["html", ".bench", "[aria-label=Fuse]", "[aria-label=Fuse] > :last-child"] {
+      expect not tab.overflows_horizontally(css(part))
+    }
+  }
+}

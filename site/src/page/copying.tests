@@ -68,6 +68,16 @@ test "it asks about a shell that has only a divider, or that was filled unheard"
   expect tab.is_visible("Replace Your own?") and saved_show(tab) == theirs
 }
 
+test "a copy keeps its together fuses" {
+  set_time_limit(20m)
+  tab = open_tab("/")
+  click_each(tab, ["Bouquet", "Select", "Select all", "together"])
+  copy_onto(tab, "Your own")
+  tab.click("Select all")
+  expect tab.value("Name of the shell") == "Bouquet copy"
+  expect tab.attribute("together", "aria-pressed") == "true"
+}
+
 fn open_violet() -> BrowserTab {
   tab = open_tab("/")
   click_each(tab, ["Bouquet", "Select"])

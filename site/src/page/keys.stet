@@ -46,6 +46,9 @@ pub view Help() {
           "Each divider between the charge and a piece makes it light a third of a second later. Any shell in the rack can be packed inside another."
         </p>
         <p>
+          "A short, medium or long fuse starts when the flame reaches it. Shells on the together fuse all open 1.5 seconds after the outermost shell bursts, whatever their depth or the dividers in front of them. One that's still shut inside another by then opens just after that one does."
+        </p>
+        <p>
           "To rework a shell, take the Select tool. Tap a piece or a divider to add it or take it out, drag a box around several, or tap nothing to start again. Select alike adds the pellets that match a selected one."
         </p>
         <p>

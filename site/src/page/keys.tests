@@ -22,6 +22,12 @@ test "the help lists the keys" {
   expect tab.is_visible("Fire the shell on the bench")
 }
 
+test "the help explains the together fuse" {
+  tab = open_tab("/")
+  tab.click("Help")
+  expect tab.has_text(css("dialog"), "together fuse all open 1.5 seconds after the outermost shell")
+}
+
 test "the help explains reworking, and opens at its top on a phone" {
   tab = open_tab("/")
   tab.resize(320, 640)

@@ -7,6 +7,7 @@ import ../looking {
 import ../packing/designs
 import ../packing/opening_night
 import ../rules/recipe { Recipe }
+import ../rules/shell { Fuse }
 import ../rules/spot { Spot }
 
 with test_tabs
@@ -161,6 +162,24 @@ test "each choice changes just that in the selection, and not what the brush pac
   expect pressed(tab) == ["medium", "clean", "mirror"]
   for _ in 0..6 { tab.click("Undo") }
   expect saved_show(tab) == opening_night.new_show() and tab.is_disabled("Undo")
+}
+
+test "together is chosen, undone, redone and saved as any fuse is" {
+  set_time_limit(20m)
+  tab = open_tab("/")
+  click_each(tab, ["Bouquet", "Select", "Select all"])
+  expect tab.texts(css("[aria-label=Fuse] button")) == ["short", "medium", "long", "together"]
+  tab.click("together")
+  expect contents(tab) == "249 pieces · mass 24,192"
+  expect saved_show(tab).rack[10].shell.pieces.filter_map(piece => piece.fuse())
+    == List.filled(9, Fuse.together)
+
+  tab.click("Undo")
+  expect saved_show(tab) == opening_night.new_show() and tab.is_disabled("Undo")
+  tab.click("Redo")
+  tab.reload()
+  click_each(tab, ["Bouquet", "Select", "Select all"])
+  expect pressed(tab) == ["medium", "glitter", "together"]
 }
 
 test "Turn goes clockwise and Flip left to right, and the wheel comes back as it was" {

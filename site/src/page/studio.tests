@@ -232,6 +232,28 @@ test "an open shell has its own count and mass, and only it changes, but the out
   expect contents(tab) == "24 pieces · mass 2,304"
 }
 
+test "a smaller shell is packed on together, and keeps the fuses that are inside it" {
+  set_time_limit(20m)
+  tab = open_tab("/")
+  click_each(tab, ["Bouquet", "Select", "Select all", "together", "Your own", "Smaller shell"])
+  for (fuse, name, at) in [
+    ("short", "Bouquet", (0, -500)), ("medium", "Bouquet", (0, 500)),
+    ("together", "Heart", (500, 0)),
+  ] {
+    tab.click(fuse)
+    pack_nested(tab, name, at)
+  }
+
+  expect contents(tab) == "599 pieces · mass 62,496"
+  rack = saved_show(tab).rack
+  expect rack[10].shell.pieces.count(piece => piece.fuse() == :together) == 9
+  expect rack[11].shell.pieces.map(piece => piece.filling) == [
+    :shell(rack[10].shell, :short),
+    :shell(rack[10].shell, :medium),
+    :shell(rack[0].shell, :together),
+  ]
+}
+
 test "the limits count from the outermost shell" {
   set_time_limit(20m)
   too_full = "A shell holds at most 1,200 pieces."
