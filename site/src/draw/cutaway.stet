@@ -67,29 +67,40 @@ fn card(divider: Divider, center: Vec2, scale: F32) -> Card {
 // A bright line that runs all around a stroke, `radius` away from it.
 pub data Mark { from: Vec2, to: Vec2, radius: F32, color: Rgb = white }
 
+// A pellet's ring stands clear of it, so that even a silver outer layer shows inside the white.
 pub fn marks_of(pieces: [Piece], dividers: [Divider], color: Rgb = white) -> List<Mark> {
   pieces.map(it => Mark {
     from: to_point(it.at),
     to: to_point(it.at),
-    radius: F32(it.radius()) + 4,
+    radius: F32(it.radius()) + if it.filling is :pellet(_) { 11 } else { 4 },
     color,
   }) + dividers.map(it => Mark { from: to_point(it.from), to: to_point(it.to), radius: 26, color })
 }
 
-pub fn sides_of(box: Area) -> List<Mark> {
+fn sides_of(box: Area) -> List<Mark> {
   (left, top, right, bottom) = (F32(box.left), F32(box.top), F32(box.right), F32(box.bottom))
   corners = [vec2(left, top), vec2(right, top), vec2(right, bottom), vec2(left, bottom)]
   List.filled_by(4, k => Mark { from: corners[k], to: corners[(k + 1) % 4], radius: 0 })
 }
 
 // What the tool in hand is about to do, which is drawn faintly, and the marks that go over it all.
-// The pieces, dividers and marks are drawn `shift` away from their own places.
+// The pieces, dividers and marks are drawn `shift` away from their own places. `ringed` has the
+// pellets that no mark may cover, not even a neighbor's.
 pub data Sketch {
   pieces: List<Piece> = [],
   dividers: List<Divider> = [],
   scoops: List<Vec2> = [],
   marks: List<Mark> = [],
+  ringed: List<Piece> = [],
   shift: Vec2 = vec2(0, 0),
+}
+
+// Shows what's selected.
+pub fn selecting(pieces: [Piece], dividers: [Divider], box: Area? = none) -> Sketch {
+  Sketch {
+    marks: marks_of(pieces, dividers) + if box is some(area) { sides_of(area) } else { [] },
+    ringed: pieces.filter(piece => piece.filling is :pellet(_)),
+  }
 }
 
 pub fn draw(canvas: HTMLCanvasElement, packing: Shell, sketch: Sketch, seconds: F32) {
@@ -105,6 +116,9 @@ pub fn draw(canvas: HTMLCanvasElement, packing: Shell, sketch: Sketch, seconds: 
       .draw(edit pass, 0.4, edge, seconds)
     draw_scoops(edit pass, sketch.scoops, edge)
     if not sketch.marks.is_empty() { draw_marks(edit pass, sketch.marks, sketch.shift, edge) }
+    if not sketch.ringed.is_empty() {
+      draw_ringed(edit pass, parts_of(sketch.ringed, []).beads, edge, seconds)
+    }
   })
 }
 
@@ -118,6 +132,16 @@ fn draw_marks(edit pass: RenderPass, marks: [Mark], shift: Vec2, edge: F32) {
       distance = (segment(pixel.position_2d() - shift, mark.from, mark.to) - mark.radius).abs()
       (mark.color * cover(distance - 6, edge)).with_alpha(cover(distance - 14, edge))
     },
+  )
+}
+
+// These go over the marks, without the glow that would tint them.
+fn draw_ringed(edit pass: RenderPass, beads: [Bead], edge: F32, seconds: F32) {
+  pass.draw_quads(
+    gpu.Buffer.of(beads),
+    :premultiplied,
+    bead => Quad.square(bead.at, bead.radius + edge),
+    (pixel, bead) => bead.color_at(pixel.position_2d(), 0, edge, seconds),
   )
 }
 
@@ -148,11 +172,12 @@ fn Parts.draw(self, edit pass: RenderPass, opacity: F32, edge: F32, seconds: F32
     gpu.Buffer.of(@beads),
     :premultiplied,
     bead => Quad.square(bead.at, bead.radius * 2.4 + edge),
-    (pixel, bead) => bead.color_at(pixel.position_2d(), pixel.uv, edge, seconds) * opacity,
+    (pixel, bead) => bead.color_at(pixel.position_2d(), soft_dot(pixel.uv), edge, seconds)
+      * opacity,
   )
 }
 
-fn Bead.color_at(self, at: Vec2, uv: Vec2, edge: F32, seconds: F32) -> Rgba {
+fn Bead.color_at(self, at: Vec2, glow: F32, edge: F32, seconds: F32) -> Rgba {
   distance = (at - @at).length()
   layers = @outer
     .mix(@middle, cover(distance - @radius * 0.66, edge))
@@ -160,7 +185,7 @@ fn Bead.color_at(self, at: Vec2, uv: Vec2, edge: F32, seconds: F32) -> Rgba {
   rounding = 1.5 - (at - @at).dot(vec2(0.3, 0.4)) / @radius
   pulse = 1 + sin(seconds * 1.8 - @at.length() * 0.005) * 0.25
   solid = cover(distance - @radius * 0.96, edge)
-  (@outer * (soft_dot(uv) * 0.14 * pulse)).mix(ink.develop(layers * (rounding * pulse)), solid)
+  (@outer * (glow * 0.14 * pulse)).mix(ink.develop(layers * (rounding * pulse)), solid)
     .with_alpha(solid)
 }
 

@@ -32,11 +32,9 @@ pub fn sketch(under_way: Gesture?, fits: Bool?) -> Sketch {
     }
     some(:box(area)) => {
       chosen.add_within(area)
-      Sketch {
-        marks: cutaway.marks_of(chosen.pieces(), chosen.dividers()) + cutaway.sides_of(area),
-      }
+      cutaway.selecting(chosen.pieces(), chosen.dividers(), box: area)
     }
-    else => Sketch { marks: cutaway.marks_of(chosen.pieces(), chosen.dividers()) }
+    else => cutaway.selecting(chosen.pieces(), chosen.dividers())
   }
 }
 

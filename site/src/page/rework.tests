@@ -1,8 +1,8 @@
 import json
 import test_tabs { BrowserTab, css, open_blank_tab, open_tab }
 import ../looking {
-  bench_color, click_each, contents, drag_on_bench, is_green, is_red, look, open_page,
-  point_on_bench, saved_show, selected, tap_on_bench, times_said,
+  bench_color, click_each, contents, drag_on_bench, is_blue, is_green, is_red, level, look,
+  open_page, point_on_bench, saved_show, selected, tap_on_bench, times_said,
 }
 import ../packing/designs
 import ../packing/opening_night
@@ -48,9 +48,54 @@ test "what's selected is ringed, and so is what a box is about to add" {
   look(tab)
 
   // Only white has much red in it, since the eyes are aqua.
-  expect bench_color(tab, -310, -398).r > 180 and bench_color(tab, 310, -398).r > 180
+  expect bench_color(tab, -310, -405).r > 180 and bench_color(tab, 310, -405).r > 180
   expect bench_color(tab, 200, -450).r > 180
   expect bench_color(tab, 363, -139).r < 120
+}
+
+// A layer is under two pixels wide on an ordinary screen, so this one has twice as many.
+fn open_sharp_page() -> BrowserTab {
+  tab = open_page()
+  tab.resize(1100, 720, pixel_ratio: 2.0)
+  tab
+}
+
+test "each selected pellet of the butterfly shows the outer color that's chosen" {
+  set_time_limit(20m)
+  tab = open_sharp_page()
+  click_each(tab, ["Butterfly", "Select", "Select all"])
+  for button in ["Outer green", "Outer red"] {
+    tab.click(button)
+    look(tab)
+    expect selected(tab) == "80 selected"
+    for piece in designs.butterfly().pieces {
+      for (across, down) in [(36, 0), (0, 36), (-36, 0), (0, -36)] {
+        color = bench_color(tab, piece.at.x + across, piece.at.y + down)
+        expect if button == "Outer green" { is_green(color) } else { is_red(color) }
+      }
+    }
+  }
+}
+
+test "no ring covers a layer of a selected pellet, not even a neighbor's or a divider's" {
+  set_time_limit(20m)
+  tab = open_sharp_page()
+  click_each(tab, ["Your own", "single", "Outer red", "Middle green", "Core blue"])
+  for x in [-89, 0, 89] { tap_on_bench(tab, x, -500) }
+  tab.click("Divider")
+  drag_on_bench(tab, (-300, -500), (300, -500))
+  click_each(tab, ["Select", "Select all"])
+  look(tab)
+  expect selected(tab) == "4 selected"
+  for (across, down) in [(1, 0), (0, 1), (-1, 0), (0, -1)] {
+    expect is_blue(bench_color(tab, across * 7, down * 7 - 500))
+    expect is_green(bench_color(tab, across * 22, down * 22 - 500))
+    expect is_red(bench_color(tab, across * 36, down * 36 - 500))
+  }
+
+  // A dark line parts the pellet from its white ring.
+  (gap, ring) = (bench_color(tab, 0, -545), bench_color(tab, 0, -555))
+  expect level(gap) < 90 and min(ring.r, min(ring.g, ring.b)) > 230
 }
 
 test "a finger that wobbles and just misses still taps" {
@@ -239,12 +284,12 @@ test "a move shows where it would land and whether it fits, and one that comes b
   tab.pointer_down()
   point_on_bench(tab, 0, 200)
   look(tab)
-  expect is_green(bench_color(tab, 0, 152)) and bench_color(tab, 15, 200).b > 90
+  expect is_green(bench_color(tab, 0, 145)) and bench_color(tab, 15, 200).b > 90
   expect tab.is_visible("It fits here.")
 
   point_on_bench(tab, 0, -1040)
   look(tab)
-  expect is_red(bench_color(tab, 0, -1088)) and tab.is_visible("It doesn't fit here.")
+  expect is_red(bench_color(tab, 0, -1095)) and tab.is_visible("It doesn't fit here.")
 
   point_on_bench(tab, 310, -350)
   tab.pointer_up()
