@@ -1,6 +1,6 @@
 // A shell, and which of its own pieces and dividers are selected.
 import ./change { Change, is_divider_changed, is_piece_changed }
-import ./shell { Piece, Shell }
+import ./shell { Piece, Shell, mass_inside }
 import ./spot { Divider, Spot }
 
 // One of a shell's pieces or dividers, by its index.
@@ -115,6 +115,11 @@ pub fn Selection.rework(edit self, change: Change) -> Bool {
 
   // It's refused only if no shell that keeps the rules of packing could be the outcome.
   claim every wanted: Shell { result or not is_reworked(old self, change, wanted) }
+
+  // A choice of fuse leaves the count of pieces and the mass.
+  claim if change is :fuse(_) {
+    @shell.load == old @shell.load and mass_inside(@shell) == mass_inside(old @shell)
+  }
 
   pieces = @changed_pieces(change) else return false
   dividers = @changed_dividers(change) else return false
