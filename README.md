@@ -6,6 +6,8 @@ Pack a firework by hand, and watch the packing open over a lake at night. The bu
     stet prove
     stet test     # takes up to half an hour, since the pictures are drawn in software
 
+**A question for the owner.** A shell on together can't open at 90 ticks if its holder is still shut then, as one on a long fuse is. The rule that a nested shell opens after its holder wins, so it opens one tick after the holder: at 101 in one on a long fuse, and at 91 in one that's on together too. Should the page warn of that, or is Help's sentence enough?
+
 ## What you can do
 - **Pack a shell.** Draw pellets freehand, mirrored or sixfold, or size a ring, a heart, a star or a flower of them. A pellet has three layers of color, a weight and a kind of spark. With a keyboard, Tab to the open shell, move by the arrows, and tap or hold Space.
 - **Add dividers and smaller shells.** Each divider between the charge and a piece makes it light a third of a second later. Any shell in the rack fits inside another, up to three deep and 1,200 pieces in all. A shell holds 36 dividers. If the 1,200 or the 36 cuts a drag short, the page says so once, and keeps what fit.
@@ -23,8 +25,6 @@ Pack a firework by hand, and watch the packing open over a lake at night. The bu
 
 The browser keeps your shells, timeline and wind. The last 100 changes can be undone, where a drag, a held arrow, a renaming, a rework or a copy is one. Selecting, opening and a refused change are none.
 
-**A question for the owner.** A shell on together can't open at 90 ticks if its holder is still shut then, as one on a long fuse is. The rule that a nested shell opens after its holder wins, so it opens one tick after the holder: at 101 in one on a long fuse, and at 91 in one that's on together too. Should the page warn of that, or is Help's sentence enough?
-
 Decided where the ticket on reworking is silent:
 - Turn and Flip carry a nested shell to its new place, and don't turn or mirror what's inside it.
 - What's chosen for a selection doesn't change what the other tools pack.
@@ -35,6 +35,7 @@ Decided where the ticket on reworking is silent:
 
 ## Limits
 - One bad shell sets a whole saved show aside. The page says so, and has no way to bring it back.
+- A tab that still runs the page from before the together fuse can't read a show that uses it, and sets it aside. Reload such a tab before you change anything there.
 - A browser that's killed may lose its last minute of saves.
 - A divider whose end is exactly in line with a piece counts on one side only, so Flip can change when that piece lights. It does for six of Wheel's pellets.
 - The posters are gone if the browser takes the GPU away, and after a reload.
@@ -44,7 +45,9 @@ Decided where the ticket on reworking is silent:
 Proved, for every input:
 - **A pellet's whole-number mass equals the sparks that it has shed plus what's left.** The same goes for the whole sky, from the moment that a mortar is loaded: all the mass that was fired is waiting in a mortar, in a rising or a nested shell, left in a pellet, or shed. Each tick hands out exactly as many sparks as it takes from the pellets, so an empty sky has shed it all. That the sky does empty is only tested.
 - **Its colors appear from the outer layer inward.** On each tick, each pellet that's alight in the sky sheds one spark. The first third of its sparks have its outer color, the next its middle one, and the last its core's. It stays in the sky until its last spark, and no longer.
-- **A nested shell never opens before the one that holds it.** The sky's clock moves a tick at a time, and each shell stays shut until it's due by that clock. Then it bursts once, each of its pieces joins the sky once, and each shell among them is due strictly later. A piece is held up by 20 ticks for each divider that crosses the line from the charge to it. Whether a divider counts when just its end is on that line is only tested.
+- **A nested shell never opens before the one that holds it.** The sky's clock moves a tick at a time, and each shell stays shut until it's due by that clock. Then it bursts once, each of its pieces joins the sky once, and each shell among them is due strictly later. A piece is held up by 20 ticks for each divider that crosses the line from the charge to it, unless it's a shell on together. Whether a divider counts when just its end is on that line is only tested.
+- **A shell on together is due 90 ticks after its own outermost shell bursts,** however long that waited in its mortar. If its holder opens at 90 or later, it's due one tick after the holder. A shell on a short, medium or long fuse is due 36, 66 or 100 ticks after the flame reaches it.
+- **A choice of fuse leaves a shell's count of pieces and its mass,** and so, by the first rule, the sparks that it has shed once the sky is empty.
 - **Each spark belongs to the run in which its shell was fired,** be it from a pellet, a comet or a nested shell, however long the shell waited in its mortar. When a run begins, nothing in the sky or a mortar belongs to it, and nothing is put out. That the poster takes just its own run's sparks and shells is only tested.
 - **Pellets and nested shells stay inside the casing and never overlap.** A shell holds at most 1,200 of them, and is at most three deep. It has at most 36 dividers, each of which has a length, is inside the casing and is there once. A piece or a divider that keeps to all this is accepted. A divider is refused for the limit just when nothing else is wrong with it, and that the page then says so is only tested. The proof measures distances by formulas of its own.
 - **A rework changes all that's selected or nothing, and nothing else.** A move, a turn or a flip keeps every piece and divider, and the exact distances between the selected centers and ends. A color, a weight, a spark or a fuse changes just that, and nothing inside a nested shell. It's refused only if the result would break a rule of packing. Remove leaves just what wasn't selected. What a tap, a box or "Select alike" selects, and which rework a drag or a button asks for, is only tested.
@@ -66,10 +69,11 @@ Checked at run time:
 Only tested:
 - A shell bursts at the top of its flight, where it was aimed. Pellets of one weight keep their packed shape, heavy ones fall short and droop more, a nested burst is smaller, and the wind carries them all.
 - Each cue fires once in a run, and a full sky ignores a shot. The times of bursts and the times and colors of sparks are compared with a plain model.
+- The first show and "Surprise me" don't use together, and a shell that was saved before that fuse opens as it was.
 - Recording stops at 36 s, however a shell is fired, and goes on when the playhead is back on the timeline.
 - The tools, the timeline and the wind, by pointer and by keyboard, and undo and saving, also with a second tab.
-- Selecting and moving by mouse, finger and keyboard, what clears a selection, opening a shell and going back out, and the message for a drag that the 1,200 cuts short. The bench fits a screen that's 320 pixels wide.
-- The pictures. Tests read pixels for pellets and their colors, sparks, fuses, flashes, smoke, the scenery, the open shell, its selection and the poster. They run on Chromium's software GPU, so the frame rate on a real one hasn't been measured.
+- Selecting and moving by mouse, finger and keyboard, what clears a selection, opening a shell and going back out, and the message for a drag that the 1,200 cuts short. The bench, with its row of fuses, fits a screen that's 320 pixels wide.
+- The pictures. Tests read pixels for pellets and their colors, sparks, fuses, flashes, smoke, the scenery, the open shell, its selection, the layers of a selected pellet and the poster. They run on Chromium's software GPU, so the frame rate on a real one hasn't been measured.
 - Sound plays without an error. Nobody has listened to it.
 
 ## The code
