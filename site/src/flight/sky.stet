@@ -134,6 +134,7 @@ pub fn Sky.step(edit self, breeze: F32, edit news: News) {
   @wind = breeze * motion.gust(@seconds())
   @blown += @wind * stage.tick_seconds
   for edit rocket in @rockets { rocket.body.fly(@wind) }
+  prove identical(fuses(@rockets), in_flight(old self, self))
   @open_due(edit news)
   news.sparks.append(@stars.burn(@now, @wind))
 }
