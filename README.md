@@ -42,23 +42,28 @@ Decided where the ticket on reworking is silent:
 
 ## The rules
 
-Proved, for every input:
-- **A pellet's whole-number mass equals the sparks that it has shed plus what's left.** The same goes for the whole sky, from the moment that a mortar is loaded: all the mass that was fired is waiting in a mortar, in a rising or a nested shell, left in a pellet, or shed. Each tick hands out exactly as many sparks as it takes from the pellets, so an empty sky has shed it all. That the sky does empty is only tested.
-- **Its colors appear from the outer layer inward.** On each tick, each pellet that's alight in the sky sheds one spark. The first third of its sparks have its outer color, the next its middle one, and the last its core's. It stays in the sky until its last spark, and no longer.
-- **A nested shell never opens before the one that holds it.** The sky's clock moves a tick at a time, and each shell stays shut until it's due by that clock. Then it bursts once, each of its pieces joins the sky once, and each shell among them is due strictly later. A piece is held up by 20 ticks for each divider that crosses the line from the charge to it, unless it's a shell on together. Whether a divider counts when just its end is on that line is only tested.
-- **A shell on together is due 90 ticks after its own outermost shell bursts,** however long that waited in its mortar. If its holder opens at 90 or later, it's due one tick after the holder. A shell on a short, medium or long fuse is due 36, 66 or 100 ticks after the flame reaches it.
-- **A choice of fuse leaves a shell's count of pieces and its mass,** and so, by the first rule, the sparks that it has shed once the sky is empty.
-- **Each spark belongs to the run in which its shell was fired,** be it from a pellet, a comet or a nested shell, however long the shell waited in its mortar. When a run begins, nothing in the sky or a mortar belongs to it, and nothing is put out. That the poster takes just its own run's sparks and shells is only tested.
-- **Pellets and nested shells stay inside the casing and never overlap.** A shell holds at most 1,200 of them, and is at most three deep. It has at most 36 dividers, each of which has a length, is inside the casing and is there once. A piece or a divider that keeps to all this is accepted. A divider is refused for the limit just when nothing else is wrong with it, and that the page then says so is only tested. The proof measures distances by formulas of its own.
-- **A rework changes all that's selected or nothing, and nothing else.** A move, a turn or a flip keeps every piece and divider, and the exact distances between the selected centers and ends. A color, a weight, a spark or a fuse changes just that, and nothing inside a nested shell. It's refused only if the result would break a rule of packing. Remove leaves just what wasn't selected. What a tap, a box or "Select alike" selects, and which rework a drag or a button asks for, is only tested.
-- **However deep the edit, the outermost shell keeps those rules of packing.** A nested shell's new packing goes in just that shell, and the rest of the rack and the cues stay as they were. It's accepted just when the outermost shell stays within 1,200 pieces and three deep. That each tool stops at those limits is tested, and checked on every change.
-- **A copy is the shell that it was made from,** and leaves the other slots and the cues as they were. Its name, and the asking, are only tested.
-- **A scoop takes just the pieces that it reaches,** and leaves the others as they were. The same goes for dividers, but finding which of those it reaches is only tested.
-- **Each step of the timeline either waits, or loads the shells of just that tick's cues,** once each and at their aims, and moves on by one. It waits only at its end, or while 3,000 pieces are loaded or in the sky.
-- **A move of the playhead is noted just when it changes which cues are left to play,** and stays noted for the rest of the run. That such a run isn't kept as "Last whole show" is only tested.
-- **Moving or removing a cue loses no cue that differs from it,** however the timeline has changed since it was picked. That the page picks the right one is only tested.
+The proofs cover the rules of packing, of the timeline and of burning, up to the sparks and bursts that the sky hands to the page. The page itself is only tested: what a tap, a drag or a button asks for, what's saved or undone, how fast time passes, where things are aimed and fly, and what's drawn.
 
-Those proofs stop at the sparks and bursts that the sky hands to the page. They don't say where anything is in the sky, how often the page moves the sky and the timeline on, or what's drawn.
+Proved of the sky, for every input:
+- **A pellet's whole-number mass equals the sparks that it has shed plus what's left.** The same goes for the whole sky: all the mass that was fired is in a mortar, in a shell or in a pellet, or has been shed as sparks. So an empty sky has shed it all. That the sky does empty is only tested.
+- **Its colors appear from the outer layer inward.** A burning pellet sheds one spark on each tick. The first third of its sparks have its outer color, the next its middle one, and the last its core's. It stays in the sky until its last spark, and no longer.
+- **A nested shell never opens before the one that holds it.** Each shell stays shut until it's due, bursts once, and lets out each of its pieces once. The shells among them are due at least a tick later.
+- **Each divider between the charge and a piece holds up the flame by 20 ticks.** The delay for each is proved, and so is whether a divider crosses the line from the charge to the piece's center. Counting those dividers is only tested, as is one that has just its end on the line.
+- **Each fuse keeps its time.** A shell on a short, medium or long one is due 36, 66 or 100 ticks after the flame reaches it. A shell on together is due 90 ticks after its own outermost shell bursts, however long that waited in its mortar. If its holder opens at 90 or later, it's due one tick after the holder.
+- **Each spark belongs to the run in which its shell was fired,** however long the shell waited in its mortar. That includes the sparks of its rising comet and of the shells inside it. A new run puts nothing out, and nothing that was fired earlier belongs to it. That the poster takes just its own run's sparks and shells is only tested.
+
+Proved of packing, for every input:
+- **Pellets and nested shells stay inside the casing and never overlap.** A shell holds at most 1,200 of them, and is at most three deep. It has at most 36 dividers, each of which has a length, is inside the casing and is there once. A shell accepts any piece or divider that keeps to these rules of packing.
+- **A rework changes all that's selected or nothing, and nothing else.** A move, a turn or a flip keeps every piece and divider, and the exact distances between the selected ones. A color, a weight, a spark or a fuse changes just that, and nothing inside a nested shell. A rework is refused only if the result would break a rule of packing. Remove leaves just what wasn't selected.
+- **A choice of fuse never changes a shell's count of pieces or its mass,** so the shell has shed as many sparks once it has burned out.
+- **However deep the edit, the outermost shell keeps the rules of packing.** An edit of a nested shell changes just that shell, and leaves the rest of the rack and the cues as they were. It's refused only if the outermost shell would have more than 1,200 pieces, or be more than three deep. That each tool stops at those limits is tested, and checked on every change.
+- **A copy has the same packing as the shell that it was made from,** and leaves the other slots and the cues as they were. Its name is only tested.
+- **A scoop takes just the pieces that it reaches,** and leaves the others as they were. The same goes for dividers, but finding which of those it reaches is only tested.
+
+Proved of the timeline, for every input:
+- **On each tick, the timeline fires just that tick's cues, once each, and moves on.** It waits instead only at its end, or while 3,000 or more pieces are in the mortars and the sky.
+- **A run remembers any move of the playhead that skips or repeats a cue,** and no other move. That such a run isn't kept as "Last whole show" is only tested.
+- **Moving or removing a cue loses no cue that differs from it,** even if Undo or another tab has changed the timeline since it was chosen.
 
 Checked at run time:
 - A saved show is checked as it's read, against the rules above for a shell, the rack's size, the timeline's limits and the wind's, which is a whole number from -8 to 8. If it breaks one, the page says so and opens the first show in its place, and the browser keeps the old text as "show.unread" at the next save.
