@@ -31,6 +31,25 @@ pub fn open_small_page(cues: [Cue] = []) -> BrowserTab {
   tab
 }
 
+// With no GPU the show stands still, and the test is much quicker.
+pub fn open_phone(has_gpu: Bool = false) -> BrowserTab {
+  tab = open_blank_tab()
+  tab.add_touch_screen()
+  if has_gpu { tab.add_gpu() }
+  tab.resize(390, 800)
+  tab.set_frame_rate(4)
+  if has_gpu { tab.set_gpu_drawing(false) }
+  tab.visit("/")
+  tab
+}
+
+// Puts a finger on a point of an element, slides it to each of the offsets from there, and lifts it.
+pub fn slide_finger(tab: BrowserTab, target: Str, from: (F64, F64), offsets: [(F64, F64)]) {
+  tab.finger_down(target, from.0, from.1)
+  for (across, down) in offsets { tab.finger_move(target, from.0 + across, from.1 + down) }
+  tab.finger_up()
+}
+
 // The small page is scrolled up to the sky first. Painting the timeline at each frame is so slow
 // without a real GPU that the backlog can keep the next test's page from loading.
 pub fn play_to(tab: BrowserTab, second: Int) {

@@ -1,0 +1,70 @@
+// On a phone, a swipe that scrolls the page does nothing else.
+import test_tabs { BrowserTab, css, wait }
+import ../looking { click_each, open_phone, play_to, slide_finger }
+
+with test_tabs
+
+const sky = css("#sky")
+const slider = css(`input[aria-label="Wind"]`)
+const ruler = css(`input[aria-label="Time in the show"]`)
+
+// This falls as the page is scrolled down.
+fn top_of_page(tab: BrowserTab) -> F64 { tab.bounding_box(css("main")).y }
+
+// The page starts from the end that leaves it room to scroll.
+fn swipe(tab: BrowserTab, target: Str, from: (F64, F64), down: F64) {
+  tab.scroll_by(sky, 0.0, down * 20.0)
+  tab.finger_down(target, from.0, from.1)
+  top = top_of_page(tab)
+  tab.finger_move(target, from.0, from.1 + down)
+  tab.finger_up()
+  expect (top_of_page(tab) - top) * down > 0.0
+}
+
+fn total_mass(tab: BrowserTab) -> Int {
+  tab.texts(css(".ledger"))[0].words().list()[1].replace(",", "").to_int()
+    else panic("it's a number")
+}
+
+test "a swipe from the sky scrolls the page, and only a tap fires a shell" {
+  set_time_limit(20m)
+  tab = open_phone(has_gpu: true)
+  wait(500ms)
+  click_each(tab, ["Pause the show", "Record"])
+  wait(2s)
+  mass = total_mass(tab)
+
+  swipe(tab, sky, (150.0, 60.0), 160.0)
+  swipe(tab, sky, (150.0, 220.0), -160.0)
+  wait(2s)
+  expect tab.count(css(".cue")) == 25 and total_mass(tab) == mass
+  expect tab.is_disabled("Undo")
+
+  slide_finger(tab, sky, (150.0, 100.0), [(2.0, 0.0)])
+  wait(2s)
+  expect tab.count(css(".cue")) == 26 and total_mass(tab) == mass + 14_208
+}
+
+test "a swipe from the wind or the ruler scrolls the page, and leaves the run whole" {
+  set_time_limit(80m)
+  tab = open_phone(has_gpu: true)
+  play_to(tab, 2)
+  tab.click("Pause the show")
+  swipe(tab, slider, (4.0, 8.0), 100.0)
+  expect tab.value("Wind") == "1" and tab.is_disabled("Undo")
+  swipe(tab, ruler, (173.0, 8.0), 100.0)
+  expect tab.value("Time in the show") == "2"
+
+  tab.click("Play the show")
+  tab.resize(400, 300)
+  for second in [36, 0] { play_to(tab, second) }
+  click_each(tab, ["Poster", "Last whole show"])
+  expect tab.texts(css("figcaption")) == ["25 shells and 436,560 sparks in one exposure"]
+  tab.click("Close")
+
+  tab.resize(390, 800)
+  slide_finger(tab, slider, (4.0, 8.0), [])
+  expect tab.value("Wind") == "-8"
+  tab.click("Undo")
+  expect tab.value("Wind") == "1" and tab.is_disabled("Undo")
+}
