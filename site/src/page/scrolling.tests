@@ -68,3 +68,47 @@ test "a swipe from the wind or the ruler scrolls the page, and leaves the run wh
   tab.click("Undo")
   expect tab.value("Wind") == "1" and tab.is_disabled("Undo")
 }
+
+// All that the page shows and has saved, but for how far it's scrolled.
+fn state_of(tab: BrowserTab) -> (Text, Text?) { (tab.screen(), tab.stored(:local, "show")) }
+
+// Straight down, at a slant, at exactly 45 degrees, and with a start to one side.
+const swipes: List<List<(F64, F64)>> = [
+  [(0.0, 48.0)],
+  [(-32.0, 48.0)],
+  [(48.0, 48.0)],
+  [(11.0, 0.0), (11.0, 48.0)],
+]
+
+// Only the open shell, a cue and its marker keep a finger from scrolling.
+test "wherever a swipe that scrolls begins, nothing else changes at any point of it" {
+  set_time_limit(20m)
+  tab = open_phone()
+  click_each(tab, ["Clear", "Record", "Fire", "Heart at 0.0 s"])
+  tab.scroll_by(sky, 0.0, 2000.0)
+  (before, top) = (state_of(tab), top_of_page(tab))
+  sky_height = tab.bounding_box(sky).height
+  for (targets, paths) in [
+    ("#sky, input, #lane", swipes),
+    ("button:not(.cue, .marker)", swipes[..1]),
+  ] {
+    for box in tab.bounding_boxes(css(targets)) {
+      (x, y) = (box.x + box.width * 0.2, box.y + box.height * 0.3)
+
+      // Some buttons are off to the side, or have scrolled under the sky.
+      if x > 340.0 or (box.y != 0.0 and y < sky_height) { continue }
+      for path in paths {
+        tab.finger_down(css("main"), x, y - top)
+        expect state_of(tab) == before
+        for (across, down) in path {
+          tab.finger_move(css("main"), x + across, y - top + down)
+          expect state_of(tab) == before
+        }
+
+        tab.finger_up()
+        expect top_of_page(tab) > top and state_of(tab) == before
+        tab.scroll_by(sky, 0.0, 2000.0)
+      }
+    }
+  }
+}
