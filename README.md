@@ -16,12 +16,13 @@ Pack a firework by hand, and watch the packing open over a lake at night. The bu
 - **Rework the selection.** Move it, Turn it a quarter clockwise or Flip it left to right about the charge, or Remove it. Choose one layer's color, a weight or a kind of spark for its pellets, or a fuse for its shells. If the result would put anything outside the casing, overlap two pieces or have a divider twice, nothing changes, and the page says "There's no room there."
 - **Open a nested shell,** when it's all that's selected. Every tool but "Surprise me" works on it, and changes no other. The 1,200 pieces and three deep count from the outermost shell, which is still the one that's fired and cued. A trail leads back out. An open shell is known by its place in its holder, and if Undo, Redo, Reset or another tab leaves no shell there, the bench goes back to the outermost one and a drag under way is dropped.
 - **Copy the shell on the bench** to another slot, whose cues then fire the copy. It asks before replacing a shell that has anything in it. The name is the outermost shell's with " copy" added, cut to 16 characters.
-- **Fire it.** Tap the sky. A lower burst is a smaller one. There's sound to turn on.
+- **Fire it.** Tap the sky. A lower burst is a smaller one. There's sound to turn on. A mouse fires as it's pressed. A finger or a pen fires as it lifts, aimed where it landed, unless it has strayed more than 8 pixels.
 - **Set the wind,** from -8 to 8. It's part of the show. Reset puts it back to 1, and Shuffle and Clear leave it.
 - **Make a show.** The timeline is 36 seconds long, holds 60 shells, and repeats. Tap it to add a shell, or record your taps on the sky, and drag to time and aim each one. Once the playhead is at 36 s, a tap fires a shell but isn't recorded, and the page says so, until the show repeats or the playhead is moved back. If the sky gets very crowded, the show waits and taps are ignored.
 - **Keep the poster.** Every spark marks a long exposure, which starts afresh with each run of the show. Give it a title, and save it as a PNG. The show doesn't repeat while the poster is open.
 - **Go back to the last whole show.** A run isn't whole if the playhead was moved past a cue, in either direction, or if some of its picture was lost with the GPU. It can still be saved from "Exposing now", but when it ends, "Last whole show" stays as it was. Pausing, editing, firing by hand and a move that passes no cue leave a run whole, and so does losing the GPU before the run's first spark. A move is judged by the timeline as it is at that moment.
 - **Start over.** That begins a new run and a blank poster, as Shuffle and Reset do. Earlier shells burn out in the sky and count in the line of mass, but nothing of theirs is on the new poster or in its caption.
+- **Scroll with a finger.** A swipe that scrolls the page never changes the show, the sky or the playhead, even if it begins on the sky, the wind's slider or the ruler. A tap or a sideways drag sets the wind or the time.
 
 The browser keeps your shells, timeline and wind. The last 100 changes can be undone, where a drag, a held arrow, a renaming, a rework or a copy is one. Selecting, opening and a refused change are none.
 
@@ -77,6 +78,7 @@ Only tested:
 - The first show and "Surprise me" don't use together, and a shell that was saved before that fuse opens as it was.
 - Recording stops at 36 s, however a shell is fired, and goes on when the playhead is back on the timeline.
 - The tools, the timeline and the wind, by pointer and by keyboard, and undo and saving, also with a second tab.
+- A swipe that scrolls changes nothing, in Chromium's emulation of a phone. No real phone or pen has been tried.
 - Selecting and moving by mouse, finger and keyboard, what clears a selection, opening a shell and going back out, and the message for a drag that the 1,200 cuts short. The bench, with its row of fuses, fits a screen that's 320 pixels wide.
 - The pictures. Tests read pixels for pellets and their colors, sparks, fuses, flashes, smoke, the scenery, the open shell, its selection, the layers of a selected pellet and the poster. They run on Chromium's software GPU, so the frame rate on a real one hasn't been measured.
 - Sound plays without an error. Nobody has listened to it.

@@ -43,7 +43,8 @@ pub fn open_phone(has_gpu: Bool = false) -> BrowserTab {
   tab
 }
 
-// Puts a finger on a point of an element, slides it to each of the offsets from there, and lifts it.
+// Puts a finger on a point of an element, slides it to each of the offsets from there, and lifts
+// it.
 pub fn slide_finger(tab: BrowserTab, target: Str, from: (F64, F64), offsets: [(F64, F64)]) {
   tab.finger_down(target, from.0, from.1)
   for (across, down) in offsets { tab.finger_move(target, from.0 + across, from.1 + down) }

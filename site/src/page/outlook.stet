@@ -10,6 +10,7 @@ import ./buttons { IconButton }
 import ./cues
 import ./night
 import ./poster { Poster }
+import ./press { Press, can_scroll }
 import ./studio
 import ./thumbnail { Thumbnail }
 
@@ -18,15 +19,39 @@ pub var canvas: HTMLCanvasElement? = none
 // Whether the bench and the desk are put away.
 pub var fills_window = false
 
+// The fingers and pens that are on the sky, by their pointers' ids. `aim` is where one landed.
+data Touch { press: Press, aim: Aim }
+
+var touches = Map<Int, Touch>()
+
 fn aim_of(event: PointerEvent) -> Aim {
   framing = Lens(event.width.to_int_clamped(1, 16384), event.height.to_int_clamped(1, 16384))
   stage.nearest_aim(framing.camera.top_left + vec2(F32(event.x), F32(event.y)) * framing.pixel)
 }
 
-fn tap(event: PointerEvent) {
-  if event.button != 0 { return }
+fn fire(aim: Aim) {
   cues.choose_none()
-  night.fire(aim_of(event))
+  night.fire(aim)
+}
+
+// A finger may be about to scroll the page, so it doesn't fire until it lifts.
+fn land(event: PointerEvent) {
+  if event.button != 0 { return }
+  if can_scroll(event) {
+    @touches[event.id] = Touch { press: Press(event), aim: aim_of(event) }
+  } else {
+    fire(aim_of(event))
+  }
+}
+
+fn follow(event: PointerEvent) {
+  if edit @touches.get(event.id) is some(touch) { touch.press.follow(event) }
+}
+
+fn lift(event: PointerEvent) {
+  if @touches.swap_remove(event.id) is some(touch) and not touch.press.has_strayed {
+    fire(touch.aim)
+  }
 }
 
 fn drag(event: PointerEvent) {
@@ -51,7 +76,10 @@ pub view Outlook(lacks_gpu: Bool) {
       role="img"
       aria-label="Fireworks over a lake. Tap the sky to fire a shell there."
       on.mount={@canvas = element}
-      on.pointerdown={tap(event)}
+      on.pointerdown={land(event)}
+      on.pointermove={follow(event)}
+      on.pointerup={lift(event)}
+      on.pointercancel={_ = @touches.swap_remove(event.id)}
     ></canvas>
     if cues.chosen is some(index) and cues.shown(index) is some(cue) {
       <div class="stage"><Marker index={index} cue={cue}/></div>

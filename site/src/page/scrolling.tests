@@ -1,6 +1,6 @@
 // On a phone, a swipe that scrolls the page does nothing else.
 import test_tabs { BrowserTab, css, wait }
-import ../looking { click_each, open_phone, play_to, slide_finger }
+import ../looking { click_each, in_sky, open_phone, play_to, saved_show, slide_finger }
 
 with test_tabs
 
@@ -52,7 +52,7 @@ test "a swipe from the wind or the ruler scrolls the page, and leaves the run wh
   tab.click("Pause the show")
   swipe(tab, slider, (4.0, 8.0), 100.0)
   expect tab.value("Wind") == "1" and tab.is_disabled("Undo")
-  swipe(tab, ruler, (173.0, 8.0), 100.0)
+  swipe(tab, ruler, (165.0, 8.0), 100.0)
   expect tab.value("Time in the show") == "2"
 
   tab.click("Play the show")
@@ -69,8 +69,10 @@ test "a swipe from the wind or the ruler scrolls the page, and leaves the run wh
   expect tab.value("Wind") == "1" and tab.is_disabled("Undo")
 }
 
-// All that the page shows and has saved, but for how far it's scrolled.
-fn state_of(tab: BrowserTab) -> (Text, Text?) { (tab.screen(), tab.stored(:local, "show")) }
+// What's saved, where the playhead is, and whether a cue is chosen.
+fn state_of(tab: BrowserTab) -> (Text?, F64, Int) {
+  (tab.stored(:local, "show"), tab.bounding_box(css(".playhead")).x, tab.count(css(".marker")))
+}
 
 // Straight down, at a slant, at exactly 45 degrees, and with a start to one side.
 const swipes: List<List<(F64, F64)>> = [
@@ -86,7 +88,7 @@ test "wherever a swipe that scrolls begins, nothing else changes at any point of
   tab = open_phone()
   click_each(tab, ["Clear", "Record", "Fire", "Heart at 0.0 s"])
   tab.scroll_by(sky, 0.0, 2000.0)
-  (before, top) = (state_of(tab), top_of_page(tab))
+  (before, screen, top) = (state_of(tab), tab.screen(), top_of_page(tab))
   sky_height = tab.bounding_box(sky).height
   for (targets, paths) in [
     ("#sky, input, #lane", swipes),
@@ -105,10 +107,53 @@ test "wherever a swipe that scrolls begins, nothing else changes at any point of
           expect state_of(tab) == before
         }
 
+        expect tab.screen() == screen
         tab.finger_up()
-        expect top_of_page(tab) > top and state_of(tab) == before
+        expect top_of_page(tab) > top and state_of(tab) == before and tab.screen() == screen
         tab.scroll_by(sky, 0.0, 2000.0)
       }
     }
   }
+}
+
+test "each finger fires as it lifts, aimed where it landed, unless it has strayed" {
+  set_time_limit(20m)
+  tab = open_phone()
+  click_each(tab, ["Clear", "Record"])
+  for offsets in [[(9.0, 0.0), (0.0, 0.0)], [(0.0, 4.0), (0.0, 9.0)]] {
+    slide_finger(tab, sky, in_sky(tab, 40.0, 20.0), offsets)
+  }
+
+  (first, second) = (in_sky(tab, 40.0, 20.0), in_sky(tab, 120.0, 24.0))
+  tab.finger_down(sky, first.0, first.1)
+  tab.cancel_touch()
+  tab.finger_down(sky, first.0, first.1)
+  tab.finger_down(sky, second.0, second.1, finger: 2)
+  expect tab.count(css(".cue")) == 0
+  tab.finger_up(finger: 2)
+  tab.finger_up()
+  slide_finger(tab, sky, in_sky(tab, 80.0, 20.0), [(8.0, 0.0)])
+  expect saved_show(tab).cues.map(cue => (cue.aim.x, cue.aim.y)) == [(120, 24), (40, 20), (80, 20)]
+}
+
+test "a finger's tap or sideways drag sets the time, and so do the keys after a swipe" {
+  set_time_limit(20m)
+  tab = open_phone()
+  tab.scroll_by(sky, 0.0, 2000.0)
+  slide_finger(tab, ruler, (165.0, 8.0), [(2.0, 2.0)])
+  expect tab.value("Time in the show") == "18"
+
+  tab.finger_down(ruler, 100.0, 8.0)
+  tab.finger_move(ruler, 252.0, 12.0)
+  expect tab.value("Time in the show") == "28"
+  tab.finger_move(ruler, 52.0, 60.0)
+  tab.finger_up()
+  expect tab.value("Time in the show") == "5"
+
+  swipe(tab, ruler, (165.0, 8.0), 100.0)
+  tab.press_in("Time in the show", "right")
+  expect tab.value("Time in the show") == "6"
+  swipe(tab, ruler, (165.0, 8.0), 100.0)
+  tab.type("Time in the show", "9")
+  expect tab.value("Time in the show") == "9"
 }

@@ -3,7 +3,7 @@
 .ruler { position: relative; height: 22px; }
 .ruler > span { position: absolute; top: 3px; padding-left: 4px; border-left: 1px solid var(--seam); color: var(--muted-foreground); font-size: 0.68rem; white-space: nowrap; }
 /* The playhead stands in for this slider's thumb. */
-.ruler > input { position: absolute; left: -8px; width: calc(100% + 16px); height: 100%; min-height: 0; opacity: 0; cursor: col-resize; }
+.time { position: absolute; left: -8px; width: calc(100% + 16px); height: 100%; min-height: 0; opacity: 0; cursor: col-resize; }
 .ruler:has(:focus-visible) { outline: 2px solid var(--ring); }
 
 #lane { position: relative; height: 54px; cursor: copy; }

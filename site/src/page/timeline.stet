@@ -4,6 +4,7 @@ import ../flight/stage
 import ../rules/show { Cue, length_ticks }
 import ./cues
 import ./night
+import ./slider { Slider }
 import ./studio
 import ./thumbnail { Thumbnail }
 
@@ -80,12 +81,12 @@ view Ruler() {
     for tick in 0..length_ticks by 5 * stage.ticks_per_second {
       <span style.left="{percent_along(tick)}%">"{tick / stage.ticks_per_second} s"</span>
     }
-    <input
-      type="range"
+    <Slider
+      class="time"
       aria-label="Time in the show"
       max={length_ticks / stage.ticks_per_second}
-      value={night.leader.tick / stage.ticks_per_second}
-      on.input={night.seek(value * stage.ticks_per_second)}
+      shown={night.leader.tick / stage.ticks_per_second}
+      on.slide={night.seek(value * stage.ticks_per_second)}
     />
   </div>
 }

@@ -1,5 +1,6 @@
 // The wind's slider. One drag, or one held arrow, is one step to undo.
 import ../rules/show { Wind, strongest_wind }
+import ./slider { Slider }
 import ./studio
 
 // The sky follows a drag at once, but the show only changes when it's dropped.
@@ -24,13 +25,12 @@ fn let_go() {
 }
 
 pub view WindSlider() {
-  <input
-    type="range"
+  <Slider
     aria-label="Wind"
     min={-strongest_wind}
     max={strongest_wind}
-    value={@speed}
-    on.input={slide(value)}
+    shown={@speed}
+    on.slide={slide(value)}
     on.pointerdown={@is_dragging = event.button == 0}
     on.pointerup={let_go()}
     on.pointercancel={let_go()}
