@@ -7,20 +7,33 @@ import functools, http.server, json, os, shutil, subprocess, sys, tempfile, thre
 
 APOLOGY = "The picture couldn't be saved."
 
-# Runs before the page. It can hold up a save at one of its waits, and notes what the page says.
+# Runs before the page. It can hold up one of the page's waits, and notes what the page says.
 SPY = """
 const spy = window.spy = { said: [], lettering: [], losses: 0 }
 
 function holdable(stage, owner, name) {
   const real = owner[name]
   owner[name] = async function (...given) {
-    if (spy.holdAt == stage) await new Promise(go => { spy.held.push(go) })
+    if (spy.holdAt == stage) await new Promise((go, stop) => spy.held.push({ go, stop }))
     return real.apply(this, given)
   }
 }
 holdable("reading", GPUBuffer.prototype, "mapAsync")
+holdable("encoding", OffscreenCanvas.prototype, "convertToBlob")
+holdable("restarting", GPU.prototype, "requestAdapter")
 spy.hold = stage => { spy.holdAt = stage; spy.held = [] }
-spy.release = () => { spy.holdAt = null; spy.held.forEach(go => go()) }
+spy.release = () => { spy.holdAt = null; spy.held.forEach(held => held.go()) }
+spy.refuse = () => {
+  spy.holdAt = null
+  spy.held.forEach(held => held.stop(new DOMException("The GPU has gone.", "AbortError")))
+}
+
+// A canvas that has lost its GPU makes a clear picture.
+spy.isOnPaper = async png => {
+  const pen = new OffscreenCanvas(1, 1).getContext("2d", { willReadFrequently: true })
+  pen.drawImage(await createImageBitmap(new Blob([Uint8Array.from(png)])), 0, 0)
+  return pen.getImageData(0, 0, 1, 1).data.join() == "241,232,212,255"
+}
 
 const { requestDevice } = GPUAdapter.prototype
 GPUAdapter.prototype.requestDevice = async function (...given) {
@@ -93,7 +106,8 @@ class Page:
         wait_until("the page is drawn", lambda: self.run("!!document.querySelector('.corner')"))
 
     def run(self, script):
-        reply = self.call("Runtime.evaluate", expression=script, returnByValue=True, userGesture=True)
+        reply = self.call("Runtime.evaluate", expression=script, returnByValue=True,
+                          awaitPromise=True, userGesture=True)
         assert "exceptionDetails" not in reply, reply
         return reply["result"].get("value")
 
@@ -130,24 +144,48 @@ def expect_one_picture(page, caption):
     wait_until("the file has come", page.files)
     [file] = page.files()
     with open(file, "rb") as png:
-        assert png.read(4) == b"\x89PNG"
+        picture = png.read()
+    assert picture.startswith(b"\x89PNG") and page.run(f"spy.isOnPaper({list(picture)})")
     os.remove(file)
     assert page.run("spy.lettering.at(-1)") == caption
 
 
-def cut_a_save_short(page):
-    page.press("Poster")
+# Each case has its steps, and whether they end in a file, an apology or neither.
+CASES = [
+    ("hold-reading save crash release", "apology"),
+    ("hold-reading save refuse crash", "apology"),
+    ("hold-reading save save close crash release open", "apology"),
+    ("hold-encoding save crash release", "file"),
+    ("hold-encoding save crash refuse", "apology"),
+    ("hold-restarting crash save release", "apology"),
+    ("crash", "neither"),
+]
+
+
+def try_case(page, steps, outcome):
+    """Whenever the GPU goes, a save ends in one whole file or one apology, and the next one works."""
+    page.run("spy.said = []; spy.held = null")
+    for step in steps.split():
+        if step.startswith("hold-"):
+            page.run(f"spy.hold('{step.removeprefix('hold-')}')")
+        elif step == "save":
+            caption = page.press("Save as a picture")
+            wait_until("the page is held up", lambda: page.run("spy.held?.length != 0"))
+        elif step == "crash":
+            page.crash_gpu()
+        elif step in ("release", "refuse"):
+            page.run(f"spy.{step}()")
+        else:
+            page.press({"close": "Close", "open": "Poster"}[step])
+
     page.wait_for_a_burst()
-    page.run("spy.hold('reading')")
-    page.press("Save as a picture")
-    wait_until("the save is held up", lambda: page.run("spy.held.length"))
-    page.crash_gpu()
-    page.run("spy.release()")
-    page.wait_for_a_burst()
-    assert (page.files(), page.said()) == ([], [APOLOGY]), (page.files(), page.said())
+    apologies = [APOLOGY] if outcome == "apology" else []
+    if outcome == "file":
+        expect_one_picture(page, caption)
+    assert (page.files(), page.said()) == ([], apologies), (steps, page.files(), page.said())
 
     expect_one_picture(page, page.press("Save as a picture"))
-    assert page.said() == [APOLOGY], page.said()
+    assert page.said() == apologies, (steps, page.said())
 
 
 class QuietHandler(http.server.SimpleHTTPRequestHandler):
@@ -165,7 +203,10 @@ def main():
         page = Page(chromium, folder)
         try:
             page.open(f"http://127.0.0.1:{server.server_port}/")
-            cut_a_save_short(page)
+            page.press("Poster")
+            page.wait_for_a_burst()
+            for steps, outcome in CASES:
+                try_case(page, steps, outcome)
         finally:
             # Chromium quits when its pipe closes.
             page.browser.stdin.close()
