@@ -5,6 +5,7 @@ Pack a firework by hand, and watch the packing open over a lake at night. The bu
     stet run      # serves it at http://127.0.0.1:8080
     stet prove
     stet test     # takes up to half an hour, since the pictures are drawn in software
+    stet test --scripts    # also runs test/lost_gpu.py
 
 **A question for the owner.** A shell on together can't open at 90 ticks if its holder is still shut then, as one on a long fuse is. The rule that a nested shell opens after its holder wins, so it opens one tick after the holder: at 101 in one on a long fuse, and at 91 in one that's on together too. Should the page warn of that, or is Help's sentence enough?
 
@@ -19,7 +20,7 @@ Pack a firework by hand, and watch the packing open over a lake at night. The bu
 - **Fire it.** Tap the sky. A lower burst is a smaller one. There's sound to turn on. A mouse fires as it's pressed. A finger or a pen fires as it lifts, aimed where it landed, unless it has strayed more than 8 pixels.
 - **Set the wind,** from -8 to 8. It's part of the show. Reset puts it back to 1, and Shuffle and Clear leave it.
 - **Make a show.** The timeline is 36 seconds long, holds 60 shells, and repeats. Tap it to add a shell, or record your taps on the sky, and drag to time and aim each one. Once the playhead is at 36 s, a tap fires a shell but isn't recorded, and the page says so, until the show repeats or the playhead is moved back. If the sky gets very crowded, the show waits and taps are ignored.
-- **Keep the poster.** Every spark marks a long exposure, which starts afresh with each run of the show. Give it a title, and save it as a PNG. The show doesn't repeat while the poster is open.
+- **Keep the poster.** Every spark marks a long exposure, which starts afresh with each run of the show. Give it a title, and save it as a PNG. The show doesn't repeat while the poster is open. If a save is cut short, as when the browser takes the GPU away, the page says "The picture couldn't be saved." once. It also says so if there's no poster because the GPU is away. Losing the GPU never stops a later poster from being saved.
 - **Go back to the last whole show.** A run isn't whole if the playhead was moved past a cue, in either direction, or if some of its picture was lost with the GPU. It can still be saved from "Exposing now", but when it ends, "Last whole show" stays as it was. Pausing, editing, firing by hand and a move that passes no cue leave a run whole, and so does losing the GPU before the run's first spark. A move is judged by the timeline as it is at that moment.
 - **Start over.** That begins a new run and a blank poster, as Shuffle and Reset do. Earlier shells burn out in the sky and count in the line of mass, but nothing of theirs is on the new poster or in its caption.
 - **Scroll with a finger.** A swipe that scrolls the page never changes the show, the sky or the playhead, even if it begins on the sky, the wind's slider or the ruler. A tap or a sideways drag sets the wind or the time.
@@ -81,6 +82,7 @@ Only tested:
 - A swipe that scrolls changes nothing, in Chromium's emulation of a phone. No real phone or pen has been tried.
 - Selecting and moving by mouse, finger and keyboard, what clears a selection, opening a shell and going back out, and the message for a drag that the 1,200 cuts short. The bench, with its row of fuses, fits a screen that's 320 pixels wide.
 - The pictures. Tests read pixels for pellets and their colors, sparks, fuses, flashes, smoke, the scenery, the open shell, its selection, the layers of a selected pellet and the poster. They run on Chromium's software GPU, so the frame rate on a real one hasn't been measured.
+- Losing the GPU at each point of a save. test/lost_gpu.py crashes a real Chromium's, and needs Python.
 - Sound plays without an error. Nobody has listened to it.
 
 ## The code

@@ -50,7 +50,7 @@ OffscreenCanvasRenderingContext2D.prototype.fillText = function (text, ...place)
 
 const toasts = new Set()
 new MutationObserver(() => document.querySelectorAll("[data-kind]").forEach(toast => {
-  if (!toasts.has(toast)) spy.said.push(toast.textContent.trim())
+  if (!toasts.has(toast)) spy.said.push(toast.textContent.replace("×", ""))
   toasts.add(toast)
 })).observe(document, { childList: true, subtree: true })
 

@@ -32,6 +32,7 @@ task find_gpu {
       await gpu.lost()
       @has_gpu = none
       darkroom.discard_all()
+      poster.stop_waiting_for_gpu()
     }
 
     await sleep(2s)

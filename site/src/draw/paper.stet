@@ -8,7 +8,10 @@ const height = plate.height + margin + 200
 
 pub fn to_png(pixels: [u32], title: Str, caption: Str) -> File {
   sheet = OffscreenCanvas(width, height)
-  pen = sheet.get_context("2d") else panic("a new canvas has no other context")
+
+  // This keeps the sheet off the GPU, which may be lost meanwhile.
+  pen = sheet.get_context("2d", will_read_frequently: true)
+    else panic("a new canvas has no other context")
   pen.fill_style = "#f1e8d4"
   pen.fill_rect(0, 0, width, height)
 

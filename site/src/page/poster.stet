@@ -2,6 +2,7 @@
 import browser
 import widgets/dialog
 import widgets/tabs
+import widgets/toasts
 import ../draw/paper
 import ../draw/plate
 import ./darkroom
@@ -17,6 +18,7 @@ pub var is_open = false
 var chosen = Edition.finished
 var small_print: HTMLCanvasElement? = none
 var large_print: HTMLCanvasElement? = none
+var is_waiting_for_gpu = false
 
 // The last whole show may be lost with the GPU while it's being looked at.
 live edition = if darkroom.finished is none { Edition.current } else { @chosen }
@@ -38,10 +40,26 @@ action save() {
   skip if running
 
   canvas = @large_print else return
-  exposure = @shown else return
+  exposure = @shown else return apologize()
+  @is_waiting_for_gpu = true
   pixels = await exposure.plate.print_and_read(canvas)
-  Files.download(await paper.to_png(pixels, studio.work.title, exposure.caption()))
+  @is_waiting_for_gpu = false
+  picture = await paper.to_png(pixels, studio.work.title, exposure.caption()) catch _ {
+    return apologize()
+  }
+
+  Files.download(picture)
 }
+
+// A GPU that's lost never answers. A save that already has its pixels can go on without it.
+pub fn stop_waiting_for_gpu() {
+  if save.running and @is_waiting_for_gpu {
+    save.stop()
+    apologize()
+  }
+}
+
+fn apologize() { toasts.show("The picture couldn't be saved.") }
 
 pub view Poster() {
   <button class="plain corner" on.click={open()}>
