@@ -1,5 +1,7 @@
 import test_tabs { BrowserTab, css }
-import ../looking { click_each, drag_on_bench, on_bench, open_phone, saved_show, slide_finger }
+import ../looking {
+  click_each, on_bench, open_phone, saved_show, selected, slide_finger, tap_on_bench,
+}
 import ../packing/opening_night
 
 with test_tabs
@@ -43,4 +45,57 @@ test "a tap that wobbles packs no divider, and a drag packs two" {
   (from, to) = (on_bench(tab, 100, -200), on_bench(tab, 400, -200))
   slide_finger(tab, css("#bench"), from, [(to.0 - from.0, 0.0)])
   expect saved_show(tab).rack[11].shell.dividers.size == 2
+}
+
+type Pointer = mouse | finger
+type Pressed = cue | marker | divider | select
+
+// Presses something in a shell that has one pellet, and returns whether that counted as a drag.
+fn is_drag(tab: BrowserTab, pointer: Pointer, pressed: Pressed, offsets: [(F64, F64)]) -> Bool {
+  click_each(tab, if pressed is :cue | :marker { [bouquet] } else { ["Your own", "Divider"] })
+  if pressed == :select { tab.click("Select") }
+  tab.scroll_by(css("#sky"), 0.0, if pressed == :cue { 2000.0 } else { -2000.0 })
+  (target, from) = match pressed {
+    :cue => (css(`.cue[aria-pressed="true"]`), (17.0, 17.0))
+    :marker => (css(".marker"), (30.0, 30.0))
+    :divider | :select => (css("#bench"), on_bench(tab, 15, 15))
+  }
+
+  before = saved_show(tab)
+  match pointer {
+    :mouse => slide_mouse(tab, target, from, offsets)
+    :finger => slide_finger(tab, target, from, offsets)
+  }
+
+  // A tap selects the pellet, and a box from beside its center doesn't.
+  if pressed == :select { return selected(tab) == "0 selected" }
+  if saved_show(tab) == before { return false }
+  tab.click("Undo")
+  expect saved_show(tab) == before
+  true
+}
+
+test "whatever is pressed, it's a tap until it strays over 3 pixels, or 8 for a finger" {
+  set_time_limit(20m)
+  tab = open_phone()
+  click_each(tab, ["Your own", "single"])
+  tab.scroll_by(css("#sky"), 0.0, -2000.0)
+  tap_on_bench(tab, 0, 0)
+  for pressed in Pressed.all {
+    for (pointer, slack) in [(Pointer.mouse, 3.0), (Pointer.finger, 8.0)] {
+      paths: List<List<(F64, F64)>> = [
+        [],
+        [(slack, 0.0)],
+        [(-2.0, 0.0), (0.0, slack)],
+        [(slack + 1.0, 0.0)],
+        [(slack - 1.0, slack - 1.0)],
+        [(20.0, 0.0), (2.0, 0.0)],
+      ]
+
+      for path in paths {
+        strays = path.any(((across, down)) => across * across + down * down > slack * slack)
+        expect is_drag(tab, pointer, pressed, path) == strays
+      }
+    }
+  }
 }
