@@ -25,12 +25,14 @@ Pack a firework by hand, and watch the packing open over a lake at night. The bu
 - **Start over.** That begins a new run and a blank poster, as Shuffle and Reset do. Earlier shells burn out in the sky and count in the line of mass, but nothing of theirs is on the new poster or in its caption.
 - **Scroll with a finger.** A swipe that scrolls the page never changes the show, the sky or the playhead, even if it begins on the sky, the wind's slider or the ruler. A tap or a sideways drag sets the wind or the time.
 
+On a cue or its faint shell, and with Select or Divider, a press is a tap until it strays more than 3 pixels, or 8 for a finger or a pen, or until an arrow moves the tool. From then on it's a drag, even if it comes back. A tap chooses a cue without moving it, and packs no divider.
+
 The browser keeps your shells, timeline and wind. The last 100 changes can be undone, where a drag, a held arrow, a renaming, a rework or a copy is one. Selecting, opening and a refused change are none.
 
 Decided where the ticket on reworking is silent:
 - Turn and Flip carry a nested shell to its new place, and don't turn or mirror what's inside it.
 - What's chosen for a selection doesn't change what the other tools pack.
-- A press is a tap until it strays 3 pixels, or 8 for a finger or a pen, or until an arrow is pressed. A tap that misses by no more than that takes the nearest thing. A box includes its edges.
+- With Select, a tap that misses by no more than 3 pixels, or 8 for a finger or a pen, takes the nearest thing. A box includes its edges.
 - Another tab's change to a name, or to anything outside the shell on the bench, leaves the selection.
 - Pressing the outermost shell in the rack leads back out to it. Adding or choosing one of its cues doesn't.
 - If the nested shell that's being copied goes while the page is asking, nothing is copied, and the page says so.
@@ -79,6 +81,7 @@ Only tested:
 - The first show and "Surprise me" don't use together, and a shell that was saved before that fuse opens as it was.
 - Recording stops at 36 s, however a shell is fired, and goes on when the playhead is back on the timeline.
 - The tools, the timeline and the wind, by pointer and by keyboard, and undo and saving, also with a second tab.
+- Telling a tap from a drag, by mouse and by finger.
 - A swipe that scrolls changes nothing, in Chromium's emulation of a phone. No real phone or pen has been tried.
 - Selecting and moving by mouse, finger and keyboard, what clears a selection, opening a shell and going back out, and the message for a drag that the 1,200 cuts short. The bench, with its row of fuses, fits a screen that's 320 pixels wide.
 - The pictures. Tests read pixels for pellets and their colors, sparks, fuses, flashes, smoke, the scenery, the open shell, its selection, the layers of a selected pellet and the poster. They run on Chromium's software GPU, so the frame rate on a real one hasn't been measured.

@@ -3,8 +3,7 @@ import shading { Vec2 }
 import ../rules/selection { Area, Part, Selection }
 import ../rules/spot { Coordinate, Spot }
 
-// A hand is never quite still or exact, so a press is a tap until it strays more than `slack`, and
-// may miss by that much.
+// It's a tap until it's moved. A hand is never quite exact, so it may miss by `slack`.
 pub type Gesture {
   from: Vec2,
   to: Vec2,
@@ -22,7 +21,7 @@ pub fn Gesture.new(at: Vec2, slack: Int, chosen: Selection) -> Gesture {
 
 pub fn Gesture.move_to(edit self, at: Vec2) {
   @to = at
-  if (@to - @from).length() > F32(@slack) { @has_strayed = true }
+  if @to != @from { @has_strayed = true }
 }
 
 // What it would mean if it ended now.

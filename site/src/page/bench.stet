@@ -75,7 +75,7 @@ view OpenShell() {
       aria-label="The open shell"
       aria-describedby="bench-keys"
       on.mount={@canvas = element}
-      on.pointerdown={hand.press(event)}
+      on.pointerdown={hand.land(event)}
       on.pointermove={hand.move(event)}
       on.pointerup={hand.release(event)}
       on.pointerleave={hand.leave(event)}

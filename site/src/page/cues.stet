@@ -3,6 +3,7 @@ import shading { Vec2, fract, vec2 }
 import widgets/toasts
 import ../flight/stage
 import ../rules/show { Aim, Cue, Pick }
+import ./press { Press }
 import ./studio
 
 var picked: Pick? = none
@@ -10,7 +11,7 @@ pub live chosen = if @picked is some(pick) { studio.work.index_of(pick) } else {
 
 // The chosen cue while it's being dragged. The show only changes when it's dropped. `grip` is how
 // far from the middle of its button it was grabbed, in pixels.
-data Drag { cue: Cue, pointer_id: Int, grip: (F64, F64) }
+data Drag { cue: Cue, press: Press, grip: (F64, F64) }
 
 var drag: Drag? = none
 
@@ -57,14 +58,15 @@ pub fn choose_none() { (@picked, @drag) = (none, none) }
 // This takes over from any drag that another finger had begun.
 pub fn grab(event: PointerEvent) {
   grip = (event.x - event.width / 2.0, event.y - event.height / 2.0)
-  @drag = @chosen_cue.map(cue => Drag { cue, pointer_id: event.id, grip })
+  @drag = @chosen_cue.map(cue => Drag { cue, press: Press(event), grip })
 }
 
-// The cue that this pointer holds, and the event moved to the cue's middle, so that it doesn't jump
-// when it's grabbed.
-pub fn held_by(event: PointerEvent) -> (Cue, PointerEvent)? {
+// Follows a pointer that has moved. If it's dragging a cue, this returns that, and the event moved
+// to the cue's middle, so that it doesn't jump when it's grabbed.
+pub fn follow(event: PointerEvent) -> (Cue, PointerEvent)? {
+  if edit @drag is some(drag) { drag.press.follow(event) }
   held = try @drag
-  if held.pointer_id != event.id { return none }
+  if held.press.pointer_id != event.id or not held.press.has_strayed { return none }
   (held.cue, PointerEvent { ..event, x: event.x - held.grip.0, y: event.y - held.grip.1 })
 }
 
@@ -73,9 +75,10 @@ pub fn drag_to(tick: Int, place: Vec2) {
 }
 
 pub fn drop(event: PointerEvent) {
-  (moved, _) = held_by(event) else return
+  held = @drag else return
+  if held.press.pointer_id != event.id { return }
   studio.begin_step()
-  move_chosen(moved)
+  move_chosen(held.cue)
 }
 
 // A key that's held down makes one step to undo, as a drag does.

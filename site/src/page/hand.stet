@@ -7,6 +7,7 @@ import ../packing/tools { Kit, Stroke }
 import ../rules/place { Place }
 import ../rules/shell { Holders, Shell }
 import ../rules/spot { Spot }
+import ./press { Press, slack_of }
 import ./refusals
 import ./rework
 import ./studio
@@ -22,7 +23,10 @@ data Work { kit: Kit, from: Vec2, via: List<Vec2> = [], draft: Shell, holders: H
 fn Work.reached(self) -> Vec2 { @via.last() else @from }
 
 type Doing = packing(Work) | selecting(Gesture)
-data Drag { holder: Holder, place: Place, doing: Doing }
+
+// Select and Divider stay `at` the place where they were pressed, until the press has strayed.
+data Anchor { press: Press, at: Vec2 }
+data Drag { holder: Holder, place: Place, doing: Doing, anchor: Anchor? }
 
 var pointer: Vec2? = none
 var drag: Drag? = none
@@ -72,19 +76,31 @@ fn place_of(event: PointerEvent) -> Vec2 {
   (vec2(F32(event.x), F32(event.y)) * 2 / F32(max(event.width, 1.0)) - 1) * cutaway.reach
 }
 
-// How far a tap may stray or miss, in the casing's units.
-fn slack_of(event: PointerEvent) -> Int {
-  pixels = if event.touch or event.pen { 8.0 } else { 3.0 }
-  (pixels * 2.0 * cutaway.reach / max(event.width, 1.0)).to_int_clamped()
+// Follows a pointer that has moved, and returns where its tool is.
+fn follow(event: PointerEvent) -> Vec2 {
+  if edit @drag is some(drag) and edit drag.anchor is some(anchor) {
+    anchor.press.follow(event)
+    if not anchor.press.has_strayed { return anchor.at }
+  }
+
+  place_of(event)
 }
 
-pub fn press(event: PointerEvent) {
-  if event.button == 0 { begin(:pointer(event.id), place_of(event), slack_of(event)) }
+// How far a tap may miss, in the casing's units.
+fn slack_in_casing(event: PointerEvent) -> Int {
+  (F64(slack_of(event)) * 2.0 * cutaway.reach / max(event.width, 1.0)).to_int_clamped()
 }
 
-pub fn move(event: PointerEvent) { move_to(:pointer(event.id), place_of(event)) }
+pub fn land(event: PointerEvent) {
+  if event.button != 0 { return }
+  at = place_of(event)
+  anchor = if toolbox.kit.tool is :select | :divider { some(Anchor { press: Press(event), at }) } else { none }
+  begin(:pointer(event.id), at, slack: slack_in_casing(event), anchor: anchor)
+}
 
-pub fn release(event: PointerEvent) { end(:pointer(event.id), place_of(event)) }
+pub fn move(event: PointerEvent) { move_to(:pointer(event.id), follow(event)) }
+
+pub fn release(event: PointerEvent) { end(:pointer(event.id), follow(event)) }
 
 pub fn leave(event: PointerEvent) { cancel(:pointer(event.id)) }
 
@@ -93,7 +109,7 @@ pub fn press_key(event: KeyEvent) {
   if event.ctrl or event.alt or event.meta { return }
   step: F32 = if event.shift { 10 } else { 50 }
   match event.key {
-    " " => if not event.repeat { begin(:keyboard, to_point(@crosshair), 0) }
+    " " => if not event.repeat { begin(:keyboard, to_point(@crosshair)) }
     "ArrowLeft" => steer(vec2(-step, 0))
     "ArrowRight" => steer(vec2(step, 0))
     "ArrowUp" => steer(vec2(0, -step))
@@ -123,7 +139,7 @@ fn steer(by: Vec2) {
 // A drag belongs to the finger, mouse or keyboard that began it.
 fn must_wait(holder: Holder) -> Bool { @drag is some(drag) and drag.holder != holder }
 
-fn begin(holder: Holder, at: Vec2, slack: Int) {
+fn begin(holder: Holder, at: Vec2, slack: Int = 0, anchor: Anchor? = none) {
   if must_wait(holder) { return }
   doing: Doing = if toolbox.kit.tool == :select {
     :selecting(Gesture(at, slack, studio.chosen))
@@ -131,7 +147,7 @@ fn begin(holder: Holder, at: Vec2, slack: Int) {
     :packing(Work { kit: toolbox.kit, from: at, draft: studio.packing, holders: studio.holders })
   }
 
-  @drag = Drag { holder, place: studio.place, doing }
+  @drag = Drag { holder, place: studio.place, doing, anchor }
   move_to(holder, at)
 }
 

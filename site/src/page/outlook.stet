@@ -55,7 +55,7 @@ fn lift(event: PointerEvent) {
 }
 
 fn drag(event: PointerEvent) {
-  (cue, middle) = cues.held_by(event) else return
+  (cue, middle) = cues.follow(event) else return
   cues.drag_to(cue.tick, stage.place_of(aim_of(middle)))
 }
 

@@ -27,7 +27,7 @@ fn height_under(event: PointerEvent) -> F32 {
 }
 
 fn drag(event: PointerEvent) {
-  (cue, middle) = cues.held_by(event) else return
+  (cue, middle) = cues.follow(event) else return
   cues.drag_to(tick_under(middle), vec2(F32(cue.aim.x), height_under(middle)))
 }
 
