@@ -264,3 +264,31 @@ test "a run is whole unless a move passed a cue, or some of its picture was lost
     expect caption_of(tab, "Last whole show") == expected
   }
 }
+
+test "a shell that's recorded at 0 s goes up once, and the cues that were there still fire" {
+  set_time_limit(40m)
+  star = Cue { tick: 0, slot: 3, aim: Aim { x: 58, y: 50 } }
+  cases: List<(List<Cue>, Text, Text)> = [
+    ([], one_heart, one_heart),
+    (
+      [star],
+      "3 shells and 40,320 sparks in one exposure",
+      "2 shells and 27,264 sparks in one exposure",
+    ),
+  ]
+
+  (cues, first_run, next_run) = each(cases)
+  tab = open_small_page(cues: cues)
+  tab.click("Start over")
+  play_to(tab, 2)
+  tab.click("Pause the show")
+  tab.type("Time in the show", "0")
+  for button in ["Heart", "Record", "Fire", "Play the show"] { tab.click(button) }
+  play_to(tab, 8)
+  expect tab.count(css(".cue")) == cues.size + 1 and tab.count("Heart at 0.0 s") == 1
+  expect caption_of(tab, "Exposing now") == first_run
+
+  tab.click("Start over")
+  play_to(tab, 8)
+  expect caption_of(tab, "Exposing now") == next_run
+}
