@@ -1,5 +1,5 @@
 // Plays a show's timeline.
-import ../rules/show { Show, Tick, length_ticks }
+import ../rules/show { Aim, Cue, Show, Slot, Tick, length_ticks }
 import ./sky { Order, Sky, mass_with_comet }
 import ./stage
 
@@ -58,7 +58,26 @@ pub fn Conductor.step(edit self, played: Show, edit air: Sky) {
   @tick += 1
 }
 
+// Puts a shell that has just been fired by hand on the timeline, at the last tick that was played.
+pub fn Conductor.record(edit self, edit played: Show, slot: Slot, aim: Aim) {
+  require not played.is_full()
+  claim played.cues == old played.cues + [Cue { tick: show.nearest_tick(@tick - 1), slot, aim }]
+  claim @tick == old @tick and @has_passed_cue == old @has_passed_cue
+
+  // The run has neither more nor less to fire than it had.
+  claim every cue: Cue {
+    times_to_come(self, played, cue) == times_to_come(old self, old played, cue)
+  }
+
+  played.cues.push(Cue { tick: show.nearest_tick(@tick - 1), slot, aim })
+}
+
 pub fn Conductor.is_at_end(self) -> Bool { @tick >= length_ticks }
 
 // A show isn't over until its last pellet has burned out.
 pub fn Conductor.is_over(self, air: Sky) -> Bool { @is_at_end() and air.is_empty() }
+
+// How many cues just like this one the run has yet to fire.
+spec fn times_to_come(leader: Conductor, played: Show, cue: Cue) -> Int {
+  if cue.tick < leader.tick { 0 } else { played.cues.count(it => it == cue) }
+}

@@ -1,14 +1,11 @@
+import extra/undo { History }
 import ../rules/shell { Shell }
-import ../rules/show { Aim, Cue, Design, max_cues, rack_size }
+import ../rules/show { Design, max_cues, rack_size }
 import ../packing/opening_night
 import ./sky { News }
 
 test "each cue bursts once, on time and where it was aimed" (cues: List<Cue>) {
-  played = Show {
-    rack: List.filled(rack_size, Design { name: "Empty", shell: Shell() }),
-    cues: cues[..min(cues.size, max_cues)],
-  }
-
+  played = with_empty_shells(cues[..min(cues.size, max_cues)])
   var leader = Conductor {}, air = Sky(), news = News {}
   while not leader.is_over(air) {
     leader.step(played, edit air)
@@ -34,4 +31,62 @@ test "a show of more than the sky can hold waits, and loses nothing" {
 
   expect air.now > length_ticks
   expect air.stars.shed == 16 * (24_192 + 96)
+}
+
+type Soon = Int where 0 <= it < 4
+
+type Step =
+  | play
+  | seek(Soon)
+  | record
+  | add(Soon)
+  | move(index: u8, to: Soon)
+  | remove(index: u8)
+  | undo
+  | redo
+
+fn with_empty_shells(cues: [Cue]) -> Show {
+  Show { rack: List.filled(rack_size, Design { name: "Empty", shell: Shell() }), cues }
+}
+
+// Plays one tick, and returns where its shells were aimed.
+fn aims_fired(edit leader: Conductor, played: Show) -> List<Aim> {
+  var air = Sky(), news = News {}
+  leader.step(played, edit air)
+  while not air.is_empty() { air.step(0, edit news) }
+  news.bursts.map(burst => stage.nearest_aim(burst.at))
+}
+
+// Each cue has an `aim.x` of its own, by which the model knows it through every edit.
+test "a tick fires each of its cues but those recorded since the playhead last went back" (
+  steps: List<Step>,
+) {
+  var leader = Conductor(), played = with_empty_shells([])
+  var history = History<Show>.new(max_steps: 100), gone_up = List<u8>()
+  for k, step in steps[..min(steps.size, max_cues)] + List.filled(4, Step.play) {
+    (before, aim) = (copy played, Aim { x: u8(k + 4), y: 30 })
+    match step {
+      :play => {
+        due = played.cues.filter(cue => cue.tick == leader.tick and not gone_up.has(cue.aim.x))
+        expect aims_fired(edit leader, played) == due.map(cue => cue.aim)
+      }
+      :seek(tick) => {
+        if tick < leader.tick { gone_up.clear() }
+        leader.seek(tick, played)
+      }
+      :record => {
+        gone_up.push(aim.x)
+        leader.record(edit played, 0, aim)
+      }
+      :add(tick) => played.cues.push(Cue { tick, slot: 0, aim })
+      :move(index, tick) => if edit played.cues.get(index % 3) is some(cue) {
+        cue = Cue { ..cue, tick, aim: Aim { x: cue.aim.x, y: 20 + index % 2 } }
+      }
+      :remove(index) => if index % 3 < played.cues.size { _ = played.cues.remove(index % 3) }
+      :undo => _ = history.undo(edit played)
+      :redo => _ = history.redo(edit played)
+    }
+
+    if step is not :undo | :redo and played != before { history.record(before) }
+  }
 }

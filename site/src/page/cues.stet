@@ -2,7 +2,7 @@
 import shading { Vec2, fract, vec2 }
 import widgets/toasts
 import ../flight/stage
-import ../rules/show { Aim, Cue, Pick }
+import ../rules/show { Cue, Pick, Show }
 import ./press { Press }
 import ./studio
 
@@ -21,13 +21,13 @@ pub fn shown(index: Int) -> Cue? {
   if @chosen == index and @drag is some(drag) { drag.cue } else { studio.work.cues.get(index) }
 }
 
-// Cues the shell that's on the bench, and returns its index.
-pub fn add(tick: Int, aim: Aim) -> ignorable Int? {
+// If the timeline has room, this has `push` put a cue at its end, and returns that cue's index.
+pub fn add(push: fn(edit Show)) -> ignorable Int? {
   var index: Int? = none
   studio.change(it => {
     if it.is_full() { return }
     index = it.cues.size
-    it.cues.push(Cue { tick: show.nearest_tick(tick), slot: studio.slot, aim })
+    push(edit it)
   })
 
   if index is none {
@@ -40,11 +40,8 @@ pub fn add(tick: Int, aim: Aim) -> ignorable Int? {
 // The timeline doesn't say how far across the sky a shell goes, so new ones are spread out.
 pub fn add_at_height(tick: Int, y: F32) {
   x = 25 + fract(0.5 + F32(studio.work.cues.size) * 0.618) * 110
-  if add(tick, stage.nearest_aim(vec2(x, y))) is some(index) {
-    choose(index)
-  } else {
-    choose_none()
-  }
+  cue = Cue { tick: show.nearest_tick(tick), slot: studio.slot, aim: stage.nearest_aim(vec2(x, y)) }
+  if add(it => it.cues.push(cue)) is some(index) { choose(index) } else { choose_none() }
 }
 
 pub fn choose(index: Int) {

@@ -5,7 +5,7 @@ import ../packing/opening_night
 
 with test_tabs
 
-const heart = Cue { tick: 600, slot: 0, aim: Aim { x: 40, y: 30 } }
+const heart = Cue { tick: 600, slot: 0, aim: show.Aim { x: 40, y: 30 } }
 
 fn expect_marker_at(tab: BrowserTab, x: F64, y: F64) {
   (marker, sky) = (tab.bounding_box(css(".marker")), tab.bounding_box(css("#sky")))
@@ -138,7 +138,7 @@ test "whichever cue is chosen, each arrow moves just the focused one" {
     ] {
       tab.press_in(first, "enter")
       tab.press_in(css(`.cue[aria-label^="Wheel"]`), key)
-      expected[8] = Cue { tick, slot: 9, aim: Aim { x: 80, y: u8(y) } }
+      expected[8] = Cue { tick, slot: 9, aim: show.Aim { x: 80, y: u8(y) } }
       expect json.try_decode<show.Show>(tab.stored(:local, "show") else "")?.cues == expected
     }
   }

@@ -94,7 +94,12 @@ fn slack_in_casing(event: PointerEvent) -> Int {
 pub fn land(event: PointerEvent) {
   if event.button != 0 { return }
   at = place_of(event)
-  anchor = if toolbox.kit.tool is :select | :divider { some(Anchor { press: Press(event), at }) } else { none }
+  anchor = if toolbox.kit.tool is :select | :divider {
+    some(Anchor { press: Press(event), at })
+  } else {
+    none
+  }
+
   begin(:pointer(event.id), at, slack: slack_in_casing(event), anchor: anchor)
 }
 

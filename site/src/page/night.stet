@@ -36,9 +36,9 @@ pub fn start_over() {
 pub fn fire(aim: Aim) {
   if @air.is_backed_up() { return }
   @air.fire(studio.design.shell, stage.place_of(aim))
-
-  // The cue goes just behind the playhead, so that it isn't fired a second time.
-  if @is_recording and not @leader.is_at_end() { cues.add(@leader.tick - 1, aim) }
+  if @is_recording and not @leader.is_at_end() {
+    cues.add((edit played) => @leader.record(edit played, studio.slot, aim))
+  }
 }
 
 pub fn fire_overhead() { fire(Aim { x: 80, y: 30 }) }
