@@ -19,9 +19,9 @@ Pack a firework by hand, and watch the packing open over a lake at night. The bu
 - **Copy the shell on the bench** to another slot, whose cues then fire the copy. It asks before replacing a shell that has anything in it. The name is the outermost shell's with " copy" added, cut to 16 characters.
 - **Fire it.** Tap the sky. A lower burst is a smaller one. There's sound to turn on. A mouse fires as it's pressed. A finger or a pen fires as it lifts, aimed where it landed, unless it has strayed more than 8 pixels.
 - **Set the wind,** from -8 to 8. It's part of the show. Reset puts it back to 1, and Shuffle and Clear leave it.
-- **Make a show.** The timeline is 36 seconds long, holds 60 shells, and repeats. Tap it to add a shell, or record your taps on the sky, and drag to time and aim each one. Once the playhead is at 36 s, a tap fires a shell but isn't recorded, and the page says so, until the show repeats or the playhead is moved back. If the sky gets very crowded, the show waits and taps are ignored.
+- **Make a show.** The timeline is 36 seconds long, holds 60 shells, and repeats. Tap it to add a shell, or record your taps on the sky, and drag to time and aim each one. A shell goes up once in the run that records it, even at 0 s and even if its cue is then moved later, unless the playhead is moved back. Once the playhead is at 36 s, a tap fires a shell but isn't recorded, and the page says so, until the show repeats or the playhead is moved back. If the sky gets very crowded, the show waits and taps are ignored.
 - **Keep the poster.** Every spark marks a long exposure, which starts afresh with each run of the show. Give it a title, and save it as a PNG. The show doesn't repeat while the poster is open. If a save is cut short, as when the browser takes the GPU away, the page says "The picture couldn't be saved." once. It also says so if there's no poster because the GPU is away. Losing the GPU never stops a later poster from being saved.
-- **Go back to the last whole show.** A run isn't whole if the playhead was moved past a cue, in either direction, or if some of its picture was lost with the GPU. It can still be saved from "Exposing now", but when it ends, "Last whole show" stays as it was. Pausing, editing, firing by hand and a move that passes no cue leave a run whole, and so does losing the GPU before the run's first spark. A move is judged by the timeline as it is at that moment.
+- **Go back to the last whole show.** A run isn't whole if a move of the playhead skipped or repeated a cue, or if some of its picture was lost with the GPU. It can still be saved from "Exposing now", but when it ends, "Last whole show" stays as it was. Pausing, editing, firing by hand and any other move leave a run whole, and so does losing the GPU before the run's first spark. A move is judged by the timeline as it is at that moment.
 - **Start over.** That begins a new run and a blank poster, as Shuffle and Reset do. Earlier shells burn out in the sky and count in the line of mass, but nothing of theirs is on the new poster or in its caption.
 - **Scroll with a finger.** A swipe that scrolls the page never changes the show, the sky or the playhead, even if it begins on the sky, the wind's slider or the ruler. A tap or a sideways drag sets the wind or the time.
 
@@ -65,7 +65,8 @@ Proved of packing, for every input:
 - **A scoop takes just the pieces that it reaches,** and leaves the others as they were. The same goes for dividers, but finding which of those it reaches is only tested.
 
 Proved of the timeline, for every input:
-- **On each tick, the timeline fires just that tick's cues, once each, and moves on.** It waits instead only at its end, or while 3,000 or more pieces are in the mortars and the sky.
+- **On each tick, the timeline fires just that tick's cues, once each, and moves on.** It leaves out one for each cue that's known to have been recorded in this run, since the playhead last went back. It waits instead only at its end, or while 3,000 or more pieces are in the mortars and the sky.
+- **Recording a shell adds its cue, and gives the run neither more nor less to fire.** Keeping track of that cue when it's moved, removed or brought back is only tested.
 - **A run remembers any move of the playhead that skips or repeats a cue,** and no other move. That such a run isn't kept as "Last whole show" is only tested.
 - **Moving or removing a cue loses no cue that differs from it,** even if Undo or another tab has changed the timeline since it was chosen.
 

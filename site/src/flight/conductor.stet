@@ -1,32 +1,47 @@
 // Plays a show's timeline.
 import ../rules/show { Aim, Cue, Show, Slot, Tick, length_ticks }
+import ./recording { Recording, except }
 import ./sky { Order, Sky, mass_with_comet }
 import ./stage
 
 // Plays one run. `tick` is the next one to be played, and `has_passed_cue` is whether a move of the
-// playhead has skipped or repeated any.
-pub type Conductor { pub readonly tick: Int = 0, pub readonly has_passed_cue: Bool = false }
+// playhead has skipped or repeated any. What's `recorded` isn't fired again, unless the playhead is
+// moved back.
+pub type Conductor {
+  pub readonly tick: Int = 0,
+  pub readonly has_passed_cue: Bool = false,
+  recorded: Recording = Recording(),
+}
 
 pub fn Conductor.new() -> Conductor { Conductor {} }
 
 // Moves the playhead.
 pub fn Conductor.seek(edit self, tick: Int, played: Show) {
   claim @tick == tick
+  claim if tick < old @tick { @recorded.cues.is_empty() } else { @recorded == old @recorded }
 
   // A move is harmless just if it leaves the same cues to be played.
-  spec is_harmless = every cue in played.cues { (cue.tick >= tick) == (cue.tick >= old @tick) }
-  claim @has_passed_cue == (old @has_passed_cue or not is_harmless)
+  claim @has_passed_cue == (old @has_passed_cue or not leave_the_same(old self, self, played))
 
-  (from, to) = (min(@tick, tick), max(@tick, tick))
-  if played.cues.any(cue => from <= cue.tick < to) { @has_passed_cue = true }
+  if tick < @tick {
+    if played.cues.any(cue => cue.tick >= tick and (cue.tick < @tick or @recorded.cues.has(cue))) {
+      @has_passed_cue = true
+    }
+
+    @recorded = Recording()
+  } else if except(played.cues, @recorded.cues).any(cue => @tick <= cue.tick < tick) {
+    @has_passed_cue = true
+  }
+
   @tick = tick
 }
 
 // Fires the cues of one tick. While the sky is too full, the show waits for it.
 pub fn Conductor.step(edit self, played: Show, edit air: Sky) {
-  // It either waits and fires nothing, or moves on and fires the mass of just that tick's cues.
+  // It either waits and fires nothing, or moves on and fires the mass of just that tick's cues,
+  // but for those that have gone up already.
   spec waits = old @tick >= length_ticks or old air.is_backed_up()
-  spec due = played.cues.filter(cue => cue.tick == old @tick)
+  spec due = except(played.cues, old @recorded.cues).filter(cue => cue.tick == old @tick)
   claim if waits {
     @tick == old @tick and identical(air, old air)
   } else {
@@ -34,8 +49,9 @@ pub fn Conductor.step(edit self, played: Show, edit air: Sky) {
       and air.fired == old air.fired + due.sum(cue => mass_with_comet(played.rack[cue.slot].shell))
   }
 
-  // It stays in the same run, and forgets no move of the playhead.
+  // It stays in the same run, and forgets no move of the playhead and nothing that was recorded.
   claim air.run == old air.run and @has_passed_cue == old @has_passed_cue
+  claim @recorded == old @recorded
 
   // Each of those cues loads its own shell once, at its own aim.
   claim waits
@@ -49,7 +65,7 @@ pub fn Conductor.step(edit self, played: Show, edit air: Sky) {
     )
 
   if @is_at_end() or air.is_backed_up() { return }
-  for cue in played.cues {
+  for cue in except(played.cues, @recorded.cues) {
     if cue.tick == @tick {
       air.fire(played.rack[cue.slot].shell, stage.place_of(cue.aim))
     }
@@ -69,15 +85,27 @@ pub fn Conductor.record(edit self, edit played: Show, slot: Slot, aim: Aim) {
     times_to_come(self, played, cue) == times_to_come(old self, old played, cue)
   }
 
-  played.cues.push(Cue { tick: show.nearest_tick(@tick - 1), slot, aim })
+  made = Cue { tick: show.nearest_tick(@tick - 1), slot, aim }
+  played.cues.push(made)
+  @recorded.add(made, played.cues)
 }
+
+// This has to hear of each change to the timeline.
+pub fn Conductor.follow(edit self, played: Show) { @recorded.follow(played.cues) }
 
 pub fn Conductor.is_at_end(self) -> Bool { @tick >= length_ticks }
 
 // A show isn't over until its last pellet has burned out.
 pub fn Conductor.is_over(self, air: Sky) -> Bool { @is_at_end() and air.is_empty() }
 
+spec fn leave_the_same(a: Conductor, b: Conductor, played: Show) -> Bool {
+  every cue in played.cues {
+    times_to_come(a, played, cue) == times_to_come(b, played, cue)
+  }
+}
+
 // How many cues just like this one the run has yet to fire.
 spec fn times_to_come(leader: Conductor, played: Show, cue: Cue) -> Int {
-  if cue.tick < leader.tick { 0 } else { played.cues.count(it => it == cue) }
+  if cue.tick < leader.tick { return 0 }
+  max(0, played.cues.count(it => it == cue) - leader.recorded.cues.count(it => it == cue))
 }

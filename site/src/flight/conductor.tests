@@ -88,5 +88,37 @@ test "a tick fires each of its cues but those recorded since the playhead last w
     }
 
     if step is not :undo | :redo and played != before { history.record(before) }
+    leader.follow(played)
   }
+}
+
+test "a cue that's just like a recorded one still fires once, whatever becomes of that" {
+  twin = Cue { tick: 0, slot: 0, aim: Aim { x: 80, y: 30 } }
+  aside = Cue { ..twin, aim: Aim { x: 40, y: 30 } }
+  edits: List<List<List<Cue>>> = [
+    [],
+    [[twin]],
+    [[twin], [twin, twin]],
+    [[twin, aside]],
+    [[twin, aside], [twin, twin]],
+    [[], [twin, twin]],
+  ]
+
+  var leader = Conductor(), played = with_empty_shells([twin])
+  leader.record(edit played, 0, twin.aim)
+  for cues in each(edits) {
+    played.cues = cues
+    leader.follow(played)
+  }
+
+  expect aims_fired(edit leader, played) == [twin.aim]
+}
+
+test "a move on from a shell that's recorded at 0 s skips nothing, and a move back repeats it" {
+  var leader = Conductor(), played = with_empty_shells([])
+  leader.record(edit played, 0, Aim { x: 80, y: 30 })
+  leader.seek(60, played)
+  expect not leader.has_passed_cue
+  leader.seek(0, played)
+  expect leader.has_passed_cue and aims_fired(edit leader, played).size == 1
 }

@@ -24,6 +24,8 @@ pub fn toggle_recording() { @is_recording = not @is_recording }
 
 pub fn seek(tick: Int) { @leader.seek(tick, studio.work) }
 
+pub fn follow_timeline() { @leader.follow(studio.work) }
+
 pub fn start_over() {
   darkroom.discard_current()
   @air.begin_run()

@@ -292,3 +292,18 @@ test "a shell that's recorded at 0 s goes up once, and the cues that were there 
   play_to(tab, 8)
   expect caption_of(tab, "Exposing now") == next_run
 }
+
+// An empty shell sheds just the 96 sparks of its comet.
+test "a recorded shell doesn't go up again in its run when it's retimed, or undone and redone" {
+  set_time_limit(20m)
+  tab = open_small_page()
+  for button in ["Start over", "Pause the show", "Your own", "Record", "Fire", "Undo", "Redo"] {
+    tab.click(button)
+  }
+
+  tab.press_in("Your own at 0.0 s", "right")
+  tab.click("Play the show")
+  play_to(tab, 3)
+  expect tab.is_visible("Your own at 0.2 s")
+  expect caption_of(tab, "Exposing now") == "1 shell and 96 sparks in one exposure"
+}

@@ -11,6 +11,7 @@ import ../rules/selection { Selection }
 import ../rules/shell { Holders, Shell }
 import ../rules/show { Show, Slot }
 import ./hand
+import ./night
 
 // Undo mustn't erase what another tab has done.
 live saved = storage.slot(
@@ -54,11 +55,12 @@ pub fn select(make: fn(edit Selection)) {
 
 pub fn select_none() { @selected = none }
 
-// Brings the bench into line with a show that has just changed.
+// Brings the bench and the run into line with a show that has just changed.
 fn settle() {
   if @place.shell_in(@work) is none { pick(@slot) }
   if @chosen.shell != @packing { select_none() }
   hand.drop_if_gone()
+  night.follow_timeline()
 }
 
 fn save(changed: Show) {
