@@ -2,7 +2,8 @@ import json
 import test_tabs { BrowserTab, css, open_blank_tab, open_tab }
 import ../looking {
   bench_color, click_each, contents, drag_on_bench, is_blue, is_green, is_red, level, look,
-  open_page, point_on_bench, saved_show, selected, tap_on_bench, times_said,
+  on_bench, open_page, open_phone, point_on_bench, saved_show, selected, slide_finger, tap_on_bench,
+  times_said,
 }
 import ../packing/designs
 import ../packing/opening_night
@@ -104,7 +105,7 @@ test "a finger that wobbles and just misses still taps" {
   tab.add_touch_screen()
   tab.visit("/")
   click_each(tab, ["Smile", "Select"])
-  (left, top) = looking.on_bench(tab, 310, -420)
+  (left, top) = on_bench(tab, 310, -420)
   for count in ["1 selected", "0 selected"] {
     tab.finger_down(css("#bench"), left, top)
     tab.finger_move(css("#bench"), left + 5.0, top)
@@ -317,7 +318,7 @@ fn drag_by(
   match way {
     :mouse => drag_on_bench(tab, from, to)
     :finger => {
-      (start, end) = (looking.on_bench(tab, from.0, from.1), looking.on_bench(tab, to.0, to.1))
+      (start, end) = (on_bench(tab, from.0, from.1), on_bench(tab, to.0, to.1))
       tab.finger_down(css("#bench"), start.0, start.1)
       if to != from { tab.finger_move(css("#bench"), end.0, end.1) }
       tab.finger_up()
@@ -377,4 +378,25 @@ test "a move does nothing if another tab changes the shell under it" {
   tab.store(:local, "show", json.encode_deep(theirs), is_heard: each(true, false))
   tab.pointer_up()
   expect saved_show(tab) == theirs and selected(tab) == "0 selected"
+}
+
+test "a near miss outside the casing's edge takes the nearest pellet" {
+  set_time_limit(20m)
+  tab = open_phone()
+  click_each(tab, ["Wheel", "Select"])
+  for (x, y, count) in [
+    (505, -875, 200), (0, -1010, 200), (0, 1010, 200), (1010, 0, 200), (-1010, 0, 200),
+    (0, -1100, 0),
+  ] {
+    tab.click("Select all")
+    tab.scroll_by(css("#sky"), 0.0, -2000.0)
+    slide_finger(tab, css("#bench"), on_bench(tab, x, y), [])
+    expect selected(tab) == "{count} selected"
+  }
+
+  slide_finger(tab, css("#bench"), on_bench(tab, 0, -1010), [])
+  expect selected(tab) == "1 selected"
+  tab.click("Select all")
+  tap_on_bench(tab, 0, -1005)
+  expect selected(tab) == "200 selected"
 }
