@@ -32,7 +32,7 @@ The browser keeps your shells, timeline and wind. The last 100 changes can be un
 Decided where the ticket on reworking is silent:
 - Turn and Flip carry a nested shell to its new place, and don't turn or mirror what's inside it.
 - What's chosen for a selection doesn't change what the other tools pack.
-- With Select, a tap that misses by no more than 3 pixels, or 8 for a finger or a pen, takes the nearest thing. A box includes its edges.
+- With Select, a tap that misses by no more than 3 pixels, or 8 for a finger or a pen, takes the nearest thing, even from outside the casing. A box includes its edges.
 - Another tab's change to a name, or to anything outside the shell on the bench, leaves the selection.
 - Pressing the outermost shell in the rack leads back out to it. Adding or choosing one of its cues doesn't.
 - If the nested shell that's being copied goes while the page is asking, nothing is copied, and the page says so.

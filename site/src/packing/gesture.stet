@@ -1,7 +1,7 @@
 // What a press of the Select tool comes to.
 import shading { Vec2 }
 import ../rules/selection { Area, Part, Selection }
-import ../rules/spot { Coordinate, Spot }
+import ../rules/spot { Point }
 
 // It's a tap until it's moved. A hand is never quite exact, so it may miss by `slack`.
 pub type Gesture {
@@ -15,7 +15,7 @@ pub type Gesture {
 pub type Meaning = tap(Part?) | box(Area) | move(across: i32, down: i32)
 
 pub fn Gesture.new(at: Vec2, slack: Int, chosen: Selection) -> Gesture {
-  holds_selection = spot_under(at) is some(spot) and chosen.is_held_at(spot, slack)
+  holds_selection = chosen.is_held_at(point_under(at), slack)
   Gesture { from: at, to: at, slack, holds_selection }
 }
 
@@ -26,10 +26,7 @@ pub fn Gesture.move_to(edit self, at: Vec2) {
 
 // What it would mean if it ended now.
 pub fn Gesture.meaning(self, chosen: Selection) -> Meaning {
-  if not @has_strayed {
-    return :tap(chosen.part_near(spot_under(@from) else return :tap(none), @slack))
-  }
-
+  if not @has_strayed { return :tap(chosen.part_near(point_under(@from), @slack)) }
   if @holds_selection { return :move(whole(@to.x - @from.x), whole(@to.y - @from.y)) }
   (low, high) = (@from.min(@to), @from.max(@to))
   :box(Area { left: whole(low.x), top: whole(low.y), right: whole(high.x), bottom: whole(high.y) })
@@ -37,7 +34,4 @@ pub fn Gesture.meaning(self, chosen: Selection) -> Meaning {
 
 fn whole(distance: F32) -> i32 { i32(distance.round().to_int_clamped()) }
 
-// The bench reaches a little farther than any spot does.
-fn spot_under(point: Vec2) -> Spot? {
-  Spot(try Coordinate.of(whole(point.x)), try Coordinate.of(whole(point.y)))
-}
+fn point_under(at: Vec2) -> Point { Point { x: whole(at.x), y: whole(at.y) } }

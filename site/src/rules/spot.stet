@@ -18,6 +18,15 @@ pub fn Spot.is_inside(self, radius: Int) -> Bool {
   @distance_squared(center) <= (casing_radius - radius) * (casing_radius - radius)
 }
 
+// A place that a tool can be at, which may be outside the casing.
+pub data Point { x: Int, y: Int }
+
+pub fn Spot.point(self) -> Point { Point { x: @x, y: @y } }
+
+pub fn Point.distance_squared(self, spot: Spot) -> Int {
+  (@x - spot.x) * (@x - spot.x) + (@y - spot.y) * (@y - spot.y)
+}
+
 // A strip of card. It's thin enough to slide in anywhere, so it takes no room.
 pub data Divider { from: Spot, to: Spot }
 
@@ -45,12 +54,13 @@ pub fn Divider.shields(self, spot: Spot) -> Bool {
   spans_the_line and turn(@from, @to, center) * turn(@from, @to, spot) < 0
 }
 
-pub fn Divider.is_within(self, reach: Int, spot: Spot) -> Bool {
+pub fn Divider.is_within(self, reach: Int, at: Point) -> Bool {
   length_squared = @from.distance_squared(@to)
-  along = (spot.x - @from.x) * (@to.x - @from.x) + (spot.y - @from.y) * (@to.y - @from.y)
-  if along <= 0 { return spot.distance_squared(@from) <= reach * reach }
-  if along >= length_squared { return spot.distance_squared(@to) <= reach * reach }
-  turn(@from, @to, spot).pow(2) <= reach * reach * length_squared
+  along = (at.x - @from.x) * (@to.x - @from.x) + (at.y - @from.y) * (@to.y - @from.y)
+  if along <= 0 { return at.distance_squared(@from) <= reach * reach }
+  if along >= length_squared { return at.distance_squared(@to) <= reach * reach }
+  aside = (@to.x - @from.x) * (at.y - @from.y) - (@to.y - @from.y) * (at.x - @from.x)
+  aside.pow(2) <= reach * reach * length_squared
 }
 
 // Twice the area of a triangle. Its sign says which side of the line from a to b has c.
