@@ -7,12 +7,10 @@ Pack a firework by hand, and watch the packing open over a lake at night. The bu
     stet test     # takes up to half an hour, since the pictures are drawn in software
     stet test --scripts    # also runs test/lost_gpu.py
 
-**A question for the owner.** A shell on together can't open at 90 ticks if its holder is still shut then, as one on a long fuse is. The rule that a nested shell opens after its holder wins, so it opens one tick after the holder: at 101 in one on a long fuse, and at 91 in one that's on together too. Should the page warn of that, or is Help's sentence enough?
-
 ## What you can do
 - **Pack a shell.** Draw pellets freehand, mirrored or sixfold, or size a ring, a heart, a star or a flower of them. A pellet has three layers of color, a weight and a kind of spark. With a keyboard, Tab to the open shell, move by the arrows, and tap or hold Space.
 - **Add dividers and smaller shells.** Each divider between the charge and a piece makes it light a third of a second later. Any shell in the rack fits inside another, up to three deep and 1,200 pieces in all. A shell holds 36 dividers. If the 1,200 or the 36 cuts a drag short, the page says so once, and keeps what fit.
-- **Choose a smaller shell's fuse.** A short, medium or long one burns for 36, 66 or 100 ticks, at 60 a second, from when the flame reaches it. A shell on **together** opens 90 ticks after the burst of the shell that left the mortar, whatever its depth and the dividers in front of it. What's inside it counts from its own opening. The first show and "Surprise me" don't use that fuse.
+- **Choose a smaller shell's fuse.** A short, medium or long one burns for 36, 66 or 100 ticks, at 60 a second, from when the flame reaches it. A shell on **together** opens 90 ticks after the burst of the shell that left the mortar, whatever its depth and the dividers in front of it. If its holder is still shut then, it opens one tick after that, as Help says. What's inside it counts from its own opening. The first show and "Surprise me" don't use that fuse.
 - **Select** pieces and dividers. A tap adds one or takes it out, and a tap on nothing clears the selection. A drag from something selected moves the selection, and any other draws a box, which adds the pieces whose centers are in it and the dividers with both ends in it. "Select all" takes everything, and "Select alike" adds each pellet with the same colors, weight and sparks as a selected one. Undo, Redo, another tool, another shell on the bench, or any change to its packing but a rework clears the selection. A selected pellet is ringed in white, and all three of its layers show.
 - **Rework the selection.** Move it, Turn it a quarter clockwise or Flip it left to right about the charge, or Remove it. Choose one layer's color, a weight or a kind of spark for its pellets, or a fuse for its shells. If the result would put anything outside the casing, overlap two pieces or have a divider twice, nothing changes, and the page says "There's no room there."
 - **Open a nested shell,** when it's all that's selected. Every tool but "Surprise me" works on it, and changes no other. The 1,200 pieces and three deep count from the outermost shell, which is still the one that's fired and cued. A trail leads back out. An open shell is known by its place in its holder, and if Undo, Redo, Reset or another tab leaves no shell there, the bench goes back to the outermost one and a drag under way is dropped.
