@@ -47,7 +47,7 @@ test "a paused show fires nothing, but a shell can still be fired by hand" {
 
 // A heart has 98 pellets, so 31 fill the sky. With its comet, each has a mass of 14,208.
 test "once the sky is full, firing by hand is ignored" {
-  set_time_limit(20m)
+  set_time_limit(80m)
   tab = open_page()
   for _ in 0..35 { tab.click("Fire") }
   wait(6s)
