@@ -1,6 +1,6 @@
 import json
 import test_tabs { BrowserTab, css, open_blank_tab, open_tab, wait }
-import ../looking { in_sky, open_page, open_small_page, play_to, tap_sky }
+import ../looking { click_each, in_sky, open_page, open_small_page, play_to, saved_show, tap_sky }
 import ../packing/opening_night
 
 with test_tabs
@@ -261,4 +261,42 @@ test "however a shell is fired, it's recorded at the playhead or the page says t
 
   tab.click("Record")
   expect hint_of(tab) == "Tap the sky to fire the shell on the bench."
+}
+
+test "cues that are added on the timeline are spread across the sky" {
+  set_time_limit(20m)
+  tab = open_tab("/")
+  tab.click("Clear")
+  for along in [0.25, 0.5, 0.75] {
+    point_in_lane(tab, along, 0.5)
+    tab.pointer_down()
+    tab.pointer_up()
+  }
+
+  expect saved_show(tab).cues.map(cue => (cue.aim.x, cue.aim.y)) == [(80, 41), (38, 41), (106, 41)]
+  for second in [9, 18, 27] { expect tab.is_visible("Heart at {second}.0 s") }
+}
+
+test "a cue stays chosen through Fire, but not through a tap on the sky" {
+  set_time_limit(20m)
+  tab = open_tab("/")
+  click_each(tab, ["Bouquet at 18.6 s", "Fire"])
+  expect tab.attribute("Bouquet at 18.6 s", "aria-pressed") == "true"
+  expect tab.is_visible(css(".marker")) and tab.is_enabled("Remove from the timeline")
+
+  tap_sky(tab, 20.0, 50.0)
+  expect not tab.is_visible(css(".marker")) and tab.is_disabled("Remove from the timeline")
+  expect tab.count(css(".cue")) == 25 and tab.value("Name of the shell") == "Bouquet"
+}
+
+test "an arrow that moves nothing is no step, and just the last 100 steps can be undone" {
+  set_time_limit(20m)
+  tab = open_tab("/")
+  tab.press_in("Heart at 0.0 s", "left")
+  expect tab.is_disabled("Undo")
+  for _ in 0..101 { tab.press("right") }
+  expect tab.is_visible("Heart at 20.2 s")
+
+  for _ in 0..100 { tab.click("Undo") }
+  expect tab.is_disabled("Undo") and tab.is_visible("Heart at 0.2 s")
 }

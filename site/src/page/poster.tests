@@ -1,5 +1,7 @@
 import test_tabs { BrowserTab, TestColor, becomes_true, css, wait }
-import ../looking { flame_near, is_red, level, look, open_page, open_small_page, play_to, tap_sky }
+import ../looking {
+  flame_near, is_red, level, look, open_page, open_small_page, play_to, saved_show, tap_sky,
+}
 import ../packing/opening_night
 import ../rules/show { Aim, Cue }
 
@@ -306,4 +308,43 @@ test "a recorded shell doesn't go up again in its run when it's retimed, or undo
   play_to(tab, 3)
   expect tab.is_visible("Your own at 0.2 s")
   expect caption_of(tab, "Exposing now") == "1 shell and 96 sparks in one exposure"
+}
+
+test "a move over a recorded cue that has gone up skips nothing, so the run is whole" {
+  set_time_limit(20m)
+  tab = open_small_page(cues: opening_night.new_show().cues)
+  for button in ["Clear", "Start over"] { tab.click(button) }
+  play_to(tab, 2)
+  for button in ["Pause the show", "Record", "Fire"] { tab.click(button) }
+  recorded_at = saved_show(tab).cues[0].tick
+  for _ in 0..10 { tab.press_in(css(".cue"), "right") }
+  expect saved_show(tab).cues.map(cue => cue.tick) == [recorded_at + 120]
+
+  tab.type("Time in the show", "6")
+  tab.click("Play the show")
+  play_to(tab, 13)
+  tab.type("Time in the show", "36")
+  play_to(tab, 0)
+  expect caption_of(tab, "Last whole show") == one_heart
+}
+
+fn title_of(tab: BrowserTab) -> Text {
+  tab.click("Poster")
+  title = tab.value("Title of the poster")
+  tab.press("escape")
+  title
+}
+
+test "an empty title is kept, undone, redone and saved as any other is" {
+  set_time_limit(20m)
+  tab = open_small_page(cues: opening_night.new_show().cues)
+  tab.click("Poster")
+  tab.type("Title of the poster", "")
+  tab.press("escape")
+  expect title_of(tab) == ""
+  tab.click("Undo")
+  expect title_of(tab) == "Sky Flowers over the Lake"
+  tab.click("Redo")
+  tab.reload()
+  expect title_of(tab) == ""
 }

@@ -1,8 +1,11 @@
-import test_tabs { BrowserTab, css }
+import test_tabs { BrowserTab, css, open_tab }
 import ../looking {
-  click_each, on_bench, open_phone, saved_show, selected, slide_finger, tap_on_bench,
+  click_each, contents, on_bench, open_phone, saved_show, selected, slide_finger, tap_on_bench,
 }
+import ../packing/designs
 import ../packing/opening_night
+import ../rules/shell { Piece }
+import ../rules/spot { Spot }
 
 with test_tabs
 
@@ -98,4 +101,27 @@ test "whatever is pressed, it's a tap until it strays over 3 pixels, or 8 for a 
       }
     }
   }
+}
+
+test "a smaller shell is packed where the press ends, even if that only wobbled" {
+  set_time_limit(20m)
+  tab = open_tab("/")
+  tab.resize(1200, 800)
+  click_each(tab, ["Your own", "Smaller shell", "single"])
+  slide_mouse(tab, css("#bench"), on_bench(tab, 0, -500), [(2.0, 0.0)])
+  expect saved_show(tab).rack[11].shell.pieces
+    == [Piece { at: Spot(14, -500), filling: :shell(designs.star(), :medium) }]
+  expect contents(tab) == "91 pieces · mass 12,960"
+}
+
+test "the bench and the sky ignore the right button" {
+  set_time_limit(20m)
+  tab = open_tab("/")
+  click_each(tab, ["Your own", "Record"])
+  for target in [css("#bench"), css("#sky")] { tab.right_click(target) }
+  expect contents(tab) == "0 pieces · mass 0" and tab.count(css(".cue")) == 25
+  expect tab.is_disabled("Undo")
+
+  click_each(tab, [css("#bench"), css("#sky")])
+  expect contents(tab) == "1 piece · mass 144" and tab.count(css(".cue")) == 26
 }

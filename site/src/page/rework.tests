@@ -400,3 +400,28 @@ test "a near miss outside the casing's edge takes the nearest pellet" {
   tap_on_bench(tab, 0, -1005)
   expect selected(tab) == "200 selected"
 }
+
+test "Space held through an arrow and back is a drag, and Space alone is a tap" {
+  set_time_limit(20m)
+  tab = open_tab("/")
+  click_each(tab, ["Smile", "Select", "Select all"])
+  tab.focus(css("#bench"))
+  tab.key_down("space")
+  for key in ["right", "left"] { tab.press(key) }
+  tab.key_up("space")
+  expect selected(tab) == "75 selected"
+  tab.press("space")
+  expect selected(tab) == "0 selected" and tab.is_disabled("Undo")
+}
+
+test "an arrow that can't move the tool any farther leaves Space a tap" {
+  set_time_limit(20m)
+  tab = open_tab("/")
+  click_each(tab, ["Smile", "Select", "Select all"])
+  tab.focus(css("#bench"))
+  steer(tab, -500, "up", "down")
+  tab.key_down("space")
+  tab.press("up")
+  tab.key_up("space")
+  expect selected(tab) == "0 selected"
+}
