@@ -3,32 +3,28 @@ import shading { Vec2 }
 import ../rules/selection { Area, Part, Selection }
 import ../rules/spot { Point }
 
-// It's a tap until it's moved. A hand is never quite exact, so it may miss by `slack`.
+// A hand is never quite exact, so a press may miss by `slack`. It's a tap until it's `dragged_to`
+// somewhere.
 pub type Gesture {
-  from: Vec2,
-  to: Vec2,
+  pub readonly from: Vec2,
   slack: Int,
   holds_selection: Bool,
-  has_strayed: Bool = false,
+  dragged_to: Vec2? = none,
 }
 
 pub type Meaning = tap(Part?) | box(Area) | move(across: i32, down: i32)
 
 pub fn Gesture.new(at: Vec2, slack: Int, chosen: Selection) -> Gesture {
-  holds_selection = chosen.is_held_at(point_under(at), slack)
-  Gesture { from: at, to: at, slack, holds_selection }
+  Gesture { from: at, slack, holds_selection: chosen.is_held_at(point_under(at), slack) }
 }
 
-pub fn Gesture.move_to(edit self, at: Vec2) {
-  @to = at
-  if @to != @from { @has_strayed = true }
-}
+pub fn Gesture.drag_to(edit self, at: Vec2) { @dragged_to = at }
 
 // What it would mean if it ended now.
 pub fn Gesture.meaning(self, chosen: Selection) -> Meaning {
-  if not @has_strayed { return :tap(chosen.part_near(point_under(@from), @slack)) }
-  if @holds_selection { return :move(whole(@to.x - @from.x), whole(@to.y - @from.y)) }
-  (low, high) = (@from.min(@to), @from.max(@to))
+  to = @dragged_to else return :tap(chosen.part_near(point_under(@from), @slack))
+  if @holds_selection { return :move(whole(to.x - @from.x), whole(to.y - @from.y)) }
+  (low, high) = (@from.min(to), @from.max(to))
   :box(Area { left: whole(low.x), top: whole(low.y), right: whole(high.x), bottom: whole(high.y) })
 }
 

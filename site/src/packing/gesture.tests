@@ -34,7 +34,7 @@ test "all round the casing, a press finds what's within its slack, and nothing e
         at = outward * F32(edge + gap)
         var made = Gesture(at, slack, chosen)
         expect made.meaning(chosen) == :tap(if is_near { some(part) } else { none })
-        made.move_to(at + vec2(100, 0))
+        made.drag_to(at + vec2(100, 0))
         expect (made.meaning(chosen) is :move(_, _)) == is_near
       }
     }

@@ -3,7 +3,7 @@ import shading { Vec2, fract, vec2 }
 import widgets/toasts
 import ../flight/stage
 import ../rules/show { Cue, Pick, Show }
-import ./press { Press }
+import ./press { Position, Press }
 import ./studio
 
 var picked: Pick? = none
@@ -55,15 +55,15 @@ pub fn choose_none() { (@picked, @drag) = (none, none) }
 // This takes over from any drag that another finger had begun.
 pub fn grab(event: PointerEvent) {
   grip = (event.x - event.width / 2.0, event.y - event.height / 2.0)
-  @drag = @chosen_cue.map(cue => Drag { cue, press: Press(event), grip })
+  @drag = @chosen_cue.map(cue => Drag { cue, press: Press(Position(event)), grip })
 }
 
 // Follows a pointer that has moved. If it's dragging a cue, this returns that, and the event moved
 // to the cue's middle, so that it doesn't jump when it's grabbed.
 pub fn follow(event: PointerEvent) -> (Cue, PointerEvent)? {
-  if edit @drag is some(drag) { drag.press.follow(event) }
+  if edit @drag is some(drag) { drag.press.follow(Position(event)) }
   held = try @drag
-  if held.press.pointer_id != event.id or not held.press.has_strayed { return none }
+  if not held.press.is_by(event) or not held.press.has_strayed { return none }
   (held.cue, PointerEvent { ..event, x: event.x - held.grip.0, y: event.y - held.grip.1 })
 }
 
@@ -73,7 +73,7 @@ pub fn drag_to(tick: Int, place: Vec2) {
 
 pub fn drop(event: PointerEvent) {
   held = @drag else return
-  if held.press.pointer_id != event.id { return }
+  if not held.press.is_by(event) { return }
   studio.begin_step()
   move_chosen(held.cue)
 }

@@ -7,13 +7,11 @@ import ../packing/tools { Kit, Stroke }
 import ../rules/place { Place }
 import ../rules/shell { Holders, Shell }
 import ../rules/spot { Spot }
-import ./press { Press, slack_of }
+import ./press { Device, Position, Press }
 import ./refusals
 import ./rework
 import ./studio
 import ./toolbox
-
-type Holder = pointer(Int) | keyboard
 
 // `from` is where the drag began, and `via` is where a brush has been since. `draft` shows what it
 // has done so far. That's never saved, since the shell may change before the drag ends.
@@ -24,9 +22,7 @@ fn Work.reached(self) -> Vec2 { @via.last() else @from }
 
 type Doing = packing(Work) | selecting(Gesture)
 
-// Select and Divider stay `at` the place where they were pressed, until the press has strayed.
-data Anchor { press: Press, at: Vec2 }
-data Drag { holder: Holder, place: Place, doing: Doing, anchor: Anchor? }
+data Drag { press: Press, place: Place, doing: Doing }
 
 var pointer: Vec2? = none
 var drag: Drag? = none
@@ -76,45 +72,31 @@ fn place_of(event: PointerEvent) -> Vec2 {
   (vec2(F32(event.x), F32(event.y)) * 2 / F32(max(event.width, 1.0)) - 1) * cutaway.reach
 }
 
-// Follows a pointer that has moved, and returns where its tool is.
-fn follow(event: PointerEvent) -> Vec2 {
-  if edit @drag is some(drag) and edit drag.anchor is some(anchor) {
-    anchor.press.follow(event)
-    if not anchor.press.has_strayed { return anchor.at }
-  }
-
-  place_of(event)
-}
-
-// How far a tap may miss, in the casing's units.
-fn slack_in_casing(event: PointerEvent) -> Int {
-  (F64(slack_of(event)) * 2.0 * cutaway.reach / max(event.width, 1.0)).to_int_clamped()
+// How far a tap may miss, in the casing's units. That's as many pixels as it may wobble.
+fn slack_of(event: PointerEvent) -> Int {
+  (F64(Position(event).wobble) * 2.0 * cutaway.reach / max(event.width, 1.0)).to_int_clamped()
 }
 
 pub fn land(event: PointerEvent) {
-  if event.button != 0 { return }
-  at = place_of(event)
-  anchor = if toolbox.kit.tool is :select | :divider {
-    some(Anchor { press: Press(event), at })
-  } else {
-    none
+  if event.button == 0 {
+    begin(Position(event), place_of(event), slack: slack_of(event))
   }
-
-  begin(:pointer(event.id), at, slack: slack_in_casing(event), anchor: anchor)
 }
 
-pub fn move(event: PointerEvent) { move_to(:pointer(event.id), follow(event)) }
+pub fn move(event: PointerEvent) { move_to(Position(event), place_of(event)) }
 
-pub fn release(event: PointerEvent) { end(:pointer(event.id), follow(event)) }
+pub fn release(event: PointerEvent) { end(Position(event), place_of(event)) }
 
 pub fn leave(event: PointerEvent) { cancel(:pointer(event.id)) }
+
+fn keyboard_position() -> Position { Position.of_keyboard(to_point(@crosshair)) }
 
 // Space stands for the pointer's button, and the arrows move it.
 pub fn press_key(event: KeyEvent) {
   if event.ctrl or event.alt or event.meta { return }
   step: F32 = if event.shift { 10 } else { 50 }
   match event.key {
-    " " => if not event.repeat { begin(:keyboard, to_point(@crosshair)) }
+    " " => if not event.repeat { begin(keyboard_position(), to_point(@crosshair)) }
     "ArrowLeft" => steer(vec2(-step, 0))
     "ArrowRight" => steer(vec2(step, 0))
     "ArrowUp" => steer(vec2(0, -step))
@@ -126,7 +108,7 @@ pub fn press_key(event: KeyEvent) {
 }
 
 pub fn release_key(event: KeyEvent) {
-  if event.key == " " { end(:keyboard, to_point(@crosshair)) }
+  if event.key == " " { end(keyboard_position(), to_point(@crosshair)) }
 }
 
 pub fn lose_focus() { cancel(:keyboard) }
@@ -138,33 +120,48 @@ pub fn drop_if_gone() {
 
 fn steer(by: Vec2) {
   @crosshair = to_spot(to_point(@crosshair) + by)
-  move_to(:keyboard, to_point(@crosshair))
+  move_to(keyboard_position(), to_point(@crosshair))
 }
 
 // A drag belongs to the finger, mouse or keyboard that began it.
-fn must_wait(holder: Holder) -> Bool { @drag is some(drag) and drag.holder != holder }
+fn must_wait(device: Device) -> Bool { @drag is some(drag) and drag.press.device != device }
 
-fn begin(holder: Holder, at: Vec2, slack: Int = 0, anchor: Anchor? = none) {
-  if must_wait(holder) { return }
+fn begin(position: Position, at: Vec2, slack: Int = 0) {
+  if must_wait(position.device) { return }
   doing: Doing = if toolbox.kit.tool == :select {
     :selecting(Gesture(at, slack, studio.chosen))
   } else {
     :packing(Work { kit: toolbox.kit, from: at, draft: studio.packing, holders: studio.holders })
   }
 
-  @drag = Drag { holder, place: studio.place, doing, anchor }
-  move_to(holder, at)
+  @drag = Drag { press: Press(position), place: studio.place, doing }
+  move_to(position, at)
 }
 
-fn move_to(holder: Holder, at: Vec2) {
-  if must_wait(holder) { return }
+fn move_to(position: Position, at: Vec2) {
+  if must_wait(position.device) { return }
   @pointer = at
   if edit @drag is some(drag) {
-    match edit drag.doing {
-      :packing(under_way) => under_way.move_to(at)
-      :selecting(under_way) => under_way.move_to(at)
+    @pointer = drag.follow(position, at)
+    if edit drag.doing is :packing(under_way) { under_way.move_to(at) }
+  }
+}
+
+// Follows the press, and returns where its tool is. Select and Divider stay where they were pressed
+// for as long as it's a tap.
+fn Drag.follow(edit self, position: Position, at: Vec2) -> Vec2 {
+  @press.follow(position)
+  match edit @doing {
+    :selecting(made) => {
+      if not @press.has_strayed { return made.from }
+      made.drag_to(at)
+    }
+    :packing(under_way) => {
+      if not @press.has_strayed and under_way.kit.tool == :divider { return under_way.from }
     }
   }
+
+  at
 }
 
 fn Work.move_to(edit self, at: Vec2) {
@@ -173,13 +170,12 @@ fn Work.move_to(edit self, at: Vec2) {
   @via.push(at)
 }
 
-fn end(holder: Holder, at: Vec2) {
-  if must_wait(holder) { return }
-  ended = @drag.take() else return
-  if ended.doing is :packing(done) { pack(done, ended.place, at) }
-  var made = gesture_of(ended) else return
-  made.move_to(at)
-  rework.finish(made)
+fn end(position: Position, at: Vec2) {
+  if must_wait(position.device) { return }
+  var ended = @drag.take() else return
+  to = ended.follow(position, at)
+  if ended.doing is :packing(done) { pack(done, ended.place, to) }
+  if gesture_of(ended) is some(made) { rework.finish(made) }
 }
 
 // Makes the whole drag again, in the shell as it is now.
@@ -192,6 +188,6 @@ fn pack(done: Work, place: Place, to: Vec2) {
   })
 }
 
-fn cancel(holder: Holder) {
-  if not must_wait(holder) { (@pointer, @drag) = (none, none) }
+fn cancel(device: Device) {
+  if not must_wait(device) { (@pointer, @drag) = (none, none) }
 }

@@ -10,7 +10,7 @@ import ./buttons { IconButton }
 import ./cues
 import ./night
 import ./poster { Poster }
-import ./press { Press, can_scroll }
+import ./press { Position, Press, can_scroll }
 import ./studio
 import ./thumbnail { Thumbnail }
 
@@ -38,14 +38,14 @@ fn fire(aim: Aim) {
 fn land(event: PointerEvent) {
   if event.button != 0 { return }
   if can_scroll(event) {
-    @touches[event.id] = Touch { press: Press(event), aim: aim_of(event) }
+    @touches[event.id] = Touch { press: Press(Position(event)), aim: aim_of(event) }
   } else {
     fire(aim_of(event))
   }
 }
 
 fn follow(event: PointerEvent) {
-  if edit @touches.get(event.id) is some(touch) { touch.press.follow(event) }
+  if edit @touches.get(event.id) is some(touch) { touch.press.follow(Position(event)) }
 }
 
 fn lift(event: PointerEvent) {

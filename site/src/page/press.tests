@@ -85,18 +85,18 @@ test "whatever is pressed, it's a tap until it strays over 3 pixels, or 8 for a 
   tab.scroll_by(css("#sky"), 0.0, -2000.0)
   tap_on_bench(tab, 0, 0)
   for pressed in Pressed.all {
-    for (pointer, slack) in [(Pointer.mouse, 3.0), (Pointer.finger, 8.0)] {
+    for (pointer, wobble) in [(Pointer.mouse, 3.0), (Pointer.finger, 8.0)] {
       paths: List<List<(F64, F64)>> = [
         [],
-        [(slack, 0.0)],
-        [(-2.0, 0.0), (0.0, slack)],
-        [(slack + 1.0, 0.0)],
-        [(slack - 1.0, slack - 1.0)],
+        [(wobble, 0.0)],
+        [(-2.0, 0.0), (0.0, wobble)],
+        [(wobble + 1.0, 0.0)],
+        [(wobble - 1.0, wobble - 1.0)],
         [(20.0, 0.0), (2.0, 0.0)],
       ]
 
       for path in paths {
-        strays = path.any(((across, down)) => across * across + down * down > slack * slack)
+        strays = path.any(((across, down)) => across * across + down * down > wobble * wobble)
         expect is_drag(tab, pointer, pressed, path) == strays
       }
     }

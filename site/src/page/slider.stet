@@ -1,6 +1,6 @@
 // A slider that a swipe can scroll the page from. The browser's own jumps to a finger as it lands,
 // so this holds that value back until the finger has tapped, or is dragging sideways.
-import ./press { Press, can_scroll }
+import ./press { Position, Press, can_scroll }
 
 type Finger = undecided(Press, held_back: Int?) | scrolling
 
@@ -15,13 +15,17 @@ pub view Slider(shown: Int, on.slide: Int, ...input) {
     if @finger is none { on.slide(to) }
   }
 
+  fn land(event: PointerEvent) {
+    @finger = if can_scroll(event) { some(:undecided(Press(Position(event)), none)) } else { none }
+  }
+
   fn follow(event: PointerEvent) {
-    if edit @finger is some(:undecided(under_way, _)) { under_way.follow(event) }
+    if edit @finger is some(:undecided(under_way, _)) { under_way.follow(Position(event)) }
   }
 
   fn lift(event: PointerEvent) {
     some(:undecided(ended, held_back)) = @finger else return
-    if ended.pointer_id != event.id { return }
+    if not ended.is_by(event) { return }
     @finger = none
     if held_back is some(to) and (not ended.has_strayed or ended.is_sideways_drag()) {
       on.slide(to)
@@ -35,9 +39,7 @@ pub view Slider(shown: Int, on.slide: Int, ...input) {
       type="range"
       value={shown}
       on.input={take_in(value)}
-      on.pointerdown={
-        @finger = if can_scroll(event) { some(:undecided(Press(event), none)) } else { none }
-      }
+      on.pointerdown={land(event)}
       on.pointerup={lift(event)}
       on.pointercancel={if @finger is not none { @finger = :scrolling }}
       on.touchend={if @finger is some(:scrolling) { @finger = none }}
