@@ -12,11 +12,11 @@ import ./flight/stage
 import ./page/bench { Bench }
 import ./page/darkroom
 import ./page/desk { Desk }
-import ./page/hand
 import ./page/keys
 import ./page/night
 import ./page/outlook { Outlook }
 import ./page/poster
+import ./page/preview
 import ./page/sound
 
 // A hidden tab gets no frames, so there's a limit to how much one frame catches up.
@@ -64,7 +64,7 @@ fn show_frame(edit picture: Scene, canvas: HTMLCanvasElement, news: News) {
   poster.draw()
   sound.play(news)
   if not outlook.fills_window and bench.canvas is some(surface) {
-    cutaway.draw(surface, hand.packing, hand.sketch, night.air.seconds())
+    cutaway.draw(surface, preview.packing, preview.sketch, night.air.seconds())
   }
 }
 

@@ -4,12 +4,14 @@ import icons { Icon }
 import ../draw/cutaway
 import ../packing/surprise
 import ../rules/show { Design, longest_name }
+import ./bench_pointer
 import ./buttons { IconButton }
 import ./copying { CopyMenu }
+import ./crosshair
 import ./fields { SavedField }
-import ./hand
 import ./keys { Help }
 import ./night
+import ./preview
 import ./rework { Trail }
 import ./studio
 import ./toolbox { Toolbox }
@@ -75,24 +77,24 @@ view OpenShell() {
       aria-label="The open shell"
       aria-describedby="bench-keys"
       on.mount={@canvas = element}
-      on.pointerdown={hand.land(event)}
-      on.pointermove={hand.move(event)}
-      on.pointerup={hand.release(event)}
-      on.pointerleave={hand.leave(event)}
-      on.pointercancel={hand.leave(event)}
-      on.keydown={hand.press_key(event)}
-      on.keyup={hand.release_key(event)}
-      on.blur={hand.lose_focus()}
+      on.pointerdown={bench_pointer.land(event)}
+      on.pointermove={bench_pointer.move(event)}
+      on.pointerup={bench_pointer.lift(event)}
+      on.pointerleave={bench_pointer.leave(event)}
+      on.pointercancel={bench_pointer.leave(event)}
+      on.keydown={crosshair.press_key(event)}
+      on.keyup={crosshair.release_key(event)}
+      on.blur={crosshair.lose_focus()}
     ></canvas>
     <span
       class="crosshair"
-      style.left="{percent_across(hand.crosshair.x)}%"
-      style.top="{percent_across(hand.crosshair.y)}%"
+      style.left="{percent_across(crosshair.at.x)}%"
+      style.top="{percent_across(crosshair.at.y)}%"
     >
       <Icon name={icons.crosshair}/>
     </span>
     <p class="verdict" role="status">
-      if hand.fits is some(fits) {
+      if preview.fits is some(fits) {
         <span class={if fits { "success" } else { "danger" }}>
           if fits { "It fits here." } else { "It doesn't fit here." }
         </span>
@@ -118,7 +120,7 @@ view Label() {
       />
     }
     <p class="contents">
-      "{hand.packing.load.with_noun("piece", "pieces")} · mass {hand.packing.mass().with_commas()}"
+      "{preview.packing.load.with_noun("piece", "pieces")} · mass {preview.packing.mass().with_commas()}"
     </p>
   </div>
 }
