@@ -1,8 +1,9 @@
 import test_tabs { css, open_tab, role, wait }
-import ./looking {
-  flame_near, bench_color, colors_near, drag_on_bench, is_blue, is_green, is_red, level, look,
-  open_page, sky_color, tap_sky,
+import ./testing/looking {
+  bench_color, colors_near, flame_near, is_blue, is_green, is_red, level, look, sky_color,
 }
+import ./testing/pages { open_page }
+import ./testing/steps { drag_on_bench, tap_sky }
 
 with test_tabs
 

@@ -1,6 +1,6 @@
 import json
-import ../looking { loaded_with }
 import ../rules/spot { Spot }
+import ../testing/shells { loaded_with }
 import ./designs
 
 fn kit(tool: Tool, symmetry: Symmetry = :single) -> Kit {

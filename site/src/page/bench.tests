@@ -1,11 +1,13 @@
 import json
 import test_tabs { BrowserTab, css, open_blank_tab, open_tab, role, wait }
-import ../looking {
-  bench_color, drag_on_bench, is_blue, is_green, is_red, level, look, open_page, point_on_bench,
-}
 import ../packing/opening_night
 import ../rules/shell { Shell }
 import ../rules/spot { Divider, Spot }
+import ../testing/looking { bench_color, is_blue, is_green, is_red, level, look }
+import ../testing/pages { open_page, open_with }
+import ../testing/reading { times_said }
+import ../testing/shells { loaded_with }
+import ../testing/steps { click_each, drag_on_bench, point_on_bench, tap_on_bench }
 
 with test_tabs
 
@@ -275,7 +277,7 @@ test "a drag whose dividers just fit says nothing" {
 test "a drag that the 1,200 cuts short says so once, and one that just fits says nothing" {
   set_time_limit(20m)
   spare = each(4, 5)
-  tab = looking.open_with(looking.loaded_with(1200 - spare))
+  tab = open_with(loaded_with(1200 - spare))
   tab.click("single")
   tab.focus(css("#bench"))
   tab.key_down("space")
@@ -284,18 +286,18 @@ test "a drag that the 1,200 cuts short says so once, and one that just fits says
   for key in List.filled(8, "right") + ["left", "left"] { tab.press(key) }
   tab.key_up("space")
   expect saved_heart(tab).load == 1200
-  expect looking.times_said(tab, "A shell holds at most 1,200 pieces.") == 5 - spare
+  expect times_said(tab, "A shell holds at most 1,200 pieces.") == 5 - spare
 }
 
 test "the bench fits a phone and a laptop, three deep in a shell with a long name" {
   set_time_limit(20m)
-  tab = looking.open_with(looking.loaded_with(1200))
+  tab = open_with(loaded_with(1200))
   (width, height) = each((320, 640), (1100, 720))
   tab.resize(width, height)
   tab.type("Name of the shell", "WWWWWWWWWWWWWWWW")
   tab.click("Select")
   for (x, y) in [(680, 400), (778, -137)] {
-    looking.tap_on_bench(tab, x, y)
+    tap_on_bench(tab, x, y)
     tab.click("Open")
   }
 
@@ -312,7 +314,7 @@ test "the four fuses fit in one row on a phone, for the tool and for a selection
   tab.resize(320, 640)
   ways: List<List<Str>> = [["Smaller shell"], ["Bouquet", "Select", "Select all"]]
   for buttons in ways {
-    looking.click_each(tab, buttons + ["together"])
+    click_each(tab, buttons + ["together"])
     boxes = tab.bounding_boxes(css("[aria-label=Fuse] button"))
     expect boxes.size == 4 and boxes.all(box => box.y == boxes[0].y)
     for part in ["html", ".bench", "[aria-label=Fuse]", "[aria-label=Fuse] > :last-child"] {

@@ -1,12 +1,13 @@
 import json
 import test_tabs { BrowserTab, open_tab, role }
-import ../looking { click_each, contents, saved_show, selected, tap_on_bench }
 import ../packing/designs
 import ../packing/opening_night
 import ../rules/recipe { Recipe }
 import ../rules/shell { Piece }
 import ../rules/show { Design }
 import ../rules/spot { Divider, Spot }
+import ../testing/reading { contents, saved_show, selected }
+import ../testing/steps { click_each, tap_on_bench }
 
 with test_tabs
 

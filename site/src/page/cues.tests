@@ -1,7 +1,9 @@
 import json
 import test_tabs { BrowserTab, css, open_blank_tab, open_tab, wait }
-import ../looking { click_each, in_sky, open_page, open_small_page, play_to, saved_show, tap_sky }
 import ../packing/opening_night
+import ../testing/pages { open_page, open_small_page }
+import ../testing/reading { saved_show }
+import ../testing/steps { click_each, in_sky, play_to, tap_sky }
 
 with test_tabs
 

@@ -1,7 +1,8 @@
 import test_tabs { css, open_tab, wait }
-import ../looking { flame_near, is_red, look, open_page }
 import ../packing/opening_night
 import ../rules/show { Aim, Cue }
+import ../testing/looking { flame_near, is_red, look }
+import ../testing/pages { open_page }
 
 with test_tabs
 

@@ -1,9 +1,10 @@
 import test_tabs { BrowserTab, TestColor, becomes_true, css, wait }
-import ../looking {
-  flame_near, is_red, level, look, open_page, open_small_page, play_to, saved_show, tap_sky,
-}
 import ../packing/opening_night
 import ../rules/show { Aim, Cue }
+import ../testing/looking { flame_near, is_red, level, look }
+import ../testing/pages { open_page, open_small_page }
+import ../testing/reading { saved_show }
+import ../testing/steps { play_to, tap_sky }
 
 with test_tabs
 

@@ -1,11 +1,11 @@
 import test_tabs { BrowserTab, css, open_tab }
-import ../looking {
-  click_each, contents, on_bench, open_phone, saved_show, selected, slide_finger, tap_on_bench,
-}
 import ../packing/designs
 import ../packing/opening_night
 import ../rules/shell { Piece }
 import ../rules/spot { Spot }
+import ../testing/pages { open_phone }
+import ../testing/reading { contents, saved_show, selected }
+import ../testing/steps { click_each, on_bench, slide_finger, tap_on_bench }
 
 with test_tabs
 

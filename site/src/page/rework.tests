@@ -1,15 +1,17 @@
 import json
 import test_tabs { BrowserTab, css, open_blank_tab, open_tab }
-import ../looking {
-  bench_color, click_each, contents, drag_on_bench, is_blue, is_green, is_red, level, look,
-  on_bench, open_page, open_phone, point_on_bench, saved_show, selected, slide_finger, tap_on_bench,
-  times_said,
-}
 import ../packing/designs
 import ../packing/opening_night
 import ../rules/recipe { Recipe }
 import ../rules/shell { Fuse }
 import ../rules/spot { Spot }
+import ../testing/looking { bench_color, is_blue, is_green, is_red, level, look }
+import ../testing/pages { open_page, open_phone }
+import ../testing/reading { contents, saved_show, selected, times_said }
+import ../testing/shells { sparks_of }
+import ../testing/steps {
+  click_each, drag_on_bench, on_bench, point_on_bench, slide_finger, tap_on_bench,
+}
 
 with test_tabs
 
@@ -173,7 +175,7 @@ test "a heart's outline can't be made heavy, and can be made light or removed" {
 
   tab.click("light")
   expect selected(tab) == "48 selected" and contents(tab) == "98 pieces · mass 11,808"
-  expect looking.sparks_of(saved_show(tab).rack[0].shell) == 11904
+  expect sparks_of(saved_show(tab).rack[0].shell) == 11904
   tab.click("Undo")
   expect contents(tab) == "98 pieces · mass 14,112" and tab.is_disabled("Undo")
 

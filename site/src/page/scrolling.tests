@@ -1,6 +1,8 @@
 // On a phone, a swipe that scrolls the page does nothing else.
 import test_tabs { BrowserTab, css, wait }
-import ../looking { click_each, in_sky, open_phone, play_to, saved_show, slide_finger }
+import ../testing/pages { open_phone }
+import ../testing/reading { saved_show }
+import ../testing/steps { click_each, in_sky, play_to, slide_finger }
 
 with test_tabs
 

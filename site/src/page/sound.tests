@@ -1,7 +1,7 @@
 import shading { vec2 }
 import test_tabs { wait }
 import ../flight/sky { Burst }
-import ../looking { open_page }
+import ../testing/pages { open_page }
 
 fn burst_of(power: F32) -> Burst { Burst { at: vec2(40, 30), power, born: 0 } }
 

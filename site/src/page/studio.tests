@@ -1,12 +1,12 @@
 import json
 import test_tabs { BrowserTab, css, open_blank_tab, open_tab, role, wait }
-import ../looking {
-  bench_color, click_each, contents, drag_on_bench, is_blue, level, look, open_page, point_on_bench,
-  saved_show, selected, tap_on_bench, times_said,
-}
 import ../rules/recipe { Recipe }
 import ../rules/shell { Piece }
 import ../rules/spot { Divider, Spot }
+import ../testing/looking { bench_color, is_blue, level, look }
+import ../testing/pages { open_page }
+import ../testing/reading { contents, saved_show, selected, times_said }
+import ../testing/steps { click_each, drag_on_bench, point_on_bench, tap_on_bench }
 
 with test_tabs
 

@@ -1,5 +1,7 @@
 import test_tabs { BrowserTab, css, open_blank_tab, open_tab }
-import ../looking { flame_near, is_red, look, open_page, tap_sky }
+import ../testing/looking { flame_near, is_red, look }
+import ../testing/pages { open_page }
+import ../testing/steps { tap_sky }
 
 with test_tabs
 

@@ -1,0 +1,19 @@
+// Reading back what the page says, and what it has saved.
+import json
+import test_tabs { BrowserTab, css }
+import ../packing/opening_night
+import ../rules/show { Show }
+
+pub fn contents(tab: BrowserTab) -> Text { tab.texts(css(".contents")).join("") }
+
+pub fn selected(tab: BrowserTab) -> Text { tab.texts(css(".count")).join("") }
+
+// How many toasts say this.
+pub fn times_said(tab: BrowserTab, text: Str) -> Int {
+  tab.count(css("[data-kind]"), showing: text)
+}
+
+pub fn saved_show(tab: BrowserTab) -> Show {
+  text = tab.stored(:local, "show") else return opening_night.new_show()
+  json.try_decode<Show>(text) else panic("it should be readable")
+}
