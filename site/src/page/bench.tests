@@ -1,13 +1,11 @@
-import json
-import test_tabs { BrowserTab, css, open_blank_tab, open_tab, role, wait }
-import ../packing/opening_night
-import ../rules/shell { Shell }
+import test_tabs { BrowserTab, css, open_tab, role, wait }
+import ../packing/designs
 import ../rules/spot { Divider, Spot }
 import ../testing/looking { bench_color, is_blue, is_green, is_red, level, look }
-import ../testing/pages { open_page, open_with }
-import ../testing/reading { times_said }
+import ../testing/pages { open_page, open_touch_screen, open_with }
+import ../testing/reading { saved_shell, times_said }
 import ../testing/shells { loaded_with }
-import ../testing/steps { click_each, drag_on_bench, point_on_bench, tap_on_bench }
+import ../testing/steps { click_each, drag_on_bench, enter_nested, point_on_bench, violet }
 
 with test_tabs
 
@@ -96,9 +94,7 @@ test "a shell can be renamed" {
 
 test "a second finger doesn't disturb a drag" {
   set_time_limit(20m)
-  tab = open_blank_tab()
-  tab.add_touch_screen()
-  tab.visit("/")
+  tab = open_touch_screen()
   for button in ["Your own", "single"] { tab.click(button) }
   tab.finger_down(css("#bench"), 80.0, 100.0)
   tab.finger_down(css("#bench"), 150.0, 100.0, finger: 2)
@@ -189,12 +185,6 @@ test "a pellet can be packed with only a keyboard" {
   expect tab.texts(css(".contents")) == ["1 piece · mass 144"]
 }
 
-fn saved_heart(tab: BrowserTab) -> Shell {
-  made =
-    json.try_decode<show.Show>(tab.stored(:local, "show") else "") else panic("it should be saved")
-  made.rack[0].shell
-}
-
 test "every tool does the same by keyboard as by pointer" {
   set_time_limit(20m)
   tab = open_tab("/")
@@ -206,7 +196,7 @@ test "every tool does the same by keyboard as by pointer" {
     for step in 1..=7 { point_on_bench(tab, 0, -500 - step * 50) }
     for (x, y) in [(-50, -850), (-50, -840), (0, -840), (0, -830)] { point_on_bench(tab, x, y) }
     tab.pointer_up()
-    by_pointer = saved_heart(tab)
+    by_pointer = saved_shell(tab, 0)
     tab.click("Undo")
 
     tab.press_in("Help", "tab")
@@ -217,7 +207,7 @@ test "every tool does the same by keyboard as by pointer" {
     }
 
     tab.key_up("space")
-    by_keys = saved_heart(tab)
+    by_keys = saved_shell(tab, 0)
     expect (by_keys.load, by_keys.dividers) == (by_pointer.load, by_pointer.dividers)
 
     // A pointer's place is worked out from pixels, so it may be rounded the other way.
@@ -233,15 +223,13 @@ const divider_limit = "A shell holds at most 36 dividers."
 
 // The heart is given this many dividers, and the sixfold divider is in hand.
 fn open_divided(count: Int) -> BrowserTab {
-  var made = opening_night.new_show()
+  var heart = designs.heart()
   for x in 0..count {
-    made.rack[0].shell.divide(Divider { from: Spot(x, 0), to: Spot(600, 800) })
+    heart.divide(Divider { from: Spot(x, 0), to: Spot(600, 800) })
   }
 
-  tab = open_blank_tab()
-  tab.store(:local, "show", json.encode_deep(made))
-  tab.visit("/")
-  for button in ["Divider", "sixfold"] { tab.click(button) }
+  tab = open_with(heart)
+  click_each(tab, ["Divider", "sixfold"])
   tab
 }
 
@@ -258,20 +246,20 @@ test "each drag that loses dividers to the limit says so once, and adds those th
   by_keys = each(false, true)
   tab = open_divided(34)
   drag_a_divider(tab, by_keys)
-  full = saved_heart(tab)
+  full = saved_shell(tab, 0)
   expect full.dividers.size == 36 and tab.count(css("[data-kind]"), showing: divider_limit) == 1
 
   wait(10s)
   expect not tab.is_visible(divider_limit)
   drag_a_divider(tab, by_keys)
-  expect saved_heart(tab) == full and tab.count(css("[data-kind]"), showing: divider_limit) == 1
+  expect saved_shell(tab, 0) == full and tab.count(css("[data-kind]"), showing: divider_limit) == 1
 }
 
 test "a drag whose dividers just fit says nothing" {
   set_time_limit(20m)
   tab = open_divided(30)
   drag_a_divider(tab, each(false, true))
-  expect saved_heart(tab).dividers.size == 36 and not tab.is_visible(divider_limit)
+  expect saved_shell(tab, 0).dividers.size == 36 and not tab.is_visible(divider_limit)
 }
 
 test "a drag that the 1,200 cuts short says so once, and one that just fits says nothing" {
@@ -285,7 +273,7 @@ test "a drag that the 1,200 cuts short says so once, and one that just fits says
   // It lays five pellets on its way out, and none on its way back.
   for key in List.filled(8, "right") + ["left", "left"] { tab.press(key) }
   tab.key_up("space")
-  expect saved_heart(tab).load == 1200
+  expect saved_shell(tab, 0).load == 1200
   expect times_said(tab, "A shell holds at most 1,200 pieces.") == 5 - spare
 }
 
@@ -295,12 +283,7 @@ test "the bench fits a phone and a laptop, three deep in a shell with a long nam
   (width, height) = each((320, 640), (1100, 720))
   tab.resize(width, height)
   tab.type("Name of the shell", "WWWWWWWWWWWWWWWW")
-  tab.click("Select")
-  for (x, y) in [(680, 400), (778, -137)] {
-    tap_on_bench(tab, x, y)
-    tab.click("Open")
-  }
-
+  for at in [(680, 400), violet] { enter_nested(tab, at) }
   tab.click("Select all")
   expect tab.is_visible("3 deep") and tab.is_visible("24 selected")
   for part in ["html", ".bench", ".bench > footer", ".trail", ".reworking"] {

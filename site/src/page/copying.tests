@@ -1,4 +1,3 @@
-import json
 import test_tabs { BrowserTab, open_tab, role }
 import ../packing/designs
 import ../packing/opening_night
@@ -6,8 +5,8 @@ import ../rules/recipe { Recipe }
 import ../rules/shell { Piece }
 import ../rules/show { Design }
 import ../rules/spot { Divider, Spot }
-import ../testing/reading { contents, saved_show, selected }
-import ../testing/steps { click_each, tap_on_bench }
+import ../testing/reading { contents, saved_shell, saved_show, selected }
+import ../testing/steps { click_each, enter_nested, save_elsewhere, violet }
 
 with test_tabs
 
@@ -32,7 +31,7 @@ test "a copy of the butterfly is made green, and the butterfly stays as it was" 
     Piece { ..piece, filling: :pellet(Recipe { ..made_of, outer: :green }) }
   })
 
-  expect saved_show(tab).rack[11].shell.pieces == green
+  expect saved_shell(tab, 11).pieces == green
   expect saved_show(tab).rack[..11] == opening_night.new_show().rack[..11]
 }
 
@@ -62,7 +61,7 @@ test "it asks about a shell that has only a divider, or that was filled unheard"
   var theirs = opening_night.new_show()
   theirs.rack[11].shell.divide(Divider { from: Spot(0, 0), to: Spot(0, 100) })
   tab = open_tab("/")
-  tab.store(:local, "show", json.encode_deep(theirs), is_heard: each(true, false))
+  save_elsewhere(tab, theirs, is_heard: each(true, false))
   tab.press_in("Copy to…", "enter")
   expect tab.count(role(:menuitem)) == 11 and not tab.is_visible(role(:menuitem, "Heart"))
   for key in ["end", "enter"] { tab.press(key) }
@@ -79,17 +78,11 @@ test "a copy keeps its together fuses" {
   expect tab.attribute("together", "aria-pressed") == "true"
 }
 
-fn open_violet() -> BrowserTab {
-  tab = open_tab("/")
-  click_each(tab, ["Bouquet", "Select"])
-  tap_on_bench(tab, 778, -137)
-  tab.click("Open")
-  tab
-}
-
 test "a nested shell is copied by itself, under the outermost one's name" {
   set_time_limit(20m)
-  tab = open_violet()
+  tab = open_tab("/")
+  tab.click("Bouquet")
+  enter_nested(tab, violet)
   click_each(tab, ["Select all", "heavy"])
   copy_onto(tab, "Your own")
   expect tab.value("Name of the shell") == "Bouquet copy"
@@ -100,11 +93,13 @@ test "a nested shell is copied by itself, under the outermost one's name" {
 
 test "nothing is copied if the nested shell goes while the page is asking" {
   set_time_limit(20m)
-  tab = open_violet()
+  tab = open_tab("/")
+  tab.click("Bouquet")
+  enter_nested(tab, violet)
   copy_onto(tab, "Heart")
   var theirs = opening_night.new_show()
-  theirs.rack[10].shell.scoop(Spot(778, -137), 10)
-  tab.store(:local, "show", json.encode_deep(theirs), is_heard: each(true, false))
+  theirs.rack[10].shell.scoop(Spot(violet.0, violet.1), 10)
+  save_elsewhere(tab, theirs, is_heard: each(true, false))
   tab.click("Replace it")
   expect saved_show(tab) == theirs and tab.is_visible("That shell has gone, so nothing was copied.")
 }

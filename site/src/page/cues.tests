@@ -1,9 +1,8 @@
-import json
-import test_tabs { BrowserTab, css, open_blank_tab, open_tab, wait }
+import test_tabs { BrowserTab, css, open_tab, wait }
 import ../packing/opening_night
-import ../testing/pages { open_page, open_small_page }
+import ../testing/pages { open_page, open_small_page, open_touch_screen }
 import ../testing/reading { saved_show }
-import ../testing/steps { click_each, in_sky, play_to, tap_sky }
+import ../testing/steps { click_each, in_sky, play_to, save_elsewhere, tap_sky }
 
 with test_tabs
 
@@ -105,9 +104,7 @@ test "a cue that's dragged while another tab removes an earlier one replaces no 
 
 test "of two fingers on two cues, the later one drags its own" {
   set_time_limit(20m)
-  tab = open_blank_tab()
-  tab.add_touch_screen()
-  tab.visit("/")
+  tab = open_touch_screen()
   lane = tab.bounding_box(css("#lane"))
   tab.finger_down("Saturn at 6.8 s", 14.0, 14.0)
   tab.finger_down("Wheel at 12.2 s", 14.0, 14.0, finger: 2)
@@ -141,7 +138,7 @@ test "whichever cue is chosen, each arrow moves just the focused one" {
       tab.press_in(first, "enter")
       tab.press_in(css(`.cue[aria-label^="Wheel"]`), key)
       expected[8] = Cue { tick, slot: 9, aim: show.Aim { x: 80, y: u8(y) } }
-      expect json.try_decode<show.Show>(tab.stored(:local, "show") else "")?.cues == expected
+      expect saved_show(tab).cues == expected
     }
   }
 }
@@ -186,10 +183,10 @@ test "each edit of the timeline goes by the newest save, even one that the tab m
   first = opening_night.new_show()
   for count in [0, 59, 60] {
     for way in ["tap", "right", "backspace"] {
-      tab.store(:local, "show", json.encode_deep(first))
+      save_elsewhere(tab, first)
       tab.press_in("Saturn at 6.8 s", "enter")
       newest = show.Show { ..first, cues: List.filled(count, heart) }
-      tab.store(:local, "show", json.encode_deep(newest), is_heard: false)
+      save_elsewhere(tab, newest, is_heard: false)
       if way == "tap" {
         point_in_lane(tab, 0.57, 0.5)
         tab.pointer_down()

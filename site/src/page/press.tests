@@ -4,34 +4,27 @@ import ../packing/opening_night
 import ../rules/shell { Piece }
 import ../rules/spot { Spot }
 import ../testing/pages { open_phone }
-import ../testing/reading { contents, saved_show, selected }
-import ../testing/steps { click_each, on_bench, slide_finger, tap_on_bench }
+import ../testing/reading { contents, saved_shell, saved_show, selected }
+import ../testing/steps { Pointer, click_each, drag_on_bench, on_bench, slide, tap_on_bench }
 
 with test_tabs
 
 const bouquet = "Bouquet at 18.6 s"
-
-fn slide_mouse(tab: BrowserTab, target: Str, from: (F64, F64), offsets: [(F64, F64)]) {
-  tab.point_at(target, from.0, from.1)
-  tab.pointer_down()
-  for (across, down) in offsets { tab.point_at(target, from.0 + across, from.1 + down) }
-  tab.pointer_up()
-}
 
 test "a tap that wobbles chooses a cue without moving it, and a drag moves it" {
   set_time_limit(20m)
   tab = open_phone()
   for pixels in [2.0, 7.0] {
     tab.click("Wheel at 12.2 s")
-    slide_finger(tab, bouquet, (14.0, 14.0), [(pixels, 0.0)])
-    slide_finger(tab, css(".marker"), (30.0, 30.0), [(pixels, 0.0)])
+    slide(tab, :finger, bouquet, (14.0, 14.0), [(pixels, 0.0)])
+    slide(tab, :finger, css(".marker"), (30.0, 30.0), [(pixels, 0.0)])
     expect tab.attribute(bouquet, "aria-pressed") == "true" and tab.is_disabled("Undo")
   }
 
-  slide_mouse(tab, bouquet, (17.0, 17.0), [(2.0, 0.0)])
+  slide(tab, :mouse, bouquet, (17.0, 17.0), [(2.0, 0.0)])
   expect saved_show(tab) == opening_night.new_show() and tab.is_disabled("Undo")
 
-  slide_finger(tab, bouquet, (17.0, 17.0), [(20.0, 0.0)])
+  slide(tab, :finger, bouquet, (17.0, 17.0), [(20.0, 0.0)])
   expect tab.is_visible("Bouquet at 20.8 s")
   tab.click("Undo")
   expect saved_show(tab) == opening_night.new_show() and tab.is_disabled("Undo")
@@ -42,15 +35,13 @@ test "a tap that wobbles packs no divider, and a drag packs two" {
   tab = open_phone()
   click_each(tab, ["Your own", "Divider", "mirror"])
   tab.scroll_by(css("#sky"), 0.0, -2000.0)
-  slide_finger(tab, css("#bench"), on_bench(tab, 0, -100), [(2.0, 0.0)])
+  slide(tab, :finger, css("#bench"), on_bench(tab, 0, -100), [(2.0, 0.0)])
   expect saved_show(tab) == opening_night.new_show() and tab.is_disabled("Undo")
 
-  (from, to) = (on_bench(tab, 100, -200), on_bench(tab, 400, -200))
-  slide_finger(tab, css("#bench"), from, [(to.0 - from.0, 0.0)])
-  expect saved_show(tab).rack[11].shell.dividers.size == 2
+  drag_on_bench(tab, (100, -200), (400, -200), pointer: :finger)
+  expect saved_shell(tab, 11).dividers.size == 2
 }
 
-type Pointer = mouse | finger
 type Pressed = cue | marker | divider | select
 
 // Presses something in a shell that has one pellet, and returns whether that counted as a drag.
@@ -65,10 +56,7 @@ fn is_drag(tab: BrowserTab, pointer: Pointer, pressed: Pressed, offsets: [(F64, 
   }
 
   before = saved_show(tab)
-  match pointer {
-    :mouse => slide_mouse(tab, target, from, offsets)
-    :finger => slide_finger(tab, target, from, offsets)
-  }
+  slide(tab, pointer, target, from, offsets)
 
   // A tap selects the pellet, and a box from beside its center doesn't.
   if pressed == :select { return selected(tab) == "0 selected" }
@@ -108,8 +96,8 @@ test "a smaller shell is packed where the press ends, even if that only wobbled"
   tab = open_tab("/")
   tab.resize(1200, 800)
   click_each(tab, ["Your own", "Smaller shell", "single"])
-  slide_mouse(tab, css("#bench"), on_bench(tab, 0, -500), [(2.0, 0.0)])
-  expect saved_show(tab).rack[11].shell.pieces
+  slide(tab, :mouse, css("#bench"), on_bench(tab, 0, -500), [(2.0, 0.0)])
+  expect saved_shell(tab, 11).pieces
     == [Piece { at: Spot(14, -500), filling: :shell(designs.star(), :medium) }]
   expect contents(tab) == "91 pieces · mass 12,960"
 }

@@ -1,16 +1,15 @@
-import json
-import test_tabs { BrowserTab, css, open_blank_tab, open_tab }
+import test_tabs { BrowserTab, css, open_tab }
 import ../packing/designs
 import ../packing/opening_night
 import ../rules/recipe { Recipe }
 import ../rules/shell { Fuse }
 import ../rules/spot { Spot }
 import ../testing/looking { bench_color, is_blue, is_green, is_red, level, look }
-import ../testing/pages { open_page, open_phone }
-import ../testing/reading { contents, saved_show, selected, times_said }
+import ../testing/pages { open_page, open_phone, open_touch_screen }
+import ../testing/reading { contents, saved_shell, saved_show, selected, times_said }
 import ../testing/shells { sparks_of }
 import ../testing/steps {
-  click_each, drag_on_bench, on_bench, point_on_bench, slide_finger, tap_on_bench,
+  click_each, drag_on_bench, on_bench, point_on_bench, save_elsewhere, slide, tap_on_bench,
 }
 
 with test_tabs
@@ -103,15 +102,10 @@ test "no ring covers a layer of a selected pellet, not even a neighbor's or a di
 
 test "a finger that wobbles and just misses still taps" {
   set_time_limit(20m)
-  tab = open_blank_tab()
-  tab.add_touch_screen()
-  tab.visit("/")
+  tab = open_touch_screen()
   click_each(tab, ["Smile", "Select"])
-  (left, top) = on_bench(tab, 310, -420)
   for count in ["1 selected", "0 selected"] {
-    tab.finger_down(css("#bench"), left, top)
-    tab.finger_move(css("#bench"), left + 5.0, top)
-    tab.finger_up()
+    slide(tab, :finger, css("#bench"), on_bench(tab, 310, -420), [(5.0, 0.0)])
     expect selected(tab) == count
   }
 }
@@ -175,7 +169,7 @@ test "a heart's outline can't be made heavy, and can be made light or removed" {
 
   tab.click("light")
   expect selected(tab) == "48 selected" and contents(tab) == "98 pieces · mass 11,808"
-  expect sparks_of(saved_show(tab).rack[0].shell) == 11904
+  expect sparks_of(saved_shell(tab, 0)) == 11904
   tab.click("Undo")
   expect contents(tab) == "98 pieces · mass 14,112" and tab.is_disabled("Undo")
 
@@ -197,7 +191,7 @@ test "each choice changes just that in the selection, and not what the brush pac
   click_each(tab, ["Outer red", "Middle green", "Core blue", "light", "willow", "long"])
   expect pressed(tab) == ["light", "willow", "long"] and selected(tab) == "33 selected"
 
-  after = saved_show(tab).rack[10].shell.pieces
+  after = saved_shell(tab, 10).pieces
   for k, before in designs.bouquet().pieces {
     expect after[k].at == before.at
       and after[k].filling == match before.filling {
@@ -219,7 +213,7 @@ test "together is chosen, undone, redone and saved as any fuse is" {
   expect tab.texts(css("[aria-label=Fuse] button")) == ["short", "medium", "long", "together"]
   tab.click("together")
   expect contents(tab) == "249 pieces · mass 24,192"
-  expect saved_show(tab).rack[10].shell.pieces.filter_map(piece => piece.fuse())
+  expect saved_shell(tab, 10).pieces.filter_map(piece => piece.fuse())
     == List.filled(9, Fuse.together)
 
   tab.click("Undo")
@@ -235,9 +229,9 @@ test "Turn goes clockwise and Flip left to right, and the wheel comes back as it
   click_each(tab, ["Wheel", "Select"])
   expect tab.is_disabled("Turn") and tab.is_disabled("Flip") and tab.is_disabled("Remove")
   click_each(tab, ["Select all", "Turn"])
-  expect saved_show(tab).rack[9].shell.pieces[0].at.x == 955
+  expect saved_shell(tab, 9).pieces[0].at.x == 955
   tab.click("Flip")
-  expect saved_show(tab).rack[9].shell.pieces[0].at.x == -955
+  expect saved_shell(tab, 9).pieces[0].at.x == -955
   click_each(tab, ["Flip", "Turn", "Turn", "Turn"])
   expect saved_show(tab) == opening_night.new_show() and selected(tab) == "201 selected"
 }
@@ -247,13 +241,13 @@ test "a rework does nothing to a shell whose change this tab had missed" {
   click_each(tab, ["Select", "Select all"])
   var theirs = opening_night.new_show()
   theirs.rack[0].shell = designs.smile()
-  tab.store(:local, "show", json.encode_deep(theirs), is_heard: false)
+  save_elsewhere(tab, theirs, is_heard: false)
   tab.click(each("Turn", "Remove", "Outer green"))
   expect saved_show(tab) == theirs and selected(tab) == "0 selected"
 }
 
 fn spots_in(tab: BrowserTab, slot: Int) -> List<Spot> {
-  saved_show(tab).rack[slot].shell.pieces.map(piece => piece.at)
+  saved_shell(tab, slot).pieces.map(piece => piece.at)
 }
 
 test "an eye moves as one, even to where some of it was, and stays put if it would hit the ring" {
@@ -319,12 +313,7 @@ fn drag_by(
 ) {
   match way {
     :mouse => drag_on_bench(tab, from, to)
-    :finger => {
-      (start, end) = (on_bench(tab, from.0, from.1), on_bench(tab, to.0, to.1))
-      tab.finger_down(css("#bench"), start.0, start.1)
-      if to != from { tab.finger_move(css("#bench"), end.0, end.1) }
-      tab.finger_up()
-    }
+    :finger => drag_on_bench(tab, from, to, pointer: :finger)
     :keys => {
       tab.focus(css("#bench"))
       for k, stop in [from, to] {
@@ -340,9 +329,7 @@ fn drag_by(
 test "by mouse, finger or keys, a pellet can be dropped just where it fits" {
   set_time_limit(20m)
   way = each(Way.all)
-  tab = open_blank_tab()
-  if way == :finger { tab.add_touch_screen() }
-  tab.visit("/")
+  tab = if way == :finger { open_touch_screen() } else { open_tab("/") }
   var crosshair = (0, -500)
   click_each(tab, ["Your own", "single", "heavy"])
   drag_by(way, tab, edit crosshair, (0, -500), (0, -500))
@@ -377,7 +364,7 @@ test "a move does nothing if another tab changes the shell under it" {
   point_on_bench(tab, 0, 0)
   var theirs = opening_night.new_show()
   theirs.rack[6].shell.scoop(Spot(0, -900), 10)
-  tab.store(:local, "show", json.encode_deep(theirs), is_heard: each(true, false))
+  save_elsewhere(tab, theirs, is_heard: each(true, false))
   tab.pointer_up()
   expect saved_show(tab) == theirs and selected(tab) == "0 selected"
 }
@@ -392,11 +379,11 @@ test "a near miss outside the casing's edge takes the nearest pellet" {
   ] {
     tab.click("Select all")
     tab.scroll_by(css("#sky"), 0.0, -2000.0)
-    slide_finger(tab, css("#bench"), on_bench(tab, x, y), [])
+    slide(tab, :finger, css("#bench"), on_bench(tab, x, y), [])
     expect selected(tab) == "{count} selected"
   }
 
-  slide_finger(tab, css("#bench"), on_bench(tab, 0, -1010), [])
+  slide(tab, :finger, css("#bench"), on_bench(tab, 0, -1010), [])
   expect selected(tab) == "1 selected"
   tab.click("Select all")
   tap_on_bench(tab, 0, -1005)

@@ -2,7 +2,7 @@
 import test_tabs { BrowserTab, css, wait }
 import ../testing/pages { open_phone }
 import ../testing/reading { saved_show }
-import ../testing/steps { click_each, in_sky, play_to, slide_finger }
+import ../testing/steps { click_each, in_sky, play_to, slide }
 
 with test_tabs
 
@@ -42,7 +42,7 @@ test "a swipe from the sky scrolls the page, and only a tap fires a shell" {
   expect tab.count(css(".cue")) == 25 and total_mass(tab) == mass
   expect tab.is_disabled("Undo")
 
-  slide_finger(tab, sky, (150.0, 100.0), [(2.0, 0.0)])
+  slide(tab, :finger, sky, (150.0, 100.0), [(2.0, 0.0)])
   wait(2s)
   expect tab.count(css(".cue")) == 26 and total_mass(tab) == mass + 14_208
 }
@@ -65,7 +65,7 @@ test "a swipe from the wind or the ruler scrolls the page, and leaves the run wh
   tab.click("Close")
 
   tab.resize(390, 800)
-  slide_finger(tab, slider, (4.0, 8.0), [])
+  slide(tab, :finger, slider, (4.0, 8.0), [])
   expect tab.value("Wind") == "-8"
   tab.click("Undo")
   expect tab.value("Wind") == "1" and tab.is_disabled("Undo")
@@ -123,7 +123,7 @@ test "each finger fires as it lifts, aimed where it landed, unless it has straye
   tab = open_phone()
   click_each(tab, ["Clear", "Record"])
   for offsets in [[(9.0, 0.0), (0.0, 0.0)], [(0.0, 4.0), (0.0, 9.0)]] {
-    slide_finger(tab, sky, in_sky(tab, 40.0, 20.0), offsets)
+    slide(tab, :finger, sky, in_sky(tab, 40.0, 20.0), offsets)
   }
 
   (first, second) = (in_sky(tab, 40.0, 20.0), in_sky(tab, 120.0, 24.0))
@@ -134,7 +134,7 @@ test "each finger fires as it lifts, aimed where it landed, unless it has straye
   expect tab.count(css(".cue")) == 0
   tab.finger_up(finger: 2)
   tab.finger_up()
-  slide_finger(tab, sky, in_sky(tab, 80.0, 20.0), [(8.0, 0.0)])
+  slide(tab, :finger, sky, in_sky(tab, 80.0, 20.0), [(8.0, 0.0)])
   expect saved_show(tab).cues.map(cue => (cue.aim.x, cue.aim.y)) == [(120, 24), (40, 20), (80, 20)]
 }
 
@@ -142,7 +142,7 @@ test "a finger's tap or sideways drag sets the time, and so do the keys after a 
   set_time_limit(20m)
   tab = open_phone()
   tab.scroll_by(sky, 0.0, 2000.0)
-  slide_finger(tab, ruler, (165.0, 8.0), [(2.0, 2.0)])
+  slide(tab, :finger, ruler, (165.0, 8.0), [(2.0, 2.0)])
   expect tab.value("Time in the show") == "18"
 
   tab.finger_down(ruler, 100.0, 8.0)

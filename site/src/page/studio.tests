@@ -1,12 +1,15 @@
 import json
-import test_tabs { BrowserTab, css, open_blank_tab, open_tab, role, wait }
+import test_tabs { BrowserTab, css, open_tab, role, wait }
+import ../packing/designs
 import ../rules/recipe { Recipe }
 import ../rules/shell { Piece }
 import ../rules/spot { Divider, Spot }
 import ../testing/looking { bench_color, is_blue, level, look }
-import ../testing/pages { open_page }
-import ../testing/reading { contents, saved_show, selected, times_said }
-import ../testing/steps { click_each, drag_on_bench, point_on_bench, tap_on_bench }
+import ../testing/pages { open_page, open_stored, open_with }
+import ../testing/reading { contents, saved_shell, saved_show, selected, times_said }
+import ../testing/steps {
+  click_each, drag_on_bench, enter_nested, point_on_bench, save_elsewhere, tap_on_bench, violet,
+}
 
 with test_tabs
 
@@ -42,14 +45,7 @@ test "a saved shell with a pellet outside its casing isn't read" {
 // A show of one cue, with each shell the same.
 fn open_saved(packing: Str, aim: Str) -> BrowserTab {
   rack = List.filled(12, `{"name":"Mine","shell":` + packing + "}").join(",")
-  tab = open_blank_tab()
-  tab.store(
-    :local,
-    "show",
-    `{"rack":[` + rack + `],"cues":[{"tick":60,"slot":0,"aim":` + aim + "}]}",
-  )
-  tab.visit("/")
-  tab
+  open_stored(`{"rack":[` + rack + `],"cues":[{"tick":60,"slot":0,"aim":` + aim + "}]}")
 }
 
 const bare = `{"pieces":[],"dividers":[],"load":0}`
@@ -79,31 +75,27 @@ test "a saved show that breaks a rule is set aside, and the first show opens" {
 }
 
 test "a shell that's at the limits of depth and dividers is still there after a reload" {
-  var made = opening_night.new_show(), deep = Shell()
-  deep.pack(Piece { at: Spot(0, 0), filling: :shell(made.rack[10].shell, :long) })
+  var deep = Shell()
+  deep.pack(Piece { at: Spot(0, 0), filling: :shell(designs.bouquet(), :long) })
   for x in 0..36 {
     deep.divide(Divider { from: Spot(x, 0), to: Spot(600, 800) })
   }
 
   expect (deep.depth(), deep.dividers.size) == (3, 36)
-  made.rack[0].shell = deep
 
-  tab = open_blank_tab()
-  tab.store(:local, "show", to_json(made))
-  tab.visit("/")
+  tab = open_with(deep)
   tab.click("Clear")
   tab.reload()
   expect tab.texts(css(".contents")) == ["250 pieces · mass 24,192"]
 }
 
-// A tab that's frozen, or in the browser's Back list, doesn't hear of a save.
 test "a tab that missed another's save doesn't erase it" {
   set_time_limit(20m)
   tab = open_tab("/")
   for button in ["Clear", "Shuffle", "Undo"] { tab.click(button) }
   var theirs = opening_night.new_show()
   theirs.rack[5].name = "Theirs"
-  tab.store(:local, "show", to_json(theirs), is_heard: false)
+  save_elsewhere(tab, theirs, is_heard: false)
 
   button = each("Empty", "Undo", "Redo")
   tab.click(button)
@@ -182,15 +174,7 @@ test "a shell that was saved before there was a together fuse opens as it was" {
   text = `{"pieces":[` + upper + "," + lower + `],"dividers":[],"load":4}`
   tab = open_saved(text, `{"x":80,"y":30}`)
   expect contents(tab) == "4 pieces · mass 144"
-  expect json.encode_deep(saved_show(tab).rack[0].shell) == text
-}
-
-const violet = (778, -137)
-
-fn open_nested(tab: BrowserTab, at: (Int, Int)) {
-  tab.click("Select")
-  tap_on_bench(tab, at.0, at.1)
-  tab.click("Open")
+  expect json.encode_deep(saved_shell(tab, 0)) == text
 }
 
 fn pack_nested(tab: BrowserTab, name: Str, at: (Int, Int)) {
@@ -228,7 +212,7 @@ test "an open shell has its own count and mass, and only it changes, but the out
   expect tab.texts(css(".ledger")) == ["Mass 52,032 = 52,032 sparks + 0 left"]
   tab.click("Back out to Bouquet")
   expect contents(tab) == "249 pieces · mass 27,648" and selected(tab) == "0 selected"
-  open_nested(tab, (-508, -605))
+  enter_nested(tab, (-508, -605))
   expect contents(tab) == "24 pieces · mass 2,304"
 }
 
@@ -260,16 +244,16 @@ test "the limits count from the outermost shell" {
   tab = open_tab("/")
   tab.click("Your own")
   for at in [(0, -600), (600, 0), (0, 600), (-600, 0)] { pack_nested(tab, "Bouquet", at) }
-  expect saved_show(tab).rack[11].shell.load == 1000
-  open_nested(tab, (0, -600))
+  expect saved_shell(tab, 11).load == 1000
+  enter_nested(tab, (0, -600))
   pack_nested(tab, "Willow", (0, 0))
   tab.click("Back out to Your own")
   expect contents(tab).starts_with("1,111 pieces")
 
-  open_nested(tab, (600, 0))
+  enter_nested(tab, (600, 0))
   pack_nested(tab, "Willow", (0, 0))
   expect times_said(tab, too_full) == 1 and contents(tab) == "249 pieces · mass 24,192"
-  open_nested(tab, violet)
+  enter_nested(tab, violet)
   pack_nested(tab, "Smile", (0, 0))
   expect tab.is_visible("Shells only nest 3 deep.")
     and trail(tab) == ["Your own", "2 deep", "3 deep"]
@@ -299,9 +283,9 @@ test "a shell stays open until Undo or another tab leaves none in its place" {
   tab.click("Your own")
   pack_nested(tab, "Heart", (0, -500))
   pack_nested(tab, "Star", (0, 500))
-  open_nested(tab, (0, 500))
+  enter_nested(tab, (0, 500))
   tab.click("Empty")
-  expect contents(tab) == "0 pieces · mass 0" and saved_show(tab).rack[11].shell.load == 100
+  expect contents(tab) == "0 pieces · mass 0" and saved_shell(tab, 11).load == 100
   tab.click("Undo")
   expect contents(tab) == "90 pieces · mass 12,960"
   tab.click("Undo")
@@ -309,7 +293,7 @@ test "a shell stays open until Undo or another tab leaves none in its place" {
   tab.click("Redo")
   expect contents(tab) == "190 pieces · mass 27,072"
 
-  open_nested(tab, (0, 500))
+  enter_nested(tab, (0, 500))
   tab.click("Select all")
   click_each(other, ["Your own", "Scoop out"])
   tap_on_bench(other, 0, -500)
@@ -326,7 +310,7 @@ test "Reset leaves a shell open only if the first show has one in its place" {
   tab.click("Bouquet")
   for at in [violet, (0, 0)] {
     pack_nested(tab, "Smile", (0, 0))
-    open_nested(tab, at)
+    enter_nested(tab, at)
     click_each(tab, ["Empty", "Reset", "Replace them"])
     expect contents(tab)
       == if at == violet { "24 pieces · mass 2,304" } else { "249 pieces · mass 24,192" }
@@ -340,7 +324,7 @@ test "a drag is dropped when its shell goes, even if the shell comes back" {
   tab.click("Your own")
   pack_nested(tab, "Smile", (0, 500))
   packed = saved_show(tab)
-  open_nested(tab, (0, 500))
+  enter_nested(tab, (0, 500))
   tab.click("Lay pellets")
   point_on_bench(tab, 0, 0)
   tab.pointer_down()
@@ -356,12 +340,12 @@ test "what's meant for a nested shell that has gone unheard never lands on the o
   set_time_limit(20m)
   tab = open_tab("/")
   tab.click("Bouquet")
-  open_nested(tab, violet)
+  enter_nested(tab, violet)
   tab.click("Select all")
   var theirs = opening_night.new_show()
   theirs.rack[10].shell.scoop(Spot(violet.0, violet.1), 10)
   button = each("Empty", "Remove", "Turn", "Lay pellets")
-  tab.store(:local, "show", to_json(theirs), is_heard: false)
+  save_elsewhere(tab, theirs, is_heard: false)
   tab.click(button)
   if button == "Lay pellets" { tap_on_bench(tab, 0, 0) }
   expect saved_show(tab) == theirs and contents(tab) == "224 pieces · mass 21,888"
@@ -375,7 +359,7 @@ test "every tool does in a nested shell what it does in the rack" {
   before = saved_show(tab)
   for number in 1..=8 {
     for is_nested in [true, false] {
-      if is_nested { open_nested(tab, (0, 0)) } else { tab.click("Heart") }
+      if is_nested { enter_nested(tab, (0, 0)) } else { tab.click("Heart") }
       tab.click(css(".tools > :nth-child({number})"))
       drag_on_bench(tab, (300, 100), (0, -825))
     }
@@ -392,7 +376,7 @@ test "a recorded shot and a chosen cue leave a nested shell open, and cue the ou
   set_time_limit(20m)
   tab = open_tab("/")
   tab.click("Bouquet")
-  open_nested(tab, violet)
+  enter_nested(tab, violet)
   click_each(tab, ["Select all", "Record", "Fire", "Bouquet at 18.6 s"])
   expect saved_show(tab).cues[25].slot == 10 and selected(tab) == "24 selected"
   tab.click("Saturn at 6.8 s")
@@ -403,7 +387,7 @@ test "no run of clicks breaks the page, from a selection in a nested shell" {
   set_time_limit(20m)
   tab = open_tab("/")
   tab.click("Bouquet")
-  open_nested(tab, violet)
+  enter_nested(tab, violet)
   tab.click("Select all")
   tab.run_random_steps(80)
   expect not tab.has_text(css("main"), "couldn't be read")

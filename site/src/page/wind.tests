@@ -1,6 +1,6 @@
-import test_tabs { BrowserTab, css, open_blank_tab, open_tab }
+import test_tabs { BrowserTab, css, open_tab }
 import ../testing/looking { flame_near, is_red, look }
-import ../testing/pages { open_page }
+import ../testing/pages { open_page, open_touch_screen }
 import ../testing/steps { tap_sky }
 
 with test_tabs
@@ -71,9 +71,7 @@ test "each drag, held arrow or other setting of the wind is a step of its own" {
 
 test "a finger's drag of the wind is one step" {
   set_time_limit(20m)
-  tab = open_blank_tab()
-  tab.add_touch_screen()
-  tab.visit("/")
+  tab = open_touch_screen()
   slider = css(`input[aria-label="Wind"]`)
   tab.finger_down(slider, along_slider(tab, 3), 8.0)
   tab.finger_move(slider, along_slider(tab, -8), 8.0)

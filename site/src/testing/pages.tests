@@ -28,8 +28,7 @@ pub fn open_small_page(cues: [Cue] = []) -> BrowserTab {
 
 // With no GPU the show stands still, and the test is much quicker.
 pub fn open_phone(has_gpu: Bool = false) -> BrowserTab {
-  tab = open_blank_tab()
-  tab.add_touch_screen()
+  tab = blank_touch_screen()
   if has_gpu { tab.add_gpu() }
   tab.resize(390, 800)
   tab.set_frame_rate(4)
@@ -38,12 +37,30 @@ pub fn open_phone(has_gpu: Bool = false) -> BrowserTab {
   tab
 }
 
+// This one has a window of the usual size.
+pub fn open_touch_screen() -> BrowserTab {
+  tab = blank_touch_screen()
+  tab.visit("/")
+  tab
+}
+
+fn blank_touch_screen() -> BrowserTab {
+  tab = open_blank_tab()
+  tab.add_touch_screen()
+  tab
+}
+
+// The browser has this text as its saved show.
+pub fn open_stored(text: Str) -> BrowserTab {
+  tab = open_blank_tab()
+  tab.store(:local, "show", text)
+  tab.visit("/")
+  tab
+}
+
 // The first show, with this packing in place of the heart's.
 pub fn open_with(packing: Shell) -> BrowserTab {
   var made = opening_night.new_show()
   made.rack[0].shell = packing
-  tab = open_blank_tab()
-  tab.store(:local, "show", json.encode_deep(made))
-  tab.visit("/")
-  tab
+  open_stored(json.encode_deep(made))
 }

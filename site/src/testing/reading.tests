@@ -2,7 +2,8 @@
 import json
 import test_tabs { BrowserTab, css }
 import ../packing/opening_night
-import ../rules/show { Show }
+import ../rules/shell { Shell }
+import ../rules/show { Show, Slot }
 
 pub fn contents(tab: BrowserTab) -> Text { tab.texts(css(".contents")).join("") }
 
@@ -13,7 +14,13 @@ pub fn times_said(tab: BrowserTab, text: Str) -> Int {
   tab.count(css("[data-kind]"), showing: text)
 }
 
+// This is the first show until something has been saved.
 pub fn saved_show(tab: BrowserTab) -> Show {
   text = tab.stored(:local, "show") else return opening_night.new_show()
   json.try_decode<Show>(text) else panic("it should be readable")
+}
+
+pub fn saved_shell(tab: BrowserTab, slot: Slot) -> Shell {
+  expect tab.stored(:local, "show") is not none
+  saved_show(tab).rack[slot].shell
 }

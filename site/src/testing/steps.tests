@@ -1,16 +1,36 @@
 // Things that a test does on the page.
+import json
 import test_tabs { BrowserTab, becomes_true, css }
+import ../rules/show { Show }
 
 pub fn click_each(tab: BrowserTab, buttons: [Str]) {
   for button in buttons { tab.click(button) }
 }
 
-// Puts a finger on a point of an element, slides it to each of the offsets from there, and lifts
-// it.
-pub fn slide_finger(tab: BrowserTab, target: Str, from: (F64, F64), offsets: [(F64, F64)]) {
-  tab.finger_down(target, from.0, from.1)
-  for (across, down) in offsets { tab.finger_move(target, from.0 + across, from.1 + down) }
-  tab.finger_up()
+pub type Pointer = mouse | finger
+
+// Presses a point of an element, slides to each of the offsets from there, and lets go.
+pub fn slide(
+  tab: BrowserTab,
+  pointer: Pointer,
+  target: Str,
+  from: (F64, F64),
+  offsets: [(F64, F64)],
+) {
+  stops = offsets.map(((across, down)) => (from.0 + across, from.1 + down))
+  match pointer {
+    :mouse => {
+      tab.point_at(target, from.0, from.1)
+      tab.pointer_down()
+      for (x, y) in stops { tab.point_at(target, x, y) }
+      tab.pointer_up()
+    }
+    :finger => {
+      tab.finger_down(target, from.0, from.1)
+      for (x, y) in stops { tab.finger_move(target, x, y) }
+      tab.finger_up()
+    }
+  }
 }
 
 // The small page is scrolled up to the sky first. Painting the timeline at each frame is so slow
@@ -28,10 +48,7 @@ pub fn in_sky(tab: BrowserTab, x: F64, y: F64) -> (F64, F64) {
 }
 
 pub fn tap_sky(tab: BrowserTab, x: F64, y: F64) {
-  (left, top) = in_sky(tab, x, y)
-  tab.point_at(css("#sky"), left, top)
-  tab.pointer_down()
-  tab.pointer_up()
+  slide(tab, :mouse, css("#sky"), in_sky(tab, x, y), [])
 }
 
 // Where a spot in the open shell is, in the pixels of the bench's canvas.
@@ -45,11 +62,25 @@ pub fn point_on_bench(tab: BrowserTab, x: Int, y: Int) {
   tab.point_at(css("#bench"), left, top)
 }
 
-pub fn drag_on_bench(tab: BrowserTab, from: (Int, Int), to: (Int, Int)) {
-  point_on_bench(tab, from.0, from.1)
-  tab.pointer_down()
-  point_on_bench(tab, to.0, to.1)
-  tab.pointer_up()
+pub fn drag_on_bench(tab: BrowserTab, from: (Int, Int), to: (Int, Int), pointer: Pointer = :mouse) {
+  (start, end) = (on_bench(tab, from.0, from.1), on_bench(tab, to.0, to.1))
+  slide(tab, pointer, css("#bench"), start, [(end.0 - start.0, end.1 - start.1)])
 }
 
 pub fn tap_on_bench(tab: BrowserTab, x: Int, y: Int) { drag_on_bench(tab, (x, y), (x, y)) }
+
+// The center of the violet shell in Bouquet.
+pub const violet = (778, -137)
+
+// Puts the smaller shell that's there on the bench.
+pub fn enter_nested(tab: BrowserTab, at: (Int, Int)) {
+  tab.click("Select")
+  tap_on_bench(tab, at.0, at.1)
+  tab.click("Open")
+}
+
+// Saves a show as another tab would. A tab that's frozen, or in the browser's Back list, doesn't
+// hear of that.
+pub fn save_elsewhere(tab: BrowserTab, made: Show, is_heard: Bool = true) {
+  tab.store(:local, "show", json.encode_deep(made), is_heard: is_heard)
+}
