@@ -3,7 +3,7 @@ import ./testing/looking {
   bench_color, colors_near, flame_near, is_blue, is_green, is_red, level, look, sky_color,
 }
 import ./testing/pages { open_page }
-import ./testing/steps { drag_on_bench, tap_sky }
+import ./testing/steps { click_each, drag_on_bench, tap_sky }
 
 with test_tabs
 
@@ -74,9 +74,7 @@ test "smoke hangs where a burst has been" {
 test "a pellet flies out from where it was packed, trails sparks, and shows each layer in turn" {
   set_time_limit(20m)
   tab = open_page()
-  for button in ["Your own", "Outer red", "Middle green", "Core blue", "single"] {
-    tab.click(button)
-  }
+  click_each(tab, ["Your own", "Outer red", "Middle green", "Core blue", "single"])
 
   drag_on_bench(tab, (900, 0), (900, 0))
   tab.type("Wind", "0")
@@ -100,7 +98,7 @@ test "every kind of spark lingers after its pellet has burned out" {
   set_time_limit(20m)
   tab = open_page()
   tab.type("Wind", "0")
-  for button in ["Middle red", "Core red"] { tab.click(button) }
+  click_each(tab, ["Middle red", "Core red"])
   for k, tail in ["clean", "glitter", "willow", "crackle"] {
     tab.click("Empty")
     tab.click(tail)

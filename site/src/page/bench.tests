@@ -3,7 +3,7 @@ import ../packing/designs
 import ../rules/spot { Divider, Spot }
 import ../testing/looking { bench_color, is_blue, is_green, is_red, level, look }
 import ../testing/pages { open_page, open_touch_screen, open_with }
-import ../testing/reading { saved_shell, times_said }
+import ../testing/reading { contents, saved_shell, times_said }
 import ../testing/shells { loaded_with }
 import ../testing/steps { click_each, drag_on_bench, enter_nested, point_on_bench, violet }
 
@@ -27,21 +27,19 @@ test "the bench shows the chosen shell's casing, pellets, dividers and nested sh
   tab.click("Bouquet")
   look(tab)
   expect bench_color(tab, -163, -790).r > 120
-  expect tab.texts(css(".contents")) == ["249 pieces · mass 24,192"]
+  expect contents(tab) == "249 pieces · mass 24,192"
 }
 
 test "a pellet is sketched under the pointer, and then packed with its layers in order" {
   set_time_limit(20m)
   tab = open_page()
-  for button in ["Your own", "Outer red", "Middle green", "Core blue", "heavy"] {
-    tab.click(button)
-  }
+  click_each(tab, ["Your own", "Outer red", "Middle green", "Core blue", "heavy"])
 
   point_on_bench(tab, 500, -300)
   look(tab)
   sketched = level(bench_color(tab, 500, -300))
   expect sketched > 90
-  expect tab.texts(css(".contents")) == ["0 pieces · mass 0"]
+  expect contents(tab) == "0 pieces · mass 0"
 
   drag_on_bench(tab, (500, -300), (500, -300))
   look(tab)
@@ -50,7 +48,7 @@ test "a pellet is sketched under the pointer, and then packed with its layers in
   expect is_blue(core) and is_green(middle) and is_red(outer)
   expect level(core) > sketched + 30
   expect is_blue(bench_color(tab, -500, -300))
-  expect tab.texts(css(".contents")) == ["2 pieces · mass 480"]
+  expect contents(tab) == "2 pieces · mass 480"
 }
 
 test "a whole drag is undone and redone at once" {
@@ -59,30 +57,28 @@ test "a whole drag is undone and redone at once" {
   tab.click("Empty")
   tab.click("single")
   drag_on_bench(tab, (-400, 100), (400, 100))
-  expect tab.texts(css(".contents")) == ["9 pieces · mass 1,296"]
+  expect contents(tab) == "9 pieces · mass 1,296"
   tab.click("Undo")
-  expect tab.texts(css(".contents")) == ["0 pieces · mass 0"]
+  expect contents(tab) == "0 pieces · mass 0"
   tab.click("Redo")
-  expect tab.texts(css(".contents")) == ["9 pieces · mass 1,296"]
+  expect contents(tab) == "9 pieces · mass 1,296"
 }
 
 test "a smaller shell is packed where there's room, and can be scooped out" {
   set_time_limit(20m)
   tab = open_tab("/")
-  for button in ["Your own", "Smaller shell", "single", "Shell to pack inside"] {
-    tab.click(button)
-  }
+  click_each(tab, ["Your own", "Smaller shell", "single", "Shell to pack inside"])
 
   tab.click(role(:option, "Bouquet"))
   drag_on_bench(tab, (0, 950), (0, 950))
   expect tab.is_visible("There's no room there.")
 
   drag_on_bench(tab, (0, 950), (0, 500))
-  expect tab.texts(css(".contents")) == ["250 pieces · mass 24,192"]
+  expect contents(tab) == "250 pieces · mass 24,192"
 
   tab.click("Scoop out")
   drag_on_bench(tab, (0, 0), (0, 400))
-  expect tab.texts(css(".contents")) == ["0 pieces · mass 0"]
+  expect contents(tab) == "0 pieces · mass 0"
 }
 
 test "a shell can be renamed" {
@@ -95,13 +91,13 @@ test "a shell can be renamed" {
 test "a second finger doesn't disturb a drag" {
   set_time_limit(20m)
   tab = open_touch_screen()
-  for button in ["Your own", "single"] { tab.click(button) }
+  click_each(tab, ["Your own", "single"])
   tab.finger_down(css("#bench"), 80.0, 100.0)
   tab.finger_down(css("#bench"), 150.0, 100.0, finger: 2)
   tab.finger_move(css("#bench"), 150.0, 160.0, finger: 2)
   tab.finger_up(finger: 2)
   tab.finger_up()
-  expect tab.texts(css(".contents")) == ["1 piece · mass 144"]
+  expect contents(tab) == "1 piece · mass 144"
 }
 
 test "a name that's being typed is kept when a cue of another shell is pressed" {
@@ -123,7 +119,7 @@ test "each renaming is undone at once, and a blank name leaves the old one" {
 
   for name in ["For Jo", "For Mina", "Heart"] {
     expect tab.value("Name of the shell") == name
-    expect tab.texts(css(".contents")) == ["0 pieces · mass 0"]
+    expect contents(tab) == "0 pieces · mass 0"
     tab.click("Undo")
   }
 
@@ -133,12 +129,12 @@ test "each renaming is undone at once, and a blank name leaves the old one" {
 test "a drag keeps what another tab packs in the same shell meanwhile" {
   set_time_limit(20m)
   (tab, other) = (open_tab("/"), open_tab("/"))
-  for button in ["Empty", "single"] { tab.click(button) }
+  click_each(tab, ["Empty", "single"])
   point_on_bench(tab, 0, -900)
   tab.pointer_down()
   drag_on_bench(other, (500, 0), (500, 0))
   tab.pointer_up()
-  expect tab.texts(css(".contents")) == ["3 pieces · mass 432"]
+  expect contents(tab) == "3 pieces · mass 432"
 }
 
 test "with any tool, a change during a drag comes out as if it had been made before" {
@@ -168,12 +164,12 @@ test "with any tool, a change during a drag comes out as if it had been made bef
 test "a scoop on the casing's wall takes the pellet under its edge" {
   set_time_limit(20m)
   tab = open_tab("/")
-  for button in ["Your own", "single"] { tab.click(button) }
+  click_each(tab, ["Your own", "single"])
   drag_on_bench(tab, (940, 0), (940, 0))
-  expect tab.texts(css(".contents")) == ["1 piece · mass 144"]
+  expect contents(tab) == "1 piece · mass 144"
   tab.click("Scoop out")
   drag_on_bench(tab, (1015, 0), (1015, 0))
-  expect tab.texts(css(".contents")) == ["0 pieces · mass 0"]
+  expect contents(tab) == "0 pieces · mass 0"
 }
 
 test "a pellet can be packed with only a keyboard" {
@@ -182,7 +178,7 @@ test "a pellet can be packed with only a keyboard" {
   tab.press_in("Empty", "enter")
   tab.press_in("Help", "tab")
   tab.press("space")
-  expect tab.texts(css(".contents")) == ["1 piece · mass 144"]
+  expect contents(tab) == "1 piece · mass 144"
 }
 
 test "every tool does the same by keyboard as by pointer" {
@@ -247,12 +243,12 @@ test "each drag that loses dividers to the limit says so once, and adds those th
   tab = open_divided(34)
   drag_a_divider(tab, by_keys)
   full = saved_shell(tab, 0)
-  expect full.dividers.size == 36 and tab.count(css("[data-kind]"), showing: divider_limit) == 1
+  expect full.dividers.size == 36 and times_said(tab, divider_limit) == 1
 
   wait(10s)
   expect not tab.is_visible(divider_limit)
   drag_a_divider(tab, by_keys)
-  expect saved_shell(tab, 0) == full and tab.count(css("[data-kind]"), showing: divider_limit) == 1
+  expect saved_shell(tab, 0) == full and times_said(tab, divider_limit) == 1
 }
 
 test "a drag whose dividers just fit says nothing" {

@@ -1,7 +1,7 @@
 import test_tabs { BrowserTab, css, open_tab, wait }
 import ../packing/opening_night
 import ../testing/pages { open_page, open_small_page, open_touch_screen }
-import ../testing/reading { saved_show }
+import ../testing/reading { contents, ledger, saved_show }
 import ../testing/steps { click_each, in_sky, play_to, save_elsewhere, tap_sky }
 
 with test_tabs
@@ -155,7 +155,7 @@ test "an emptied shell can be brought back after an arrow has been held down" {
 
   while tab.is_enabled("Undo") { tab.press("ctrl+z") }
   tab.click("Heart")
-  expect tab.texts(css(".contents")) == ["98 pieces · mass 14,112"]
+  expect contents(tab) == "98 pieces · mass 14,112"
 }
 
 test "each press of an arrow is one step to undo, however long it's held" {
@@ -218,7 +218,7 @@ fn play_exactly_to(tab: BrowserTab, second: Int) {
 test "shells that are fired after the timeline's end go up, and aren't recorded" {
   set_time_limit(20m)
   tab = open_small_page()
-  for button in ["Record", "Start over"] { tab.click(button) }
+  click_each(tab, ["Record", "Start over"])
   play_exactly_to(tab, 35)
   for _ in 0..4 {
     tab.press("f")
@@ -228,7 +228,7 @@ test "shells that are fired after the timeline's end go up, and aren't recorded"
   }
 
   play_to(tab, 0)
-  expect tab.texts(css(".ledger")) == ["Mass 56,832 = 56,832 sparks + 0 left"]
+  expect ledger(tab) == "Mass 56,832 = 56,832 sparks + 0 left"
   expect hint_of(tab) == recording_hint
   play_exactly_to(tab, 5)
   tab.click("Fire")
@@ -239,7 +239,7 @@ test "shells that are fired after the timeline's end go up, and aren't recorded"
 test "however a shell is fired, it's recorded at the playhead or the page says that it can't be" {
   set_time_limit(20m)
   tab = open_tab("/")
-  for button in ["Your own", "Record"] { tab.click(button) }
+  click_each(tab, ["Your own", "Record"])
   for way in ["sky", "f", "Fire", "Surprise me"] {
     for second in [0, 1, 35, 36, 20, 36] {
       tab.click("Clear")

@@ -1,8 +1,10 @@
-import test_tabs { css, open_tab, wait }
+import test_tabs { open_tab, wait }
 import ../packing/opening_night
 import ../rules/show { Aim, Cue }
 import ../testing/looking { flame_near, is_red, look }
 import ../testing/pages { open_page }
+import ../testing/reading { ledger }
+import ../testing/steps { click_each }
 
 with test_tabs
 
@@ -20,23 +22,23 @@ test "a cue fires on time, its mass is counted as it burns, and the show repeats
   set_time_limit(80m)
   tab = open_page(cues: [bouquet])
   wait(1400ms)
-  expect tab.texts(css(".ledger")) == ["Mass 0 = 0 sparks + 0 left"]
+  expect ledger(tab) == "Mass 0 = 0 sparks + 0 left"
   wait(1s)
-  expect tab.texts(css(".ledger")) == ["Mass 96 = 30 sparks + 66 left"]
+  expect ledger(tab) == "Mass 96 = 30 sparks + 66 left"
   wait(10s)
-  expect tab.texts(css(".ledger")) == ["Mass 24,288 = 24,288 sparks + 0 left"]
+  expect ledger(tab) == "Mass 24,288 = 24,288 sparks + 0 left"
 
   tab.type("Time in the show", "35")
   wait(12s)
-  expect tab.texts(css(".ledger")) == ["Mass 48,576 = 48,576 sparks + 0 left"]
+  expect ledger(tab) == "Mass 48,576 = 48,576 sparks + 0 left"
 }
 
 test "a paused show fires nothing, but a shell can still be fired by hand" {
   set_time_limit(20m)
   tab = open_page(cues: [bouquet])
-  for button in ["Pause the show", "Your own", "Fire"] { tab.click(button) }
+  click_each(tab, ["Pause the show", "Your own", "Fire"])
   wait(5s)
-  expect tab.texts(css(".ledger")) == ["Mass 96 = 96 sparks + 0 left"]
+  expect ledger(tab) == "Mass 96 = 96 sparks + 0 left"
   expect tab.value("Time in the show") == "0"
 
   tab.click("Play the show")
@@ -52,7 +54,7 @@ test "once the sky is full, firing by hand is ignored" {
   tab = open_page()
   for _ in 0..35 { tab.click("Fire") }
   wait(6s)
-  expect tab.texts(css(".ledger")) == ["Mass 440,448 = 440,448 sparks + 0 left"]
+  expect ledger(tab) == "Mass 440,448 = 440,448 sparks + 0 left"
 }
 
 test "a surprise and a shuffle change the show, and a reset brings the first one back" {

@@ -3,8 +3,8 @@ import ../packing/opening_night
 import ../rules/show { Aim, Cue }
 import ../testing/looking { flame_near, is_red, level, look }
 import ../testing/pages { open_page, open_small_page }
-import ../testing/reading { saved_show }
-import ../testing/steps { play_to, tap_sky }
+import ../testing/reading { ledger, saved_show }
+import ../testing/steps { click_each, play_to, tap_sky }
 
 with test_tabs
 
@@ -88,7 +88,7 @@ test "the open poster keeps its picture when the show ends" {
   tab = open_page()
   tab.set_frame_rate(4)
   tab.type("Time in the show", "35")
-  for button in ["Your own", "Fire", "Poster"] { tab.click(button) }
+  click_each(tab, ["Your own", "Fire", "Poster"])
   wait(3s)
   expect tab.texts(css("figcaption")) == ["1 shell and 96 sparks in one exposure"]
 }
@@ -97,7 +97,7 @@ test "both exposures last for as long as the poster is open, and then the show r
   set_time_limit(20m)
   tab = open_page(cues: [Cue { ..heart, tick: 2130, slot: 11 }])
   tab.set_frame_rate(4)
-  for button in ["Your own", "Fire"] { tab.click(button) }
+  click_each(tab, ["Your own", "Fire"])
   tab.type("Time in the show", "35")
   wait(3s)
   tab.type("Time in the show", "35")
@@ -143,7 +143,7 @@ test "a shell from before Start over bursts in the sky, and leaves the new poste
   tab.click("Bouquet")
   tap_sky(tab, 50.0, 30.0)
   wait(500ms)
-  for button in ["Start over", "Heart"] { tab.click(button) }
+  click_each(tab, ["Start over", "Heart"])
   tap_sky(tab, 110.0, 30.0)
   wait(1500ms)
   tab.set_frame_rate(4)
@@ -153,7 +153,7 @@ test "a shell from before Start over bursts in the sky, and leaves the new poste
   wait(2s)
   tab.set_gpu_drawing(false)
   wait(7750ms)
-  expect tab.texts(css(".ledger")) == ["Mass 38,496 = 38,496 sparks + 0 left"]
+  expect ledger(tab) == "Mass 38,496 = 38,496 sparks + 0 left"
 
   tab.click("Poster")
   tab.set_frame_rate(10)
@@ -183,14 +183,14 @@ test "however a run is begun, its poster has just the shells fired since, and th
   }
 
   buttons: List<Str> = each(["Start over"], ["Shuffle"], ["Reset", "Replace them"])
-  for button in buttons + ["Pause the show"] { tab.click(button) }
+  click_each(tab, buttons + ["Pause the show"])
   wait(500ms)
   expect caption_of(tab, "Exposing now") == "0 shells and 0 sparks in one exposure"
 
-  for button in ["Your own", "Fire"] { tab.click(button) }
+  click_each(tab, ["Your own", "Fire"])
   wait(6s)
   expect caption_of(tab, "Exposing now") == "1 shell and 96 sparks in one exposure"
-  expect tab.texts(css(".ledger")) == ["Mass 72,960 = 72,960 sparks + 0 left"]
+  expect ledger(tab) == "Mass 72,960 = 72,960 sparks + 0 left"
 }
 
 test "runs whose playhead is moved past a cue, either way, leave the last whole show alone" {
@@ -286,7 +286,7 @@ test "a shell that's recorded at 0 s goes up once, and the cues that were there 
   play_to(tab, 2)
   tab.click("Pause the show")
   tab.type("Time in the show", "0")
-  for button in ["Heart", "Record", "Fire", "Play the show"] { tab.click(button) }
+  click_each(tab, ["Heart", "Record", "Fire", "Play the show"])
   play_to(tab, 8)
   expect tab.count(css(".cue")) == cues.size + 1 and tab.count("Heart at 0.0 s") == 1
   expect caption_of(tab, "Exposing now") == first_run
@@ -300,9 +300,7 @@ test "a shell that's recorded at 0 s goes up once, and the cues that were there 
 test "a recorded shell doesn't go up again in its run when it's retimed, or undone and redone" {
   set_time_limit(20m)
   tab = open_small_page()
-  for button in ["Start over", "Pause the show", "Your own", "Record", "Fire", "Undo", "Redo"] {
-    tab.click(button)
-  }
+  click_each(tab, ["Start over", "Pause the show", "Your own", "Record", "Fire", "Undo", "Redo"])
 
   tab.press_in("Your own at 0.0 s", "right")
   tab.click("Play the show")
@@ -314,9 +312,9 @@ test "a recorded shell doesn't go up again in its run when it's retimed, or undo
 test "a move over a recorded cue that has gone up skips nothing, so the run is whole" {
   set_time_limit(20m)
   tab = open_small_page(cues: opening_night.new_show().cues)
-  for button in ["Clear", "Start over"] { tab.click(button) }
+  click_each(tab, ["Clear", "Start over"])
   play_to(tab, 2)
-  for button in ["Pause the show", "Record", "Fire"] { tab.click(button) }
+  click_each(tab, ["Pause the show", "Record", "Fire"])
   recorded_at = saved_show(tab).cues[0].tick
   for _ in 0..10 { tab.press_in(css(".cue"), "right") }
   expect saved_show(tab).cues.map(cue => cue.tick) == [recorded_at + 120]

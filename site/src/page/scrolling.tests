@@ -1,7 +1,7 @@
 // On a phone, a swipe that scrolls the page does nothing else.
 import test_tabs { BrowserTab, css, wait }
 import ../testing/pages { open_phone }
-import ../testing/reading { saved_show }
+import ../testing/reading { ledger, saved_show }
 import ../testing/steps { click_each, in_sky, play_to, slide }
 
 with test_tabs
@@ -24,8 +24,7 @@ fn swipe(tab: BrowserTab, target: Str, from: (F64, F64), down: F64) {
 }
 
 fn total_mass(tab: BrowserTab) -> Int {
-  tab.texts(css(".ledger"))[0].words().list()[1].replace(",", "").to_int()
-    else panic("it's a number")
+  ledger(tab).words().list()[1].replace(",", "").to_int() else panic("it's a number")
 }
 
 test "a swipe from the sky scrolls the page, and only a tap fires a shell" {

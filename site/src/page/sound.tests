@@ -2,6 +2,7 @@ import shading { vec2 }
 import test_tabs { wait }
 import ../flight/sky { Burst }
 import ../testing/pages { open_page }
+import ../testing/steps { click_each }
 
 fn burst_of(power: F32) -> Burst { Burst { at: vec2(40, 30), power, born: 0 } }
 
@@ -18,7 +19,7 @@ test "a volley is heard as three bangs" {
 test "a crackling shell plays to its end with the sound on" with test_tabs {
   set_time_limit(20m)
   tab = open_page()
-  for button in ["Turn sound on", "Peony", "Fire"] { tab.click(button) }
+  click_each(tab, ["Turn sound on", "Peony", "Fire"])
   wait(5s)
   expect tab.is_visible("Turn sound off")
   expect tab.browser_messages().is_empty()

@@ -6,7 +6,7 @@ import ../rules/shell { Piece }
 import ../rules/spot { Divider, Spot }
 import ../testing/looking { bench_color, is_blue, level, look }
 import ../testing/pages { open_page, open_stored, open_with }
-import ../testing/reading { contents, saved_shell, saved_show, selected, times_said }
+import ../testing/reading { contents, ledger, saved_shell, saved_show, selected, times_said }
 import ../testing/steps {
   click_each, drag_on_bench, enter_nested, point_on_bench, save_elsewhere, tap_on_bench, violet,
 }
@@ -17,9 +17,9 @@ test "the show is still there after a reload" {
   tab = open_tab("/")
   tab.click("Empty")
   tab.reload()
-  expect tab.texts(css(".contents")) == ["0 pieces · mass 0"]
+  expect contents(tab) == "0 pieces · mass 0"
   tab.click("Bouquet")
-  expect tab.texts(css(".contents")) == ["249 pieces · mass 24,192"]
+  expect contents(tab) == "249 pieces · mass 24,192"
 }
 
 test "two tabs keep each other's changes, and neither can undo the other's" {
@@ -30,7 +30,7 @@ test "two tabs keep each other's changes, and neither can undo the other's" {
   expect first.is_disabled("Undo")
   for name in ["Heart", "Peony"] {
     first.click(name)
-    expect first.texts(css(".contents")) == ["0 pieces · mass 0"]
+    expect contents(first) == "0 pieces · mass 0"
   }
 }
 
@@ -86,13 +86,13 @@ test "a shell that's at the limits of depth and dividers is still there after a 
   tab = open_with(deep)
   tab.click("Clear")
   tab.reload()
-  expect tab.texts(css(".contents")) == ["250 pieces · mass 24,192"]
+  expect contents(tab) == "250 pieces · mass 24,192"
 }
 
 test "a tab that missed another's save doesn't erase it" {
   set_time_limit(20m)
   tab = open_tab("/")
-  for button in ["Clear", "Shuffle", "Undo"] { tab.click(button) }
+  click_each(tab, ["Clear", "Shuffle", "Undo"])
   var theirs = opening_night.new_show()
   theirs.rack[5].name = "Theirs"
   save_elsewhere(tab, theirs, is_heard: false)
@@ -109,13 +109,13 @@ test "changes that found the storage full are saved with the next one" {
   tab = open_tab("/")
   tab.click("Shuffle")
   tab.set_storage_full(true)
-  for button in ["Empty", "Peony", "Empty"] { tab.click(button) }
+  click_each(tab, ["Empty", "Peony", "Empty"])
   tab.set_storage_full(false)
   tab.click("Clear")
   tab.reload()
   for name in ["Heart", "Peony"] {
     tab.click(name)
-    expect tab.texts(css(".contents")) == ["0 pieces · mass 0"]
+    expect contents(tab) == "0 pieces · mass 0"
   }
 }
 
@@ -209,7 +209,7 @@ test "an open shell has its own count and mass, and only it changes, but the out
   wait(12s)
 
   // The first bouquet sheds 24,288, and the second 27,744.
-  expect tab.texts(css(".ledger")) == ["Mass 52,032 = 52,032 sparks + 0 left"]
+  expect ledger(tab) == "Mass 52,032 = 52,032 sparks + 0 left"
   tab.click("Back out to Bouquet")
   expect contents(tab) == "249 pieces · mass 27,648" and selected(tab) == "0 selected"
   enter_nested(tab, (-508, -605))

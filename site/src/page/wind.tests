@@ -1,7 +1,8 @@
 import test_tabs { BrowserTab, css, open_tab }
 import ../testing/looking { flame_near, is_red, look }
 import ../testing/pages { open_page, open_touch_screen }
-import ../testing/steps { tap_sky }
+import ../testing/reading { contents }
+import ../testing/steps { click_each, tap_sky }
 
 with test_tabs
 
@@ -41,10 +42,10 @@ test "a drag of the wind is undone at once, and the wind outlasts all but a rese
   tab.click("Redo")
   expect tab.value("Wind") == "-6"
 
-  for button in ["Shuffle", "Clear"] { tab.click(button) }
+  click_each(tab, ["Shuffle", "Clear"])
   tab.reload()
   expect tab.value("Wind") == "-6"
-  for button in ["Reset", "Replace them"] { tab.click(button) }
+  click_each(tab, ["Reset", "Replace them"])
   expect tab.value("Wind") == "1"
   expect undo_all(tab) == ["-6"]
 }
@@ -83,7 +84,7 @@ test "a finger's drag of the wind is one step" {
 test "a shell that's recorded, or another tab's change, during a drag of the wind is kept" {
   set_time_limit(20m)
   (tab, other) = (open_tab("/"), open_tab("/"))
-  for button in ["Clear", "Record"] { tab.click(button) }
+  click_each(tab, ["Clear", "Record"])
   point_at_wind(tab, 1)
   tab.pointer_down()
   point_at_wind(tab, -2)
@@ -94,7 +95,7 @@ test "a shell that's recorded, or another tab's change, during a drag of the win
   expect other.value("Wind") == "-6"
   tab.click("Undo")
   expect tab.value("Wind") == "1" and tab.count(css(".cue")) == 1
-  expect tab.texts(css(".contents")) == ["0 pieces · mass 0"]
+  expect contents(tab) == "0 pieces · mass 0"
 }
 
 test "the saved wind blows after a reload" {

@@ -7,6 +7,8 @@ import ../rules/show { Show, Slot }
 
 pub fn contents(tab: BrowserTab) -> Text { tab.texts(css(".contents")).join("") }
 
+pub fn ledger(tab: BrowserTab) -> Text { tab.texts(css(".ledger")).join("") }
+
 pub fn selected(tab: BrowserTab) -> Text { tab.texts(css(".count")).join("") }
 
 // How many toasts say this.
