@@ -1,7 +1,8 @@
 import extra/undo { History }
+import ../packing/opening_night
 import ../rules/shell { Shell }
 import ../rules/show { Design, max_cues, rack_size }
-import ../packing/opening_night
+import ../testing/slots
 import ./sky { News }
 
 test "each cue bursts once, on time and where it was aimed" (cues: List<Cue>) {
@@ -20,7 +21,8 @@ test "each cue bursts once, on time and where it was aimed" (cues: List<Cue>) {
 }
 
 test "a show of more than the sky can hold waits, and loses nothing" {
-  bouquets = List.filled_by(16, k => Cue { tick: k, slot: 10, aim: Aim { x: 80, y: 30 } })
+  bouquets =
+    List.filled_by(16, k => Cue { tick: k, slot: slots.bouquet, aim: Aim { x: 80, y: 30 } })
   played = Show { ..opening_night.new_show(), cues: bouquets }
   var leader = Conductor {}, air = Sky()
   while not leader.is_over(air) {

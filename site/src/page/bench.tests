@@ -5,7 +5,10 @@ import ../testing/looking { bench_color, is_blue, is_green, is_red, level, look 
 import ../testing/pages { open_page, open_touch_screen, open_with }
 import ../testing/reading { contents, saved_shell, times_said }
 import ../testing/shells { loaded_with }
-import ../testing/steps { click_each, drag_on_bench, enter_nested, point_on_bench, violet }
+import ../testing/slots
+import ../testing/steps {
+  click_each, drag_on_bench, enter_nested, point_on_bench, tools_but_select, violet,
+}
 
 with test_tabs
 
@@ -137,6 +140,10 @@ test "a drag keeps what another tab packs in the same shell meanwhile" {
   expect contents(tab) == "3 pieces · mass 432"
 }
 
+test "the tools that these tests go through are all but Select" {
+  expect open_tab("/").count(css(".tools > button")) == tools_but_select.size + 1
+}
+
 test "with any tool, a change during a drag comes out as if it had been made before" {
   set_time_limit(20m)
   tab = open_tab("/")
@@ -144,8 +151,8 @@ test "with any tool, a change during a drag comes out as if it had been made bef
   emptied = tab.stored(:local, "show")
   tab.click("Undo")
   packed = tab.stored(:local, "show")
-  for number in 1..=8 {
-    tab.click(css(".tools > :nth-child({number})"))
+  for k, tool in tools_but_select {
+    tab.click(tool)
     tab.store(:local, "show", packed)
     drag_on_bench(tab, (300, 100), (0, -825))
     expected = tab.stored(:local, "show")
@@ -155,7 +162,7 @@ test "with any tool, a change during a drag comes out as if it had been made bef
     point_on_bench(tab, 300, 100)
     tab.pointer_down()
     point_on_bench(tab, 0, -825)
-    tab.store(:local, "show", packed, is_heard: number % 2 == 0)
+    tab.store(:local, "show", packed, is_heard: k % 2 == 1)
     tab.pointer_up()
     expect tab.stored(:local, "show") == expected
   }
@@ -184,15 +191,15 @@ test "a pellet can be packed with only a keyboard" {
 test "every tool does the same by keyboard as by pointer" {
   set_time_limit(20m)
   tab = open_tab("/")
-  for number in 1..=8 {
+  for tool in tools_but_select {
     tab.reload()
-    tab.click(css(".tools > :nth-child({number})"))
+    tab.click(tool)
     point_on_bench(tab, 0, -500)
     tab.pointer_down()
     for step in 1..=7 { point_on_bench(tab, 0, -500 - step * 50) }
     for (x, y) in [(-50, -850), (-50, -840), (0, -840), (0, -830)] { point_on_bench(tab, x, y) }
     tab.pointer_up()
-    by_pointer = saved_shell(tab, 0)
+    by_pointer = saved_shell(tab, slots.heart)
     tab.click("Undo")
 
     tab.press_in("Help", "tab")
@@ -203,7 +210,7 @@ test "every tool does the same by keyboard as by pointer" {
     }
 
     tab.key_up("space")
-    by_keys = saved_shell(tab, 0)
+    by_keys = saved_shell(tab, slots.heart)
     expect (by_keys.load, by_keys.dividers) == (by_pointer.load, by_pointer.dividers)
 
     // A pointer's place is worked out from pixels, so it may be rounded the other way.
@@ -242,20 +249,20 @@ test "each drag that loses dividers to the limit says so once, and adds those th
   by_keys = each(false, true)
   tab = open_divided(34)
   drag_a_divider(tab, by_keys)
-  full = saved_shell(tab, 0)
+  full = saved_shell(tab, slots.heart)
   expect full.dividers.size == 36 and times_said(tab, divider_limit) == 1
 
   wait(10s)
   expect not tab.is_visible(divider_limit)
   drag_a_divider(tab, by_keys)
-  expect saved_shell(tab, 0) == full and times_said(tab, divider_limit) == 1
+  expect saved_shell(tab, slots.heart) == full and times_said(tab, divider_limit) == 1
 }
 
 test "a drag whose dividers just fit says nothing" {
   set_time_limit(20m)
   tab = open_divided(30)
   drag_a_divider(tab, each(false, true))
-  expect saved_shell(tab, 0).dividers.size == 36 and not tab.is_visible(divider_limit)
+  expect saved_shell(tab, slots.heart).dividers.size == 36 and not tab.is_visible(divider_limit)
 }
 
 test "a drag that the 1,200 cuts short says so once, and one that just fits says nothing" {
@@ -269,7 +276,7 @@ test "a drag that the 1,200 cuts short says so once, and one that just fits says
   // It lays five pellets on its way out, and none on its way back.
   for key in List.filled(8, "right") + ["left", "left"] { tab.press(key) }
   tab.key_up("space")
-  expect saved_shell(tab, 0).load == 1200
+  expect saved_shell(tab, slots.heart).load == 1200
   expect times_said(tab, "A shell holds at most 1,200 pieces.") == 5 - spare
 }
 

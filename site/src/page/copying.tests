@@ -6,6 +6,7 @@ import ../rules/shell { Piece }
 import ../rules/show { Design }
 import ../rules/spot { Divider, Spot }
 import ../testing/reading { contents, saved_shell, saved_show, selected }
+import ../testing/slots
 import ../testing/steps { click_each, enter_nested, save_elsewhere, violet }
 
 with test_tabs
@@ -31,8 +32,8 @@ test "a copy of the butterfly is made green, and the butterfly stays as it was" 
     Piece { ..piece, filling: :pellet(Recipe { ..made_of, outer: :green }) }
   })
 
-  expect saved_shell(tab, 11).pieces == green
-  expect saved_show(tab).rack[..11] == opening_night.new_show().rack[..11]
+  expect saved_shell(tab, slots.your_own).pieces == green
+  expect saved_show(tab).rack[..slots.your_own] == opening_night.new_show().rack[..slots.your_own]
 }
 
 test "copying over the heart asks first, takes over its cues, and is one step to undo" {
@@ -46,7 +47,8 @@ test "copying over the heart asks first, takes over its cues, and is one step to
 
   copy_onto(tab, "Heart")
   tab.click("Replace it")
-  expect saved_show(tab).rack[0] == Design { name: "Butterfly copy", shell: designs.butterfly() }
+  expect saved_show(tab).rack[slots.heart]
+    == Design { name: "Butterfly copy", shell: designs.butterfly() }
   for time in ["0.0", "22.4", "23.4", "24.4"] {
     expect tab.is_visible("Butterfly copy at {time} s")
   }
@@ -59,7 +61,7 @@ test "copying over the heart asks first, takes over its cues, and is one step to
 test "it asks about a shell that has only a divider, or that was filled unheard" {
   set_time_limit(20m)
   var theirs = opening_night.new_show()
-  theirs.rack[11].shell.divide(Divider { from: Spot(0, 0), to: Spot(0, 100) })
+  theirs.rack[slots.your_own].shell.divide(Divider { from: Spot(0, 0), to: Spot(0, 100) })
   tab = open_tab("/")
   save_elsewhere(tab, theirs, is_heard: each(true, false))
   tab.press_in("Copy to…", "enter")
@@ -98,7 +100,7 @@ test "nothing is copied if the nested shell goes while the page is asking" {
   enter_nested(tab, violet)
   copy_onto(tab, "Heart")
   var theirs = opening_night.new_show()
-  theirs.rack[10].shell.scoop(Spot(violet.0, violet.1), 10)
+  theirs.rack[slots.bouquet].shell.scoop(Spot(violet.0, violet.1), 10)
   save_elsewhere(tab, theirs, is_heard: each(true, false))
   tab.click("Replace it")
   expect saved_show(tab) == theirs and tab.is_visible("That shell has gone, so nothing was copied.")

@@ -2,11 +2,12 @@ import test_tabs { BrowserTab, css, open_tab, wait }
 import ../packing/opening_night
 import ../testing/pages { open_page, open_small_page, open_touch_screen }
 import ../testing/reading { contents, ledger, saved_show }
+import ../testing/slots
 import ../testing/steps { click_each, in_sky, play_to, save_elsewhere, tap_sky }
 
 with test_tabs
 
-const heart = Cue { tick: 600, slot: 0, aim: show.Aim { x: 40, y: 30 } }
+const heart = Cue { tick: 600, slot: slots.heart, aim: show.Aim { x: 40, y: 30 } }
 
 fn expect_marker_at(tab: BrowserTab, x: F64, y: F64) {
   (marker, sky) = (tab.bounding_box(css(".marker")), tab.bounding_box(css("#sky")))
@@ -137,7 +138,7 @@ test "whichever cue is chosen, each arrow moves just the focused one" {
     ] {
       tab.press_in(first, "enter")
       tab.press_in(css(`.cue[aria-label^="Wheel"]`), key)
-      expected[8] = Cue { tick, slot: 9, aim: show.Aim { x: 80, y: u8(y) } }
+      expected[8] = Cue { tick, slot: slots.wheel, aim: show.Aim { x: 80, y: u8(y) } }
       expect saved_show(tab).cues == expected
     }
   }

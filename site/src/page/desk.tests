@@ -4,12 +4,13 @@ import ../rules/show { Aim, Cue }
 import ../testing/looking { flame_near, is_red, look }
 import ../testing/pages { open_page }
 import ../testing/reading { ledger }
+import ../testing/slots
 import ../testing/steps { click_each }
 
 with test_tabs
 
 // With its rising comet, a bouquet has a mass of 24,288.
-const bouquet = Cue { tick: 120, slot: 10, aim: Aim { x: 80, y: 30 } }
+const bouquet = Cue { tick: 120, slot: slots.bouquet, aim: Aim { x: 80, y: 30 } }
 
 test "the first picture of a first visit has a heart opening" {
   set_time_limit(20m)

@@ -4,11 +4,12 @@ import ../rules/show { Aim, Cue }
 import ../testing/looking { flame_near, is_red, level, look }
 import ../testing/pages { open_page, open_small_page }
 import ../testing/reading { ledger, saved_show }
+import ../testing/slots
 import ../testing/steps { click_each, play_to, tap_sky }
 
 with test_tabs
 
-const heart = Cue { tick: 6, slot: 0, aim: Aim { x: 110, y: 30 } }
+const heart = Cue { tick: 6, slot: slots.heart, aim: Aim { x: 110, y: 30 } }
 
 // The color of a print at a place on the stage.
 fn print_color(tab: BrowserTab, print: Str, x: F64, y: F64) -> TestColor {
@@ -95,7 +96,7 @@ test "the open poster keeps its picture when the show ends" {
 
 test "both exposures last for as long as the poster is open, and then the show repeats" {
   set_time_limit(20m)
-  tab = open_page(cues: [Cue { ..heart, tick: 2130, slot: 11 }])
+  tab = open_page(cues: [Cue { ..heart, tick: 2130, slot: slots.your_own }])
   tab.set_frame_rate(4)
   click_each(tab, ["Your own", "Fire"])
   tab.type("Time in the show", "35")
@@ -175,7 +176,7 @@ test "a run that's begun under the last one's finale has just its own sparks" {
 // The three bouquets have burst, are rising, and are in the mortar. An empty shell follows them.
 test "however a run is begun, its poster has just the shells fired since, and the sky has all" {
   set_time_limit(20m)
-  tab = open_small_page(cues: [Cue { ..heart, slot: 10 }])
+  tab = open_small_page(cues: [Cue { ..heart, slot: slots.bouquet }])
   tab.click("Bouquet")
   for delay in [1500ms, 500ms] {
     wait(delay)
@@ -220,7 +221,7 @@ test "a run that loses its picture with the GPU isn't a whole show, and the next
 
 test "when the GPU takes the open poster, what's left isn't called the last whole show" {
   set_time_limit(20m)
-  tab = open_small_page(cues: [Cue { ..heart, slot: 11 }])
+  tab = open_small_page(cues: [Cue { ..heart, slot: slots.your_own }])
   wait(1s)
   tab.type("Time in the show", "36")
   play_to(tab, 1)
@@ -251,7 +252,7 @@ test "a run is whole unless a move passed a cue, or some of its picture was lost
     ([:play(2), :press("Clear"), :move(0), :play(1)], one),
   ]
 
-  tab = open_small_page(cues: [Cue { ..heart, tick: 90, slot: 11 }])
+  tab = open_small_page(cues: [Cue { ..heart, tick: 90, slot: slots.your_own }])
   for (steps, expected) in cases {
     tab.reload()
     tab.click("Your own")
@@ -270,7 +271,7 @@ test "a run is whole unless a move passed a cue, or some of its picture was lost
 
 test "a shell that's recorded at 0 s goes up once, and the cues that were there still fire" {
   set_time_limit(40m)
-  star = Cue { tick: 0, slot: 3, aim: Aim { x: 58, y: 50 } }
+  star = Cue { tick: 0, slot: slots.star, aim: Aim { x: 58, y: 50 } }
   cases: List<(List<Cue>, Text, Text)> = [
     ([], one_heart, one_heart),
     (

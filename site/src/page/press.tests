@@ -5,6 +5,7 @@ import ../rules/shell { Piece }
 import ../rules/spot { Spot }
 import ../testing/pages { open_phone }
 import ../testing/reading { contents, saved_shell, saved_show, selected }
+import ../testing/slots
 import ../testing/steps { Pointer, click_each, drag_on_bench, on_bench, slide, tap_on_bench }
 
 with test_tabs
@@ -39,7 +40,7 @@ test "a tap that wobbles packs no divider, and a drag packs two" {
   expect saved_show(tab) == opening_night.new_show() and tab.is_disabled("Undo")
 
   drag_on_bench(tab, (100, -200), (400, -200), pointer: :finger)
-  expect saved_shell(tab, 11).dividers.size == 2
+  expect saved_shell(tab, slots.your_own).dividers.size == 2
 }
 
 type Pressed = cue | marker | divider | select
@@ -97,7 +98,7 @@ test "a smaller shell is packed where the press ends, even if that only wobbled"
   tab.resize(1200, 800)
   click_each(tab, ["Your own", "Smaller shell", "single"])
   slide(tab, :mouse, css("#bench"), on_bench(tab, 0, -500), [(2.0, 0.0)])
-  expect saved_shell(tab, 11).pieces
+  expect saved_shell(tab, slots.your_own).pieces
     == [Piece { at: Spot(14, -500), filling: :shell(designs.star(), :medium) }]
   expect contents(tab) == "91 pieces · mass 12,960"
 }

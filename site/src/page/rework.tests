@@ -8,6 +8,7 @@ import ../testing/looking { bench_color, is_blue, is_green, is_red, level, look 
 import ../testing/pages { open_page, open_phone, open_touch_screen }
 import ../testing/reading { contents, saved_shell, saved_show, selected, times_said }
 import ../testing/shells { sparks_of }
+import ../testing/slots
 import ../testing/steps {
   click_each, drag_on_bench, on_bench, point_on_bench, save_elsewhere, slide, tap_on_bench,
 }
@@ -169,7 +170,7 @@ test "a heart's outline can't be made heavy, and can be made light or removed" {
 
   tab.click("light")
   expect selected(tab) == "48 selected" and contents(tab) == "98 pieces · mass 11,808"
-  expect sparks_of(saved_shell(tab, 0)) == 11904
+  expect sparks_of(saved_shell(tab, slots.heart)) == 11904
   tab.click("Undo")
   expect contents(tab) == "98 pieces · mass 14,112" and tab.is_disabled("Undo")
 
@@ -191,7 +192,7 @@ test "each choice changes just that in the selection, and not what the brush pac
   click_each(tab, ["Outer red", "Middle green", "Core blue", "light", "willow", "long"])
   expect pressed(tab) == ["light", "willow", "long"] and selected(tab) == "33 selected"
 
-  after = saved_shell(tab, 10).pieces
+  after = saved_shell(tab, slots.bouquet).pieces
   for k, before in designs.bouquet().pieces {
     expect after[k].at == before.at
       and after[k].filling == match before.filling {
@@ -213,7 +214,7 @@ test "together is chosen, undone, redone and saved as any fuse is" {
   expect tab.texts(css("[aria-label=Fuse] button")) == ["short", "medium", "long", "together"]
   tab.click("together")
   expect contents(tab) == "249 pieces · mass 24,192"
-  expect saved_shell(tab, 10).pieces.filter_map(piece => piece.fuse())
+  expect saved_shell(tab, slots.bouquet).pieces.filter_map(piece => piece.fuse())
     == List.filled(9, Fuse.together)
 
   tab.click("Undo")
@@ -229,9 +230,9 @@ test "Turn goes clockwise and Flip left to right, and the wheel comes back as it
   click_each(tab, ["Wheel", "Select"])
   expect tab.is_disabled("Turn") and tab.is_disabled("Flip") and tab.is_disabled("Remove")
   click_each(tab, ["Select all", "Turn"])
-  expect saved_shell(tab, 9).pieces[0].at.x == 955
+  expect saved_shell(tab, slots.wheel).pieces[0].at.x == 955
   tab.click("Flip")
-  expect saved_shell(tab, 9).pieces[0].at.x == -955
+  expect saved_shell(tab, slots.wheel).pieces[0].at.x == -955
   click_each(tab, ["Flip", "Turn", "Turn", "Turn"])
   expect saved_show(tab) == opening_night.new_show() and selected(tab) == "201 selected"
 }
@@ -240,7 +241,7 @@ test "a rework does nothing to a shell whose change this tab had missed" {
   tab = open_tab("/")
   click_each(tab, ["Select", "Select all"])
   var theirs = opening_night.new_show()
-  theirs.rack[0].shell = designs.smile()
+  theirs.rack[slots.heart].shell = designs.smile()
   save_elsewhere(tab, theirs, is_heard: false)
   tab.click(each("Turn", "Remove", "Outer green"))
   expect saved_show(tab) == theirs and selected(tab) == "0 selected"
@@ -262,11 +263,11 @@ test "an eye moves as one, even to where some of it was, and stays put if it wou
     if is_in_eye { Spot(piece.at.x, piece.at.y + 100) } else { piece.at }
   })
 
-  expect spots_in(tab, 6) == lowered
+  expect spots_in(tab, slots.smile) == lowered
     and lowered.has(Spot(310, -250))
     and times_said(tab, no_room) == 0
   drag_on_bench(tab, (310, -250), (810, -250))
-  expect spots_in(tab, 6) == lowered
+  expect spots_in(tab, slots.smile) == lowered
     and selected(tab) == "5 selected"
     and times_said(tab, no_room) == 1
   tab.click("Undo")
@@ -339,20 +340,21 @@ test "by mouse, finger or keys, a pellet can be dropped just where it fits" {
   drag_by(way, tab, edit crosshair, (300, -500), (300, -500))
 
   drag_by(way, tab, edit crosshair, (300, -500), (90, -500))
-  expect spots_in(tab, 11) == [Spot(0, -500), Spot(300, -500)] and tab.is_visible(no_room)
+  expect spots_in(tab, slots.your_own) == [Spot(0, -500), Spot(300, -500)]
+    and tab.is_visible(no_room)
   drag_by(way, tab, edit crosshair, (300, -500), (100, -500))
   tab.press_in("heavy", "enter")
-  expect spots_in(tab, 11) == [Spot(0, -500), Spot(100, -500)]
+  expect spots_in(tab, slots.your_own) == [Spot(0, -500), Spot(100, -500)]
     and contents(tab) == "2 pieces · mass 384"
   drag_by(way, tab, edit crosshair, (100, -500), (-300, -500))
-  expect spots_in(tab, 11) == [Spot(0, -500), Spot(-300, -500)]
+  expect spots_in(tab, slots.your_own) == [Spot(0, -500), Spot(-300, -500)]
 
   drag_by(way, tab, edit crosshair, (-200, -300), (-200, -300))
   drag_by(way, tab, edit crosshair, (-200, -300), (100, -600))
   drag_by(way, tab, edit crosshair, (0, -500), (0, -950))
-  expect spots_in(tab, 11) == [Spot(0, -500), Spot(-300, -500)]
+  expect spots_in(tab, slots.your_own) == [Spot(0, -500), Spot(-300, -500)]
   drag_by(way, tab, edit crosshair, (0, -500), (0, -940))
-  expect spots_in(tab, 11) == [Spot(0, -940), Spot(-300, -500)]
+  expect spots_in(tab, slots.your_own) == [Spot(0, -940), Spot(-300, -500)]
 }
 
 test "a move does nothing if another tab changes the shell under it" {
@@ -363,7 +365,7 @@ test "a move does nothing if another tab changes the shell under it" {
   tab.pointer_down()
   point_on_bench(tab, 0, 0)
   var theirs = opening_night.new_show()
-  theirs.rack[6].shell.scoop(Spot(0, -900), 10)
+  theirs.rack[slots.smile].shell.scoop(Spot(0, -900), 10)
   save_elsewhere(tab, theirs, is_heard: each(true, false))
   tab.pointer_up()
   expect saved_show(tab) == theirs and selected(tab) == "0 selected"

@@ -7,8 +7,10 @@ import ../rules/spot { Divider, Spot }
 import ../testing/looking { bench_color, is_blue, level, look }
 import ../testing/pages { open_page, open_stored, open_with }
 import ../testing/reading { contents, ledger, saved_shell, saved_show, selected, times_said }
+import ../testing/slots
 import ../testing/steps {
-  click_each, drag_on_bench, enter_nested, point_on_bench, save_elsewhere, tap_on_bench, violet,
+  click_each, drag_on_bench, enter_nested, point_on_bench, save_elsewhere, tap_on_bench,
+  tools_but_select, violet,
 }
 
 with test_tabs
@@ -94,7 +96,7 @@ test "a tab that missed another's save doesn't erase it" {
   tab = open_tab("/")
   click_each(tab, ["Clear", "Shuffle", "Undo"])
   var theirs = opening_night.new_show()
-  theirs.rack[5].name = "Theirs"
+  theirs.rack[slots.saturn].name = "Theirs"
   save_elsewhere(tab, theirs, is_heard: false)
 
   button = each("Empty", "Undo", "Redo")
@@ -174,7 +176,7 @@ test "a shell that was saved before there was a together fuse opens as it was" {
   text = `{"pieces":[` + upper + "," + lower + `],"dividers":[],"load":4}`
   tab = open_saved(text, `{"x":80,"y":30}`)
   expect contents(tab) == "4 pieces · mass 144"
-  expect json.encode_deep(saved_shell(tab, 0)) == text
+  expect json.encode_deep(saved_shell(tab, slots.heart)) == text
 }
 
 fn pack_nested(tab: BrowserTab, name: Str, at: (Int, Int)) {
@@ -230,11 +232,11 @@ test "a smaller shell is packed on together, and keeps the fuses that are inside
 
   expect contents(tab) == "599 pieces · mass 62,496"
   rack = saved_show(tab).rack
-  expect rack[10].shell.pieces.count(piece => piece.fuse() == :together) == 9
-  expect rack[11].shell.pieces.map(piece => piece.filling) == [
-    :shell(rack[10].shell, :short),
-    :shell(rack[10].shell, :medium),
-    :shell(rack[0].shell, :together),
+  expect rack[slots.bouquet].shell.pieces.count(piece => piece.fuse() == :together) == 9
+  expect rack[slots.your_own].shell.pieces.map(piece => piece.filling) == [
+    :shell(rack[slots.bouquet].shell, :short),
+    :shell(rack[slots.bouquet].shell, :medium),
+    :shell(rack[slots.heart].shell, :together),
   ]
 }
 
@@ -244,7 +246,7 @@ test "the limits count from the outermost shell" {
   tab = open_tab("/")
   tab.click("Your own")
   for at in [(0, -600), (600, 0), (0, 600), (-600, 0)] { pack_nested(tab, "Bouquet", at) }
-  expect saved_shell(tab, 11).load == 1000
+  expect saved_shell(tab, slots.your_own).load == 1000
   enter_nested(tab, (0, -600))
   pack_nested(tab, "Willow", (0, 0))
   tab.click("Back out to Your own")
@@ -285,7 +287,7 @@ test "a shell stays open until Undo or another tab leaves none in its place" {
   pack_nested(tab, "Star", (0, 500))
   enter_nested(tab, (0, 500))
   tab.click("Empty")
-  expect contents(tab) == "0 pieces · mass 0" and saved_shell(tab, 11).load == 100
+  expect contents(tab) == "0 pieces · mass 0" and saved_shell(tab, slots.your_own).load == 100
   tab.click("Undo")
   expect contents(tab) == "90 pieces · mass 12,960"
   tab.click("Undo")
@@ -343,7 +345,7 @@ test "what's meant for a nested shell that has gone unheard never lands on the o
   enter_nested(tab, violet)
   tab.click("Select all")
   var theirs = opening_night.new_show()
-  theirs.rack[10].shell.scoop(Spot(violet.0, violet.1), 10)
+  theirs.rack[slots.bouquet].shell.scoop(Spot(violet.0, violet.1), 10)
   button = each("Empty", "Remove", "Turn", "Lay pellets")
   save_elsewhere(tab, theirs, is_heard: false)
   tab.click(button)
@@ -357,17 +359,17 @@ test "every tool does in a nested shell what it does in the rack" {
   tab.click("Your own")
   pack_nested(tab, "Heart", (0, 0))
   before = saved_show(tab)
-  for number in 1..=8 {
+  for tool in tools_but_select {
     for is_nested in [true, false] {
       if is_nested { enter_nested(tab, (0, 0)) } else { tab.click("Heart") }
-      tab.click(css(".tools > :nth-child({number})"))
+      tab.click(tool)
       drag_on_bench(tab, (300, 100), (0, -825))
     }
 
     after = saved_show(tab)
     expect after != before
-    expect after.rack[11].shell.pieces.map(it => it.filling)
-      == [:shell(after.rack[0].shell, :medium)]
+    expect after.rack[slots.your_own].shell.pieces.map(it => it.filling)
+      == [:shell(after.rack[slots.heart].shell, :medium)]
     click_each(tab, ["Undo", "Undo", "Your own"])
   }
 }
@@ -378,7 +380,7 @@ test "a recorded shot and a chosen cue leave a nested shell open, and cue the ou
   tab.click("Bouquet")
   enter_nested(tab, violet)
   click_each(tab, ["Select all", "Record", "Fire", "Bouquet at 18.6 s"])
-  expect saved_show(tab).cues[25].slot == 10 and selected(tab) == "24 selected"
+  expect saved_show(tab).cues[25].slot == slots.bouquet and selected(tab) == "24 selected"
   tab.click("Saturn at 6.8 s")
   expect trail(tab).is_empty() and tab.value("Name of the shell") == "Saturn"
 }

@@ -4,6 +4,7 @@ import test_tabs { BrowserTab, open_blank_tab, wait }
 import ../packing/opening_night
 import ../rules/shell { Shell }
 import ../rules/show { Cue, Show }
+import ./slots
 
 // Drawing is slow without a real GPU, so it's off until `look`, and there are ten frames a second.
 pub fn open_page(cues: [Cue] = []) -> BrowserTab {
@@ -61,6 +62,6 @@ pub fn open_stored(text: Str) -> BrowserTab {
 // The first show, with this packing in place of the heart's.
 pub fn open_with(packing: Shell) -> BrowserTab {
   var made = opening_night.new_show()
-  made.rack[0].shell = packing
+  made.rack[slots.heart].shell = packing
   open_stored(json.encode_deep(made))
 }

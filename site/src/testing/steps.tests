@@ -3,6 +3,11 @@ import json
 import test_tabs { BrowserTab, becomes_true, css }
 import ../rules/show { Show }
 
+pub const tools_but_select: List<Text> = [
+  "Lay pellets", "Ring of pellets", "Heart of pellets", "Star of pellets", "Flower of pellets",
+  "Divider", "Smaller shell", "Scoop out",
+]
+
 pub fn click_each(tab: BrowserTab, buttons: [Str]) {
   for button in buttons { tab.click(button) }
 }
