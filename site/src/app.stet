@@ -52,7 +52,7 @@ task play {
     ticks = ticks_owed.to_int_clamped(0, 60)
     ticks_owed -= F64(ticks)
 
-    show_frame(edit picture, canvas, night.advance(ticks))
+    show_frame(edit picture, canvas, night.advance(night.head_start() else ticks))
   }
 }
 

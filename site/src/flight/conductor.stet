@@ -4,16 +4,23 @@ import ./recording { Recording, except }
 import ./sky { Order, Sky, mass_with_comet }
 import ./stage
 
-// Plays one run. `tick` is the next one to be played, and `has_passed_cue` is whether a move of the
-// playhead has skipped or repeated any. What's `recorded` isn't fired again, unless the playhead is
-// moved back.
+// Plays one run, and keeps its record. `tick` is the next one to be played, and `has_passed_cue` is
+// whether a move of the playhead has skipped or repeated any. What's `recorded` isn't fired again,
+// unless the playhead is moved back. `fired_before` is the mass that earlier runs had fired.
 pub type Conductor {
   pub readonly tick: Int = 0,
-  pub readonly has_passed_cue: Bool = false,
+  has_passed_cue: Bool = false,
   recorded: Recording = Recording(),
+  fired_before: Int = 0,
 }
 
+// Conducts the first run, under a new sky.
 pub fn Conductor.new() -> Conductor { Conductor {} }
+
+pub fn Conductor.start_over(edit self, edit air: Sky) {
+  air.begin_run()
+  self = Conductor { fired_before: air.fired }
+}
 
 // Moves the playhead.
 pub fn Conductor.seek(edit self, tick: Int, played: Show) {
@@ -97,6 +104,13 @@ pub fn Conductor.is_at_end(self) -> Bool { @tick >= length_ticks }
 
 // A show isn't over until its last pellet has burned out.
 pub fn Conductor.is_over(self, air: Sky) -> Bool { @is_at_end() and air.is_empty() }
+
+// Whether a run that's over can be kept as the last whole show, given how many sparks its poster
+// has. One that passed a cue can't, and nor can one whose poster is blank or lacks some sparks.
+pub fn Conductor.is_whole(self, air: Sky, sparks_exposed: Int) -> Bool {
+  mass = air.fired - @fired_before
+  not @has_passed_cue and mass > 0 and sparks_exposed == mass
+}
 
 spec fn leave_the_same(a: Conductor, b: Conductor, played: Show) -> Bool {
   every cue in played.cues {

@@ -124,3 +124,17 @@ test "a move on from a shell that's recorded at 0 s skips nothing, and a move ba
   leader.seek(0, played)
   expect leader.has_passed_cue and aims_fired(edit leader, played).size == 1
 }
+
+// An empty shell sheds just the 96 sparks of its comet.
+test "a run is whole if it passed no cue, and its poster has just the sparks that were fired in it" {
+  played = with_empty_shells([Cue { tick: 0, slot: 0, aim: Aim { x: 80, y: 30 } }])
+  var leader = Conductor(), air = Sky()
+  leader.step(played, edit air)
+  leader.start_over(edit air)
+  expect not leader.is_whole(air, 0) and not leader.is_whole(air, 96)
+
+  leader.step(played, edit air)
+  for sparks in [0, 95, 96, 97, 192] { expect leader.is_whole(air, sparks) == (sparks == 96) }
+  leader.seek(0, played)
+  expect not leader.is_whole(air, 96)
+}

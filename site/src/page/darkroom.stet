@@ -25,13 +25,7 @@ pub fn expose(news: News, fresh: [Ember], run: Int) {
   @current = exposure
 }
 
-// Ends a run that has shed `mass` sparks. A plate that's blank, or that lacks some of them, never
-// takes the place of a picture.
-pub fn close_shutter(mass: Int) {
-  if @current.take() is some(exposure) and mass > 0 and exposure.plate.sparks == mass {
-    @finished = exposure
-  }
-}
+pub fn keep_current() { @finished = @current.take() }
 
 pub fn discard_current() { @current = none }
 

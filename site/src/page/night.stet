@@ -9,14 +9,12 @@ import ./poster
 import ./studio
 import ./wind
 
-// A visit begins this far in, so that its first picture has a burst.
 const head_start_ticks = 135
 
 pub var air = Sky()
 pub var leader = Conductor()
 pub var is_playing = true
 pub var is_recording = false
-var fired_before_run = 0
 
 pub fn toggle_playing() { @is_playing = not @is_playing }
 
@@ -28,9 +26,7 @@ pub fn follow_timeline() { @leader.follow(studio.work) }
 
 pub fn start_over() {
   darkroom.discard_current()
-  @air.begin_run()
-  @fired_before_run = @air.fired
-  @leader = Conductor()
+  @leader.start_over(edit @air)
   @is_playing = true
 }
 
@@ -45,19 +41,26 @@ pub fn fire(aim: Aim) {
 
 pub fn fire_overhead() { fire(Aim { x: 80, y: 30 }) }
 
+// A visit begins some ticks in, so that its first picture has a burst. This is none once the night
+// has begun, or if the show doesn't begin with a shell.
+pub fn head_start() -> Int? {
+  if @air.now == 0 and studio.work.cues.any(cue => cue.tick == 0) { head_start_ticks } else { none }
+}
+
 pub fn advance(ticks: Int) -> News {
   // A new run would replace the picture that someone is about to save.
-  if @is_playing and @leader.is_over(@air) and not poster.is_open {
-    if not @leader.has_passed_cue { darkroom.close_shutter(@air.fired - @fired_before_run) }
-    start_over()
-  }
+  if @is_playing and @leader.is_over(@air) and not poster.is_open { repeat_show() }
 
-  needs_head_start = @air.now == 0 and studio.work.cues.any(cue => cue.tick == 0)
   var news = News {}
-  for _ in 0..(if needs_head_start { head_start_ticks } else { ticks }) {
+  for _ in 0..ticks {
     if @is_playing { @leader.step(studio.work, edit @air) }
     @air.step(F32(wind.speed), edit news)
   }
 
   news
+}
+
+fn repeat_show() {
+  if @leader.is_whole(@air, darkroom.current?.plate.sparks else 0) { darkroom.keep_current() }
+  start_over()
 }
