@@ -1,6 +1,6 @@
 // Plays a show's timeline.
 import ../rules/show { Aim, Cue, Show, Slot, Tick, length_ticks }
-import ./recording { Recording, except }
+import ./recording { Recording, without_one_of_each }
 import ./sky { Order, Sky, mass_with_comet }
 import ./stage
 
@@ -36,7 +36,7 @@ pub fn Conductor.seek(edit self, tick: Int, played: Show) {
     }
 
     @recorded = Recording()
-  } else if except(played.cues, @recorded.cues).any(cue => @tick <= cue.tick < tick) {
+  } else if without_one_of_each(played.cues, @recorded.cues).any(cue => @tick <= cue.tick < tick) {
     @has_passed_cue = true
   }
 
@@ -48,7 +48,8 @@ pub fn Conductor.step(edit self, played: Show, edit air: Sky) {
   // It either waits and fires nothing, or moves on and fires the mass of just that tick's cues,
   // but for those that have gone up already.
   spec waits = old @tick >= length_ticks or old air.is_backed_up()
-  spec due = except(played.cues, old @recorded.cues).filter(cue => cue.tick == old @tick)
+  spec due =
+    without_one_of_each(played.cues, old @recorded.cues).filter(cue => cue.tick == old @tick)
   claim if waits {
     @tick == old @tick and identical(air, old air)
   } else {
@@ -72,7 +73,7 @@ pub fn Conductor.step(edit self, played: Show, edit air: Sky) {
     )
 
   if @is_at_end() or air.is_backed_up() { return }
-  for cue in except(played.cues, @recorded.cues) {
+  for cue in without_one_of_each(played.cues, @recorded.cues) {
     if cue.tick == @tick {
       air.fire(played.rack[cue.slot].shell, stage.place_of(cue.aim))
     }

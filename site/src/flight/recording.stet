@@ -19,8 +19,9 @@ pub fn Recording.add(edit self, cue: Cue, timeline: [Cue]) {
 
 // Where a recorded cue has a twin, it's the recorded one that's taken to have changed.
 pub fn Recording.follow(edit self, timeline: [Cue]) {
-  (gone, come) = (except(@timeline, timeline), except(timeline, @timeline))
-  if (gone, come) is ([from], [to]) and from.slot == to.slot {
+  gone = without_one_of_each(@timeline, timeline)
+  come = without_one_of_each(timeline, @timeline)
+  if as_move(gone, come) is some((from, to)) {
     if @cues.find(from) is some(index) { @cues[index] = to }
   } else {
     transfer(gone, edit @cues, edit @removed)
@@ -30,6 +31,13 @@ pub fn Recording.follow(edit self, timeline: [Cue]) {
   @timeline = timeline
 }
 
+// A change doesn't say what it did. So if just one cue has gone and just one has come, and both
+// fire the same slot, they're taken for one cue that was retimed or aimed anew.
+fn as_move(gone: [Cue], come: [Cue]) -> (Cue, Cue)? {
+  ([from], [to]) = (gone, come) else return none
+  if from.slot == to.slot { (from, to) } else { none }
+}
+
 fn transfer(wanted: [Cue], edit from: List<Cue>, edit to: List<Cue>) {
   for cue in wanted {
     if from.find(cue) is some(index) { to.push(from.remove(index)) }
@@ -37,7 +45,7 @@ fn transfer(wanted: [Cue], edit from: List<Cue>, edit to: List<Cue>) {
 }
 
 // Each of `taken` takes out one cue that's just like it, if there's one left.
-pub fn except(cues: [Cue], taken: [Cue]) -> List<Cue> {
+pub fn without_one_of_each(cues: [Cue], taken: [Cue]) -> List<Cue> {
   claim every cue: Cue {
     result.count(it => it == cue)
       == max(0, cues.count(it => it == cue) - taken.count(it => it == cue))

@@ -1,9 +1,9 @@
 // Adding, moving and removing the timeline's cues.
 import shading { Vec2, fract, vec2 }
-import widgets/toasts
 import ../flight/stage
-import ../rules/show { Cue, Pick, Show }
+import ../rules/show { Cue, Pick }
 import ./press { Position, Press }
+import ./refusals
 import ./studio
 
 var picked: Pick? = none
@@ -21,27 +21,18 @@ pub fn shown(index: Int) -> Cue? {
   if @chosen == index and @drag is some(drag) { drag.cue } else { studio.work.cues.get(index) }
 }
 
-// If the timeline has room, this has `push` put a cue at its end, and returns that cue's index.
-pub fn add(push: fn(edit Show)) -> ignorable Int? {
-  var index: Int? = none
-  studio.change(it => {
-    if it.is_full() { return }
-    index = it.cues.size
-    push(edit it)
-  })
-
-  if index is none {
-    toasts.show("The timeline holds at most {show.max_cues} shells.")
-  }
-
-  index
-}
-
 // The timeline doesn't say how far across the sky a shell goes, so new ones are spread out.
 pub fn add_at_height(tick: Int, y: F32) {
   x = 25 + fract(0.5 + F32(studio.work.cues.size) * 0.618) * 110
   cue = Cue { tick: show.nearest_tick(tick), slot: studio.slot, aim: stage.nearest_aim(vec2(x, y)) }
-  if add(it => it.cues.push(cue)) is some(index) { choose(index) } else { choose_none() }
+  var added: Size? = none
+  studio.change(it => added = it.add_cue(cue))
+  if added is some(index) {
+    choose(index)
+  } else {
+    refusals.explain_full_timeline()
+    choose_none()
+  }
 }
 
 pub fn choose(index: Int) {

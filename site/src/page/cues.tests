@@ -1,7 +1,7 @@
 import test_tabs { BrowserTab, css, open_tab, wait }
 import ../packing/opening_night
 import ../testing/pages { open_page, open_small_page, open_touch_screen }
-import ../testing/reading { contents, ledger, saved_show }
+import ../testing/reading { contents, ledger, saved_show, times_said }
 import ../testing/slots
 import ../testing/steps { click_each, in_sky, play_to, save_elsewhere, tap_sky }
 
@@ -73,9 +73,16 @@ test "taps on the sky go on the timeline while it's recording" {
 test "a full timeline says so" {
   set_time_limit(20m)
   tab = open_page(cues: List.filled(60, heart))
+  tab.set_frame_rate(4)
   tab.click("Record")
   tap_sky(tab, 80.0, 30.0)
-  expect tab.is_visible("The timeline holds at most 60 shells.")
+  full = "The timeline holds at most 60 shells."
+  expect tab.is_visible(full)
+
+  wait(10s)
+  expect not tab.is_visible(full)
+  tab.click(css("#lane"))
+  expect times_said(tab, full) == 1 and tab.count(css(".cue")) == 60 and tab.is_disabled("Undo")
 }
 
 test "after an undo, Backspace removes the cue that was chosen" {

@@ -3,9 +3,9 @@ import ../flight/conductor { Conductor }
 import ../flight/sky { News, Sky }
 import ../flight/stage
 import ../rules/show { Aim }
-import ./cues
 import ./darkroom
 import ./poster
+import ./refusals
 import ./studio
 import ./wind
 
@@ -34,9 +34,14 @@ pub fn start_over() {
 pub fn fire(aim: Aim) {
   if @air.is_backed_up() { return }
   @air.fire(studio.design.shell, stage.place_of(aim))
-  if @is_recording and not @leader.is_at_end() {
-    cues.add((edit played) => @leader.record(edit played, studio.slot, aim))
-  }
+  if @is_recording and not @leader.is_at_end() { record(aim) }
+}
+
+fn record(aim: Aim) {
+  studio.change(it => {
+    if it.is_full() { return refusals.explain_full_timeline() }
+    @leader.record(edit it, studio.slot, aim)
+  })
 }
 
 pub fn fire_overhead() { fire(Aim { x: 80, y: 30 }) }

@@ -1,8 +1,13 @@
-// Tells a person why something wasn't packed or changed.
+// Tells a person why something wasn't packed, changed or cued.
 import widgets/toasts
 import ../rules/shell { Refusal }
+import ../rules/show
 
 pub fn explain(reason: Refusal) { toasts.show(words_for(reason)) }
+
+pub fn explain_full_timeline() {
+  toasts.show("The timeline holds at most {show.max_cues} shells.")
+}
 
 fn words_for(reason: Refusal) -> Text {
   match reason {

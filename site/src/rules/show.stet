@@ -54,6 +54,19 @@ pub Show is Json { is_saved = true }
 
 pub fn Show.is_full(self) -> Bool { @cues.size == max_cues }
 
+// Returns the new cue's index, or none if the timeline is full.
+pub fn Show.add_cue(edit self, cue: Cue) -> Size? {
+  claim if old @is_full() {
+    result is none and identical(self, old self)
+  } else {
+    result == old @cues.size and @cues == old @cues + [cue]
+  }
+
+  if @is_full() { return none }
+  @cues.push(cue)
+  @cues.size - 1
+}
+
 pub fn nearest_tick(tick: Int) -> Tick { tick.clamp(0, length_ticks - 1) }
 
 // A cue that someone has picked, and where it was in the list then. Undo or another tab may have
