@@ -5,7 +5,6 @@ import graphics { Frame, RenderPass }
 import shading {
   Camera2d, Quad, Rgb, Rgba, Vec2, exp, noise, rgb, sin, smoothstep, srgb, vec2, white,
 }
-import ../packing/outline { to_point }
 import ../packing/tools { scoop_reach }
 import ../rules/selection { Area, card_reach }
 import ../rules/shell { Piece, Shell }
@@ -41,7 +40,7 @@ fn parts_of(pieces: [Piece], dividers: [Divider], shift: Vec2 = vec2(0, 0)) -> P
 fn Parts.add(edit self, pieces: [Piece], dividers: [Divider], center: Vec2, scale: F32) {
   for divider in dividers { @cards.push(card(divider, center, scale)) }
   for piece in pieces {
-    (at, radius) = (center + to_point(piece.at) * scale, F32(piece.radius()) * scale)
+    (at, radius) = (center + piece.at.to_vec2() * scale, F32(piece.radius()) * scale)
     match piece.filling {
       :pellet(made_of) => {
         (outer, middle, core) =
@@ -58,8 +57,8 @@ fn Parts.add(edit self, pieces: [Piece], dividers: [Divider], center: Vec2, scal
 
 fn card(divider: Divider, center: Vec2, scale: F32) -> Card {
   Card {
-    from: center + to_point(divider.from) * scale,
-    to: center + to_point(divider.to) * scale,
+    from: center + divider.from.to_vec2() * scale,
+    to: center + divider.to.to_vec2() * scale,
     half_width: F32(card_reach) * scale,
   }
 }
@@ -70,11 +69,11 @@ pub data Mark { from: Vec2, to: Vec2, radius: F32, color: Rgb = white }
 // A pellet's ring stands clear of it, so that even a silver outer layer shows inside the white.
 pub fn marks_of(pieces: [Piece], dividers: [Divider], color: Rgb = white) -> List<Mark> {
   pieces.map(it => Mark {
-    from: to_point(it.at),
-    to: to_point(it.at),
+    from: it.at.to_vec2(),
+    to: it.at.to_vec2(),
     radius: F32(it.radius()) + if it.filling is :pellet(_) { 11 } else { 4 },
     color,
-  }) + dividers.map(it => Mark { from: to_point(it.from), to: to_point(it.to), radius: 26, color })
+  }) + dividers.map(it => Mark { from: it.from.to_vec2(), to: it.to.to_vec2(), radius: 26, color })
 }
 
 fn sides_of(box: Area) -> List<Mark> {

@@ -29,7 +29,7 @@ pub fn power_at(aim: Vec2) -> F32 { saturate((stage.shore - aim.y) / 52).pow(0.8
 // packing keeps its shape. A heavier piece starts slower and coasts for longer. It doesn't get as
 // far, and it droops more.
 pub fn Body.throw(self, from: Spot, mass: Int, power: F32) -> Body {
-  place = vec2(F32(from.x), F32(from.y)) / F32(casing_radius)
+  place = from.to_vec2() / F32(casing_radius)
   heft = F32(mass) / usual_mass
   Body {
     at: @at,

@@ -266,7 +266,7 @@ test "a bouquet opens three at a time, or in one crash on together" {
 test "one shell of a bouquet on together leaves the others' times" {
   var chosen = Selection(designs.bouquet())
   chosen.toggle(
-    chosen.part_near(Spot(778, -137).point(), 0) else panic("the violet shell is there")
+    chosen.part_near(Spot(778, -137).to_unbounded(), 0) else panic("the violet shell is there")
   )
   expect chosen.rework(:fuse(:together))
   expect crashes(fired_alone(chosen.shell)) == [(0, 1), (36, 3), (66, 3), (90, 1), (100, 2)]

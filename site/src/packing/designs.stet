@@ -3,8 +3,8 @@ import math { tau }
 import shading { abs, cos, sin, vec2 }
 import ../rules/recipe { Pigment, Recipe }
 import ../rules/shell { Fuse, Piece, Shell }
-import ../rules/spot { Divider }
-import ./outline { Outline, along, clock_hand, piece_at, to_spot }
+import ../rules/spot { Divider, Spot }
+import ./outline { Outline, along, clock_hand, piece_at }
 
 // The fuses that ready-made and random shells use.
 pub const staggered_fuses = [Fuse.short, :medium, :long]
@@ -122,8 +122,8 @@ pub fn ghost_wheel() -> Shell {
     radius = 120 + F32(lap) * 110
     for sixth in lap..6 {
       wheel.divide(Divider {
-        from: to_spot(clock_hand(F32(sixth) / 6) * radius),
-        to: to_spot(clock_hand(F32(sixth + 1) / 6) * radius),
+        from: Spot.nearest(clock_hand(F32(sixth) / 6) * radius),
+        to: Spot.nearest(clock_hand(F32(sixth + 1) / 6) * radius),
       })
     }
   }

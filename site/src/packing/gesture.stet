@@ -1,7 +1,7 @@
 // What a press of the Select tool comes to.
 import shading { Vec2 }
 import ../rules/selection { Area, Part, Selection }
-import ../rules/spot { Point }
+import ../rules/spot { UnboundedSpot }
 
 // A hand is never quite exact, so a press may miss by `slack`. It's a tap until it's `dragged_to`
 // somewhere.
@@ -15,19 +15,17 @@ pub type Gesture {
 pub type Meaning = tap(Part?) | box(Area) | move(across: i32, down: i32)
 
 pub fn Gesture.new(at: Vec2, slack: Int, chosen: Selection) -> Gesture {
-  Gesture { from: at, slack, holds_selection: chosen.is_held_at(point_under(at), slack) }
+  Gesture { from: at, slack, holds_selection: chosen.is_held_at(UnboundedSpot.nearest(at), slack) }
 }
 
 pub fn Gesture.drag_to(edit self, at: Vec2) { @dragged_to = at }
 
 // What it would mean if it ended now.
 pub fn Gesture.meaning(self, chosen: Selection) -> Meaning {
-  to = @dragged_to else return :tap(chosen.part_near(point_under(@from), @slack))
+  to = @dragged_to else return :tap(chosen.part_near(UnboundedSpot.nearest(@from), @slack))
   if @holds_selection { return :move(whole(to.x - @from.x), whole(to.y - @from.y)) }
-  (low, high) = (@from.min(to), @from.max(to))
-  :box(Area { left: whole(low.x), top: whole(low.y), right: whole(high.x), bottom: whole(high.y) })
+  (low, high) = (UnboundedSpot.nearest(@from.min(to)), UnboundedSpot.nearest(@from.max(to)))
+  :box(Area { left: low.x, top: low.y, right: high.x, bottom: high.y })
 }
 
 fn whole(distance: F32) -> i32 { i32(distance.round().to_int_clamped()) }
-
-fn point_under(at: Vec2) -> Point { Point { x: whole(at.x), y: whole(at.y) } }

@@ -3,8 +3,7 @@ import shading { direction, vec2 }
 import ../rules/recipe { Recipe }
 import ../rules/selection { card_reach }
 import ../rules/shell { Piece, Shell }
-import ../rules/spot { Divider }
-import ./outline { to_spot }
+import ../rules/spot { Divider, Spot }
 
 type Slack = Int where 0 <= it <= 80
 
@@ -17,11 +16,11 @@ test "all round the casing, a press finds what's within its slack, and nothing e
   for degrees in 0..360 by 5 {
     outward = direction(F32(degrees) * tau / 360)
     pellet = Piece {
-      at: to_spot(outward * F32(999 - recipe.weight.radius)),
+      at: Spot.nearest(outward * F32(999 - recipe.weight.radius)),
       filling: :pellet(recipe),
     }
 
-    card = Divider { from: to_spot(outward * 500), to: to_spot(outward * 999) }
+    card = Divider { from: Spot.nearest(outward * 500), to: Spot.nearest(outward * 999) }
     for (packed, part, edge) in [
       (Shell.from_parts([pellet], []), Part.piece(0), 999),
       (Shell.from_parts([], [card]), Part.divider(0), 999 + card_reach),

@@ -3,7 +3,7 @@ import math { pi, tau }
 import shading { Vec2, cos, direction, floor, fract, modulo, sin, vec2 }
 import ../rules/recipe { Recipe }
 import ../rules/shell { Filling, Piece }
-import ../rules/spot { Spot, casing_radius }
+import ../rules/spot { Spot }
 
 // An outline has this many equal parts. Each gets the same number of pellets, so that it stays
 // symmetric and has one on each corner.
@@ -61,13 +61,6 @@ pub fn along(recipe: Recipe, parts: Int, path: fn(F32) -> Vec2) -> List<Piece> {
   })
 }
 
-pub fn piece_at(point: Vec2, filling: Filling) -> Piece { Piece { at: to_spot(point), filling } }
-
-pub fn to_spot(point: Vec2) -> Spot {
-  Spot(
-    point.x.round().to_int_clamped(-casing_radius, casing_radius),
-    point.y.round().to_int_clamped(-casing_radius, casing_radius),
-  )
+pub fn piece_at(point: Vec2, filling: Filling) -> Piece {
+  Piece { at: Spot.nearest(point), filling }
 }
-
-pub fn to_point(spot: Spot) -> Vec2 { vec2(F32(spot.x), F32(spot.y)) }

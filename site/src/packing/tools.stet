@@ -3,8 +3,8 @@ import math { tau }
 import shading { Vec2, direction, vec2 }
 import ../rules/recipe { Recipe }
 import ../rules/shell { Filling, Fuse, Holders, Piece, Refusal, Shell }
-import ../rules/spot { Divider, casing_radius }
-import ./outline { Outline, piece_at, to_spot }
+import ../rules/spot { Divider, Spot, casing_radius }
+import ./outline { Outline, piece_at }
 
 pub type Tool = pellet | ring | heart | star | flower | divider | shell | scoop | select
 
@@ -90,7 +90,7 @@ fn Kit.divide(self, edit packing: Shell, stroke: Stroke) -> Refusal? {
   var refusal: Refusal? = none
   ends = @symmetry.copies(pulled_inside(stroke.to, 0))
   for k, start in @symmetry.copies(pulled_inside(stroke.from, 0)) {
-    card = Divider { from: to_spot(start), to: to_spot(ends[k]) }
+    card = Divider { from: Spot.nearest(start), to: Spot.nearest(ends[k]) }
     if packing.divide(card) is some(reason) { refusal = reason }
   }
 
@@ -106,7 +106,7 @@ pub fn Kit.scoops(self, pointer: Vec2) -> List<Vec2> {
 
 fn Kit.scoop(self, edit packing: Shell, stroke: Stroke) {
   for point in stroke.points().flat_map(point => @scoops(point)) {
-    packing.scoop(to_spot(point), scoop_reach)
+    packing.scoop(Spot.nearest(point), scoop_reach)
   }
 }
 

@@ -7,9 +7,7 @@ fn kit(tool: Tool, symmetry: Symmetry = :single) -> Kit {
   Kit { tool, symmetry, recipe: Recipe(:red, :gold, :blue), nested: designs.smile(), fuse: :long }
 }
 
-fn stroke(from: Spot, to: Spot) -> Stroke {
-  Stroke { from: outline.to_point(from), to: outline.to_point(to) }
-}
+fn stroke(from: Spot, to: Spot) -> Stroke { Stroke { from: from.to_vec2(), to: to.to_vec2() } }
 
 fn drawn(with_kit: Kit, from: Spot, to: Spot) -> Shell {
   var packing = Shell()
@@ -75,8 +73,7 @@ test "wherever the pointer is, a scoop takes just the pieces that it's drawn ove
     var packing = copy full
     scoop.apply(edit packing, Stroke { from: pointer, to: pointer })
     for piece in full.pieces {
-      nearest =
-        scoop.scoops(pointer).map(at => (at - outline.to_point(piece.at)).length()).min() else 9999
+      nearest = scoop.scoops(pointer).map(at => (at - piece.at.to_vec2()).length()).min() else 9999
       gap = nearest - F32(piece.radius() + 90)
 
       // A scoop's place is rounded to a whole unit.

@@ -1,6 +1,5 @@
 // Using the bench's tool by keyboard. The arrows move it, and Space presses it down.
 import shading { Vec2, vec2 }
-import ../packing/outline { to_point, to_spot }
 import ../rules/spot { Spot }
 import ./hand
 import ./press { Position }
@@ -8,7 +7,7 @@ import ./press { Position }
 // Where the keyboard holds the tool.
 pub var at = Spot(0, -500)
 
-live position = Position.of_keyboard(to_point(@at))
+live position = Position.of_keyboard(@at.to_vec2())
 
 pub fn press_key(event: KeyEvent) {
   if event.ctrl or event.alt or event.meta { return }
@@ -32,6 +31,6 @@ pub fn release_key(event: KeyEvent) {
 pub fn lose_focus() { hand.cancel(:keyboard) }
 
 fn steer(by: Vec2) {
-  @at = to_spot(to_point(@at) + by)
+  @at = Spot.nearest(@at.to_vec2() + by)
   hand.move_to(@position, @position.at)
 }

@@ -1,7 +1,6 @@
 import json
 import ../packing/designs
 import ../packing/opening_night
-import ../packing/outline
 import ../packing/tools { Kit, Stroke, Symmetry, Tool }
 import ../testing/slots
 import ./recipe { Recipe }
@@ -83,7 +82,7 @@ test "whatever a tool does at any depth can be put back, and the show is read as
       fuse: :short,
     }
 
-    stroke = Stroke { from: outline.to_point(from), to: outline.to_point(to) }
+    stroke = Stroke { from: from.to_vec2(), to: to.to_vec2() }
     kit.apply(edit packing, stroke, holders: place.holders_in(made) else panic("it's there"))
     expect place.put(edit made, packing) and place.shell_in(made) == packing
   }

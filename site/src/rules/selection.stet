@@ -1,7 +1,7 @@
 // A shell, and which of its own pieces and dividers are selected.
 import ./change { Change, is_divider_changed, is_piece_changed }
 import ./shell { Piece, Shell, mass_inside }
-import ./spot { Divider, Point, Spot }
+import ./spot { Divider, Spot, UnboundedSpot }
 
 // One of a shell's pieces or dividers, by its index.
 pub type Part = piece(Size) | divider(Size)
@@ -56,8 +56,8 @@ fn those_marked<T: Copy + Equal>(items: [T], marks: [Bool], mark: Bool) -> List<
   found
 }
 
-// The nearest part that's within `slack` of a point. Of several, it's the one that's drawn on top.
-pub fn Selection.part_near(self, at: Point, slack: Int) -> Part? {
+// The nearest part that's within `slack` of a spot. Of several, it's the one that's drawn on top.
+pub fn Selection.part_near(self, at: UnboundedSpot, slack: Int) -> Part? {
   for reach in 0..=slack {
     piece = @shell.pieces.find_where(piece => piece.is_within(reach, at))
     if piece is some(index) and @shell.pieces[index].filling is :pellet(_) { return :piece(index) }
@@ -72,8 +72,8 @@ pub fn Selection.part_near(self, at: Point, slack: Int) -> Part? {
   none
 }
 
-// Whether a drag from this point takes hold of the selection, even if something lies over it there.
-pub fn Selection.is_held_at(self, at: Point, slack: Int) -> Bool {
+// Whether a drag from here takes hold of the selection, even if something lies over it there.
+pub fn Selection.is_held_at(self, at: UnboundedSpot, slack: Int) -> Bool {
   (@part_near(at, slack) is some(part) and @has(part))
     or @pieces().any(piece => piece.is_within(0, at))
     or @dividers().any(card => card.is_within(card_reach, at))

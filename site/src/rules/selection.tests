@@ -24,23 +24,24 @@ test "a tap finds what's on top, or else the nearest thing within its slack" {
   chosen = Selection(shell_of([pellet_at(0, 0), pellet_at(0, 120), small], dividers: [
     card(-300, 0, 600, 0),
   ]))
-  expect chosen.part_near(Spot(0, 0).point(), 50) == :piece(0)
-  expect chosen.part_near(Spot(500, 5).point(), 50) == :divider(0)
-  expect chosen.part_near(Spot(500, 30).point(), 50) == :piece(2)
-  expect chosen.part_near(Spot(0, 55).point(), 50) == :piece(0)
-  expect chosen.part_near(Spot(0, 65).point(), 50) == :piece(1)
-  expect chosen.part_near(Spot(-200, 31).point(), 20) == :divider(0)
-  expect chosen.part_near(Spot(-200, 32).point(), 20) is none
+  expect chosen.part_near(Spot(0, 0).to_unbounded(), 50) == :piece(0)
+  expect chosen.part_near(Spot(500, 5).to_unbounded(), 50) == :divider(0)
+  expect chosen.part_near(Spot(500, 30).to_unbounded(), 50) == :piece(2)
+  expect chosen.part_near(Spot(0, 55).to_unbounded(), 50) == :piece(0)
+  expect chosen.part_near(Spot(0, 65).to_unbounded(), 50) == :piece(1)
+  expect chosen.part_near(Spot(-200, 31).to_unbounded(), 20) == :divider(0)
+  expect chosen.part_near(Spot(-200, 32).to_unbounded(), 20) is none
 }
 
 test "a drag takes hold of what's selected, even under something else, and not of its neighbor" {
   var chosen =
     Selection(shell_of([pellet_at(0, 0), pellet_at(0, 88)], dividers: [card(-300, 0, 300, 0)]))
   chosen.toggle(:divider(0))
-  expect chosen.is_held_at(Spot(0, 0).point(), 50) and chosen.is_held_at(Spot(200, 60).point(), 50)
-  expect not chosen.is_held_at(Spot(0, 50).point(), 50)
+  expect chosen.is_held_at(Spot(0, 0).to_unbounded(), 50)
+    and chosen.is_held_at(Spot(200, 60).to_unbounded(), 50)
+  expect not chosen.is_held_at(Spot(0, 50).to_unbounded(), 50)
   chosen.toggle(:divider(0))
-  expect chosen.count() == 0 and not chosen.is_held_at(Spot(0, 0).point(), 50)
+  expect chosen.count() == 0 and not chosen.is_held_at(Spot(0, 0).to_unbounded(), 50)
 }
 
 test "a box adds the pieces whose centers are in it, and the dividers with both ends in it" {

@@ -1,7 +1,7 @@
 // A shell's packing: pellets, smaller shells and dividers in a round casing.
 import json { Json }
 import ./recipe { Recipe }
-import ./spot { Divider, Point, Spot }
+import ./spot { Divider, Spot, UnboundedSpot }
 
 // These limits keep a burst small enough to draw smoothly.
 pub const max_load = 1200
@@ -59,7 +59,7 @@ fn Piece.is_clear_of(self, at: Spot, radius: Int) -> Bool {
   @at.distance_squared(at) >= (@radius() + radius) * (@radius() + radius)
 }
 
-pub fn Piece.is_within(self, reach: Int, at: Point) -> Bool {
+pub fn Piece.is_within(self, reach: Int, at: UnboundedSpot) -> Bool {
   at.distance_squared(@at) < (@radius() + reach) * (@radius() + reach)
 }
 
@@ -208,9 +208,10 @@ pub fn Shell.divide(edit self, divider: Divider) -> ignorable Refusal? {
 // Takes out everything that comes within `reach` of a spot.
 pub fn Shell.scoop(edit self, at: Spot, reach: Int) {
   claim identical(@pieces, beyond(old @pieces, at, reach))
-  claim @dividers == (old @dividers).filter(divider => not divider.is_within(reach, at.point()))
+  claim @dividers
+    == (old @dividers).filter(divider => not divider.is_within(reach, at.to_unbounded()))
 
-  @dividers.retain(divider => not divider.is_within(reach, at.point()))
+  @dividers.retain(divider => not divider.is_within(reach, at.to_unbounded()))
   while @pieces.find_where(piece => not piece.is_clear_of(at, reach)) is some(index) {
     invariant identical(beyond(@pieces, at, reach), beyond(old @pieces, at, reach))
 

@@ -1,4 +1,9 @@
-// Places inside a shell, in whole numbers. The bursting charge is at (0, 0), and y runs down.
+// Places in a shell. The bursting charge is at (0, 0), and y runs down. A place has three shapes,
+// and all the conversions between them are here:
+// - A Spot is where something can be packed, in whole units.
+// - An UnboundedSpot is where a press looks for things. That may be far outside the casing.
+// - A Vec2, which is called a point, is for drawing and for working out shapes.
+import shading { Vec2, vec2 }
 
 pub const casing_radius = 1000
 
@@ -18,13 +23,25 @@ pub fn Spot.is_inside(self, radius: Int) -> Bool {
   @distance_squared(center) <= (casing_radius - radius) * (casing_radius - radius)
 }
 
-// A place that a tool can be at, which may be outside the casing.
-pub data Point { x: Int, y: Int }
+pub data UnboundedSpot { x: Int, y: Int }
 
-pub fn Spot.point(self) -> Point { Point { x: @x, y: @y } }
-
-pub fn Point.distance_squared(self, spot: Spot) -> Int {
+pub fn UnboundedSpot.distance_squared(self, spot: Spot) -> Int {
   (@x - spot.x) * (@x - spot.x) + (@y - spot.y) * (@y - spot.y)
+}
+
+pub fn Spot.to_unbounded(self) -> UnboundedSpot { UnboundedSpot { x: @x, y: @y } }
+
+pub fn Spot.to_vec2(self) -> Vec2 { vec2(F32(@x), F32(@y)) }
+
+pub fn Spot.nearest(point: Vec2) -> Spot {
+  Spot(
+    point.x.round().to_int_clamped(-casing_radius, casing_radius),
+    point.y.round().to_int_clamped(-casing_radius, casing_radius),
+  )
+}
+
+pub fn UnboundedSpot.nearest(point: Vec2) -> UnboundedSpot {
+  UnboundedSpot { x: point.x.round().to_int_clamped(), y: point.y.round().to_int_clamped() }
 }
 
 // A strip of card. It's thin enough to slide in anywhere, so it takes no room.
@@ -54,7 +71,7 @@ pub fn Divider.shields(self, spot: Spot) -> Bool {
   spans_the_line and turn(@from, @to, center) * turn(@from, @to, spot) < 0
 }
 
-pub fn Divider.is_within(self, reach: Int, at: Point) -> Bool {
+pub fn Divider.is_within(self, reach: Int, at: UnboundedSpot) -> Bool {
   length_squared = @from.distance_squared(@to)
   along = (at.x - @from.x) * (@to.x - @from.x) + (at.y - @from.y) * (@to.y - @from.y)
   if along <= 0 { return at.distance_squared(@from) <= reach * reach }

@@ -19,11 +19,12 @@ test "the joint of two dividers counts once" {
 }
 
 test "a divider can be reached from its side or from its ends" {
-  expect card.is_within(50, Spot(350, 0).point()) and not card.is_within(50, Spot(351, 0).point())
-  expect card.is_within(50, Spot(300, 250).point())
-    and not card.is_within(50, Spot(300, 251).point())
-  expect card.is_within(50, Spot(300, -250).point())
-    and not card.is_within(50, Spot(300, -251).point())
+  expect card.is_within(50, Spot(350, 0).to_unbounded())
+    and not card.is_within(50, Spot(351, 0).to_unbounded())
+  expect card.is_within(50, Spot(300, 250).to_unbounded())
+    and not card.is_within(50, Spot(300, 251).to_unbounded())
+  expect card.is_within(50, Spot(300, -250).to_unbounded())
+    and not card.is_within(50, Spot(300, -251).to_unbounded())
 }
 
 // Walks along the card in steps of less than a unit, so it's at most half a unit too long.
@@ -41,8 +42,10 @@ fn walked_distance(divider: Divider, spot: Spot) -> F64 {
 
 test "a divider at any slant is reached at its nearest point" (divider: Divider, spot: Spot) {
   distance = walked_distance(divider, spot).round().to_int_clamped()
-  expect divider.is_within(distance + 1, spot.point())
-  if distance >= 2 { expect not divider.is_within(distance - 2, spot.point()) }
+  expect divider.is_within(distance + 1, spot.to_unbounded())
+  if distance >= 2 {
+    expect not divider.is_within(distance - 2, spot.to_unbounded())
+  }
 }
 
 test "a closed fence of dividers shields just what's outside it, once" {
