@@ -55,15 +55,19 @@ fn Shell.is_at_most_two_deep(self) -> Bool {
 
 fn Shell.holds_no_shell(self) -> Bool { @pieces.all(piece => piece.filling is :pellet(_)) }
 
-fn Piece.is_clear_of(self, at: Spot, radius: Int) -> Bool {
-  @at.distance_squared(at) >= (@radius() + radius) * (@radius() + radius)
+// Whether some of the piece is less than `reach` from a place. It takes that place's distance from
+// its center, since packing asks this of every pair, and a Spot's distance is quicker to find.
+fn Piece.is_reached(self, reach: Int, distance_squared: Int) -> Bool {
+  distance_squared < (@radius() + reach) * (@radius() + reach)
 }
 
 pub fn Piece.is_within(self, reach: Int, at: UnboundedSpot) -> Bool {
-  at.distance_squared(@at) < (@radius() + reach) * (@radius() + reach)
+  @is_reached(reach, at.distance_squared(@at))
 }
 
-fn are_apart(a: Piece, b: Piece) -> Bool { a.is_clear_of(b.at, b.radius()) }
+fn are_apart(a: Piece, b: Piece) -> Bool {
+  not a.is_reached(b.radius(), a.at.distance_squared(b.at))
+}
 
 // `load` counts the pellets and shells inside, however deep they are.
 pub type Shell {
@@ -212,7 +216,7 @@ pub fn Shell.scoop(edit self, at: Spot, reach: Int) {
     == (old @dividers).filter(divider => not divider.is_within(reach, at.to_unbounded()))
 
   @dividers.retain(divider => not divider.is_within(reach, at.to_unbounded()))
-  while @pieces.find_where(piece => not piece.is_clear_of(at, reach)) is some(index) {
+  while @pieces.find_where(it => it.is_reached(reach, it.at.distance_squared(at))) is some(index) {
     invariant identical(beyond(@pieces, at, reach), beyond(old @pieces, at, reach))
 
     proof leaves_the_rest(@pieces, index, at, reach)

@@ -67,8 +67,9 @@ pub fn Divider.shields(self, spot: Spot) -> Bool {
 
   // An end that's exactly in line counts as being on one side, so the joint of two cards stops the
   // flame just once.
-  spans_the_line = (turn(center, spot, @from) > 0) != (turn(center, spot, @to) > 0)
-  spans_the_line and turn(@from, @to, center) * turn(@from, @to, spot) < 0
+  spans_the_line =
+    (turn(center, spot, @from.x, @from.y) > 0) != (turn(center, spot, @to.x, @to.y) > 0)
+  spans_the_line and turn(@from, @to, center.x, center.y) * turn(@from, @to, spot.x, spot.y) < 0
 }
 
 pub fn Divider.is_within(self, reach: Int, at: UnboundedSpot) -> Bool {
@@ -76,12 +77,13 @@ pub fn Divider.is_within(self, reach: Int, at: UnboundedSpot) -> Bool {
   along = (at.x - @from.x) * (@to.x - @from.x) + (at.y - @from.y) * (@to.y - @from.y)
   if along <= 0 { return at.distance_squared(@from) <= reach * reach }
   if along >= length_squared { return at.distance_squared(@to) <= reach * reach }
-  aside = (@to.x - @from.x) * (at.y - @from.y) - (@to.y - @from.y) * (at.x - @from.x)
-  aside.pow(2) <= reach * reach * length_squared
+  turn(@from, @to, at.x, at.y).pow(2) <= reach * reach * length_squared
 }
 
-// Twice the area of a triangle. Its sign says which side of the line from a to b has c.
-fn turn(a: Spot, b: Spot, c: Spot) -> Int { (b.x - a.x) * (c.y - a.y) - (b.y - a.y) * (c.x - a.x) }
+// Twice the area of a triangle. Its sign says which side of the line from a to b has (x, y).
+fn turn(a: Spot, b: Spot, x: Int, y: Int) -> Int {
+  (b.x - a.x) * (y - a.y) - (b.y - a.y) * (x - a.x)
+}
 
 // Whether `part / whole` is strictly between 0 and 1.
 spec fn is_part_of(part: Int, whole: Int) -> Bool { 0 < part < whole or whole < part < 0 }
