@@ -307,3 +307,13 @@ test "an arrow that moves nothing is no step, and just the last 100 steps can be
   for _ in 0..100 { tab.click("Undo") }
   expect tab.is_disabled("Undo") and tab.is_visible("Heart at 0.2 s")
 }
+
+test "a press on a cue puts its shell on the bench, and a press on its marker doesn't" {
+  set_time_limit(20m)
+  tab = open_tab("/")
+  click_each(tab, ["Bouquet at 18.6 s", "Peony", css(".marker")])
+  expect tab.value("Name of the shell") == "Peony"
+  tab.hover("Bouquet at 18.6 s")
+  tab.pointer_down()
+  expect tab.value("Name of the shell") == "Bouquet"
+}

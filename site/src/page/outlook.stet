@@ -7,12 +7,11 @@ import ../flight/motion
 import ../flight/stage
 import ../rules/show { Aim, Cue }
 import ./buttons { IconButton }
+import ./cue_handle { CueHandle }
 import ./cues
 import ./night
 import ./poster { Poster }
 import ./press { Position, Press, can_scroll }
-import ./studio
-import ./thumbnail { Thumbnail }
 
 pub var canvas: HTMLCanvasElement? = none
 
@@ -106,23 +105,16 @@ pub view Outlook(lacks_gpu: Bool) {
 
 // Shows where a cue will burst, and about how large it will be.
 view Marker(index: Int, cue: Cue) {
-  <button
+  <CueHandle
+    index={index}
+    cue={cue}
+    across={2}
     class="plain marker"
     aria-label="Where the chosen shell bursts"
     style.left="{F64(cue.aim.x) * 100.0 / stage.width}%"
     style.top="{F64(cue.aim.y) * 100.0 / stage.height}%"
     style.width="{motion.power_at(stage.place_of(cue.aim)) * 30}%"
-    on.pointerdown={cues.grab(event)}
-    on.pointermove={}
-    on.pointerup={cues.drop(event)}
-    on.pointercancel={cues.drop(event)}
-    on.keydown.left.prevent={cues.nudge(index, event, 0, vec2(-2, 0))}
-    on.keydown.right.prevent={cues.nudge(index, event, 0, vec2(2, 0))}
-    on.keydown.up.prevent={cues.nudge(index, event, 0, vec2(0, -2))}
-    on.keydown.down.prevent={cues.nudge(index, event, 0, vec2(0, 2))}
-  >
-    <Thumbnail packing={studio.work.rack[cue.slot].shell}/>
-  </button>
+  />
 }
 
 view Ledger() {

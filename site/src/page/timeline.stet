@@ -2,11 +2,11 @@
 import shading { mix, vec2 }
 import ../flight/stage
 import ../rules/show { Cue, length_ticks }
+import ./cue_handle { CueHandle }
 import ./cues
 import ./night
 import ./slider { Slider }
 import ./studio
-import ./thumbnail { Thumbnail }
 
 fn percent_along(tick: Int) -> F64 { F64(tick) * 100.0 / F64(length_ticks) }
 
@@ -51,29 +51,19 @@ pub view Timeline() {
   </div>
 }
 
-// The empty `on.pointermove` makes a chip follow the pointer, and the lane then hears the moves.
 view Chip(index: Int, cue: Cue) {
-  <button
+  <CueHandle
+    index={index}
+    cue={cue}
+    ticks={12}
     class="plain cue"
     aria-label={describe(cue)}
     aria-pressed={cues.chosen == index}
     style.left="{percent_along(cue.tick)}%"
     style.top="{percent_down(cue)}%"
     on.click={cues.choose(index)}
-    on.pointerdown={
-      cues.choose(index)
-      cues.grab(event)
-    }
-    on.pointermove={}
-    on.pointerup={cues.drop(event)}
-    on.pointercancel={cues.drop(event)}
-    on.keydown.left.prevent={cues.nudge(index, event, -12, vec2(0, 0))}
-    on.keydown.right.prevent={cues.nudge(index, event, 12, vec2(0, 0))}
-    on.keydown.up.prevent={cues.nudge(index, event, 0, vec2(0, -2))}
-    on.keydown.down.prevent={cues.nudge(index, event, 0, vec2(0, 2))}
-  >
-    <Thumbnail packing={studio.work.rack[cue.slot].shell}/>
-  </button>
+    on.press={cues.choose(index)}
+  />
 }
 
 view Ruler() {
