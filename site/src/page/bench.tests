@@ -308,3 +308,24 @@ test "the four fuses fit in one row on a phone, for the tool and for a selection
     }
   }
 }
+
+test "each tool has just the rows that it uses" {
+  tab = open_tab("/")
+  pellet: List<Text> = ["Outer", "Middle", "Core", "Weight", "Sparks"]
+  cases: List<(List<Text>, List<Text>)> = [
+    (["Lay pellets"], pellet + ["Repeat"]),
+    (["Ring of pellets", "Heart of pellets", "Star of pellets", "Flower of pellets"], pellet),
+    (["Divider", "Scoop out"], ["Repeat"]),
+    (["Smaller shell"], ["Shell", "Fuse", "Repeat"]),
+    (["Select"], []),
+    (["Select all"], pellet + ["Fuse"]),
+  ]
+
+  tab.click("Bouquet")
+  for (buttons, rows) in cases {
+    for button in buttons {
+      tab.click(button)
+      expect tab.texts(css(".settings > span")) == rows
+    }
+  }
+}

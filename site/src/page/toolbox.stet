@@ -46,6 +46,17 @@ table hint(of: Tool) -> Str {
   :select                             => "Tap or box things, and then drag or change them."
 }
 
+// Each of these is one or more rows of choices, under the tools.
+type Setting = pellet | smaller_shell | repeat | selection
+
+table settings_of(of: Tool) -> List<Setting> {
+  :pellet                             => [:pellet, :repeat]
+  :ring or :heart or :star or :flower => [:pellet]
+  :divider or :scoop                  => [:repeat]
+  :shell                              => [:smaller_shell, :repeat]
+  :select                             => [:selection]
+}
+
 fn take_up(choice: Tool) {
   if choice != @tool { studio.select_none() }
   @tool = choice
@@ -67,32 +78,18 @@ pub view Toolbox() {
   <p class="hint">{hint(@tool)}</p>
   if @tool == :select { <SelectionButtons/> }
   <div class="settings">
-    if @tool == :select {
-      if not rework.recipes.is_empty() {
-        <PelletChoices recipes={rework.recipes} on.choose={rework.apply(value)}/>
-      }
-      if not rework.fuses.is_empty() {
-        <Choice
-          label="Fuse"
-          among={Fuse.all}
-          name={it => it.name}
-          chosen={rework.fuses}
-          on.choose={rework.apply(:fuse(value))}
-        />
-      }
-    } else if @tool == :shell {
+    for setting in settings_of(@tool) { <SettingRows of={setting}/> }
+  </div>
+}
+
+view SettingRows(of: Setting) {
+  match of {
+    :pellet => <PelletChoices recipes={[@mix]} on.choose={@mix = value.of_recipe(@mix)}/>
+    :smaller_shell => {
       <NestedPicker/>
-      <Choice
-        label="Fuse"
-        among={Fuse.all}
-        name={it => it.name}
-        chosen={[@fuse]}
-        on.choose={@fuse = value}
-      />
-    } else if @tool is not :divider | :scoop {
-      <PelletChoices recipes={[@mix]} on.choose={@mix = value.of_recipe(@mix)}/>
+      <FuseChoice fuses={[@fuse]} on.choose={@fuse = value}/>
     }
-    if @tool is not :ring | :heart | :star | :flower | :select {
+    :repeat => {
       <Choice
         label="Repeat"
         among={Symmetry.all}
@@ -101,7 +98,15 @@ pub view Toolbox() {
         on.choose={@symmetry = value}
       />
     }
-  </div>
+    :selection => {
+      if not rework.recipes.is_empty() {
+        <PelletChoices recipes={rework.recipes} on.choose={rework.apply(value)}/>
+      }
+      if not rework.fuses.is_empty() {
+        <FuseChoice fuses={rework.fuses} on.choose={rework.apply(:fuse(value))}/>
+      }
+    }
+  }
 }
 
 view ToolIcon(of: Tool) {
@@ -143,6 +148,16 @@ view PelletChoices(recipes: [Recipe], on.choose: Change) {
     name={it => it.name}
     chosen={recipes.map(it => it.tail)}
     on.choose={on.choose(:tail(value))}
+  />
+}
+
+view FuseChoice(fuses: [Fuse], on.choose: Fuse) {
+  <Choice
+    label="Fuse"
+    among={Fuse.all}
+    name={it => it.name}
+    chosen={fuses}
+    on.choose={on.choose(value)}
   />
 }
 
