@@ -73,26 +73,34 @@ fn scatter_specks(edit pass: RenderPass, sparks: gpu.Buffer<Ember>) {
 // A plate that has had little light is printed brighter, and a crowded one darker.
 fn Plate.gain(self) -> F32 { sqrt(480_000 / F32(@sparks + 20_000)) }
 
+// All that's needed to draw a plate's picture in one frame.
+type Print { view: Lens, above: Texture }
+
+fn Plate.make_print(self, edit frame: Frame) -> Print {
+  view = Lens(frame.width, frame.height)
+  Print { view, above: @above_the_shore(edit frame, view) }
+}
+
+fn Print.draw(self, edit pass: RenderPass) { lake.draw(edit pass, @above, @view, 0, 0) }
+
 pub fn Plate.print(self, canvas: HTMLCanvasElement) {
   var frame = Frame.new(canvas)
-  view = Lens(frame.width, frame.height)
-  above = @above_the_shore(edit frame, view)
-  frame.render_to_screen(black, (edit pass) => lake.draw(edit pass, above, view, 0, 0))
+  print = @make_print(edit frame)
+  frame.render_to_screen(black, (edit pass) => print.draw(edit pass))
 }
 
 // Prints the plate, and waits for the print's pixels to come back from the GPU.
 pub fn Plate.print_and_read(self, canvas: HTMLCanvasElement) -> List<u32> {
   var frame = Frame.new(canvas)
-  view = Lens(frame.width, frame.height)
-  above = @above_the_shore(edit frame, view)
-  print = graphics.create_texture_by_drawing(
+  print = @make_print(edit frame)
+  sheet = graphics.create_texture_by_drawing(
     frame.width,
     frame.height,
     black.opaque(),
-    (edit pass) => lake.draw(edit pass, above, view, 0, 0),
+    (edit pass) => print.draw(edit pass),
   )
-  frame.render_to_screen(black, (edit pass) => pass.fill(pixel => print.sample(pixel.uv).rgb()))
-  await print.read()
+  frame.render_to_screen(black, (edit pass) => pass.fill(pixel => sheet.sample(pixel.uv).rgb()))
+  await sheet.read()
 }
 
 // The plate's light over the scenery. In so long an exposure the stars turn into arcs.

@@ -1,5 +1,9 @@
 // A slider that a swipe can scroll the page from. The browser's own jumps to a finger as it lands,
 // so this holds that value back until the finger has tapped, or is dragging sideways.
+//
+// It only decides which values reach `on.slide`. A caller may listen to the same press, as
+// wind.stet does to decide when to save. The handlers here run before the caller's, so a tap's
+// value arrives before the caller hears the finger lift.
 import ./press { Position, Press, can_scroll }
 
 type Finger = undecided(Press, held_back: Int?) | scrolling

@@ -1,4 +1,8 @@
 // The wind's slider. One drag, or one held arrow, is one step to undo.
+//
+// Slider and this file follow the same press, for different ends. Slider holds back the values of a
+// finger that may be about to scroll. This gathers those that get through, and saves the last when
+// the press ends. After a swipe that scrolls, none has got through, so nothing is saved.
 import ../rules/show { Wind, strongest_wind }
 import ./slider { Slider }
 import ./studio
