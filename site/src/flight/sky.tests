@@ -221,10 +221,10 @@ test "each run is given just the shells that were fired in it, and the sky burns
 }
 
 fn all_on(length: Fuse, packed: Shell) -> Shell {
-  var chosen = Selection(packed)
-  chosen.add_all()
-  expect chosen.rework(:fuse(length))
-  chosen.shell
+  var selection = Selection(packed)
+  selection.add_all()
+  expect selection.rework(:fuse(length))
+  selection.shell
 }
 
 fn nested(x: Int, y: Int, inner: Shell, length: Fuse) -> Piece {
@@ -264,12 +264,12 @@ test "a bouquet opens three at a time, or in one crash on together" {
 }
 
 test "one shell of a bouquet on together leaves the others' times" {
-  var chosen = Selection(designs.bouquet())
-  chosen.toggle(
-    chosen.part_near(Spot(778, -137).to_unbounded(), 0) else panic("the violet shell is there")
+  var selection = Selection(designs.bouquet())
+  selection.toggle(
+    selection.part_near(Spot(778, -137).to_unbounded(), 0) else panic("the violet shell is there")
   )
-  expect chosen.rework(:fuse(:together))
-  expect crashes(fired_alone(chosen.shell)) == [(0, 1), (36, 3), (66, 3), (90, 1), (100, 2)]
+  expect selection.rework(:fuse(:together))
+  expect crashes(fired_alone(selection.shell)) == [(0, 1), (36, 3), (66, 3), (90, 1), (100, 2)]
 }
 
 test "dividers don't hold up a shell on together, and still hold up a pellet behind it" {

@@ -14,15 +14,19 @@ pub type Gesture {
 
 pub type Meaning = tap(Part?) | box(Area) | move(across: i32, down: i32)
 
-pub fn Gesture.new(at: Vec2, slack: Int, chosen: Selection) -> Gesture {
-  Gesture { from: at, slack, holds_selection: chosen.is_held_at(UnboundedSpot.nearest(at), slack) }
+pub fn Gesture.new(at: Vec2, slack: Int, selection: Selection) -> Gesture {
+  Gesture {
+    from: at,
+    slack,
+    holds_selection: selection.is_held_at(UnboundedSpot.nearest(at), slack),
+  }
 }
 
 pub fn Gesture.drag_to(edit self, at: Vec2) { @dragged_to = at }
 
 // What it would mean if it ended now.
-pub fn Gesture.meaning(self, chosen: Selection) -> Meaning {
-  to = @dragged_to else return :tap(chosen.part_near(UnboundedSpot.nearest(@from), @slack))
+pub fn Gesture.meaning(self, selection: Selection) -> Meaning {
+  to = @dragged_to else return :tap(selection.part_near(UnboundedSpot.nearest(@from), @slack))
   if @holds_selection { return :move(whole(to.x - @from.x), whole(to.y - @from.y)) }
   (low, high) = (UnboundedSpot.nearest(@from.min(to)), UnboundedSpot.nearest(@from.max(to)))
   :box(Area { left: low.x, top: low.y, right: high.x, bottom: high.y })

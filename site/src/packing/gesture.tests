@@ -25,16 +25,16 @@ test "all round the casing, a press finds what's within its slack, and nothing e
       (Shell.from_parts([pellet], []), Part.piece(0), 999),
       (Shell.from_parts([], [card]), Part.divider(0), 999 + card_reach),
     ] {
-      var chosen = Selection(packed else panic("it fits"))
-      chosen.add_all()
+      var selection = Selection(packed else panic("it fits"))
+      selection.add_all()
 
       // Rounding to whole units can make two of difference.
       for (gap, is_near) in [(slack - 2, true), (slack + 2, false)] {
         at = outward * F32(edge + gap)
-        var made = Gesture(at, slack, chosen)
-        expect made.meaning(chosen) == :tap(if is_near { some(part) } else { none })
+        var made = Gesture(at, slack, selection)
+        expect made.meaning(selection) == :tap(if is_near { some(part) } else { none })
         made.drag_to(at + vec2(100, 0))
-        expect (made.meaning(chosen) is :move(_, _)) == is_near
+        expect (made.meaning(selection) is :move(_, _)) == is_near
       }
     }
   }

@@ -56,8 +56,8 @@ test "whatever the tools make is read back as it was saved" (strokes: Strokes) {
   var packing = Shell()
   for (tool, symmetry, from, to) in strokes {
     // The shell is packed inside itself, so that it soon gets as deep as it can.
-    chosen = Kit { ..kit(tool, symmetry), nested: packing }
-    chosen.apply(edit packing, stroke(from, to))
+    in_hand = Kit { ..kit(tool, symmetry), nested: packing }
+    in_hand.apply(edit packing, stroke(from, to))
   }
 
   expect json.try_decode<Shell>(json.encode_deep(packing)) == packing

@@ -27,7 +27,7 @@ action copy_to(slot: Slot) {
   var is_copied = false
   studio.change(it => is_copied = source.copy_to(edit it, slot))
   if is_copied {
-    studio.pick(slot)
+    studio.take_from_rack(slot)
   } else {
     toasts.show("That shell has gone, so nothing was copied.")
   }

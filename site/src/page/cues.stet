@@ -7,7 +7,7 @@ import ./refusals
 import ./studio
 
 var picked: Pick? = none
-pub live chosen = if @picked is some(pick) { studio.work.index_of(pick) } else { none }
+pub live chosen_index = if @picked is some(pick) { studio.work.index_of(pick) } else { none }
 
 // The chosen cue while it's being dragged. The show only changes when it's dropped. `grip` is how
 // far from the middle of its button it was grabbed, in pixels.
@@ -15,10 +15,14 @@ data Drag { cue: Cue, press: Press, grip: (F64, F64) }
 
 var drag: Drag? = none
 
-pub live chosen_cue = if @chosen is some(index) { shown(index) } else { none }
+pub live chosen_cue = if @chosen_index is some(index) { shown(index) } else { none }
 
 pub fn shown(index: Int) -> Cue? {
-  if @chosen == index and @drag is some(drag) { drag.cue } else { studio.work.cues.get(index) }
+  if @chosen_index == index and @drag is some(drag) {
+    drag.cue
+  } else {
+    studio.work.cues.get(index)
+  }
 }
 
 // The timeline doesn't say how far across the sky a shell goes, so new ones are spread out.
@@ -38,7 +42,7 @@ pub fn add_at_height(tick: Int, y: F32) {
 pub fn choose(index: Int) {
   cue = studio.work.cues[index]
   (@picked, @drag) = (Pick { cue, index }, none)
-  if cue.slot != studio.slot { studio.pick(cue.slot) }
+  if cue.slot != studio.slot { studio.take_from_rack(cue.slot) }
 }
 
 pub fn choose_none() { (@picked, @drag) = (none, none) }

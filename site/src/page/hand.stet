@@ -34,7 +34,7 @@ fn must_wait(device: Device) -> Bool { @hold is some(held) and held.press.device
 pub fn begin(position: Position, at: Vec2, slack: Int = 0) {
   if must_wait(position.device) { return }
   job: Job = if toolbox.kit.tool == :select {
-    :selecting(Gesture(at, slack, studio.chosen))
+    :selecting(Gesture(at, slack, studio.selection))
   } else {
     :packing(Draft(toolbox.kit, studio.packing, studio.holders, at))
   }

@@ -80,7 +80,7 @@ pub view Outlook(lacks_gpu: Bool) {
       on.pointerup={lift(event)}
       on.pointercancel={_ = @touches.swap_remove(event.id)}
     ></canvas>
-    if cues.chosen is some(index) and cues.shown(index) is some(cue) {
+    if cues.chosen_index is some(index) and cues.shown(index) is some(cue) {
       <div class="stage"><Marker index={index} cue={cue}/></div>
     }
     <div class="captions">

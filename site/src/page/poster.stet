@@ -15,16 +15,16 @@ table Edition | title: Str {
 }
 
 pub var is_open = false
-var chosen = Edition.finished
+var wanted_edition = Edition.finished
 var small_print: HTMLCanvasElement? = none
 var large_print: HTMLCanvasElement? = none
 var is_waiting_for_gpu = false
 
 // The last whole show may be lost with the GPU while it's being looked at.
-live edition = if darkroom.finished is none { Edition.current } else { @chosen }
+live edition = if darkroom.finished is none { Edition.current } else { @wanted_edition }
 live shown = if @edition == :finished { darkroom.finished } else { darkroom.current }
 
-pub fn open() { (@chosen, @is_open) = (:finished, true) }
+pub fn open() { (@wanted_edition, @is_open) = (:finished, true) }
 
 fn close() { (@is_open, @large_print) = (false, none) }
 
@@ -84,7 +84,7 @@ view Enlargement() {
         items={Edition.all}
         selected={@edition}
         disabled={if darkroom.finished is none { [Int(Edition.finished)] } else { [] }}
-        on.select={@chosen = value}
+        on.select={@wanted_edition = value}
       >
         view label(choice) { {choice.title} }
       </tabs.Tabs>

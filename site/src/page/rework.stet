@@ -10,36 +10,36 @@ import ./refusals
 import ./studio
 
 // What the selected pellets are made of, and the selected shells' fuses.
-pub live recipes = studio.chosen.pieces().filter_map(piece => piece.recipe())
-pub live fuses = studio.chosen.pieces().filter_map(piece => piece.fuse())
+pub live recipes = studio.selection.pieces().filter_map(piece => piece.recipe())
+pub live fuses = studio.selection.pieces().filter_map(piece => piece.fuse())
 
 // Whether the selection would fit if it were dropped now, or none if it isn't being moved.
 pub fn verdict(under_way: Gesture?) -> Bool? {
-  var trial = copy studio.chosen
+  var trial = copy studio.selection
   some(:move(across, down)) = under_way?.meaning(trial) else return none
   if trial.count() > 0 { trial.rework(:move(:shift(across, down))) } else { none }
 }
 
 // Marks what's selected, and shows what a gesture would do if it ended now.
 pub fn sketch(under_way: Gesture?, fits: Bool?) -> Sketch {
-  var chosen = copy studio.chosen
-  match under_way?.meaning(chosen) {
+  var selection = copy studio.selection
+  match under_way?.meaning(selection) {
     some(:move(across, down)) => {
-      (pieces, dividers) = (chosen.pieces(), chosen.dividers())
+      (pieces, dividers) = (selection.pieces(), selection.dividers())
       color = if fits == true { rgb(0.1, 1, 0.25) } else { rgb(1, 0.06, 0.05) }
       marks = cutaway.marks_of(pieces, dividers, color: color)
       Sketch { pieces, dividers, marks, shift: vec2(F32(across), F32(down)) }
     }
     some(:box(area)) => {
-      chosen.add_within(area)
-      cutaway.selecting(chosen.pieces(), chosen.dividers(), box: area)
+      selection.add_within(area)
+      cutaway.selecting(selection.pieces(), selection.dividers(), box: area)
     }
-    else => cutaway.selecting(chosen.pieces(), chosen.dividers())
+    else => cutaway.selecting(selection.pieces(), selection.dividers())
   }
 }
 
 pub fn finish(ended: Gesture) {
-  match ended.meaning(studio.chosen) {
+  match ended.meaning(studio.selection) {
     :tap(some(part)) => studio.select(it => it.toggle(part))
     :tap(none) => studio.select_none()
     :box(area) => studio.select(it => it.add_within(area))
@@ -57,13 +57,13 @@ fn remove() {
   Window.focus("bench")
 }
 
-fn open(at: Place) {
-  studio.open(at)
+fn go_to(at: Place) {
+  studio.put_on_bench(at)
   Window.focus("bench")
 }
 
-fn open_selected() {
-  open(Place { slot: studio.slot, trail: studio.place.trail + [studio.chosen.pieces()[0].at] })
+fn enter_selected() {
+  go_to(Place { slot: studio.slot, trail: studio.place.trail + [studio.selection.pieces()[0].at] })
 }
 
 // The way in to the nested shell on the bench, with a button for each shell around it.
@@ -76,7 +76,7 @@ pub view Trail() {
       <button
         class="link"
         aria-label="Back out to {name}"
-        on.click={open(Place { slot: studio.slot, trail: @spots[..level] })}
+        on.click={go_to(Place { slot: studio.slot, trail: @spots[..level] })}
       >
         {name}
       </button>
@@ -87,7 +87,7 @@ pub view Trail() {
 }
 
 pub view SelectionButtons() {
-  live count = studio.chosen.count()
+  live count = studio.selection.count()
 
   <div class="selecting">
     <p class="count" role="status">"{@count} selected"</p>
@@ -108,7 +108,7 @@ pub view SelectionButtons() {
       <Icon name={icons.arrow_left_right}/>"Flip"
     </button>
     <button class="small" disabled={@count == 0} on.click={remove()}>"Remove"</button>
-    <button class="small" disabled={@count != 1 or @fuses.is_empty()} on.click={open_selected()}>
+    <button class="small" disabled={@count != 1 or @fuses.is_empty()} on.click={enter_selected()}>
       "Open"
     </button>
   </div>

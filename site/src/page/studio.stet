@@ -34,21 +34,21 @@ pub live packing = @place.shell_in(@work) else @design.shell
 pub live holders = @place.holders_in(@work) else Holders {}
 
 var selected: Selection? = none
-pub live chosen = @selected else Selection(@packing)
+pub live selection = @selected else Selection(@packing)
 
 fn to_json(made: Show) -> Text {
   json.encode_deep(made) catch _ { panic("shells only nest a few deep") }
 }
 
-pub fn open(at: Place) {
+pub fn put_on_bench(at: Place) {
   if at != @place { select_none() }
   @place = at
 }
 
-pub fn pick(picked: Slot) { open(Place { slot: picked }) }
+pub fn take_from_rack(slot: Slot) { put_on_bench(Place { slot }) }
 
 pub fn select(make: fn(edit Selection)) {
-  var changed = copy @chosen
+  var changed = copy @selection
   make(edit changed)
   @selected = changed
 }
@@ -57,8 +57,8 @@ pub fn select_none() { @selected = none }
 
 // Brings the bench and the run into line with a show that has just changed.
 fn settle() {
-  if @place.shell_in(@work) is none { pick(@slot) }
-  if @chosen.shell != @packing { select_none() }
+  if @place.shell_in(@work) is none { take_from_rack(@slot) }
+  if @selection.shell != @packing { select_none() }
   hand.drop_if_gone()
   night.follow_timeline()
 }
@@ -109,14 +109,16 @@ pub fn empty_shell() { repack(@place, (edit packed, _) => packed = Shell()) }
 pub fn rework(how: Change) -> Bool {
   var fits = true
   repack(@place, (edit packed, _) => {
-    select(selection => fits = selection.rework(how))
-    packed = @chosen.shell
+    select(it => fits = it.rework(how))
+    packed = @selection.shell
   })
 
   fits
 }
 
-pub fn remove_selected() { repack(@place, (edit packed, _) => packed = @chosen.rest()) }
+pub fn remove_selected() {
+  repack(@place, (edit packed, _) => packed = @selection.rest())
+}
 
 pub fn new_dice() -> random.Rng { random.new(Random.below(1 << 30)) }
 

@@ -58,7 +58,7 @@ view Chip(index: Int, cue: Cue) {
     ticks={12}
     class="plain cue"
     aria-label={describe(cue)}
-    aria-pressed={cues.chosen == index}
+    aria-pressed={cues.chosen_index == index}
     style.left="{percent_along(cue.tick)}%"
     style.top="{percent_down(cue)}%"
     on.click={cues.choose(index)}

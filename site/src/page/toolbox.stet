@@ -86,7 +86,7 @@ view SettingRows(of: Setting) {
   match of {
     :pellet => <PelletChoices recipes={[@mix]} on.choose={@mix = value.of_recipe(@mix)}/>
     :smaller_shell => {
-      <NestedPicker/>
+      <NestedChoice/>
       <FuseChoice fuses={[@fuse]} on.choose={@fuse = value}/>
     }
     :repeat => {
@@ -94,7 +94,7 @@ view SettingRows(of: Setting) {
         label="Repeat"
         among={Symmetry.all}
         name={it => it.name}
-        chosen={[@symmetry]}
+        in_use={[@symmetry]}
         on.choose={@symmetry = value}
       />
     }
@@ -131,7 +131,7 @@ view PelletChoices(recipes: [Recipe], on.choose: Change) {
       key label {
     <Swatches
       label={label}
-      chosen={recipes.map(it => it.pigment(layer))}
+      in_use={recipes.map(it => it.pigment(layer))}
       on.choose={on.choose(:color(layer, value))}
     />
   }
@@ -139,14 +139,14 @@ view PelletChoices(recipes: [Recipe], on.choose: Change) {
     label="Weight"
     among={Weight.all}
     name={it => it.name}
-    chosen={recipes.map(it => it.weight)}
+    in_use={recipes.map(it => it.weight)}
     on.choose={on.choose(:weight(value))}
   />
   <Choice
     label="Sparks"
     among={Tail.all}
     name={it => it.name}
-    chosen={recipes.map(it => it.tail)}
+    in_use={recipes.map(it => it.tail)}
     on.choose={on.choose(:tail(value))}
   />
 }
@@ -156,19 +156,19 @@ view FuseChoice(fuses: [Fuse], on.choose: Fuse) {
     label="Fuse"
     among={Fuse.all}
     name={it => it.name}
-    chosen={fuses}
+    in_use={fuses}
     on.choose={on.choose(value)}
   />
 }
 
-view Swatches(label: Str, chosen: [Pigment], on.choose: Pigment) {
+view Swatches(label: Str, in_use: [Pigment], on.choose: Pigment) {
   <span>{label}</span>
   <div class="swatches" role="group" aria-label="{label} layer">
     for pigment in Pigment.all {
       <button
         class="plain"
         aria-label="{label} {pigment.name}"
-        aria-pressed={chosen.all(it => it == pigment)}
+        aria-pressed={in_use.all(it => it == pigment)}
         style.color={ink.swatch(pigment)}
         on.click={on.choose(pigment)}
       ></button>
@@ -180,7 +180,7 @@ view Choice<T: Equal + Owned + Copy>(
   label: Str,
   among: [T],
   name: fn(T) -> Text,
-  chosen: [T],
+  in_use: [T],
   on.choose: T,
 ) {
   <span>{label}</span>
@@ -188,7 +188,7 @@ view Choice<T: Equal + Owned + Copy>(
     for k, choice in among key k {
       <button
         class="small"
-        aria-pressed={chosen.all(it => it == choice)}
+        aria-pressed={in_use.all(it => it == choice)}
         on.click={on.choose(choice)}
       >
         {name(choice)}
@@ -197,7 +197,7 @@ view Choice<T: Equal + Owned + Copy>(
   </div>
 }
 
-view NestedPicker() {
+view NestedChoice() {
   <span>"Shell"</span>
   <menus.Select aria-label="Shell to pack inside">
     view label() { {studio.work.rack[@nested].name} }
