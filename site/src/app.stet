@@ -57,14 +57,14 @@ task play {
 }
 
 fn show_frame(edit picture: Scene, canvas: HTMLCanvasElement, news: News) {
-  fresh = embers.from_sparks(news.sparks, night.air.wind)
-  picture.take_in(fresh, news.bursts, night.air)
-  picture.draw(canvas, night.air)
-  darkroom.expose(news, fresh, night.air.run)
+  fresh = embers.from_sparks(news.sparks, night.sky.wind)
+  picture.take_in(fresh, news.bursts, night.sky)
+  picture.draw(canvas, night.sky)
+  darkroom.expose(news, fresh, night.sky.run)
   poster.draw()
   sound.play(news)
   if not outlook.fills_window and bench.canvas is some(surface) {
-    cutaway.draw(surface, preview.packing, preview.sketch, night.air.seconds())
+    cutaway.draw(surface, preview.packing, preview.sketch, night.sky.seconds())
   }
 }
 

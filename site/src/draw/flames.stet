@@ -12,17 +12,17 @@ pub const flash_ticks = 20
 
 pub data Flame { at: Vec2, radius: F32, color: Rgb }
 
-pub fn all(night: Sky, bursts: [Burst]) -> List<Flame> {
+pub fn all(sky: Sky, bursts: [Burst]) -> List<Flame> {
   var flames = List<Flame>()
-  for k, star in night.stars.all {
-    if star.is_alight(night.now) { flames.push(of_star(star, random(night.now * 5003 + k))) }
+  for k, star in sky.stars.all {
+    if star.is_alight(sky.now) { flames.push(of_star(star, random(sky.now * 5003 + k))) }
   }
 
-  for rocket in night.rockets {
+  for rocket in sky.rockets {
     flames.push(Flame { at: rocket.body.at, radius: 0.35, color: gunpowder * 2 })
   }
 
-  for burst in bursts { flames.push(flash(burst, night.now)) }
+  for burst in bursts { flames.push(flash(burst, sky.now)) }
 
   flames
 }

@@ -17,29 +17,29 @@ pub type Scene { embers: Embers, smoke: Smoke, bursts: List<Burst> }
 
 pub fn Scene.new() -> Scene { Scene { embers: Embers(), smoke: Smoke(), bursts: [] } }
 
-pub fn Scene.take_in(edit self, fresh: [Ember], bursts: [Burst], night: Sky) {
-  @embers.add(fresh, night.now)
-  @smoke.add(fresh, night)
+pub fn Scene.take_in(edit self, fresh: [Ember], bursts: [Burst], sky: Sky) {
+  @embers.add(fresh, sky.now)
+  @smoke.add(fresh, sky)
   @bursts.extend(bursts)
-  @bursts.retain(burst => night.now - burst.born < flames.flash_ticks)
+  @bursts.retain(burst => sky.now - burst.born < flames.flash_ticks)
 }
 
-pub fn Scene.draw(self, canvas: HTMLCanvasElement, night: Sky) {
+pub fn Scene.draw(self, canvas: HTMLCanvasElement, sky: Sky) {
   graphics.resize_to_display(canvas, most_pixels: 2_600_000)
   var frame = Frame.new(canvas)
   view = Lens(frame.width, frame.height)
-  above = @above_the_shore(edit frame, view, night)
+  above = @above_the_shore(edit frame, view, sky)
   frame.render_to_screen(
     black,
-    (edit pass) => lake.draw(edit pass, above, view, night.seconds(), night.blown),
+    (edit pass) => lake.draw(edit pass, above, view, sky.seconds(), sky.blown),
   )
 }
 
-fn Scene.above_the_shore(self, edit frame: Frame, view: Lens, night: Sky) -> Texture {
-  lights = @lights(edit frame, view, night)
+fn Scene.above_the_shore(self, edit frame: Frame, view: Lens, sky: Sky) -> Texture {
+  lights = @lights(edit frame, view, sky)
   shine = Glow.new(edit frame, lights)
-  haze = @smoke.thickness(edit frame, view, night)
-  (seconds, blown) = (night.seconds(), night.blown)
+  haze = @smoke.thickness(edit frame, view, sky)
+  (seconds, blown) = (sky.seconds(), sky.blown)
   frame.render_to_texture(frame.width, frame.height, transparent, (edit pass) => {
     pass.camera = view.camera
     pass.fill(pixel => {
@@ -56,10 +56,10 @@ fn Scene.above_the_shore(self, edit frame: Frame, view: Lens, night: Sky) -> Tex
   })
 }
 
-fn Scene.lights(self, edit frame: Frame, view: Lens, night: Sky) -> Texture {
+fn Scene.lights(self, edit frame: Frame, view: Lens, sky: Sky) -> Texture {
   frame.render_to_texture(frame.width, frame.height, transparent, (edit pass) => {
     pass.camera = view.camera
-    @embers.draw(edit pass, view, night.now)
-    flames.draw(edit pass, flames.all(night, @bursts), view)
+    @embers.draw(edit pass, view, sky.now)
+    flames.draw(edit pass, flames.all(sky, @bursts), view)
   })
 }

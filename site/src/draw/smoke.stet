@@ -17,18 +17,18 @@ pub type Smoke { puffs: List<Puff> }
 
 pub fn Smoke.new() -> Smoke { Smoke { puffs: [] } }
 
-pub fn Smoke.add(edit self, fresh: [Ember], night: Sky) {
-  @puffs.retain(puff => night.seconds() - puff.born < life_seconds)
+pub fn Smoke.add(edit self, fresh: [Ember], sky: Sky) {
+  @puffs.retain(puff => sky.seconds() - puff.born < life_seconds)
   for ember in fresh {
     if ember.luck < puffs_per_spark {
-      @puffs.push(Puff { at: ember.at, born: night.seconds(), blown: night.blown })
+      @puffs.push(Puff { at: ember.at, born: sky.seconds(), blown: sky.blown })
     }
   }
 }
 
 // A small picture of how much smoke there is.
-pub fn Smoke.thickness(self, edit frame: Frame, view: Lens, night: Sky) -> Texture {
-  (seconds, blown) = (night.seconds(), night.blown)
+pub fn Smoke.thickness(self, edit frame: Frame, view: Lens, sky: Sky) -> Texture {
+  (seconds, blown) = (sky.seconds(), sky.blown)
   frame.render_to_texture(400, 250, transparent, (edit pass) => {
     pass.camera = view.camera
     pass.draw_quads(

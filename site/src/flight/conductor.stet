@@ -17,9 +17,9 @@ pub type Conductor {
 // Conducts the first run, under a new sky.
 pub fn Conductor.new() -> Conductor { Conductor {} }
 
-pub fn Conductor.start_over(edit self, edit air: Sky) {
-  air.begin_run()
-  self = Conductor { fired_before: air.fired }
+pub fn Conductor.start_over(edit self, edit sky: Sky) {
+  sky.begin_run()
+  self = Conductor { fired_before: sky.fired }
 }
 
 // Moves the playhead.
@@ -44,38 +44,38 @@ pub fn Conductor.seek(edit self, tick: Int, played: Show) {
 }
 
 // Fires the cues of one tick. While the sky is too full, the show waits for it.
-pub fn Conductor.step(edit self, played: Show, edit air: Sky) {
+pub fn Conductor.step(edit self, played: Show, edit sky: Sky) {
   // It either waits and fires nothing, or moves on and fires the mass of just that tick's cues,
   // but for those that have gone up already.
-  spec waits = old @tick >= length_ticks or old air.is_backed_up()
+  spec waits = old @tick >= length_ticks or old sky.is_backed_up()
   spec due =
     without_one_of_each(played.cues, old @recorded.cues).filter(cue => cue.tick == old @tick)
   claim if waits {
-    @tick == old @tick and identical(air, old air)
+    @tick == old @tick and identical(sky, old sky)
   } else {
     @tick == old @tick + 1
-      and air.fired == old air.fired + due.sum(cue => mass_with_comet(played.rack[cue.slot].shell))
+      and sky.fired == old sky.fired + due.sum(cue => mass_with_comet(played.rack[cue.slot].shell))
   }
 
   // It stays in the same run, and forgets no move of the playhead and nothing that was recorded.
-  claim air.run == old air.run and @has_passed_cue == old @has_passed_cue
+  claim sky.run == old sky.run and @has_passed_cue == old @has_passed_cue
   claim @recorded == old @recorded
 
   // Each of those cues loads its own shell once, at its own aim.
   claim waits
     or identical(
-      air.orders(),
-      old air.orders() + due.map(cue => Order {
+      sky.orders(),
+      old sky.orders() + due.map(cue => Order {
         shell: played.rack[cue.slot].shell,
         aim: stage.place_of(cue.aim),
-        run: old air.run,
+        run: old sky.run,
       }),
     )
 
-  if @is_at_end() or air.is_backed_up() { return }
+  if @is_at_end() or sky.is_backed_up() { return }
   for cue in without_one_of_each(played.cues, @recorded.cues) {
     if cue.tick == @tick {
-      air.fire(played.rack[cue.slot].shell, stage.place_of(cue.aim))
+      sky.fire(played.rack[cue.slot].shell, stage.place_of(cue.aim))
     }
   }
 
@@ -104,12 +104,12 @@ pub fn Conductor.follow(edit self, played: Show) { @recorded.follow(played.cues)
 pub fn Conductor.is_at_end(self) -> Bool { @tick >= length_ticks }
 
 // A show isn't over until its last pellet has burned out.
-pub fn Conductor.is_over(self, air: Sky) -> Bool { @is_at_end() and air.is_empty() }
+pub fn Conductor.is_over(self, sky: Sky) -> Bool { @is_at_end() and sky.is_empty() }
 
 // Whether a run that's over can be kept as the last whole show, given how many sparks its poster
 // has. One that passed a cue can't, and nor can one whose poster is blank or lacks some sparks.
-pub fn Conductor.is_whole(self, air: Sky, sparks_exposed: Int) -> Bool {
-  mass = air.fired - @fired_before
+pub fn Conductor.is_whole(self, sky: Sky, sparks_exposed: Int) -> Bool {
+  mass = sky.fired - @fired_before
   not @has_passed_cue and mass > 0 and sparks_exposed == mass
 }
 

@@ -7,10 +7,10 @@ import ./sky { News }
 
 test "each cue bursts once, on time and where it was aimed" (cues: List<Cue>) {
   played = with_empty_shells(cues[..min(cues.size, max_cues)])
-  var leader = Conductor {}, air = Sky(), news = News {}
-  while not leader.is_over(air) {
-    leader.step(played, edit air)
-    air.step(3, edit news)
+  var leader = Conductor {}, sky = Sky(), news = News {}
+  while not leader.is_over(sky) {
+    leader.step(played, edit sky)
+    sky.step(3, edit news)
   }
 
   expect news.bursts.size == played.cues.size
@@ -24,15 +24,15 @@ test "a show of more than the sky can hold waits, and loses nothing" {
   bouquets =
     List.filled_by(16, k => Cue { tick: k, slot: slots.bouquet, aim: Aim { x: 80, y: 30 } })
   played = Show { ..opening_night.new_show(), cues: bouquets }
-  var leader = Conductor {}, air = Sky()
-  while not leader.is_over(air) {
+  var leader = Conductor {}, sky = Sky()
+  while not leader.is_over(sky) {
     var news = News {}
-    leader.step(played, edit air)
-    air.step(0, edit news)
+    leader.step(played, edit sky)
+    sky.step(0, edit news)
   }
 
-  expect air.now > length_ticks
-  expect air.stars.shed == 16 * (24_192 + 96)
+  expect sky.now > length_ticks
+  expect sky.stars.shed == 16 * (24_192 + 96)
 }
 
 type Soon = Int where 0 <= it < 4
@@ -53,9 +53,9 @@ fn with_empty_shells(cues: [Cue]) -> Show {
 
 // Plays one tick, and returns where its shells were aimed.
 fn aims_fired(edit leader: Conductor, played: Show) -> List<Aim> {
-  var air = Sky(), news = News {}
-  leader.step(played, edit air)
-  while not air.is_empty() { air.step(0, edit news) }
+  var sky = Sky(), news = News {}
+  leader.step(played, edit sky)
+  while not sky.is_empty() { sky.step(0, edit news) }
   news.bursts.map(burst => stage.nearest_aim(burst.at))
 }
 
@@ -128,13 +128,13 @@ test "a move on from a shell that's recorded at 0 s skips nothing, and a move ba
 // An empty shell sheds just the 96 sparks of its comet.
 test "a run is whole if it passed no cue, and its poster has just the sparks that were fired in it" {
   played = with_empty_shells([Cue { tick: 0, slot: 0, aim: Aim { x: 80, y: 30 } }])
-  var leader = Conductor(), air = Sky()
-  leader.step(played, edit air)
-  leader.start_over(edit air)
-  expect not leader.is_whole(air, 0) and not leader.is_whole(air, 96)
+  var leader = Conductor(), sky = Sky()
+  leader.step(played, edit sky)
+  leader.start_over(edit sky)
+  expect not leader.is_whole(sky, 0) and not leader.is_whole(sky, 96)
 
-  leader.step(played, edit air)
-  for sparks in [0, 95, 96, 97, 192] { expect leader.is_whole(air, sparks) == (sparks == 96) }
+  leader.step(played, edit sky)
+  for sparks in [0, 95, 96, 97, 192] { expect leader.is_whole(sky, sparks) == (sparks == 96) }
   leader.seek(0, played)
-  expect not leader.is_whole(air, 96)
+  expect not leader.is_whole(sky, 96)
 }

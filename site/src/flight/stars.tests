@@ -7,12 +7,12 @@ fn star_at(x: F32, made_of: Recipe, catches_at: Int) -> Star {
 
 // The claims leave out where a spark is, so this tells the stars apart by that.
 test "each star sheds its own colors from where it is, and flies while it's still dark" {
-  var air = Stars(), sparks = List<Spark>()
-  air.add(star_at(10, Recipe(:red, :green, :blue, weight: :light), 1))
-  air.add(star_at(20, Recipe(:gold, :pink, :aqua, weight: :heavy), 21))
-  for now in 1..=260 { sparks.append(air.burn(now, 0)) }
+  var loose = Stars(), sparks = List<Spark>()
+  loose.add(star_at(10, Recipe(:red, :green, :blue, weight: :light), 1))
+  loose.add(star_at(20, Recipe(:gold, :pink, :aqua, weight: :heavy), 21))
+  for now in 1..=260 { sparks.append(loose.burn(now, 0)) }
 
-  expect air.all.is_empty()
+  expect loose.all.is_empty()
   expect sparks.filter(spark => spark.at.x == 10).map(spark => spark.pigment)
     == [Pigment.red, :green, :blue].flat_map(pigment => List.filled(32, pigment))
   expect sparks.filter(spark => spark.at.x == 20).map(spark => spark.pigment)

@@ -11,7 +11,7 @@ import ./wind
 
 const head_start_ticks = 135
 
-pub var air = Sky()
+pub var sky = Sky()
 pub var leader = Conductor()
 pub var is_playing = true
 pub var is_recording = false
@@ -26,14 +26,14 @@ pub fn follow_timeline() { @leader.follow(studio.work) }
 
 pub fn start_over() {
   darkroom.discard_current()
-  @leader.start_over(edit @air)
+  @leader.start_over(edit @sky)
   @is_playing = true
 }
 
 // A tap is ignored while the sky is too full, or shells would go on rising long after the last one.
 pub fn fire(aim: Aim) {
-  if @air.is_backed_up() { return }
-  @air.fire(studio.design.shell, stage.place_of(aim))
+  if @sky.is_backed_up() { return }
+  @sky.fire(studio.design.shell, stage.place_of(aim))
   if @is_recording and not @leader.is_at_end() { record(aim) }
 }
 
@@ -49,23 +49,23 @@ pub fn fire_overhead() { fire(Aim { x: 80, y: 30 }) }
 // A visit begins some ticks in, so that its first picture has a burst. This is none once the night
 // has begun, or if the show doesn't begin with a shell.
 pub fn head_start() -> Int? {
-  if @air.now == 0 and studio.work.cues.any(cue => cue.tick == 0) { head_start_ticks } else { none }
+  if @sky.now == 0 and studio.work.cues.any(cue => cue.tick == 0) { head_start_ticks } else { none }
 }
 
 pub fn advance(ticks: Int) -> News {
   // A new run would replace the picture that someone is about to save.
-  if @is_playing and @leader.is_over(@air) and not poster.is_open { repeat_show() }
+  if @is_playing and @leader.is_over(@sky) and not poster.is_open { repeat_show() }
 
   var news = News {}
   for _ in 0..ticks {
-    if @is_playing { @leader.step(studio.work, edit @air) }
-    @air.step(F32(wind.speed), edit news)
+    if @is_playing { @leader.step(studio.work, edit @sky) }
+    @sky.step(F32(wind.speed), edit news)
   }
 
   news
 }
 
 fn repeat_show() {
-  if @leader.is_whole(@air, darkroom.current?.plate.sparks else 0) { darkroom.keep_current() }
+  if @leader.is_whole(@sky, darkroom.current?.plate.sparks else 0) { darkroom.keep_current() }
   start_over()
 }

@@ -118,9 +118,9 @@ view Marker(index: Int, cue: Cue) {
 }
 
 view Ledger() {
-  live mass = night.air.stars.mass
-  live shed = night.air.stars.shed
-  live left = night.air.stars.all.sum(star => star.pellet.left)
+  live mass = night.sky.stars.mass
+  live shed = night.sky.stars.shed
+  live left = night.sky.stars.all.sum(star => star.pellet.left)
 
   <p class="ledger">
     "Mass {@mass.with_commas()} = {@shed.with_commas()} sparks + {@left.with_commas()} left"

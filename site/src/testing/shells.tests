@@ -20,8 +20,8 @@ pub fn loaded_with(load: Int) -> Shell {
 
 // How many sparks a shell sheds, with its rising comet.
 pub fn sparks_of(packing: Shell) -> Int {
-  var air = Sky(), news = News {}
-  air.fire(packing, vec2(80, 30))
-  while not air.is_empty() { air.step(0, edit news) }
+  var sky = Sky(), news = News {}
+  sky.fire(packing, vec2(80, 30))
+  while not sky.is_empty() { sky.step(0, edit news) }
   news.sparks.size
 }
