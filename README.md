@@ -37,10 +37,13 @@ Decided where the ticket on reworking is silent:
 
 ## Limits
 - One bad shell sets a whole saved show aside. The page says so, and has no way to bring it back.
-- A tab that still runs the page from before the together fuse can't read a show that uses it, and sets it aside. Reload such a tab before you change anything there.
+- A tab that still runs the page from before the together fuse can't read a show that uses it. That tab says that it can't read the show or save, and the show comes to no harm.
 - A browser that's killed may lose its last minute of saves.
 - A divider whose end is exactly in line with a piece counts on one side only, so Flip can change when that piece lights. It does for six of Wheel's pellets.
 - The posters are gone if the browser takes the GPU away, and after a reload.
+- A right-click picks up a cue. If the browser's menu keeps the release, the cue follows the mouse until the next click.
+- The playhead can't be moved back to the start of the second that it's in.
+- The wind's thumb may jump under a finger until a scroll begins, though the wind doesn't change.
 
 ## The rules
 
