@@ -3,9 +3,9 @@ import ../packing/opening_night
 import ../rules/show { Aim, Cue }
 import ../testing/looking { flame_near, is_red, level, look }
 import ../testing/pages { open_page, open_small_page }
-import ../testing/reading { ledger, saved_show }
+import ../testing/reading { contents, ledger, saved_show }
 import ../testing/slots
-import ../testing/steps { click_each, play_to, tap_sky }
+import ../testing/steps { click_each, drag_on_bench, play_to, slide, tap_sky }
 
 with test_tabs
 
@@ -347,4 +347,23 @@ test "an empty title is kept, undone, redone and saved as any other is" {
   tab.click("Redo")
   tab.reload()
   expect title_of(tab) == ""
+}
+
+test "README.md's example works as shown" {
+  set_time_limit(40m)
+  tab = open_page(cues: opening_night.new_show().cues)
+  tab.set_frame_rate(4)
+  click_each(tab, ["Clear", "Your own", "Ring of pellets"])
+  drag_on_bench(tab, (0, 0), (1100, 0))
+  expect contents(tab) == "56 pieces · mass 8,064"
+
+  tab.click("Fire")
+  slide(tab, :mouse, css("#lane"), (tab.bounding_box(css("#lane")).width * 5.0 / 36.0, 20.0), [])
+  expect tab.is_visible("Your own at 5.0 s")
+
+  click_each(tab, ["Start over", "Poster", "Exposing now"])
+  wait(10s)
+  expect tab.texts(css("figcaption")) == ["1 shell and 8,160 sparks in one exposure"]
+  tab.click("Save as a picture")
+  expect becomes_true(10s, () => tab.downloads().size == 1)
 }
