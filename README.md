@@ -22,7 +22,7 @@ The rules of packing, of burning and of playing the timeline are proved for ever
 The page itself is only tested. That covers what a tap, a drag or a button asks for, what's saved or undone, how fast time passes, where things are aimed and fly, and what's drawn. Below, each subject lists what's **proved** of it. Its other rules are only tested, unless they say that they're checked as the program runs.
 
     stet prove
-    stet test              # takes over half an hour, since the pictures are drawn in software
+    stet test              # takes 10 to 40 minutes, since the pictures are drawn in software
     stet test --scripts    # also runs test/lost_gpu.py, which needs Python
 
 The tests read pixels for pellets and their colors, sparks, fuses, flashes, smoke, the scenery, the open shell, its selection and the poster. They compare the times of bursts, and the times and colors of sparks, with a plain model. test/lost_gpu.py crashes a real Chromium's GPU at each point of a save.
